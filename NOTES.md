@@ -1,0 +1,40 @@
+# Notes
+
+## Open questions
+The brief is silent on these. Each says what the app does today.
+
+- **Does the day on which a feat is set count as a free day?** No. Counting starts the next day, so a feat that's set at bedtime still gives three whole days.
+- **Is saying nothing a miss?** Yes, once the third free day has ended.
+- **Can today be marked?** Yes, since it hasn't passed, and people get called in to work. So someone could stall by marking each day as it comes, but the whole family sees it.
+- **Whose midnight ends a day?** The one at home. A family picks its time zone when it's started, and that never changes, or a day that had passed could come back.
+- **Who settles a doubt about a parent's own claim?** Another parent. If there's only one, they settle it themselves.
+- **Does the game wait for someone who's away?** Only at their turn. The others go on setting feats until then, and the one who's away may set one or pass from where they are.
+
+## Rules that must always hold
+Days and deadlines
+- Each person gets three free days to answer a feat, and a marked day never uses one up.
+- Nobody marks or clears a day that has passed.
+- Nobody changes someone else's days, not even a parent.
+- Changing your days never makes you late on the spot, and never undoes a deadline that you missed.
+
+Feats and strikes
+- Only the player whose turn it is sets a feat, and its words never change afterward.
+- A feat gives a player at most one strike, and its setter none.
+- Five strikes put a player out.
+- Only you report your own try, and only until your deadline.
+- Only a parent settles a doubt, and not about their own claim if there's another parent.
+- A miss is final, and so is a parent's ruling.
+
+Families
+- Nobody outside a family sees its days, feats or answers. That includes the site's admin and someone who is waiting to be let in.
+- Only a parent lets someone in, changes a role or removes someone else.
+- A family that has members has a parent.
+
+## Who may do what
+| Who | May |
+|-|-|
+| A visitor | Create an account and sign in |
+| Someone with no family | Start one, as its first parent, or ask to join one by its code |
+| A player | See all of their family's game and days, mark their own days, set a feat on their turn, report their own tries, doubt someone else's claim, and leave |
+| A parent | All that, and let people in, change roles, remove people, start and end games, and settle doubts |
+| The site's staff and admins | Invite and disable accounts. That gives them nothing in any family |
