@@ -1,0 +1,21 @@
+// The rules about families and who is in them. `State.rules` applies them to every change.
+import ../state { State }
+
+// With another zone, a day that had passed could be today again.
+pub fn zones_stay(before: State, after: State) -> Bool {
+  after.families.all_changes(before.families, (_, old_family, new_family) => {
+    old_family is none or new_family?.zone == old_family?.zone
+  })
+}
+
+// Anyone may leave, and whoever starts a family is its first member.
+pub fn parents_manage_members(before: State, after: State, user_id: Str) -> Bool {
+  after.memberships.all_changes(before.memberships, (id, old_member, new_member) => {
+    may_remove =
+      old_member is not some(was) or id == user_id or before.is_parent(user_id, was.family_id)
+    may_add = new_member is not some(member)
+      or before.is_parent(user_id, member.family_id)
+      or (id == user_id and not before.families.has(member.family_id))
+    may_remove and may_add
+  })
+}
