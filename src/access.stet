@@ -3,7 +3,8 @@
 import calls
 import time
 import server/backend { User }
-import ./family { Family, FamilyRole }
+import server/private_rows { Private, Reader }
+import ./family { Applicant, Family, FamilyRole, Member }
 import ./state { State }
 
 // A member of a family, at the time of their call. Only this module can make one.
@@ -13,10 +14,15 @@ pub check Viewer {
   pub readonly family: Family,
   pub readonly today: time.Date,
   role: FamilyRole,
+  reader: Reader,
 }
 
 // Returns none for someone who isn't in a family.
 pub fn find_viewer(db: State, user: User, now: Moment) -> Viewer? {
+  claim if result is some(found) {
+    found.id == user.id and db.memberships.row(user.id)?.family_id == found.reader.owner
+  }
+
   member = try db.memberships.get(user.id)
   home = db.families.get(member.family_id) else panic("a family is never removed")
   Viewer {
@@ -25,11 +31,77 @@ pub fn find_viewer(db: State, user: User, now: Moment) -> Viewer? {
     family: home,
     today: home.today(now),
     role: member.role,
+    reader: private_rows.read_as(member.family_id),
   }
+}
+
+pub fn viewer_for(db: State, user: User, now: Moment) -> Viewer {
+  find_viewer(db, user, now) else fail calls.forbidden("You aren't in a family.")
 }
 
 pub fn Viewer.is_parent(self) -> Bool { @role is :parent }
 
+// `deed` ends the sentence "Only a parent can".
+pub fn Viewer.check_is_parent(self, deed: Str) {
+  if not @is_parent() { fail calls.forbidden("Only a parent can {deed}.") }
+}
+
+fn Viewer.open<T: Copy + Owned>(self, stored: Private<T>) -> T {
+  stored.read(@reader) else panic("that row is another family's")
+}
+
+// ## People
+
 pub fn check_has_no_family(db: State, user: User) {
   if db.memberships.has(user.id) { fail calls.invalid("You're already in a family.") }
+}
+
+// The members of the viewer's family, by id.
+pub fn members(db: State, viewer: Viewer) -> Map<Text, Member> {
+  db.memberships.all_with_key(it => it.family, viewer.family_id).to_map()
+}
+
+// Nobody manages themselves, so a parent can't demote or remove the last parent.
+pub fn member_to_manage(db: State, viewer: Viewer, id: Str) -> Member {
+  viewer.check_is_parent("change who is in the family")
+  if id == viewer.id {
+    fail calls.forbidden("Another parent has to do that for you.")
+  }
+
+  if db.memberships.get(id) is some(member) and member.family_id == viewer.family_id {
+    return member
+  }
+
+  fail calls.not_found("They aren't in your family.")
+}
+
+// The people who are waiting to be let in, by id. Only a parent sees them.
+pub fn applicants(db: State, viewer: Viewer) -> Map<Text, Applicant> {
+  var waiting = Map<Text, Applicant>()
+  if not viewer.is_parent() { return waiting }
+  for row in db.applicants.all_with_key(it => it.family, viewer.family_id) {
+    waiting[row.key()] = viewer.open(row.value())
+  }
+
+  waiting
+}
+
+pub fn check_may_decide_on(db: State, viewer: Viewer, applicant_id: Str) {
+  viewer.check_is_parent("decide who joins")
+  if db.applicants.get(applicant_id)?.owner != viewer.family_id
+      or db.memberships.has(applicant_id) {
+    fail calls.not_found("They're no longer waiting to join.")
+  }
+}
+
+// A family's name is all that someone may see while they wait to be let in.
+pub fn name_of_family_asked(db: State, user: User) -> Text? {
+  asking = try db.applicants.get(user.id)
+  db.families.get(asking.owner)?.name
+}
+
+// Returns the family's id. One that everybody has left can't be joined, as nobody could say yes.
+pub fn family_with_code(db: State, code: Str) -> Text? {
+  (id, _) = try db.families.find(it => it.code, code)
+  if db.memberships.count_by(it => it.parent_of, id) > 0 { id } else { none }
 }

@@ -3,6 +3,7 @@ import server/scenarios { anonymous }
 import server/two_worlds
 import ./account { joined, signed_in }
 import ./families { founder }
+import ./household { admitted, applicant, user_id }
 import ./main { play }
 import ./people { invited }
 
@@ -37,6 +38,10 @@ const only_for_admins = """
   /_calls/people/set_disabled
   """
 
+const only_for_parents = """
+  /_calls/household/* except /_calls/household/overview /_calls/household/leave
+  """
+
 // This is called for each of two users, on one server. If the test can't make an export work, it
 // prints a line to add here, and a release waits for that.
 fn set_up_users(name: Str) -> Customer {
@@ -44,11 +49,21 @@ fn set_up_users(name: Str) -> Customer {
   expect signed_out.post("/_calls/sign_out", "").status() == 204
   ((clerk, _), (leaver, leaver_id)) =
     (invited("clerk-{name}", :staff), invited("left-{name}", :staff))
+  (kid, grown_up) = (admitted(user, "kid-{name}"), admitted(user, "gone-{name}"))
+  user.send(Server.household.set_role(user_id(grown_up), :parent))
+  _ = applicant(user, "waiting-{name}")
   Customer {
-    people: [user],
+    people: [copy user, copy kid],
     staff: [copy admin, copy clerk],  // They may see every user's data.
     staff_only: ["/_calls/people/*"],
-    refused: [(signed_out, "/_calls/account/my_name"), (clerk, only_for_admins)],
-    leavers: [(leaver, admin.new_call(Server.people.set_disabled(leaver_id, true)))],
+    refused: [
+      (signed_out, "/_calls/account/my_name"),
+      (clerk, only_for_admins),
+      (kid, only_for_parents),
+    ],
+    leavers: [
+      (copy grown_up, user.new_call(Server.household.remove(user_id(grown_up)))),
+      (leaver, admin.new_call(Server.people.set_disabled(leaver_id, true))),
+    ],
   }
 }

@@ -1,25 +1,38 @@
-// Starting a family, and finding out which one you're in.
+// Starting a family or asking to join one, and finding out which one you're in.
 import calls
 import text_search
 import tzdata
 import server/backend { After, Now, Tx, User }
+import server/private_rows { Private }
 import ./access
 import ./account
-import ./family { Family, FamilyName, Member }
+import ./family { Applicant, Family, FamilyName, Member }
+import ./family_code
 import ./state { State }
 
-pub type Belonging = no_family | member(family_name: Text)
+pub type Belonging = no_family | waiting(family_name: Text) | member(family_name: Text)
 
 pub data Me { name: Text, belonging: Belonging }
 
 export query me(user: User, db: State, now: Now) -> Me {
-  belonging: Belonging = match access.find_viewer(db, user, now) {
-    some(viewer) => :member(viewer.family.name)
-    none => :no_family
-  }
-
-  Me { name: account.name_of(db, user.id), belonging }
+  Me { name: account.name_of(db, user.id), belonging: belonging_of(db, user, now) }
 }
+
+fn belonging_of(db: State, user: User, now: Moment) -> Belonging {
+  if access.find_viewer(db, user, now) is some(viewer) { return :member(viewer.family.name) }
+  if access.name_of_family_asked(db, user) is some(name) { :waiting(name) } else { :no_family }
+}
+
+export mutation ask_to_join(user: User, edit db: State, edit tx: Tx, code: Text) {
+  access.check_has_no_family(db, user)
+  family_id = access.family_with_code(db, family_code.as_saved(code))
+    else fail calls.invalid("No family has that code. Check it with a parent.", field: "code")
+
+  email = tx.members.get(user.id)?.name else panic("a user has an account")
+  db.applicants.put(user.id, Private(family_id, Applicant { email }))
+}
+
+export mutation stop_asking(user: User, edit db: State) { db.applicants.remove(user.id) }
 
 export query time_zones(_user: User, search: Text) -> List<Text> {
   var found = tzdata.names().filter(zone => text_search.contains(zone.replace("_", " "), search))
@@ -32,7 +45,7 @@ export mutation start(_user: User, name: FamilyName, zone: Text) -> After<NewFam
     fail calls.invalid("Choose a time zone from the list.", field: "zone")
   }
 
-  After(NewFamily { family: Family { name, zone, code: random_code() } })
+  After(NewFamily { family: Family { name, zone, code: family_code.random() } })
 }
 
 data NewFamily { family: Family }
@@ -43,18 +56,6 @@ NewFamily is backend.Change {
     family_id = tx.new_id()
     db.families.insert(family_id, @family)
     db.memberships.insert(user.id, Member { family_id, role: :parent })
+    db.applicants.remove(user.id)
   }
-}
-
-// A code may be read out over the phone, so it has no characters that are easily mixed up.
-const code_characters = "ABCDEFGHJKMNPQRSTUVWXYZ23456789"
-const code_length = 8
-
-fn random_code() -> Text {
-  var code = ""
-  for _ in 0..code_length {
-    code.push_char(Char(code_characters[Random.below(code_characters.size)]))
-  }
-
-  code
 }

@@ -14,6 +14,9 @@ pub type FamilyRole = player | parent
 
 pub data Member { family_id: Text, role: FamilyRole }
 
+// Someone who has asked to join. A parent goes by their address, since anyone can take any name.
+pub data Applicant { email: Text }
+
 pub fn Family.today(self, now: Moment) -> time.Date {
   home = tzdata.load(@zone) else panic("the zone was looked up when the family was started")
   home.to_local(now).date

@@ -1,16 +1,18 @@
 // What the server saves. Rows are held in memory, and each change is synced to a log on disk before
 // the reply is sent.
 import server/members
+import server/private_rows { Private }
 import server/saved_state
 import server/store
-import ./family { Family, Member }
+import ./family { Applicant, Family, Member }
 import ./roles { Role }
 import ./rules/family_rules
 
 pub type UserName = Text
   where not it.is_blank() and it.char_count() <= 100, "Enter a name of up to 100 characters."
 
-// Exports get these rows through access.stet, which keeps families apart.
+// Exports get these rows through access.stet, which keeps families apart. A Private row's
+// owner is its family.
 pub type State {
   // By user id. Show these to others, and not email addresses.
   pub names: store.Table<Text, UserName> = store.Table(),
@@ -18,6 +20,8 @@ pub type State {
 
   // By user id, so nobody is in two families.
   pub memberships: store.Table<Text, Member, store.InMemory, MemberIndexes> = store.Table(),
+  pub applicants: store.Table<Text, Private<Applicant>, store.InMemory, ApplicantIndexes> =
+    store.Table(),
 }
 
 pub State is store.Tables
@@ -35,6 +39,12 @@ pub MemberIndexes is store.Indexes<Text, Member> {
     @family.add(member.family_id)
     if member.role is :parent { @parent_of.add(member.family_id) }
   }
+}
+
+pub data ApplicantIndexes { family: store.Index<Text> }
+
+pub ApplicantIndexes is store.Indexes<Text, Private<Applicant>> {
+  fn add_keys(edit self, _id: Text, row: Private<Applicant>) { @family.add(row.owner) }
 }
 
 pub fn State.is_parent(self, user_id: Str, family_id: Str) -> Bool {
@@ -63,7 +73,7 @@ pub State is saved_state.Stored {
   // nothing is saved. Each `proved require` has the prover show that no change can break that rule.
   fn rules(before: State, after: State, edit tx: saved_state.Tx) {
     // A new table won't compile until it's listed here, as a reminder to give it a rule.
-    State { names, families: _, memberships: _ } = after
+    State { names, families: _, memberships: _, applicants: _ } = after
 
     only_own_name = names.all_changes(before.names, (member_id, _, _) => member_id == tx.user_id)
     tx.guard_rule(
@@ -80,5 +90,11 @@ pub State is saved_state.Stored {
       family_rules.parents_manage_members(before, after, tx.user_id),
     )
     proved require kept_members
+
+    tx.guard_rule(
+      "a family that has members has a parent",
+      family_rules.a_parent_remains(before, after),
+      message: "Make someone else a parent first, so that the family isn't left without one.",
+    )
   }
 }

@@ -1,4 +1,5 @@
 // What someone sees until they're in a family.
+import icons { Icon }
 import locale
 import widgets/combobox
 import ../../src/families
@@ -9,7 +10,27 @@ pub view Newcomer(name: Str) {
     <h1>"Hello, {name}"</h1>
     <p>"One of you starts the family, and the rest join it."</p>
   </hgroup>
-  <div class="columns"><StartFamilyForm/></div>
+  <div class="columns"><JoinFamilyForm/><StartFamilyForm/></div>
+}
+
+pub view Waiting(family_name: Str) {
+  <div class="empty">
+    <Icon name={icons.door_closed}/>
+    <h1>"You've asked to join {family_name}"</h1>
+    <p>"A parent has to let you in. This page will change as soon as they do."</p>
+    <button on.click={await Server.families.stop_asking()}>"Stop asking"</button>
+  </div>
+}
+
+view JoinFamilyForm() {
+  <form class="card" on.submit={await Server.families.ask_to_join(form)}>
+    <hgroup>
+      <h2>"Join your family"</h2>
+      <p>"A parent can find the code on their Family page."</p>
+    </hgroup>
+    <Field label="Family code" name="code" placeholder="K7QM-2X9D" required autocomplete="off"/>
+    <button class="primary">"Ask to join"</button>
+  </form>
 }
 
 view StartFamilyForm() {

@@ -19,3 +19,15 @@ pub fn parents_manage_members(before: State, after: State, user_id: Str) -> Bool
     may_remove and may_add
   })
 }
+
+pub fn a_parent_remains(before: State, after: State) -> Bool {
+  after.memberships.all_changes(before.memberships, (_, old_member, new_member) => {
+    (old_member is not some(was) or is_looked_after(after, was.family_id))
+      and (new_member is not some(member) or is_looked_after(after, member.family_id))
+  })
+}
+
+fn is_looked_after(db: State, family_id: Str) -> Bool {
+  db.memberships.count_by(it => it.parent_of, family_id) > 0
+    or db.memberships.count_by(it => it.family, family_id) == 0
+}

@@ -1,0 +1,81 @@
+// Who is in a family, and who is waiting to be let in.
+import server/backend { After, Now, Tx, User }
+import ./access
+import ./account
+import ./family { Family, FamilyRole, Member }
+import ./family_code
+import ./state { State }
+
+pub data Relative { key id: Text, name: Text, role: FamilyRole, is_me: Bool }
+pub data Waiting { key id: Text, name: Text, email: Text }
+
+// Only a parent gets the code, and the people who are waiting.
+pub data Household {
+  name: Text,
+  zone: Text,
+  relatives: List<Relative>,
+  may_manage: Bool,
+  code: Text?,
+  waiting: List<Waiting>,
+}
+
+export query overview(user: User, db: State, now: Now) -> Household {
+  viewer = access.viewer_for(db, user, now)
+  relatives = access.members(db, viewer).map((id, member) => {
+    Relative { id, name: account.name_of(db, id), role: member.role, is_me: id == viewer.id }
+  })
+
+  waiting = access.applicants(db, viewer).map((id, applicant) => {
+    Waiting { id, name: account.name_of(db, id), email: applicant.email }
+  })
+
+  Household {
+    name: viewer.family.name,
+    zone: viewer.family.zone,
+    relatives: relatives.sorted_by(relative => (relative.role is :player, relative.name[..])),
+    may_manage: viewer.is_parent(),
+    code: if viewer.is_parent() { family_code.as_shown(viewer.family.code) } else { none },
+    waiting,
+  }
+}
+
+export mutation let_in(user: User, edit db: State, now: Now, id: Text) {
+  viewer = access.viewer_for(db, user, now)
+  access.check_may_decide_on(db, viewer, id)
+  db.applicants.remove(id)
+  db.memberships.insert(id, Member { family_id: viewer.family_id, role: :player })
+}
+
+export mutation turn_away(user: User, edit db: State, now: Now, id: Text) {
+  access.check_may_decide_on(db, access.viewer_for(db, user, now), id)
+  db.applicants.remove(id)
+}
+
+export mutation set_role(user: User, edit db: State, now: Now, id: Text, role: FamilyRole) {
+  member = access.member_to_manage(db, access.viewer_for(db, user, now), id)
+  db.memberships.put(id, Member { ..member, role })
+}
+
+export mutation remove(user: User, edit db: State, now: Now, id: Text) {
+  _ = access.member_to_manage(db, access.viewer_for(db, user, now), id)
+  db.memberships.remove(id)
+}
+
+// `State.rules` refuses the last parent, unless they're the last to go.
+export mutation leave(user: User, edit db: State, now: Now) {
+  db.memberships.remove(access.viewer_for(db, user, now).id)
+}
+
+export mutation change_code(_user: User) -> After<NewCode, ()> {
+  After(NewCode { code: family_code.random() })
+}
+
+data NewCode { code: Text }
+
+NewCode is backend.Change {
+  fn save(self, user: User, edit db: State, edit tx: Tx) {
+    viewer = access.viewer_for(db, user, tx.now)
+    viewer.check_is_parent("change the code")
+    db.families.put(viewer.family_id, Family { ..viewer.family, code: @code })
+  }
+}

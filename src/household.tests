@@ -1,0 +1,113 @@
+import tasks
+import server/scenarios { TestClient }
+import ./account { joined }
+import ./families { founder }
+import ./main { play }
+
+pub fn code_of(parent: TestClient) -> Text {
+  parent.send(Server.household.overview()).code else panic("only a parent has the code")
+}
+
+// Returns someone who has asked to join the parent's family, and their id.
+pub fn applicant(parent: TestClient, name: Str) -> (TestClient, Text) {
+  newcomer = joined(name)
+  newcomer.send(Server.families.ask_to_join(code_of(parent)))
+  waiting = parent.send(Server.household.overview()).waiting
+  (newcomer, copy (waiting.first_where(it => it.name == name) else panic("not waiting")).id)
+}
+
+// Returns a new player in the parent's family.
+pub fn admitted(parent: TestClient, name: Str) -> TestClient {
+  (newcomer, id) = applicant(parent, name)
+  parent.send(Server.household.let_in(id))
+  newcomer
+}
+
+pub fn user_id(member: TestClient) -> Text {
+  relatives = member.send(Server.household.overview()).relatives
+  copy (relatives.first_where(it => it.is_me) else panic("not listed")).id
+}
+
+test "someone who asks to join sees only the family's name until a parent lets them in"
+    with scenarios {
+  play(() => {
+    mom = founder("Mom")
+    (kit, kit_id) = applicant(mom, "Kit")
+    expect kit.send(Server.families.me()).belonging == :waiting("Mom's family")
+    expect kit.send(Server.household.overview()) fails e and e.kind is :forbidden
+    expect kit.send(Server.household.let_in(kit_id)) fails e and e.kind is :forbidden
+    mom.send(Server.household.let_in(kit_id))
+    expect kit.send(Server.household.overview()).relatives.map(it => it.name) == ["Mom", "Kit"]
+  })
+}
+
+test "a player can't see the code or who is waiting, or manage anyone" with scenarios {
+  play(() => {
+    mom = founder("Mom")
+    (kit, (_, waiting_id)) = (admitted(mom, "Kit"), applicant(mom, "Stranger"))
+    seen = kit.send(Server.household.overview())
+    expect seen.code is none and seen.waiting.is_empty()
+    for call in [
+      Server.household.let_in(waiting_id),
+      Server.household.turn_away(waiting_id),
+      Server.household.set_role(user_id(kit), :parent),
+      Server.household.remove(user_id(mom)),
+      Server.household.change_code(),
+    ] {
+      expect kit.send(call) fails e and e.message.starts_with("Only a parent can")
+    }
+  })
+}
+
+test "a parent can't manage another family, or let in someone who has stopped asking"
+    with scenarios {
+  play(() => {
+    (mom, zed) = (founder("Mom"), founder("Zed"))
+    (kit, kit_id) = applicant(mom, "Kit")
+    expect zed.send(Server.household.let_in(kit_id)) fails e and e.kind is :not_found
+    expect zed.send(Server.household.remove(user_id(mom))) fails e and e.kind is :not_found
+    kit.send(Server.families.stop_asking())
+    expect mom.send(Server.household.let_in(kit_id)) fails e
+      and e.message == "They're no longer waiting to join."
+  })
+}
+
+test "a code stops working once it's changed, or everyone has left" with scenarios {
+  play(() => {
+    (mom, kit) = (founder("Mom"), joined("Kit"))
+    code = code_of(mom)
+    mom.send(each(Server.household.change_code(), Server.household.leave()))
+    expect kit.send(Server.families.ask_to_join(code)) fails e
+      and e.message == "No family has that code. Check it with a parent."
+  })
+}
+
+test "the last parent can't step down or leave the others behind" with scenarios {
+  play(() => {
+    mom = founder("Mom")
+    dad = admitted(mom, "Dad")
+    expect mom.send(Server.household.set_role(user_id(mom), :player)) fails e
+      and e.kind is :forbidden
+    expect mom.send(Server.household.leave()) fails e
+      and e.message.starts_with("Make someone else a parent first")
+    mom.send(Server.household.set_role(user_id(dad), :parent))
+    mom.send(Server.household.leave())
+    expect mom.send(Server.families.me()).belonging is :no_family
+  })
+}
+
+test "if two parents demote each other at once, one of them stays a parent" with scenarios {
+  play(() => {
+    simulate(only: [], () => {
+      mom = founder("Mom")
+      parents = [copy mom, admitted(mom, "Dad")]
+      ids = parents.map(user_id)
+      mom.send(Server.household.set_role(ids[1], :parent))
+      _ = tasks.map_index(
+        2,
+        i => parents[i].post_call(Server.household.set_role(ids[1 - i], :player)),
+      )
+      expect mom.send(Server.household.overview()).relatives.count(it => it.role is :parent) == 1
+    })
+  })
+}
