@@ -10,6 +10,7 @@
 }
 
 .me { display: flex; align-items: center; gap: 0.5rem; color: inherit; text-decoration: none }
+.attention { border-color: var(--primary); box-shadow: 0 0 0 1px var(--primary) }
 .slim { max-width: 28rem }
 
 .sign-in { width: 100%; max-width: 24rem; margin-inline: auto }

@@ -2,9 +2,11 @@
 import server/backend { After, Now, Tx, User }
 import ./access
 import ./account
-import ./family { Family, FamilyRole, Member }
+import ./family { Family, Member }
 import ./family_code
 import ./state { State }
+
+pub type FamilyRole = family.FamilyRole
 
 pub data Relative { key id: Text, name: Text, role: FamilyRole, is_me: Bool }
 pub data Waiting { key id: Text, name: Text, email: Text }

@@ -1,5 +1,6 @@
 import tasks
-import server/scenarios { TestClient }
+import test_tabs { css }
+import server/scenarios { TestClient, becomes_true, wait }
 import ./account { joined }
 import ./families { founder }
 import ./main { play }
@@ -109,5 +110,37 @@ test "if two parents demote each other at once, one of them stays a parent" with
       )
       expect mom.send(Server.household.overview()).relatives.count(it => it.role is :parent) == 1
     })
+  })
+}
+
+// ## Through the page
+
+test "a newcomer types the code, and is in as soon as a parent says so" with scenarios, test_tabs {
+  play(() => {
+    (mom, kit) = (founder("Mom").open_tab("/family"), joined("Kit").open_tab("/"))
+    kit.type("Family code", mom.texts(css(".family-code"))[0].lower_ascii())
+    kit.click("Ask to join")
+    expect kit.is_visible("You've asked to join Mom's family")
+    wait(5s)
+    expect mom.texts(css("#waiting small")) == ["Kit@example.com"]
+    mom.click("Let Kit in")
+    expect becomes_true(5s, () => kit.is_visible("Family"))
+
+    kit.click("Family")
+    expect kit.texts(css("#relatives small")) == ["Parent", "Player (you)"]
+    expect mom.is_visible("Remove Kit") and not kit.is_visible("Remove Mom")
+  })
+}
+
+test "a parent promotes someone, who then removes them" with scenarios, test_tabs {
+  play(() => {
+    mom = founder("Mom")
+    dad = admitted(mom, "Dad")
+    mom.open_tab("/family").click("Make Dad a parent")
+    tab = dad.open_tab("/family")
+    tab.click("Remove Mom")
+    tab.click("Remove")
+    expect tab.texts(css("#relatives small")) == ["Parent (you)"]
+    expect mom.open_tab("/family").is_visible("You aren't in a family.")
   })
 }

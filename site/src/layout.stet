@@ -1,6 +1,7 @@
 // What the screens share.
 import avatar { Avatar }
 import icons { Icon }
+import router
 import widgets/dialog
 import widgets/toasts
 import ../../src/families
@@ -33,6 +34,12 @@ pub view Shell(children: view()) in Layout {
   <div class="shell">
     <header>
       <a class="brand" href="/"><Icon name={icons.pickaxe}/>"Match That"</a>
+      if @me.belonging is :member(_) {
+        <nav>
+          <NavLink href="/" section=""><Icon name={icons.target}/>"Game"</NavLink>
+          <NavLink href="/family" section="family"><Icon name={icons.users}/>"Family"</NavLink>
+        </nav>
+      }
       <div class="row">
         <a class="me" href="/account" aria-label="Your account">
           <Avatar name={@me.name}/>
@@ -43,6 +50,11 @@ pub view Shell(children: view()) in Layout {
     </header>
     <main class="flow">children()</main>
   </div>
+}
+
+// `section` is the first part of the path of each screen that this link stands for.
+view NavLink(section: Str, children: view(), ...a) {
+  <a aria-current={if (router.segments().first() else "") == section { "page" }} ...>children()</a>
 }
 
 // An input and its label. If what's typed is refused, Stet puts the reason after the label, inside
