@@ -73,7 +73,12 @@ view WaitingRow(person: Waiting) {
 view RelativeRow(person: Relative, may_manage: Bool) {
   fn remove() {
     detail = "They'll be out of any game that's going, and won't see the family's days or feats."
-    if await dialog.confirm("Remove {person.name}?", detail, accept: "Remove", is_destructive: true) {
+    if await dialog.confirm(
+      "Remove {person.name}?",
+      detail,
+      accept: "Remove",
+      is_destructive: true,
+    ) {
       await Server.household.remove(person.id)
     }
   }
@@ -106,14 +111,18 @@ view RelativeRow(person: Relative, may_manage: Bool) {
 view Invitation(code: Str) {
   <div class="card stack">
     <h2>"Bring someone in"</h2>
-    <p class="muted">"They create an account on this site, and enter this code. Then you let them in."</p>
+    <p class="muted">
+      "They create an account on this site, and enter this code. Then you let them in."
+    </p>
     <p class="family-code">{code}</p>
     <div class="row">
       <button on.click={if await Clipboard.write(code) { toasts.show("The code was copied.") }}>
         <Icon name={icons.clipboard}/>
         "Copy"
       </button>
-      <button class="ghost" on.click={await Server.household.change_code()}>"Change the code"</button>
+      <button class="ghost" on.click={await Server.household.change_code()}>
+        "Change the code"
+      </button>
     </div>
   </div>
 }

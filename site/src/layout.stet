@@ -54,7 +54,9 @@ pub view Shell(children: view()) in Layout {
 
 // `section` is the first part of the path of each screen that this link stands for.
 view NavLink(section: Str, children: view(), ...a) {
-  <a aria-current={if (router.segments().first() else "") == section { "page" }} ...>children()</a>
+  <a aria-current={if (router.segments().first() else "") == section { "page" }} ...>
+    children()
+  </a>
 }
 
 // An input and its label. If what's typed is refused, Stet puts the reason after the label, inside

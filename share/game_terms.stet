@@ -1,0 +1,14 @@
+// The numbers and words that the server and the page both need.
+
+pub const free_days_to_answer = 3
+pub const strikes_to_go_out = 5
+
+// How far ahead a day can be marked. With no limit, a deadline could be put off for good.
+pub const max_days_ahead = 366
+
+// Why someone isn't free on a day.
+pub table Reason | label: Str {
+  work           | "Work"
+  exam           | "Exam"
+  other          | "Other"
+}

@@ -1,0 +1,90 @@
+// One person's marked days, and the deadlines that follow from them.
+import ../share/game_terms { Reason, free_days_to_answer }
+
+// A day at home, counted from January 1, 1970.
+pub type Day = Int
+
+pub data Calendar { marks: Map<Day, Reason> = Map() }
+
+// The last day to answer a feat that was set on `set_on`. Counting starts the day after.
+pub fn Calendar.deadline(self, set_on: Day) -> Day {
+  claim free_days(self, set_on, result) == 3 and not @marks.has(result)
+
+  var day = set_on, counted = 0
+  while counted < free_days_to_answer {
+    invariant day >= set_on and counted == free_days(self, set_on, day) and counted <= 3
+    invariant counted < 3 or not @marks.has(day)
+
+    day += 1
+    if not @marks.has(day) { counted += 1 }
+  }
+
+  day
+}
+
+// Marks each of `days`, or clears them if `reason` is none.
+pub fn Calendar.mark(edit self, days: [Day], reason: Reason?) {
+  claim every day: Day {
+    @marks.get(day) == if days.has(day) { reason } else { (old @marks).get(day) }
+  }
+
+  for day in days {
+    if reason is some(why) { @marks[day] = why } else { _ = @marks.swap_remove(day) }
+  }
+}
+
+pub fn Calendar.has_same_past(self, other: Calendar, today: Day) -> Bool {
+  claim result == every day: Day { day >= today or @marks.get(day) == other.marks.get(day) }
+
+  @marks.all((day, reason) => day >= today or other.marks.get(day) == reason)
+    and other.marks.all((day, reason) => day >= today or @marks.get(day) == reason)
+}
+
+// ## Proofs
+
+// How many unmarked days there are after `after`, up to and including `through`.
+spec fn free_days(days: Calendar, after: Day, through: Day) -> Int {
+  claim result >= 0
+  decreases max(0, through - after)
+
+  if through <= after { return 0 }
+  free_days(days, after, through - 1) + if days.marks.has(through) { 0 } else { 1 }
+}
+
+// Nobody is late until three whole free days have gone by, and then they are.
+pub proof fn late_after_three_free_days(days: Calendar, set_on: Day, today: Day) {
+  claim (days.deadline(set_on) < today) == (free_days(days, set_on, today - 1) >= 3)
+
+  deadline = days.deadline(set_on)
+  if deadline < today {
+    count_never_falls(days, set_on, deadline, today - 1)
+  } else {
+    count_never_falls(days, set_on, today - 1, deadline - 1)
+  }
+}
+
+// Changing today or later days never makes someone late on the spot, and never undoes being late.
+pub proof fn lateness_is_settled(before: Calendar, after: Calendar, set_on: Day, today: Day) {
+  require before.has_same_past(after, today)
+  claim (before.deadline(set_on) < today) == (after.deadline(set_on) < today)
+
+  late_after_three_free_days(before, set_on, today)
+  late_after_three_free_days(after, set_on, today)
+  same_past_counts_alike(before, after, set_on, today - 1)
+}
+
+proof fn count_never_falls(days: Calendar, after: Day, earlier: Day, later: Day) {
+  require earlier <= later
+  claim free_days(days, after, earlier) <= free_days(days, after, later)
+  decreases later - earlier
+
+  if earlier < later { count_never_falls(days, after, earlier, later - 1) }
+}
+
+proof fn same_past_counts_alike(one: Calendar, other: Calendar, after: Day, through: Day) {
+  require every day: Day { day > through or one.marks.has(day) == other.marks.has(day) }
+  claim free_days(one, after, through) == free_days(other, after, through)
+  decreases max(0, through - after)
+
+  if through > after { same_past_counts_alike(one, other, after, through - 1) }
+}
