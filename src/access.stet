@@ -1,9 +1,9 @@
 // Who may see and do what. Queries and mutations get their rows from these functions, and don't
 // test the user themselves.
 import calls
-import time
 import server/backend { User }
 import server/private_rows { Private, Reader }
+import ./calendar { Calendar, Day }
 import ./family { Applicant, Family, FamilyRole, Member }
 import ./state { State }
 
@@ -12,7 +12,7 @@ pub check Viewer {
   pub readonly id: Text,
   pub readonly family_id: Text,
   pub readonly family: Family,
-  pub readonly today: time.Date,
+  pub readonly today: Day,
   role: FamilyRole,
   reader: Reader,
 }
@@ -104,4 +104,12 @@ pub fn name_of_family_asked(db: State, user: User) -> Text? {
 pub fn family_with_code(db: State, code: Str) -> Text? {
   (id, _) = try db.families.find(it => it.code, code)
   if db.memberships.count_by(it => it.parent_of, id) > 0 { id } else { none }
+}
+
+// ## Days
+
+// Everyone in a family sees each other's days.
+pub fn calendar_of(db: State, viewer: Viewer, person_id: Str) -> Calendar {
+  stored = db.calendars.get((viewer.family_id, person_id)) else return Calendar {}
+  viewer.open(stored)
 }

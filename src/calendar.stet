@@ -1,8 +1,11 @@
 // One person's marked days, and the deadlines that follow from them.
+import time
 import ../share/game_terms { Reason, free_days_to_answer }
 
 // A day at home, counted from January 1, 1970.
 pub type Day = Int
+
+pub fn date_of(day: Day) -> time.Date { time.Date.from_day_number(day) }
 
 pub data Calendar { marks: Map<Day, Reason> = Map() }
 

@@ -1,6 +1,6 @@
 // A family and its members, as they're saved.
-import time
 import tzdata
+import ./calendar { Day }
 
 // A form shows the message that follows each `where`.
 pub type FamilyName = Text
@@ -17,7 +17,7 @@ pub data Member { family_id: Text, role: FamilyRole }
 // Someone who has asked to join. A parent goes by their address, since anyone can take any name.
 pub data Applicant { email: Text }
 
-pub fn Family.today(self, now: Moment) -> time.Date {
+pub fn Family.today(self, now: Moment) -> Day {
   home = tzdata.load(@zone) else panic("the zone was looked up when the family was started")
-  home.to_local(now).date
+  home.to_local(now).date.day_number()
 }

@@ -17,8 +17,9 @@ import ./people
 import ./routes
 import ./state { database }
 
-// Only a member of a family can look inside its private rows. This doesn't cover a copy of one.
-claim never uses private_rows.read_as except [access.find_viewer]
+// Only a family's members, and the rules that judge each change, can look inside its private rows.
+// This doesn't cover a copy of one.
+claim never uses private_rows.read_as except [access.find_viewer, state.State.rules]
 
 fn main() {
   system.private_file_modes()  // so that this machine's other users can't read what it saves

@@ -4,8 +4,10 @@ import server/members
 import server/private_rows { Private }
 import server/saved_state
 import server/store
+import ./calendar { Calendar }
 import ./family { Applicant, Family, Member }
 import ./roles { Role }
+import ./rules/day_rules
 import ./rules/family_rules
 
 pub type UserName = Text
@@ -22,6 +24,9 @@ pub type State {
   pub memberships: store.Table<Text, Member, store.InMemory, MemberIndexes> = store.Table(),
   pub applicants: store.Table<Text, Private<Applicant>, store.InMemory, ApplicantIndexes> =
     store.Table(),
+
+  // By family and user. One stays when its person leaves, since past strikes depend on it.
+  pub calendars: store.Table<(Text, Text), Private<Calendar>> = store.Table(),
 }
 
 pub State is store.Tables
@@ -73,7 +78,7 @@ pub State is saved_state.Stored {
   // nothing is saved. Each `proved require` has the prover show that no change can break that rule.
   fn rules(before: State, after: State, edit tx: saved_state.Tx) {
     // A new table won't compile until it's listed here, as a reminder to give it a rule.
-    State { names, families: _, memberships: _, applicants: _ } = after
+    State { names, families: _, memberships: _, applicants: _, calendars: _ } = after
 
     only_own_name = names.all_changes(before.names, (member_id, _, _) => member_id == tx.user_id)
     tx.guard_rule(
@@ -96,5 +101,17 @@ pub State is saved_state.Stored {
       family_rules.a_parent_remains(before, after),
       message: "Make someone else a parent first, so that the family isn't left without one.",
     )
+
+    kept_own_days = tx.keeps_rule(
+      "nobody changes someone else's days",
+      day_rules.only_own_days(before, after, tx.user_id),
+    )
+    proved require kept_own_days
+
+    kept_past = tx.keeps_rule(
+      "a day that has passed never changes",
+      day_rules.past_days_stay(before, after, tx.now),
+    )
+    proved require kept_past
   }
 }
