@@ -9,6 +9,16 @@
   --font-heading: ui-rounded, "SF Pro Rounded", Nunito, var(--font-sans);
 }
 
+/* Wherever a day is drawn, it takes its colors from why it's marked. */
+.marked-no { --day-fill: var(--muted); --day-ink: var(--foreground) }
+.marked-work { --day-fill: light-dark(#fcd34d, #854d0e); --day-ink: light-dark(#422006, #fef3c7) }
+.marked-exam { --day-fill: light-dark(#c4b5fd, #5b21b6); --day-ink: light-dark(#2e1065, #ede9fe) }
+.marked-other { --day-fill: light-dark(#a5d8f3, #075985); --day-ink: light-dark(#082f49, #e0f2fe) }
+
+.with-aside { display: grid; grid-template-columns: minmax(0, 1fr); align-items: start; gap: 1rem }
+@media (width >= 58rem) { .with-aside { grid-template-columns: minmax(0, 1fr) 23rem } }
+
+.pair { display: grid; grid-template-columns: repeat(2, minmax(0, 1fr)); gap: 0.75rem }
 .me { display: flex; align-items: center; gap: 0.5rem; color: inherit; text-decoration: none }
 .attention { border-color: var(--primary); box-shadow: 0 0 0 1px var(--primary) }
 .slim { max-width: 28rem }

@@ -1,5 +1,6 @@
 // A scene starts on Monday, March 1, 2027, just after 09:00 UTC.
 import tasks
+import test_tabs { BrowserTab, css }
 import server/scenarios { TestClient, wait }
 import ./families { founder }
 import ./household { admitted }
@@ -79,5 +80,83 @@ test "days that are marked at once, from several devices, are all kept" with sce
 
       expect marked_dates(dad) == [2, 3, 4].map(march) and marked_dates(kit) == [march(5)]
     })
+  })
+}
+
+// ## Through the page
+
+fn days_drawn_as(tab: BrowserTab, reason: Str) -> List<Text> {
+  tab.texts(css(".day.marked-{reason}"))
+}
+
+test "a tap marks a day, another clears it, and a past day is locked" with scenarios, test_tabs {
+  play(() => {
+    kit = founder("Kit")
+    wait(24h)
+    tab = kit.open_tab("/days")
+    tab.click("Mar 4: Free")
+    tab.click("Mar 5: Free")
+    tab.click("Exam")
+    tab.click("Mar 2: Free")
+    tab.click("Mar 5: Work")
+    tab.click("Mar 2: Exam")
+    tab.reload()
+    expect days_drawn_as(tab, "work") == ["4"] and days_drawn_as(tab, "exam") == ["5"]
+    expect tab.is_disabled("Mar 1: Free") and not tab.is_disabled("Mar 2: Free")
+  })
+}
+
+test "a miner enters a roster, and the family sees it" with scenarios, test_tabs {
+  play(() => {
+    dad = founder("Dad")
+    tab = dad.open_tab("/days")
+    tab.type("First day", "2027-03-27")
+    tab.type("Last day", "2027-03-29")
+    tab.click("Repeat as a roster")
+    tab.type("Swings in all", "2")
+    tab.click("Save these days")
+    expect tab.is_visible("Marked 6 days.") and days_drawn_as(tab, "work") == ["27", "28", "29"]
+    tab.click("Next month")
+    expect tab.texts(css("#month")) == ["April 2027"]
+      and days_drawn_as(tab, "work") == ["6", "7", "8"]
+    expect tab.count(css(".month > span")) == 7 + 3  // April begins on a Thursday.
+
+    kit = admitted(dad, "Kit").open_tab("/days")
+    expect days_drawn_as(kit, "work").is_empty() and kit.count(css(".cell.marked-work")) == 2
+    for day in ["Dad, Fri, Mar 26: Free", "Dad, Sat, Mar 27: Work", "Kit, Sat, Mar 27: Free"] {
+      expect kit.count(css(".cell[title='{day}']")) == 1
+    }
+  })
+}
+
+test "a stretch is marked and cleared without a roster" with scenarios, test_tabs {
+  play(() => {
+    tab = founder("Kit").open_tab("/days")
+    for (last, reason) in [("2027-03-10", "exam"), ("2027-03-08", "")] {
+      tab.type("First day", "2027-03-08")
+      tab.type("Last day", last)
+      tab.type("Mark as", reason)
+      tab.click("Save these days")
+    }
+
+    expect tab.is_visible("Cleared 1 day.") and days_drawn_as(tab, "exam") == ["9", "10"]
+  })
+}
+
+test "a tap that arrives after midnight is refused, and the day goes back"
+    with scenarios, test_tabs {
+  play(() => {
+    dad = founder("Dad")
+    wait(14h + 59m)
+    tab = dad.open_tab("/days")
+    wait(50s)
+    tab.set_network(:offline)
+    tab.click("Mar 1: Free")
+    expect days_drawn_as(tab, "work") == ["1"]
+    wait(15s)
+    tab.set_network(:ok)
+    wait(20s)
+    expect days_drawn_as(tab, "work").is_empty()
+    expect tab.has_text(css("body"), "A day that has passed can't be changed.")
   })
 }

@@ -1,5 +1,3 @@
-.columns { align-items: start }
-
 .family-code {
   padding: 0.75rem;
   border: 2px dashed var(--border);

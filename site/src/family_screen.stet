@@ -18,8 +18,8 @@ view FamilyScreen() at "/family" in Shell {
     </hgroup>
     <button class="ghost" on.click={await leave()}>"Leave the family"</button>
   </header>
-  <div class="columns">
-    <div class="wide stack">
+  <div class="with-aside">
+    <div class="stack">
       if not @home.waiting.is_empty() {
         <div class="card stack attention">
           <h2>"Waiting to be let in"</h2>

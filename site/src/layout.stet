@@ -37,6 +37,7 @@ pub view Shell(children: view()) in Layout {
       if @me.belonging is :member(_) {
         <nav>
           <NavLink href="/" section=""><Icon name={icons.target}/>"Game"</NavLink>
+          <NavLink href="/days" section="days"><Icon name={icons.calendar_days}/>"Days"</NavLink>
           <NavLink href="/family" section="family"><Icon name={icons.users}/>"Family"</NavLink>
         </nav>
       }

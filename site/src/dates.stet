@@ -1,0 +1,18 @@
+// How days are written and drawn.
+import icons { Icon }
+import locale
+import time { Date }
+import ../../share/game_terms { Reason }
+
+// As in "Thu, Mar 4".
+pub fn short(date: Date) -> Text {
+  "{locale.date(date, :short_weekday)}, {locale.date(date, :month_and_day)}"
+}
+
+pub view ReasonIcon(reason: Reason) {
+  match reason {
+    :work => <Icon name={icons.hard_hat}/>
+    :exam => <Icon name={icons.graduation_cap}/>
+    :other => <Icon name={icons.moon}/>
+  }
+}
