@@ -1,0 +1,45 @@
+// A game, its feats and their answers, as they're saved. These only record what people did and
+// when. scoresheet.stet works out the strikes, so a deadline needs nothing to run for it to pass.
+import ./calendar { Day }
+
+pub type Title = Text
+  where not it.is_blank() and it.char_count() <= 80, "Say what you did, in up to 80 characters."
+
+pub type Note = Text where it.char_count() <= 300, "Keep this to 300 characters."
+
+// `left_on` is the day that its player left the family.
+pub data Seat { player_id: Text, left_on: Day? = none }
+
+// The turn goes round `seats` in order. It's with the first player who is still in, counting from
+// `next_seat`. Once a game is closed, by a parent's ending it or starting the next, it never
+// changes.
+pub data Game {
+  seats: List<Seat>,
+  started_on: Day,
+  next_seat: Size = 0,
+  turns_taken: Int = 0,
+  closed_on: Day? = none,
+}
+
+// `challenged` has the players who have to answer, who are the others that were in when it was set.
+pub data Feat {
+  setter_id: Text,
+  title: Title,
+  details: Note,
+  set_on: Day,
+  challenged: List<Text>,
+  called_off_by: Text? = none,
+} where not challenged.has(setter_id)
+
+pub data Doubt { raised_by: Text, reason: Note }
+
+// The last word on a claim. It's a parent's, or else the player's own when they own up to a miss.
+pub data Ruling { made_by: Text, made_on: Day, stands: Bool }
+
+pub data Answer {
+  did_match: Bool,
+  note: Note,
+  reported_on: Day,
+  doubt: Doubt? = none,
+  ruling: Ruling? = none,
+}

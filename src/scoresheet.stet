@@ -1,0 +1,119 @@
+// How a game stands on a given day: each player's strikes, whose turn it is, and who has won.
+import ../share/game_terms { strikes_to_go_out }
+import ./calendar { Calendar, Day }
+import ./game { Answer, Feat, Game }
+
+// `as_of` is today, or else the day that the game was closed or the player left, if that's earlier.
+// No deadline passes for them after it.
+pub data Player { id: Text, calendar: Calendar, as_of: Day, has_left: Bool = false }
+
+// A feat, and its answers by player.
+pub data Round { number: Int, feat: Feat, answers: Map<Text, Answer> = Map() }
+
+// `players` is in the order of the game's seats, and `rounds` in the order that they were set.
+pub data Scoresheet { number: Int, game: Game, players: List<Player>, rounds: List<Round> }
+
+// What one feat has come to for one player. `struck` has the day that the strike was given.
+pub type Outcome = not_asked | open(deadline: Day) | matched | in_doubt | struck(on: Day)
+
+pub fn Round.outcome(self, player: Player) -> Outcome {
+  // A feat never gives its setter a strike, and nor does one that was called off.
+  claim if player.id == @feat.setter_id or @feat.called_off_by is not none { result is :not_asked }
+
+  // Someone who hasn't answered gets a strike just when their deadline has passed.
+  claim if result is not :not_asked and not @answers.has(player.id) {
+    (result is :struck(_)) == (player.calendar.deadline(@feat.set_on) < player.as_of)
+  }
+
+  // Someone who has answered gets one just when they missed, or the claim was ruled a miss.
+  claim if result is not :not_asked and @answers.get(player.id) is some(given) {
+    (result is :struck(_)) == (not given.did_match or given.ruling?.stands == false)
+  }
+
+  claim if @feat.challenged.has(player.id) and @feat.called_off_by is none {
+    result is not :not_asked
+  }
+
+  if @feat.called_off_by is not none or not @feat.challenged.has(player.id) { return :not_asked }
+  if @answers.get(player.id) is some(answer) { return outcome_of(answer) }
+
+  deadline = player.calendar.deadline(@feat.set_on)
+  if deadline < player.as_of { :struck(deadline + 1) } else { :open(deadline) }
+}
+
+fn outcome_of(answer: Answer) -> Outcome {
+  if not answer.did_match { return :struck(answer.reported_on) }
+  match answer.ruling {
+    some(ruling) => if ruling.stands { :matched } else { :struck(ruling.made_on) }
+    none => if answer.doubt is none { :matched } else { :in_doubt }
+  }
+}
+
+pub fn Scoresheet.strikes(self, player: Player) -> Int {
+  // No more than one for each feat that somebody else set.
+  claim result <= @rounds.count(round => round.feat.setter_id != player.id)
+  claim result == min(5, @rounds.count(round => round.outcome(player) is :struck(_)))
+
+  min(strikes_to_go_out, @rounds.count(round => round.outcome(player) is :struck(_)))
+}
+
+// The numbers of the feats that gave the player their strikes, earliest first. Any that come after
+// the player went out don't count.
+pub fn Scoresheet.costly_feats(self, player: Player) -> List<Int> {
+  var struck = @rounds.filter_map(round => {
+    if round.outcome(player) is :struck(day) { some((day, round.number)) } else { none }
+  })
+
+  struck.sort()
+  struck.truncate(strikes_to_go_out)
+  struck.map(((_, number)) => number)
+}
+
+pub fn Scoresheet.is_in(self, player: Player) -> Bool {
+  claim result == (not player.has_left and @strikes(player) < 5)
+
+  not player.has_left and @strikes(player) < strikes_to_go_out
+}
+
+pub fn Scoresheet.players_in(self) -> List<Player> { @players.filter(player => @is_in(player)) }
+
+// In a `last_stand`, the only player left still has a feat to answer or a claim in doubt. They
+// haven't won yet, or being away while the others went out would be a way to win.
+pub type Status =
+  | playing
+  | last_stand(player_id: Text)
+  | won(player_id: Text)
+  | all_out
+  | ended_early
+
+pub fn Scoresheet.status(self) -> Status {
+  unfinished: Status = match @players_in()[..] {
+    [] => return :all_out
+    [last] if not @has_loose_ends(last) => return :won(last.id)
+    [last] => :last_stand(last.id)
+    else => :playing
+  }
+
+  if @game.closed_on is none { unfinished } else { :ended_early }
+}
+
+fn Scoresheet.has_loose_ends(self, player: Player) -> Bool {
+  @rounds.any(round => round.outcome(player) is :open(_) | :in_doubt)
+}
+
+pub fn Scoresheet.is_over(self) -> Bool { @status() is :won(_) | :all_out | :ended_early }
+
+// The position of the player who sets the next feat.
+pub fn Scoresheet.seat_to_set(self) -> Size? {
+  claim if result is some(seat) { seat < @players.size and @is_in(@players[seat]) }
+
+  if @status() is not :playing { return none }
+  for step in 0..@players.size {
+    seat = (@game.next_seat + step) % @players.size
+    if @is_in(@players[seat]) { return seat }
+  }
+
+  none
+}
+
+pub fn Scoresheet.next_setter(self) -> Player? { @players[try @seat_to_set()] }
