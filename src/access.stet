@@ -2,9 +2,11 @@
 // test the user themselves.
 import calls
 import server/backend { User }
-import server/private_rows { Private, Reader }
+import server/private_rows { Reader }
 import ./calendar { Calendar, Day }
 import ./family { Applicant, Family, FamilyRole, Member }
+import ./saved_games
+import ./scoresheet { Scoresheet }
 import ./state { State }
 
 // A member of a family, at the time of their call. Only this module can make one.
@@ -46,10 +48,6 @@ pub fn Viewer.check_is_parent(self, deed: Str) {
   if not @is_parent() { fail calls.forbidden("Only a parent can {deed}.") }
 }
 
-fn Viewer.open<T: Copy + Owned>(self, stored: Private<T>) -> T {
-  stored.read(@reader) else panic("that row is another family's")
-}
-
 // ## People
 
 pub fn check_has_no_family(db: State, user: User) {
@@ -61,18 +59,20 @@ pub fn members(db: State, viewer: Viewer) -> Map<Text, Member> {
   db.memberships.all_with_key(it => it.family, viewer.family_id).to_map()
 }
 
+pub fn check_is_relative(db: State, viewer: Viewer, id: Str) {
+  if db.memberships.get(id)?.family_id != viewer.family_id {
+    fail calls.not_found("They aren't in your family.")
+  }
+}
+
 // Nobody manages themselves, so a parent can't demote or remove the last parent.
-pub fn member_to_manage(db: State, viewer: Viewer, id: Str) -> Member {
+pub fn check_may_manage(db: State, viewer: Viewer, id: Str) {
   viewer.check_is_parent("change who is in the family")
   if id == viewer.id {
     fail calls.forbidden("Another parent has to do that for you.")
   }
 
-  if db.memberships.get(id) is some(member) and member.family_id == viewer.family_id {
-    return member
-  }
-
-  fail calls.not_found("They aren't in your family.")
+  check_is_relative(db, viewer, id)
 }
 
 // The people who are waiting to be let in, by id. Only a parent sees them.
@@ -80,7 +80,7 @@ pub fn applicants(db: State, viewer: Viewer) -> Map<Text, Applicant> {
   var waiting = Map<Text, Applicant>()
   if not viewer.is_parent() { return waiting }
   for row in db.applicants.all_with_key(it => it.family, viewer.family_id) {
-    waiting[row.key()] = viewer.open(row.value())
+    waiting[row.key()] = saved_games.opened(row.value(), viewer.reader)
   }
 
   waiting
@@ -106,10 +106,25 @@ pub fn family_with_code(db: State, code: Str) -> Text? {
   if db.memberships.count_by(it => it.parent_of, id) > 0 { id } else { none }
 }
 
-// ## Days
+// ## Days and games
+// Everyone in a family sees all of these.
 
-// Everyone in a family sees each other's days.
 pub fn calendar_of(db: State, viewer: Viewer, person_id: Str) -> Calendar {
-  stored = db.calendars.get((viewer.family_id, person_id)) else return Calendar {}
-  viewer.open(stored)
+  saved_games.calendar_of(db, viewer.reader, person_id)
+}
+
+pub fn latest_game(db: State, viewer: Viewer) -> Scoresheet? {
+  saved_games.load(db, viewer.reader, db.games.count_under(viewer.family_id), viewer.today)
+}
+
+pub fn numbered_game(db: State, viewer: Viewer, number: Int) -> Scoresheet {
+  saved_games.load(db, viewer.reader, number, viewer.today)
+    else fail calls.not_found("There's no such game.")
+}
+
+// A game to change. A page names it, so that one that's behind can't act on a newer game.
+pub fn open_game(db: State, viewer: Viewer, number: Int) -> Scoresheet {
+  sheet = numbered_game(db, viewer, number)
+  if sheet.game.closed_on is not none { fail calls.invalid("That game is over.") }
+  sheet
 }

@@ -25,6 +25,12 @@ pub fn Calendar.deadline(self, set_on: Day) -> Day {
   day
 }
 
+pub fn Calendar.first_free_day(self, earliest: Day) -> Day {
+  var day = earliest
+  while @marks.has(day) { day += 1 }
+  day
+}
+
 // Marks each of `days`, or clears them if `reason` is none.
 pub fn Calendar.mark(edit self, days: [Day], reason: Reason?) {
   claim every day: Day {

@@ -4,6 +4,7 @@ import ./access
 import ./account
 import ./family { Family, Member }
 import ./family_code
+import ./games
 import ./state { State }
 
 pub type FamilyRole = family.FamilyRole
@@ -54,18 +55,22 @@ export mutation turn_away(user: User, edit db: State, now: Now, id: Text) {
 }
 
 export mutation set_role(user: User, edit db: State, now: Now, id: Text, role: FamilyRole) {
-  member = access.member_to_manage(db, access.viewer_for(db, user, now), id)
-  db.memberships.put(id, Member { ..member, role })
+  viewer = access.viewer_for(db, user, now)
+  access.check_may_manage(db, viewer, id)
+  db.memberships.put(id, Member { family_id: viewer.family_id, role })
 }
 
 export mutation remove(user: User, edit db: State, now: Now, id: Text) {
-  _ = access.member_to_manage(db, access.viewer_for(db, user, now), id)
+  viewer = access.viewer_for(db, user, now)
+  access.check_may_manage(db, viewer, id)
+  games.drop_player(edit db, viewer, id)
   db.memberships.remove(id)
 }
 
 // `State.rules` refuses the last parent, unless they're the last to go.
 export mutation leave(user: User, edit db: State, now: Now) {
-  db.memberships.remove(access.viewer_for(db, user, now).id)
+  games.drop_player(edit db, access.viewer_for(db, user, now), user.id)
+  db.memberships.remove(user.id)
 }
 
 export mutation change_code(_user: User) -> After<NewCode, ()> {

@@ -3,8 +3,10 @@ import server/backend
 import server/http
 import ./account
 import ./account_mail
+import ./board
 import ./days
 import ./families
+import ./games
 import ./household
 import ./people
 import ./reset
@@ -20,8 +22,10 @@ pub fn config() -> http.Config {
 // A file's add_routes serves its queries and mutations.
 pub fn add(edit router: backend.Router) {
   account.add_routes(edit router)
+  board.add_routes(edit router)
   days.add_routes(edit router)
   families.add_routes(edit router)
+  games.add_routes(edit router)
   household.add_routes(edit router)
   people.add_routes(edit router)
   reset.add_routes(edit router)

@@ -13,6 +13,8 @@ pub data Round { number: Int, feat: Feat, answers: Map<Text, Answer> = Map() }
 // `players` is in the order of the game's seats, and `rounds` in the order that they were set.
 pub data Scoresheet { number: Int, game: Game, players: List<Player>, rounds: List<Round> }
 
+pub fn Scoresheet.player(self, id: Str) -> read Player? { @players.first_where(it => it.id == id) }
+
 // What one feat has come to for one player. `struck` has the day that the strike was given.
 pub type Outcome = not_asked | open(deadline: Day) | matched | in_doubt | struck(on: Day)
 

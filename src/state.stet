@@ -6,9 +6,11 @@ import server/saved_state
 import server/store
 import ./calendar { Calendar }
 import ./family { Applicant, Family, Member }
+import ./game { Answer, Feat, Game }
 import ./roles { Role }
 import ./rules/day_rules
 import ./rules/family_rules
+import ./rules/game_rules
 
 pub type UserName = Text
   where not it.is_blank() and it.char_count() <= 100, "Enter a name of up to 100 characters."
@@ -27,6 +29,12 @@ pub type State {
 
   // By family and user. One stays when its person leaves, since past strikes depend on it.
   pub calendars: store.Table<(Text, Text), Private<Calendar>> = store.Table(),
+
+  // A family's games are numbered from 1, and so are a game's feats. Each key adds to the one above
+  // it: the family and the game, then the feat, and then the player. So nobody has two answers.
+  pub games: store.Table<(Text, Int), Game> = store.Table(),
+  pub feats: store.Table<(Text, Int, Int), Private<Feat>> = store.Table(),
+  pub answers: store.Table<(Text, Int, Int, Text), Private<Answer>> = store.Table(),
 }
 
 pub State is store.Tables
@@ -78,7 +86,16 @@ pub State is saved_state.Stored {
   // nothing is saved. Each `proved require` has the prover show that no change can break that rule.
   fn rules(before: State, after: State, edit tx: saved_state.Tx) {
     // A new table won't compile until it's listed here, as a reminder to give it a rule.
-    State { names, families: _, memberships: _, applicants: _, calendars: _ } = after
+    State {
+      names,
+      families: _,
+      memberships: _,
+      applicants: _,
+      calendars: _,
+      games: _,
+      feats: _,
+      answers: _,
+    } = after
 
     only_own_name = names.all_changes(before.names, (member_id, _, _) => member_id == tx.user_id)
     tx.guard_rule(
@@ -113,5 +130,15 @@ pub State is saved_state.Stored {
       day_rules.past_days_stay(before, after, tx.now),
     )
     proved require kept_past
+
+    kept_starts = tx.keeps_rule(
+      "only a parent starts a game",
+      game_rules.parents_start_games(before, after, tx.user_id),
+    )
+    proved require kept_starts
+
+    kept_closed =
+      tx.keeps_rule("a closed game stays closed", game_rules.closed_games_stay(before, after))
+    proved require kept_closed
   }
 }

@@ -1,0 +1,76 @@
+// A game as the page shows it to one member of the family.
+import time { Date }
+import server/backend { Now, User }
+import ../share/game_terms { Reason }
+import ./access { Viewer }
+import ./account
+import ./calendar { date_of }
+import ./scoresheet { Player, Scoresheet }
+import ./state { State }
+
+pub type Headline = playing | last_stand(name: Text) | won(name: Text) | all_out | ended_early
+
+pub type Standing = playing | out | left
+
+// Why someone isn't free today, and when they next are.
+pub data Absence { reason: Reason, free_on: Date }
+
+pub data PlayerCard {
+  key id: Text,
+  name: Text,
+  is_me: Bool,
+  strikes: Int,
+  standing: Standing,
+  absence: Absence?,
+}
+
+pub data Board {
+  number: Int,
+  today: Date,
+  headline: Headline,
+  is_over: Bool,
+  players: List<PlayerCard>,
+}
+
+// This is none until the user has a family that has started a game.
+export query latest(user: User, db: State, now: Now) -> Board? {
+  viewer = try access.find_viewer(db, user, now)
+  board_of(db, viewer, try access.latest_game(db, viewer))
+}
+
+fn board_of(db: State, viewer: Viewer, sheet: Scoresheet) -> Board {
+  Board {
+    number: sheet.number,
+    today: date_of(viewer.today),
+    headline: headline_of(db, sheet),
+    is_over: sheet.is_over(),
+    players: sheet.players.map(player => player_card(db, viewer, sheet, player)),
+  }
+}
+
+fn headline_of(db: State, sheet: Scoresheet) -> Headline {
+  match sheet.status() {
+    :playing => :playing
+    :last_stand(id) => :last_stand(account.name_of(db, id))
+    :won(id) => :won(account.name_of(db, id))
+    :all_out => :all_out
+    :ended_early => :ended_early
+  }
+}
+
+fn player_card(db: State, viewer: Viewer, sheet: Scoresheet, player: Player) -> PlayerCard {
+  is_in = sheet.is_in(player)
+  PlayerCard {
+    id: player.id,
+    name: account.name_of(db, player.id),
+    is_me: player.id == viewer.id,
+    strikes: sheet.strikes(player),
+    standing: if is_in { :playing } else if player.has_left { :left } else { :out },
+    absence: if is_in and not sheet.is_over() { absence_of(player) } else { none },
+  }
+}
+
+fn absence_of(player: Player) -> Absence? {
+  reason = try player.calendar.marks.get(player.as_of)
+  Absence { reason, free_on: date_of(player.calendar.first_free_day(player.as_of)) }
+}

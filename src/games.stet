@@ -1,0 +1,70 @@
+// Starting and ending a family's games.
+import calls
+import server/backend { Now, User }
+import ./access { Viewer }
+import ./game { Game, Seat }
+import ./scoresheet { Scoresheet }
+import ./state { State }
+
+// Turns go in the order of `players`. Each game begins one seat further round than the last.
+export mutation start(user: User, edit db: State, now: Now, players: List<Text>) {
+  viewer = access.viewer_for(db, user, now)
+  viewer.check_is_parent("start a game")
+  if access.latest_game(db, viewer) is some(latest) {
+    if not latest.is_over() { fail calls.invalid("A game is already going.") }
+    close(edit db, viewer, latest)
+  }
+
+  for id in players { access.check_is_relative(db, viewer, id) }
+  seats = Set.of(players).map(id => Seat { player_id: id })
+  if seats.size < 2 {
+    fail calls.invalid("Choose at least two players.", field: "players")
+  }
+
+  earlier = db.games.count_under(viewer.family_id)
+  new_game = Game { seats, started_on: viewer.today, next_seat: earlier % seats.size }
+  db.games.insert((viewer.family_id, earlier + 1), new_game)
+}
+
+export mutation end(user: User, edit db: State, now: Now, game_number: Int) {
+  viewer = access.viewer_for(db, user, now)
+  viewer.check_is_parent("end a game")
+  close(edit db, viewer, access.open_game(db, viewer, game_number))
+}
+
+// Gives a latecomer the last seat. They only answer the feats that are set from now on.
+export mutation deal_in(user: User, edit db: State, now: Now, game_number: Int, id: Text) {
+  viewer = access.viewer_for(db, user, now)
+  viewer.check_is_parent("add a player")
+  sheet = access.open_game(db, viewer, game_number)
+  access.check_is_relative(db, viewer, id)
+  if sheet.status() is not :playing { fail calls.invalid("It's too late to join this game.") }
+  if sheet.player(id) is not none {
+    fail calls.invalid("They already have a place in this game.")
+  }
+
+  var bigger = copy sheet.game
+  bigger.seats.push(Seat { player_id: id })
+  db.games.put((viewer.family_id, game_number), bigger)
+}
+
+// Takes someone who is leaving the family out of its game.
+pub fn drop_player(edit db: State, viewer: Viewer, player_id: Str) {
+  sheet = access.latest_game(db, viewer) else return
+  if sheet.game.closed_on is not none { return }
+
+  // A winner keeps their win.
+  if sheet.status() == :won(player_id) { return close(edit db, viewer, sheet) }
+
+  var smaller = copy sheet.game
+  for edit seat in smaller.seats {
+    if seat.player_id == player_id and seat.left_on is none { seat.left_on = viewer.today }
+  }
+
+  db.games.put((viewer.family_id, sheet.number), smaller)
+}
+
+fn close(edit db: State, viewer: Viewer, sheet: Scoresheet) {
+  if sheet.game.closed_on is not none { return }
+  db.games.put((viewer.family_id, sheet.number), Game { ..sheet.game, closed_on: viewer.today })
+}
