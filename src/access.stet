@@ -6,7 +6,7 @@ import server/private_rows { Reader }
 import ./calendar { Calendar, Day }
 import ./family { Applicant, Family, FamilyRole, Member }
 import ./saved_games
-import ./scoresheet { Scoresheet }
+import ./scoresheet { Round, Scoresheet }
 import ./state { State }
 
 // A member of a family, at the time of their call. Only this module can make one.
@@ -127,4 +127,10 @@ pub fn open_game(db: State, viewer: Viewer, number: Int) -> Scoresheet {
   sheet = numbered_game(db, viewer, number)
   if sheet.game.closed_on is not none { fail calls.invalid("That game is over.") }
   sheet
+}
+
+pub fn round(db: State, viewer: Viewer, game_number: Int, number: Int) -> Round {
+  key = (viewer.family_id, game_number, number)
+  stored = db.feats.get(key) else fail calls.not_found("There's no such feat.")
+  saved_games.round_with(db, viewer.reader, key, stored)
 }

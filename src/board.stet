@@ -5,6 +5,8 @@ import ../share/game_terms { Reason }
 import ./access { Viewer }
 import ./account
 import ./calendar { date_of }
+import ./feats { Turn }
+import ./referee
 import ./scoresheet { Player, Scoresheet }
 import ./state { State }
 
@@ -24,12 +26,15 @@ pub data PlayerCard {
   absence: Absence?,
 }
 
+pub data TurnCard { turn: Turn, name: Text, is_mine: Bool, may_pass: Bool }
+
 pub data Board {
   number: Int,
   today: Date,
   headline: Headline,
   is_over: Bool,
   players: List<PlayerCard>,
+  turn: TurnCard?,
 }
 
 // This is none until the user has a family that has started a game.
@@ -45,6 +50,7 @@ fn board_of(db: State, viewer: Viewer, sheet: Scoresheet) -> Board {
     headline: headline_of(db, sheet),
     is_over: sheet.is_over(),
     players: sheet.players.map(player => player_card(db, viewer, sheet, player)),
+    turn: turn_card(db, viewer, sheet),
   }
 }
 
@@ -73,4 +79,14 @@ fn player_card(db: State, viewer: Viewer, sheet: Scoresheet, player: Player) -> 
 fn absence_of(player: Player) -> Absence? {
   reason = try player.calendar.marks.get(player.as_of)
   Absence { reason, free_on: date_of(player.calendar.first_free_day(player.as_of)) }
+}
+
+fn turn_card(db: State, viewer: Viewer, sheet: Scoresheet) -> TurnCard? {
+  turn = try feats.turn_in(sheet)
+  TurnCard {
+    turn,
+    name: account.name_of(db, turn.player_id),
+    is_mine: referee.set_refusal(viewer, sheet) is none,
+    may_pass: referee.pass_refusal(viewer, sheet) is none,
+  }
 }

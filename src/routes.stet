@@ -6,6 +6,7 @@ import ./account_mail
 import ./board
 import ./days
 import ./families
+import ./feats
 import ./games
 import ./household
 import ./people
@@ -25,6 +26,7 @@ pub fn add(edit router: backend.Router) {
   board.add_routes(edit router)
   days.add_routes(edit router)
   families.add_routes(edit router)
+  feats.add_routes(edit router)
   games.add_routes(edit router)
   household.add_routes(edit router)
   people.add_routes(edit router)

@@ -140,5 +140,23 @@ pub State is saved_state.Stored {
     kept_closed =
       tx.keeps_rule("a closed game stays closed", game_rules.closed_games_stay(before, after))
     proved require kept_closed
+
+    kept_turns = tx.keeps_rule(
+      "only the player whose turn it is sets a feat",
+      game_rules.feats_are_set_in_turn(before, after, tx.user_id, tx.now),
+    )
+    proved require kept_turns
+
+    kept_dates = tx.keeps_rule(
+      "a feat dates from the day that it's set",
+      game_rules.feats_date_from_today(before, after, tx.now),
+    )
+    proved require kept_dates
+
+    kept_feats = tx.keeps_rule(
+      "a feat is only called off, by its setter or a parent",
+      game_rules.feats_stay(before, after, tx.user_id),
+    )
+    proved require kept_feats
   }
 }

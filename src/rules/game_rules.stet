@@ -1,5 +1,7 @@
 // The rules about games and their feats. `State.rules` applies them to every change.
+import ../game { Feat }
 import ../state { State }
+import ./unsealing { scoresheet_of, unsealed }
 
 pub fn parents_start_games(before: State, after: State, user_id: Str) -> Bool {
   after.games.all_changes(before.games, (key, old_game, _) => {
@@ -9,4 +11,32 @@ pub fn parents_start_games(before: State, after: State, user_id: Str) -> Bool {
 
 pub fn closed_games_stay(before: State, after: State) -> Bool {
   after.games.all_old_rows(before.games, saved => saved.closed_on is none)
+}
+
+pub fn feats_are_set_in_turn(before: State, after: State, user_id: Str, now: Moment) -> Bool {
+  after.feats.all_changes(before.feats, ((family_id, number, _), old_row, new_row) => {
+    old_row is not none
+      or (new_row is some(stored)
+        and unsealed(stored).setter_id == user_id
+        and scoresheet_of(before, family_id, number, now)?.next_setter()?.id == user_id)
+  })
+}
+
+// An earlier date would take free days from everyone.
+pub fn feats_date_from_today(before: State, after: State, now: Moment) -> Bool {
+  after.feats.all_changes(before.feats, (key, old_row, new_row) => {
+    old_row is not none
+      or (new_row is some(stored)
+        and before.families.get(key.0)?.today(now) == unsealed(stored).set_on)
+  })
+}
+
+// All that can happen to a feat is that it's called off.
+pub fn feats_stay(before: State, after: State, user_id: Str) -> Bool {
+  after.feats.all_changes(before.feats, (key, old_row, new_row) => {
+    was = unsealed(old_row else return true)
+    new_row is some(stored)
+      and unsealed(stored) == Feat { ..was, called_off_by: user_id }
+      and (was.setter_id == user_id or before.is_parent(user_id, key.0))
+  })
 }

@@ -1,3 +1,4 @@
+import server/private_rows { Private }
 import ../game { Game, Seat }
 import ../state { broken_rule, sample_state }
 
@@ -25,4 +26,38 @@ test "a closed game stays closed" {
   close_game(edit before)
   expect broken_rule(before, "mom", db => db.games.put(("us", 1), new_game()))
     == "a closed game stays closed"
+}
+
+pub fn feat_by(setter_id: Str, set_on: Int = 0) -> Feat {
+  everyone: List<Text> = ["mom", "dad", "kit"]
+  challenged = everyone.filter(id => id != setter_id)
+  Feat { setter_id, title: "Juggle", details: "", set_on, challenged }
+}
+
+pub fn put_feat(edit db: State, feat: Feat) { db.feats.put(("us", 1, 1), Private("us", feat)) }
+
+test "only the player whose turn it is sets a feat" {
+  rule = "only the player whose turn it is sets a feat"
+  expect broken_rule(with_game(), "mom", db => put_feat(edit db, feat_by("mom"))) is none
+  expect broken_rule(with_game(), "kit", db => put_feat(edit db, feat_by("kit"))) == rule
+  expect broken_rule(with_game(), "kit", db => put_feat(edit db, feat_by("mom"))) == rule
+  expect broken_rule(with_game(), "mom", db => put_feat(edit db, feat_by("kit"))) == rule
+}
+
+test "a feat dates from the day that it's set" {
+  expect broken_rule(with_game(), "mom", db => put_feat(edit db, feat_by("mom", each(-1, 1))))
+    == "a feat dates from the day that it's set"
+}
+
+test "a feat is only called off, by its setter or a parent" {
+  rule = "a feat is only called off, by its setter or a parent"
+  var before = with_game()
+  feat = feat_by("mom")
+  put_feat(edit before, feat)
+  expect broken_rule(before, "dad", db => put_feat(edit db, Feat { ..feat, called_off_by: "dad" }))
+    is none
+  expect broken_rule(before, "kit", db => put_feat(edit db, Feat { ..feat, called_off_by: "kit" }))
+    == rule
+  expect broken_rule(before, "mom", db => put_feat(edit db, Feat { ..feat, title: "Fly" })) == rule
+  expect broken_rule(before, "mom", db => db.feats.remove(("us", 1, 1))) == rule
 }

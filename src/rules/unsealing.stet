@@ -1,6 +1,14 @@
-// The rules judge every family's rows. The claim in main.stet keeps other code from calling this.
+// The rules judge every family's rows. The claim in main.stet keeps other code from calling these.
 import server/private_rows { Private }
+import ../saved_games
+import ../scoresheet { Scoresheet }
+import ../state { State }
 
 pub fn unsealed<T: Copy + Owned>(stored: Private<T>) -> T {
   stored.read(private_rows.read_as(stored.owner)) else panic("its owner can read it")
+}
+
+pub fn scoresheet_of(db: State, family_id: Str, number: Int, now: Moment) -> Scoresheet? {
+  home = try db.families.get(family_id)
+  saved_games.load(db, private_rows.read_as(family_id), number, home.today(now))
 }

@@ -1,0 +1,71 @@
+// Taking a turn: setting a feat, passing, or calling one off.
+import calls { Seen }
+import server/backend { Now, User }
+import server/private_rows { Private }
+import ./access { Viewer }
+import ./game { Feat, Game, Note, Title }
+import ./referee
+import ./scoresheet { Scoresheet }
+import ./state { State }
+
+pub data FeatId { game: Int, number: Int }
+
+// `number` tells this turn from the same player's next one.
+pub data Turn { game: Int, number: Int, player_id: Text }
+
+pub fn turn_in(sheet: Scoresheet) -> Turn? {
+  Turn {
+    game: sheet.number,
+    number: sheet.game.turns_taken,
+    player_id: try sheet.next_setter()?.id,
+  }
+}
+
+export mutation set(user: User, edit db: State, now: Now, game: Int, title: Title, details: Note) {
+  viewer = access.viewer_for(db, user, now)
+  sheet = access.open_game(db, viewer, game)
+  referee.enforce(referee.set_refusal(viewer, sheet))
+
+  challenged = sheet.players_in().map(player => player.id).filter(id => id != user.id)
+  feat = Feat { setter_id: user.id, title, details, set_on: viewer.today, challenged }
+  db.feats.insert((viewer.family_id, game, sheet.rounds.size + 1), Private(viewer.family_id, feat))
+  end_turn(edit db, viewer, sheet)
+}
+
+export mutation pass(user: User, edit db: State, now: Now, seen: Seen<Turn>) {
+  viewer = access.viewer_for(db, user, now)
+  sheet = access.open_game(db, viewer, seen.value.game)
+  if turn_in(sheet) is some(turn) {
+    seen.check_unchanged(turn, "That turn has already been taken.")
+  }
+
+  referee.enforce(referee.pass_refusal(viewer, sheet))
+  end_turn(edit db, viewer, sheet)
+}
+
+fn end_turn(edit db: State, viewer: Viewer, sheet: Scoresheet) {
+  seat = sheet.seat_to_set() else panic("the referee has found whose turn it is")
+  give_turn(edit db, viewer, sheet, seat + 1)
+}
+
+fn give_turn(edit db: State, viewer: Viewer, sheet: Scoresheet, next_seat: Size) {
+  moved_on = Game { ..sheet.game, next_seat, turns_taken: sheet.game.turns_taken + 1 }
+  db.games.put((viewer.family_id, sheet.number), moved_on)
+}
+
+// This is for a feat that was mistyped, or isn't safe or fair. If nobody has answered it or taken a
+// turn since, its setter goes again.
+export mutation call_off(user: User, edit db: State, now: Now, id: FeatId) {
+  viewer = access.viewer_for(db, user, now)
+  sheet = access.open_game(db, viewer, id.game)
+  round = access.round(db, viewer, id.game, id.number)
+  referee.enforce(referee.call_off_refusal(viewer, sheet, round))
+
+  feat = Feat { ..round.feat, called_off_by: user.id }
+  db.feats.put((viewer.family_id, id.game, id.number), Private(viewer.family_id, feat))
+
+  seat = sheet.players.find_where(player => player.id == feat.setter_id)
+    else panic("a setter has a seat")
+  is_last_move = id.number == sheet.rounds.size and sheet.game.next_seat == seat + 1
+  if is_last_move and round.answers.is_empty() { give_turn(edit db, viewer, sheet, seat) }
+}

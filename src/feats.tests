@@ -1,0 +1,95 @@
+import tasks
+import server/scenarios { TestClient }
+import ./days { go_to_work }
+import ./games { Kellys, board_for, kellys_playing }
+import ./main { play }
+
+pub fn set_feat(setter: TestClient, title: Title = "20 catches") {
+  setter.send(Server.feats.set(1, title, ""))
+}
+
+pub fn feat_number(number: Int) -> FeatId { FeatId { game: 1, number } }
+
+fn current_turn(member: TestClient) -> Turn {
+  (board_for(member).turn else panic("it's over")).turn
+}
+
+pub fn pass_turn(member: TestClient) {
+  member.send(Server.feats.pass(Seen.of(current_turn(member))))
+}
+
+fn whose_turn(member: TestClient) -> Text { board_for(member).turn?.name else "nobody" }
+
+test "the players take turns, and nobody sets a feat out of turn" with scenarios {
+  play(() => {
+    Kellys { mom, dad, kit } = kellys_playing()
+    expect set_feat(dad) fails e and e.message == "It isn't your turn to set a feat."
+    set_feat(mom)
+    expect set_feat(mom) fails e and e.kind is :forbidden
+    pass_turn(dad)
+    set_feat(kit)
+    expect whose_turn(kit) == "Mom"
+  })
+}
+
+test "each game begins with the next player" with scenarios {
+  play(() => {
+    family = kellys_playing()
+    family.mom.send(Server.games.end(1))
+    expect set_feat(family.mom) fails e and e.message == "That game is over."
+    family.mom.send(Server.games.start(family.ids()))
+    expect whose_turn(family.kit) == "Dad"
+  })
+}
+
+test "one turn sets one feat, even from two devices at once" with scenarios {
+  play(() => {
+    simulate(only: [], () => {
+      mom = kellys_playing().mom
+      replies = tasks.map_index(2, _ => mom.post_call(Server.feats.set(1, "Plank", "")))
+      expect replies.count(reply => reply.contains("It isn't your turn")) == 1
+      expect whose_turn(mom) == "Dad"
+    })
+  })
+}
+
+test "only a parent skips someone's turn, and not while they're away" with scenarios {
+  play(() => {
+    Kellys { mom, dad, kit } = kellys_playing()
+    expect pass_turn(kit) fails e and e.message == "Only a parent can skip someone else's turn."
+    go_to_work(dad, 1, 14)
+    pass_turn(dad)
+    expect pass_turn(mom) fails e and e.message == "A turn waits for someone who's away."
+    set_feat(dad)
+    expect whose_turn(kit) == "Kit"
+  })
+}
+
+test "a skip from a screen that's behind doesn't skip the next player" with scenarios {
+  play(() => {
+    Kellys { mom, dad, .. } = kellys_playing()
+    seen = Seen.of(current_turn(dad))
+    set_feat(mom)
+    expect dad.send(Server.feats.pass(seen)) fails e
+      and e.message == "That turn has already been taken."
+    expect whose_turn(mom) == "Dad"
+  })
+}
+
+test "a feat that's called off at once gives its setter the turn again" with scenarios {
+  play(() => {
+    Kellys { mom, dad, kit } = kellys_playing()
+    set_feat(mom)
+    call_off = Server.feats.call_off(feat_number(1))
+    expect kit.send(call_off) fails e
+      and e.message == "Only its setter or a parent can call off a feat."
+    dad.send(call_off)
+    expect whose_turn(kit) == "Mom"
+    expect mom.send(call_off) fails e and e.message == "Nobody is still trying that feat."
+
+    set_feat(mom)
+    set_feat(dad)
+    mom.send(Server.feats.call_off(feat_number(2)))
+    expect whose_turn(kit) == "Kit"
+  })
+}

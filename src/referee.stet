@@ -1,0 +1,42 @@
+// Who may make which move in a game. Each function returns why the viewer may not, or none if they
+// may. The mutations and the board both ask these, so the page offers just what the server allows.
+import calls
+import ./access { Viewer }
+import ./scoresheet { Round, Scoresheet }
+
+pub fn enforce(refusal: Str?) {
+  if refusal is some(reason) { fail calls.forbidden(reason) }
+}
+
+const no_turns_left = "There are no more turns in this game."
+
+pub fn set_refusal(viewer: Viewer, sheet: Scoresheet) -> Str? {
+  setter = sheet.next_setter() else return no_turns_left
+  if setter.id == viewer.id { none } else { "It isn't your turn to set a feat." }
+}
+
+// A parent may move on a turn that's being ignored. Doing that to someone who's away would let the
+// feats pile up for their first days home.
+pub fn pass_refusal(viewer: Viewer, sheet: Scoresheet) -> Str? {
+  setter = sheet.next_setter() else return no_turns_left
+  if setter.id == viewer.id { return none }
+  if not viewer.is_parent() { return "Only a parent can skip someone else's turn." }
+  if setter.calendar.marks.has(viewer.today) { return "A turn waits for someone who's away." }
+  none
+}
+
+pub fn call_off_refusal(viewer: Viewer, sheet: Scoresheet, round: Round) -> Str? {
+  if round.feat.setter_id != viewer.id and not viewer.is_parent() {
+    return "Only its setter or a parent can call off a feat."
+  }
+
+  if sheet.is_over() or not sheet.players_in().any(player => round.outcome(player) is :open(_)) {
+    return "Nobody is still trying that feat."
+  }
+
+  if sheet.players.any(player => sheet.costly_feats(player).has(round.number)) {
+    return "That feat has already given a strike, so it stands."
+  }
+
+  none
+}
