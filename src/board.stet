@@ -5,6 +5,7 @@ import ../share/game_terms { Reason }
 import ./access { Viewer }
 import ./account
 import ./calendar { date_of }
+import ./feat_cards { FeatCard }
 import ./feats { Turn }
 import ./referee
 import ./scoresheet { Player, Scoresheet }
@@ -35,6 +36,7 @@ pub data Board {
   is_over: Bool,
   players: List<PlayerCard>,
   turn: TurnCard?,
+  feats: List<FeatCard>,  // The newest comes first.
 }
 
 // This is none until the user has a family that has started a game.
@@ -51,6 +53,7 @@ fn board_of(db: State, viewer: Viewer, sheet: Scoresheet) -> Board {
     is_over: sheet.is_over(),
     players: sheet.players.map(player => player_card(db, viewer, sheet, player)),
     turn: turn_card(db, viewer, sheet),
+    feats: sheet.rounds.reversed().map(round => feat_cards.feat_card(db, viewer, sheet, round)),
   }
 }
 

@@ -40,3 +40,15 @@ pub fn call_off_refusal(viewer: Viewer, sheet: Scoresheet, round: Round) -> Str?
 
   none
 }
+
+pub fn report_refusal(viewer: Viewer, sheet: Scoresheet, round: Round) -> Str? {
+  player = sheet.player(viewer.id) else return "You aren't playing in this game."
+  if round.feat.called_off_by is not none { return "That feat was called off." }
+  if round.answers.has(player.id) { return "You've already answered that feat." }
+  if not sheet.is_live_for(player) { return "You're out of this game." }
+  match round.outcome(player) {
+    :open(_) => none
+    :not_asked => "That feat isn't one for you to answer."
+    else => "Your three free days are up, so that was a strike."
+  }
+}

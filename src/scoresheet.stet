@@ -77,6 +77,11 @@ pub fn Scoresheet.is_in(self, player: Player) -> Bool {
   not player.has_left and @strikes(player) < strikes_to_go_out
 }
 
+// Whether anything can still happen to this player's tries.
+pub fn Scoresheet.is_live_for(self, player: Player) -> Bool {
+  @game.closed_on is none and @is_in(player)
+}
+
 pub fn Scoresheet.players_in(self) -> List<Player> { @players.filter(player => @is_in(player)) }
 
 // In a `last_stand`, the only player left still has a feat to answer or a claim in doubt. They

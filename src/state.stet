@@ -8,6 +8,7 @@ import ./calendar { Calendar }
 import ./family { Applicant, Family, Member }
 import ./game { Answer, Feat, Game }
 import ./roles { Role }
+import ./rules/answer_rules
 import ./rules/day_rules
 import ./rules/family_rules
 import ./rules/game_rules
@@ -158,5 +159,23 @@ pub State is saved_state.Stored {
       game_rules.feats_stay(before, after, tx.user_id),
     )
     proved require kept_feats
+
+    kept_own_reports = tx.keeps_rule(
+      "only you report your own try",
+      answer_rules.only_own_reports(before, after, tx.user_id),
+    )
+    proved require kept_own_reports
+
+    kept_deadlines = tx.keeps_rule(
+      "a report comes by its deadline, from someone who was asked",
+      answer_rules.reports_are_in_time(before, after, tx.now),
+    )
+    proved require kept_deadlines
+
+    kept_reports = tx.keeps_rule(
+      "a report is final, and so is a ruling",
+      answer_rules.reports_are_final(before, after),
+    )
+    proved require kept_reports
   }
 }

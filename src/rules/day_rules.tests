@@ -1,3 +1,4 @@
+import server/private_rows { Private }
 import ../calendar { working }
 import ../state { broken_rule, sample_state }
 

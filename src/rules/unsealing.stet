@@ -1,11 +1,16 @@
 // The rules judge every family's rows. The claim in main.stet keeps other code from calling these.
 import server/private_rows { Private }
+import ../calendar { Calendar }
 import ../saved_games
 import ../scoresheet { Scoresheet }
 import ../state { State }
 
 pub fn unsealed<T: Copy + Owned>(stored: Private<T>) -> T {
   stored.read(private_rows.read_as(stored.owner)) else panic("its owner can read it")
+}
+
+pub fn calendar_in(row: Private<Calendar>?) -> Calendar {
+  if row is some(stored) { unsealed(stored) } else { Calendar {} }
 }
 
 pub fn scoresheet_of(db: State, family_id: Str, number: Int, now: Moment) -> Scoresheet? {

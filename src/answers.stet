@@ -1,0 +1,28 @@
+// Reporting how a try went.
+import server/backend { Now, User }
+import server/private_rows { Private }
+import ./access { Viewer }
+import ./feats { FeatId }
+import ./game { Answer, Note }
+import ./referee
+import ./state { State }
+
+export mutation report(
+  user: User,
+  edit db: State,
+  now: Now,
+  feat: FeatId,
+  did_match: Bool,
+  note: Note,
+) {
+  viewer = access.viewer_for(db, user, now)
+  sheet = access.open_game(db, viewer, feat.game)
+  round = access.round(db, viewer, feat.game, feat.number)
+  referee.enforce(referee.report_refusal(viewer, sheet, round))
+
+  answer = Answer { did_match, note, reported_on: viewer.today }
+  db.answers.insert(
+    (viewer.family_id, feat.game, feat.number, user.id),
+    Private(viewer.family_id, answer),
+  )
+}

@@ -1,0 +1,63 @@
+// A feat, and each player's try at it, as the page shows them to one member of the family.
+import time { Date }
+import ./access { Viewer }
+import ./account
+import ./calendar { date_of }
+import ./countdown { Countdown }
+import ./feats { FeatId }
+import ./referee
+import ./scoresheet { Player, Round, Scoresheet }
+import ./state { State }
+
+// A try is `dropped` if the player went out, or the game ended, before it was decided.
+pub type TryState = trying(Countdown) | matched | missed | ran_out(deadline: Date) | dropped
+
+pub data TryCard { key player_id: Text, name: Text, state: TryState, note: Text, may_report: Bool }
+
+pub data FeatCard {
+  id: FeatId,
+  title: Text,
+  details: Text,
+  setter: Text,
+  set_on: Date,
+  called_off_by: Text?,
+  may_call_off: Bool,
+  tries: List<TryCard>,
+}
+
+pub fn feat_card(db: State, viewer: Viewer, sheet: Scoresheet, round: Round) -> FeatCard {
+  asked = sheet.players.filter(player => round.outcome(player) is not :not_asked)
+  FeatCard {
+    id: FeatId { game: sheet.number, number: round.number },
+    title: round.feat.title,
+    details: round.feat.details,
+    setter: account.name_of(db, round.feat.setter_id),
+    set_on: date_of(round.feat.set_on),
+    called_off_by: round.feat.called_off_by.map(id => account.name_of(db, id)),
+    may_call_off: referee.call_off_refusal(viewer, sheet, round) is none,
+    tries: asked.map(player => try_card(db, viewer, sheet, round, player)),
+  }
+}
+
+fn try_card(db: State, viewer: Viewer, sheet: Scoresheet, round: Round, player: Player) -> TryCard {
+  TryCard {
+    player_id: player.id,
+    name: account.name_of(db, player.id),
+    state: try_state(sheet, round, player),
+    note: round.answers.get(player.id)?.note else "",
+    may_report: player.id == viewer.id and referee.report_refusal(viewer, sheet, round) is none,
+  }
+}
+
+fn try_state(sheet: Scoresheet, round: Round, player: Player) -> TryState {
+  match round.outcome(player) {
+    :matched => :matched
+    :open(_) if sheet.is_live_for(player) => {
+      :trying(Countdown(player.calendar, round.feat.set_on, player.as_of))
+    }
+    :struck(day) if sheet.costly_feats(player).has(round.number) => {
+      if round.answers.has(player.id) { :missed } else { :ran_out(date_of(day - 1)) }
+    }
+    else => :dropped
+  }
+}

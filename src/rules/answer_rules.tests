@@ -1,0 +1,50 @@
+import server/private_rows { Private }
+import ../calendar { working }
+import ../state { broken_rule }
+import ./game_rules { feat_by, put_feat, with_game }
+
+const claimed = Answer { did_match: true, note: "", reported_on: 0 }
+
+// Today is day 0.
+fn with_moms_feat(set_on: Int = -3) -> State {
+  var db = with_game()
+  put_feat(edit db, feat_by("mom", set_on))
+  db
+}
+
+fn put_answer(edit db: State, player_id: Str, answer: Answer) {
+  db.answers.put(("us", 1, 1, player_id), Private("us", answer))
+}
+
+fn with_answer(player_id: Str, answer: Answer) -> State {
+  var db = with_moms_feat()
+  put_answer(edit db, player_id, answer)
+  db
+}
+
+test "only you report your own try" {
+  expect broken_rule(with_moms_feat(), "kit", db => put_answer(edit db, "kit", claimed)) is none
+  expect broken_rule(with_moms_feat(), "mom", db => put_answer(edit db, "kit", claimed))
+    == "only you report your own try"
+}
+
+test "a report comes by its deadline, from someone who was asked" {
+  rule = "a report comes by its deadline, from someone who was asked"
+  expect broken_rule(with_moms_feat(), "mom", db => put_answer(edit db, "mom", claimed)) == rule
+
+  var late = with_moms_feat(set_on: -4)
+  late.calendars.put(("us", "dad"), Private("us", working([-2])))
+  expect broken_rule(late, "kit", db => put_answer(edit db, "kit", claimed)) == rule
+  expect broken_rule(late, "dad", db => put_answer(edit db, "dad", claimed)) is none
+}
+
+test "a report is final, and so is a ruling" {
+  rule = "a report is final, and so is a ruling"
+  missed = with_answer("kit", Answer { ..claimed, did_match: false })
+  expect broken_rule(missed, "kit", db => put_answer(edit db, "kit", claimed)) == rule
+  expect broken_rule(missed, "kit", db => db.answers.remove(("us", 1, 1, "kit"))) == rule
+
+  reworded = Answer { ..claimed, note: "Easy" }
+  expect broken_rule(with_answer("kit", claimed), "mom", db => put_answer(edit db, "kit", reworded))
+    == rule
+}
