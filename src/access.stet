@@ -5,6 +5,7 @@ import server/backend { User }
 import server/private_rows { Reader }
 import ./calendar { Calendar, Day }
 import ./family { Applicant, Family, FamilyRole, Member }
+import ./game { Answer }
 import ./saved_games
 import ./scoresheet { Round, Scoresheet }
 import ./state { State }
@@ -15,6 +16,7 @@ pub check Viewer {
   pub readonly family_id: Text,
   pub readonly family: Family,
   pub readonly today: Day,
+  pub readonly parent_count: Int,
   role: FamilyRole,
   reader: Reader,
 }
@@ -32,6 +34,7 @@ pub fn find_viewer(db: State, user: User, now: Moment) -> Viewer? {
     family_id: member.family_id,
     family: home,
     today: home.today(now),
+    parent_count: db.parent_count(member.family_id),
     role: member.role,
     reader: private_rows.read_as(member.family_id),
   }
@@ -103,7 +106,7 @@ pub fn name_of_family_asked(db: State, user: User) -> Text? {
 // Returns the family's id. One that everybody has left can't be joined, as nobody could say yes.
 pub fn family_with_code(db: State, code: Str) -> Text? {
   (id, _) = try db.families.find(it => it.code, code)
-  if db.memberships.count_by(it => it.parent_of, id) > 0 { id } else { none }
+  if db.parent_count(id) > 0 { id } else { none }
 }
 
 // ## Days and games
@@ -133,4 +136,16 @@ pub fn round(db: State, viewer: Viewer, game_number: Int, number: Int) -> Round 
   key = (viewer.family_id, game_number, number)
   stored = db.feats.get(key) else fail calls.not_found("There's no such feat.")
   saved_games.round_with(db, viewer.reader, key, stored)
+}
+
+pub fn answer(
+  db: State,
+  viewer: Viewer,
+  game_number: Int,
+  feat_number: Int,
+  player_id: Str,
+) -> Answer {
+  stored = db.answers.get((viewer.family_id, game_number, feat_number, player_id))
+    else fail calls.not_found("That feat hasn't been answered.")
+  saved_games.opened(stored, viewer.reader)
 }

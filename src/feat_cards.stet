@@ -5,14 +5,34 @@ import ./account
 import ./calendar { date_of }
 import ./countdown { Countdown }
 import ./feats { FeatId }
-import ./referee
+import ./game { Ruling }
+import ./referee { ClaimMove }
 import ./scoresheet { Player, Round, Scoresheet }
 import ./state { State }
 
 // A try is `dropped` if the player went out, or the game ended, before it was decided.
-pub type TryState = trying(Countdown) | matched | missed | ran_out(deadline: Date) | dropped
+pub type TryState =
+  | trying(Countdown)
+  | matched
+  | in_doubt
+  | missed
+  | ran_out(deadline: Date)
+  | dropped
 
-pub data TryCard { key player_id: Text, name: Text, state: TryState, note: Text, may_report: Bool }
+pub data DoubtShown { raised_by: Text, reason: Text }
+pub type Verdict = upheld(by: Text) | overruled(by: Text) | owned_up
+
+// `may_report` and `moves` say what the viewer may do about this try.
+pub data TryCard {
+  key player_id: Text,
+  name: Text,
+  state: TryState,
+  note: Text,
+  doubt: DoubtShown?,
+  verdict: Verdict?,
+  may_report: Bool,
+  moves: List<ClaimMove>,
+}
 
 pub data FeatCard {
   id: FeatId,
@@ -40,18 +60,38 @@ pub fn feat_card(db: State, viewer: Viewer, sheet: Scoresheet, round: Round) -> 
 }
 
 fn try_card(db: State, viewer: Viewer, sheet: Scoresheet, round: Round, player: Player) -> TryCard {
+  answer = round.answers.get(player.id)
   TryCard {
     player_id: player.id,
     name: account.name_of(db, player.id),
     state: try_state(sheet, round, player),
-    note: round.answers.get(player.id)?.note else "",
+    note: answer?.note else "",
+    doubt: answer?.doubt.map(doubt => DoubtShown {
+      raised_by: account.name_of(db, doubt.raised_by),
+      reason: doubt.reason,
+    }),
+    verdict: answer?.ruling.map(ruling => verdict_of(db, player, ruling)),
     may_report: player.id == viewer.id and referee.report_refusal(viewer, sheet, round) is none,
+    moves: ClaimMove.all.filter(move => {
+      answer is some(given)
+        and referee.claim_refusal(viewer, sheet, round, player.id, given, move) is none
+    }),
+  }
+}
+
+fn verdict_of(db: State, player: Player, ruling: Ruling) -> Verdict {
+  if ruling.stands { return :upheld(account.name_of(db, ruling.made_by)) }
+  if ruling.made_by == player.id {
+    :owned_up
+  } else {
+    :overruled(account.name_of(db, ruling.made_by))
   }
 }
 
 fn try_state(sheet: Scoresheet, round: Round, player: Player) -> TryState {
   match round.outcome(player) {
     :matched => :matched
+    :in_doubt if sheet.is_live_for(player) => :in_doubt
     :open(_) if sheet.is_live_for(player) => {
       :trying(Countdown(player.calendar, round.feat.set_on, player.as_of))
     }

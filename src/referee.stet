@@ -2,6 +2,7 @@
 // may. The mutations and the board both ask these, so the page offers just what the server allows.
 import calls
 import ./access { Viewer }
+import ./game { Answer }
 import ./scoresheet { Round, Scoresheet }
 
 pub fn enforce(refusal: Str?) {
@@ -50,5 +51,36 @@ pub fn report_refusal(viewer: Viewer, sheet: Scoresheet, round: Round) -> Str? {
     :open(_) => none
     :not_asked => "That feat isn't one for you to answer."
     else => "Your three free days are up, so that was a strike."
+  }
+}
+
+pub type ClaimMove = doubt | take_back_doubt | settle | own_up
+
+pub fn claim_refusal(
+  viewer: Viewer,
+  sheet: Scoresheet,
+  round: Round,
+  player_id: Str,
+  answer: Answer,
+  move: ClaimMove,
+) -> Str? {
+  if not answer.did_match { return "That was reported as a miss." }
+  if answer.ruling is not none { return "That claim has already been settled." }
+  if round.feat.called_off_by is not none { return "That feat was called off." }
+  if sheet.player(player_id) is not some(player) or not sheet.is_live_for(player) {
+    return "That claim no longer matters to the game."
+  }
+
+  is_own = player_id == viewer.id
+  match move {
+    :doubt if is_own => "You can't doubt your own claim."
+    :doubt if answer.doubt is not none => "That claim is already in doubt."
+    :take_back_doubt if answer.doubt?.raised_by != viewer.id => "That isn't your doubt."
+    :settle if not viewer.is_parent() => "Only a parent can settle a doubt."
+    :settle if answer.doubt is none => "That claim isn't in doubt."
+    :settle if is_own and viewer.parent_count > 1 =>
+      "Another parent has to settle a doubt about your claim."
+    :own_up if not is_own => "That isn't your claim."
+    else => none
   }
 }

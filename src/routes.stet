@@ -6,6 +6,7 @@ import ./account_mail
 import ./answers
 import ./board
 import ./days
+import ./doubts
 import ./families
 import ./feats
 import ./games
@@ -27,6 +28,7 @@ pub fn add(edit router: backend.Router) {
   answers.add_routes(edit router)
   board.add_routes(edit router)
   days.add_routes(edit router)
+  doubts.add_routes(edit router)
   families.add_routes(edit router)
   feats.add_routes(edit router)
   games.add_routes(edit router)

@@ -67,6 +67,10 @@ pub fn State.is_parent(self, user_id: Str, family_id: Str) -> Bool {
     and member.role is :parent
 }
 
+pub fn State.parent_count(self, family_id: Str) -> Int {
+  @memberships.count_by(it => it.parent_of, family_id)
+}
+
 pub const database = saved_state.Database<State>.new()
 
 // Users sign in with an email address that they've shown is theirs. Their session is in a cookie.
@@ -139,7 +143,7 @@ pub State is saved_state.Stored {
     proved require kept_starts
 
     kept_closed =
-      tx.keeps_rule("a closed game stays closed", game_rules.closed_games_stay(before, after))
+      tx.keeps_rule("nothing in a closed game changes", game_rules.closed_games_stay(before, after))
     proved require kept_closed
 
     kept_turns = tx.keeps_rule(
@@ -177,5 +181,11 @@ pub State is saved_state.Stored {
       answer_rules.reports_are_final(before, after),
     )
     proved require kept_reports
+
+    kept_rulings = tx.keeps_rule(
+      "only a parent settles a doubt, and not their own if there's another",
+      answer_rules.parents_settle(before, after, tx.user_id),
+    )
+    proved require kept_rulings
   }
 }

@@ -37,3 +37,15 @@ pub fn reports_are_final(before: State, after: State) -> Bool {
       and answer == Answer { ..was, doubt: answer.doubt, ruling: answer.ruling }
   })
 }
+
+// A player may also rule against themselves, by owning up.
+pub fn parents_settle(before: State, after: State, user_id: Str) -> Bool {
+  after.answers.all_changes(before.answers, ((family_id, _, _, player_id), _, new_row) => {
+    answer = unsealed(new_row else return true)
+    ruling = answer.ruling else return true
+    is_own = player_id == user_id
+    may_settle =
+      before.is_parent(user_id, family_id) and (not is_own or before.parent_count(family_id) <= 1)
+    ruling.made_by == user_id and (may_settle or (is_own and not ruling.stands))
+  })
+}

@@ -1,7 +1,8 @@
 import server/private_rows { Private }
 import ../calendar { working }
+import ../game { Ruling }
 import ../state { broken_rule }
-import ./game_rules { feat_by, put_feat, with_game }
+import ./game_rules { close_game, feat_by, put_feat, with_game }
 
 const claimed = Answer { did_match: true, note: "", reported_on: 0 }
 
@@ -20,6 +21,10 @@ fn with_answer(player_id: Str, answer: Answer) -> State {
   var db = with_moms_feat()
   put_answer(edit db, player_id, answer)
   db
+}
+
+fn ruled(made_by: Str, stands: Bool) -> Answer {
+  Answer { ..claimed, ruling: Ruling { made_by, made_on: 0, stands } }
 }
 
 test "only you report your own try" {
@@ -44,7 +49,29 @@ test "a report is final, and so is a ruling" {
   expect broken_rule(missed, "kit", db => put_answer(edit db, "kit", claimed)) == rule
   expect broken_rule(missed, "kit", db => db.answers.remove(("us", 1, 1, "kit"))) == rule
 
+  upheld = with_answer("kit", ruled("mom", true))
+  expect broken_rule(upheld, "dad", db => put_answer(edit db, "kit", ruled("dad", false))) == rule
+
   reworded = Answer { ..claimed, note: "Easy" }
   expect broken_rule(with_answer("kit", claimed), "mom", db => put_answer(edit db, "kit", reworded))
     == rule
+}
+
+test "only a parent settles a doubt, and not their own if there's another" {
+  rule = "only a parent settles a doubt, and not their own if there's another"
+  (kits, dads) = (with_answer("kit", claimed), with_answer("dad", claimed))
+  expect broken_rule(kits, "mom", db => put_answer(edit db, "kit", ruled("mom", true))) is none
+  expect broken_rule(kits, "kit", db => put_answer(edit db, "kit", ruled("kit", false))) is none
+  expect broken_rule(kits, "kit", db => put_answer(edit db, "kit", ruled("kit", true))) == rule
+  expect broken_rule(kits, "mom", db => put_answer(edit db, "kit", ruled("dad", true))) == rule
+  expect broken_rule(kits, "zed", db => put_answer(edit db, "kit", ruled("zed", false))) == rule
+  expect broken_rule(dads, "kit", db => put_answer(edit db, "dad", ruled("kit", false))) == rule
+  expect broken_rule(dads, "dad", db => put_answer(edit db, "dad", ruled("dad", true))) == rule
+}
+
+test "nobody answers in a closed game" {
+  var before = with_moms_feat()
+  close_game(edit before)
+  expect broken_rule(before, "kit", db => put_answer(edit db, "kit", claimed))
+    == "nothing in a closed game changes"
 }

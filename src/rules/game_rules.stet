@@ -11,6 +11,12 @@ pub fn parents_start_games(before: State, after: State, user_id: Str) -> Bool {
 
 pub fn closed_games_stay(before: State, after: State) -> Bool {
   after.games.all_old_rows(before.games, saved => saved.closed_on is none)
+    and after.feats.all_changes(before.feats, (key, _, _) => is_open(before, key.0, key.1))
+    and after.answers.all_changes(before.answers, (key, _, _) => is_open(before, key.0, key.1))
+}
+
+fn is_open(db: State, family_id: Str, number: Int) -> Bool {
+  db.games.get((family_id, number)) is some(saved) and saved.closed_on is none
 }
 
 pub fn feats_are_set_in_turn(before: State, after: State, user_id: Str, now: Moment) -> Bool {

@@ -21,11 +21,13 @@ test "only a parent starts a game" {
     == "only a parent starts a game"
 }
 
-test "a closed game stays closed" {
+test "nothing in a closed game changes" {
   var before = with_game()
   close_game(edit before)
   expect broken_rule(before, "mom", db => db.games.put(("us", 1), new_game()))
-    == "a closed game stays closed"
+    == "nothing in a closed game changes"
+  expect broken_rule(before, "mom", db => put_feat(edit db, feat_by("mom")))
+    == "nothing in a closed game changes"
 }
 
 pub fn feat_by(setter_id: Str, set_on: Int = 0) -> Feat {

@@ -1,0 +1,116 @@
+import tasks
+import server/scenarios { TestClient }
+import ./answers { match_feat, miss_feat, set_feats, skip_days, strikes, try_states }
+import ./feats { feat_number, set_feat }
+import ./games { Kellys, board_for, kellys_playing }
+import ./household { user_id }
+import ./main { play }
+
+pub fn claim_by(player: TestClient, number: Int = 1) -> ClaimId {
+  ClaimId { feat: feat_number(number), player_id: user_id(player) }
+}
+
+// Mom has set a feat, and both of the others say that they matched it.
+fn after_claims() -> Kellys {
+  family = kellys_playing()
+  set_feat(family.mom)
+  match_feat(family.dad)
+  match_feat(family.kit)
+  family
+}
+
+test "a doubted claim is no strike however long it waits, and a parent's ruling is final"
+    with scenarios {
+  play(() => {
+    Kellys { mom, dad, kit } = after_claims()
+    (id, stands) = (claim_by(kit), each(true, false))
+    expect mom.send(Server.doubts.settle(id, stands)) fails e
+      and e.message == "That claim isn't in doubt."
+    dad.send(Server.doubts.raise(id, "I counted 18"))
+    skip_days(10)
+    expect strikes(mom) == [0, 0, 0] and try_states(mom) == [:matched, :in_doubt]
+
+    mom.send(Server.doubts.settle(id, stands))
+    expect strikes(mom) == [0, 0, if stands { 0 } else { 1 }]
+    for call in [Server.doubts.settle(id, not stands), Server.doubts.raise(id, "")] {
+      expect dad.send(call) fails e and e.message == "That claim has already been settled."
+    }
+  })
+}
+
+test "a parent only settles their own claim if they're the only parent" with scenarios {
+  play(() => {
+    Kellys { mom, dad, kit } = after_claims()
+    kit.send(Server.doubts.raise(claim_by(dad), ""))
+    settling = Server.doubts.settle(claim_by(dad), true)
+    expect kit.send(settling) fails e and e.message == "Only a parent can settle a doubt."
+    expect dad.send(settling) fails e
+      and e.message == "Another parent has to settle a doubt about your claim."
+    mom.send(Server.household.leave())
+    dad.send(settling)
+  })
+}
+
+test "a doubt is about someone else's claim, and only its raiser takes it back" with scenarios {
+  play(() => {
+    Kellys { mom, dad, kit } = after_claims()
+    id = claim_by(dad)
+    expect dad.send(Server.doubts.raise(id, "")) fails e
+      and e.message == "You can't doubt your own claim."
+    expect kit.send(Server.doubts.raise(claim_by(mom), "")) fails e and e.kind is :not_found
+    kit.send(Server.doubts.raise(id, ""))
+    expect mom.send(Server.doubts.raise(id, "")) fails e
+      and e.message == "That claim is already in doubt."
+    expect dad.send(Server.doubts.take_back(id)) fails e and e.message == "That isn't your doubt."
+    kit.send(Server.doubts.take_back(id))
+    expect try_states(mom) == [:matched, :matched]
+  })
+}
+
+test "owning up turns a claim into one strike, and a miss can't be doubted into another"
+    with scenarios {
+  play(() => {
+    Kellys { mom, dad, kit } = kellys_playing()
+    set_feat(mom)
+    match_feat(kit)
+    miss_feat(dad)
+    kit.send(Server.doubts.own_up(feat_number(1)))
+    expect kit.send(Server.doubts.own_up(feat_number(1))) fails e and e.kind is :forbidden
+    expect mom.send(Server.doubts.raise(claim_by(dad), "")) fails e
+      and e.message == "That was reported as a miss."
+    expect strikes(mom) == [0, 1, 1]
+  })
+}
+
+test "if both parents rule at once, and differently, one ruling stands" with scenarios {
+  play(() => {
+    simulate(only: [], () => {
+      Kellys { mom, dad, kit } = after_claims()
+      (id, parents) = (claim_by(kit), [copy mom, dad])
+      mom.send(Server.doubts.raise(id, ""))
+      replies = tasks.map_index(2, i => parents[i].post_call(Server.doubts.settle(id, i == 0)))
+      expect replies.count(reply => reply.contains("already been settled")) == 1
+      expect strikes(kit)[2] == if replies[0].contains("already been settled") { 1 } else { 0 }
+    })
+  })
+}
+
+test "a winner's claim can be doubted until the next game starts" with scenarios {
+  play(() => {
+    family = kellys_playing()
+    Kellys { mom, dad, kit } = family
+    set_feats(family, 5)
+    set_feat(mom)
+    set_feat(dad)
+    match_feat(mom, 7)
+    skip_days(4)
+    expect board_for(kit).headline == :won("Mom")
+
+    doubting = Server.doubts.raise(claim_by(mom, 7), "")
+    kit.send(doubting)
+    expect board_for(kit).headline == :last_stand("Mom")
+    kit.send(Server.doubts.take_back(claim_by(mom, 7)))
+    dad.send(Server.games.start(family.ids()))
+    expect kit.send(doubting) fails e and e.message == "That game is over."
+  })
+}
