@@ -29,11 +29,16 @@ pub data PlayerCard {
 
 pub data TurnCard { turn: Turn, name: Text, is_mine: Bool, may_pass: Bool }
 
+// Someone in the family who could be dealt in.
+pub data Latecomer { key id: Text, name: Text }
+
 pub data Board {
   number: Int,
   today: Date,
   headline: Headline,
   is_over: Bool,
+  may_manage: Bool,
+  latecomers: List<Latecomer>,
   players: List<PlayerCard>,
   turn: TurnCard?,
   feats: List<FeatCard>,  // The newest comes first.
@@ -51,6 +56,8 @@ fn board_of(db: State, viewer: Viewer, sheet: Scoresheet) -> Board {
     today: date_of(viewer.today),
     headline: headline_of(db, sheet),
     is_over: sheet.is_over(),
+    may_manage: viewer.is_parent() and not sheet.is_over(),
+    latecomers: latecomers(db, viewer, sheet),
     players: sheet.players.map(player => player_card(db, viewer, sheet, player)),
     turn: turn_card(db, viewer, sheet),
     feats: sheet.rounds.reversed().map(round => feat_cards.feat_card(db, viewer, sheet, round)),
@@ -65,6 +72,12 @@ fn headline_of(db: State, sheet: Scoresheet) -> Headline {
     :all_out => :all_out
     :ended_early => :ended_early
   }
+}
+
+fn latecomers(db: State, viewer: Viewer, sheet: Scoresheet) -> List<Latecomer> {
+  if sheet.status() is not :playing { return [] }
+  unseated = access.members(db, viewer).keys().filter(id => sheet.player(id) is none)
+  unseated.map(id => Latecomer { id, name: account.name_of(db, id) })
 }
 
 fn player_card(db: State, viewer: Viewer, sheet: Scoresheet, player: Player) -> PlayerCard {

@@ -4,10 +4,11 @@ import locale
 import time { Date }
 import ../../share/game_terms { Reason }
 
+// As in "Mar 4".
+pub fn brief(date: Date) -> Text { locale.date(date, :month_and_day) }
+
 // As in "Thu, Mar 4".
-pub fn short(date: Date) -> Text {
-  "{locale.date(date, :short_weekday)}, {locale.date(date, :month_and_day)}"
-}
+pub fn short(date: Date) -> Text { "{locale.date(date, :short_weekday)}, {brief(date)}" }
 
 pub view ReasonIcon(reason: Reason) {
   match reason {

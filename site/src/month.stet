@@ -57,7 +57,7 @@ view DayButton(date: Date, saved: Reason?, today: Date, brush: Reason) {
 
   <button
     class="plain day marked-{@reason?.name else "no"}"
-    aria-label="{locale.date(date, :month_and_day)}: {@reason?.label else "Free"}"
+    aria-label="{dates.brief(date)}: {@reason?.label else "Free"}"
     aria-current={if date == today { "date" }}
     disabled={not (0 <= time.days_between(today, date) <= max_days_ahead)}
     on.click={Server.days.mark_day(date, if @reason == brush { none } else { brush })}

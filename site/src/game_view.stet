@@ -1,0 +1,74 @@
+// One game: how it stands, what's waiting for this person, and its feats.
+import icons { Icon }
+import widgets/dialog
+import ../../src/board { Board, Headline }
+import ../../src/games
+import ./dates
+import ./new_game { NewGame }
+import ./scoreboard { Scoreboard }
+import ./turn_box { TurnBox }
+
+pub view GameView(board: Board, family_name: Str, is_latest: Bool) {
+  <hgroup>
+    <h1>"Game {board.number}"</h1>
+    <p>"{family_name} · Today at home is {dates.short(board.today)}"</p>
+  </hgroup>
+  <div class="game">
+    <div class="standings"><Scoreboard board={board}/></div>
+    <div class="stack">
+      <Announcement headline={board.headline}/>
+      if is_latest and board.is_over { <NewGame/> }
+      if board.turn is some(card) { <TurnBox card={card}/> }
+      if board.may_manage { <ParentsControls board={board}/> }
+    </div>
+  </div>
+}
+
+pub fn summary(headline: Headline) -> Text {
+  match headline {
+    :playing => "Still playing"
+    :last_stand(name) => "{name} is the last one in"
+    :won(name) => "{name} won"
+    :all_out => "Everyone went out"
+    :ended_early => "Ended early"
+  }
+}
+
+view Announcement(headline: Headline) {
+  if headline is :playing { return }
+
+  <div class="announcement" class.victory={headline is :won(_)}>
+    <Icon name={if headline is :won(_) { icons.trophy } else { icons.flag }}/>
+    <hgroup>
+      <h2>{summary(headline)}</h2>
+      <p>
+        match headline {
+          :won(_) => "The last one standing. Well played, all."
+          :last_stand(
+            _
+          ) => "They win if they're still in once their feats are answered and settled."
+          else => "Nobody wins this one."
+        }
+      </p>
+    </hgroup>
+  </div>
+}
+
+view ParentsControls(board: Board) {
+  fn end_game() {
+    detail = "Nobody wins, and the feats that are still open are dropped."
+    if await dialog.confirm("End this game?", detail, accept: "End it", is_destructive: true) {
+      await Server.games.end(board.number)
+    }
+  }
+
+  <div class="row">
+    for person in board.latecomers {
+      <button on.click={await Server.games.deal_in(board.number, person.id)}>
+        <Icon name={icons.user_plus}/>
+        "Deal {person.name} in"
+      </button>
+    }
+    <button class="ghost end" on.click={await end_game()}>"End the game early"</button>
+  </div>
+}

@@ -1,0 +1,89 @@
+// The game's screen, as each person sees it.
+import test_tabs { BrowserTab, css }
+import server/scenarios { becomes_true, wait }
+import ./answers { miss_feat, set_feats, skip_days }
+import ./days { go_to_work }
+import ./games { Kellys, kellys, kellys_playing }
+import ./household { admitted }
+import ./main { play }
+
+with scenarios, test_tabs
+
+// How many crosses are drawn beside each player.
+pub fn crosses(tab: BrowserTab) -> List<Int> {
+  List.filled_by(tab.count(css("#scoreboard li")), i => {
+    tab.count(css("#scoreboard li:nth-child({i + 1}) .struck"))
+  })
+}
+
+test "a parent picks the players, and the first of them sets a feat" {
+  play(() => {
+    family = kellys()
+    (mom, kit) = (family.mom.open_tab("/"), family.kit.open_tab("/"))
+    expect kit.is_visible("A parent starts the next game.")
+    mom.click("Dad")
+    mom.click("Kit")
+    mom.click("Start the game")
+    expect mom.is_visible("Choose at least two players.")
+    mom.click("Kit")
+    mom.click("Start the game")
+    expect mom.texts(css("#scoreboard strong")) == ["Mom (you)", "Kit"]
+    expect becomes_true(5s, () => kit.is_visible("Mom sets the next feat."))
+
+    mom.type("What did you do?", " ")
+    mom.click("Match that!")
+    expect mom.is_visible("Say what you did, in up to 80 characters.")
+    mom.type("What did you do?", "20 catches")
+    mom.click("Match that!")
+    expect becomes_true(5s, () => kit.is_visible("Your turn to set a feat"))
+    expect mom.is_visible("Deal Dad in") and not kit.is_visible("Deal Dad in")
+  })
+}
+
+test "the scoreboard shows each player's strikes, and who is away, out or has won" {
+  play(() => {
+    family = kellys_playing()
+    go_to_work(family.dad, 1, 14)
+    set_feats(family, 5)
+    miss_feat(family.dad, 1)
+    for number in 1..=3 { miss_feat(family.kit, number) }
+    tab = family.mom.open_tab("/")
+    expect crosses(tab) == [0, 1, 3]
+    expect tab.texts(css("#scoreboard small")) == ["At work, free Mar 15"]
+
+    skip_days(4)
+    tab.reload()
+    expect crosses(tab) == [0, 1, 5] and not tab.is_visible("Mom won")
+    expect tab.texts(css("#scoreboard small")) == ["At work, free Mar 15", "Out"]
+
+    skip_days(13)
+    tab.reload()
+    expect crosses(tab) == [0, 5, 5] and tab.is_visible("Mom won")
+    tab.click("Start the game")
+    expect tab.texts(css("h1")) == ["Game 2"] and crosses(tab) == [0, 0, 0]
+  })
+}
+
+test "a player passes, and a parent skips, deals in and ends the game" {
+  play(() => {
+    Kellys { mom, kit, .. } = kellys_playing()
+    _ = admitted(mom, "Ava")
+    tab = mom.open_tab("/")
+    tab.click("Pass my turn")
+    tab.click("Pass")
+    kits_tab = kit.open_tab("/")
+    expect tab.is_visible("Dad sets the next feat.")
+    expect not kits_tab.is_visible("Skip their turn")
+      and not kits_tab.is_visible("End the game early")
+
+    wait(1s)
+    tab.click("Skip their turn")
+    tab.click("Skip")
+    expect tab.is_visible("Kit sets the next feat.")
+    tab.click("Deal Ava in")
+    expect crosses(tab).size == 4
+    tab.click("End the game early")
+    tab.click("End it")
+    expect tab.is_visible("Ended early")
+  })
+}
