@@ -3,9 +3,11 @@ import server/backend { Now, User }
 import server/private_rows { Private }
 import ./access { Viewer }
 import ./feats { FeatId }
-import ./game { Answer, Note }
+import ./game { Answer }
 import ./referee
 import ./state { State }
+
+pub type Note = game.Note
 
 export mutation report(
   user: User,

@@ -4,6 +4,7 @@ import widgets/dialog
 import ../../src/board { Board, Headline }
 import ../../src/games
 import ./dates
+import ./feat_list { FeatList, needs_me }
 import ./new_game { NewGame }
 import ./scoreboard { Scoreboard }
 import ./turn_box { TurnBox }
@@ -19,6 +20,18 @@ pub view GameView(board: Board, family_name: Str, is_latest: Bool) {
       <Announcement headline={board.headline}/>
       if is_latest and board.is_over { <NewGame/> }
       if board.turn is some(card) { <TurnBox card={card}/> }
+      <FeatList
+        id="waiting"
+        heading="Waiting for you"
+        cards={board.feats.filter(needs_me).reversed()}
+        today={board.today}
+      />
+      <FeatList
+        id="feats"
+        heading="Feats"
+        cards={board.feats.filter(feat => not needs_me(feat))}
+        today={board.today}
+      />
       if board.may_manage { <ParentsControls board={board}/> }
     </div>
   </div>

@@ -1,0 +1,31 @@
+// How one player's try at a feat stands.
+import avatar { Avatar }
+import icons { Icon }
+import ../../src/feat_cards { TryCard, TryState }
+import ./dates
+
+pub view TryRow(attempt: TryCard) {
+  <li>
+    <Avatar name={attempt.name}/>
+    <div>
+      {attempt.name}
+      if not attempt.note.is_blank() { <small>"“{attempt.note}”"</small> }
+      if attempt.state is :ran_out(deadline) {
+        <small>"No answer by {dates.short(deadline)}"</small>
+      }
+    </div>
+    <StateBadge state={attempt.state}/>
+  </li>
+}
+
+view StateBadge(state: TryState) {
+  match state {
+    :trying(left) => <span class="badge">
+      <Icon name={icons.hourglass}/>"Until {dates.short(left.deadline)}"
+    </span>
+    :matched => <span class="badge success"><Icon name={icons.check}/>"Matched"</span>
+    :in_doubt => <span class="badge warning"><Icon name={icons.scale}/>"In doubt"</span>
+    :missed | :ran_out(_) => <span class="badge danger"><Icon name={icons.x}/>"Strike"</span>
+    :dropped => <span class="badge">"Doesn't count"</span>
+  }
+}
