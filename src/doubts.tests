@@ -1,6 +1,8 @@
 import tasks
-import server/scenarios { TestClient }
+import test_tabs { css }
+import server/scenarios { TestClient, wait }
 import ./answers { match_feat, miss_feat, set_feats, skip_days, strikes, try_states }
+import ./board { crosses }
 import ./feats { feat_number, set_feat }
 import ./games { Kellys, board_for, kellys_playing }
 import ./household { user_id }
@@ -112,5 +114,48 @@ test "a winner's claim can be doubted until the next game starts" with scenarios
     kit.send(Server.doubts.take_back(claim_by(mom, 7)))
     dad.send(Server.games.start(family.ids()))
     expect kit.send(doubting) fails e and e.message == "That game is over."
+  })
+}
+
+// ## Through the page
+
+test "a child doubts one parent, and the other settles it" with scenarios, test_tabs {
+  play(() => {
+    Kellys { mom, dad, kit } = after_claims()
+    kits = kit.open_tab("/")
+    expect not kits.is_visible("Doubt Kit on 20 catches")
+    kits.click("Doubt Dad on 20 catches")
+    kits.type("What makes you wonder? (optional)", "I counted 18")
+    kits.click("Ask a parent")
+
+    (moms, dads) = (mom.open_tab("/"), dad.open_tab("/"))
+    expect dads.texts(css(".talk p"))
+      == ["Kit doubted it. “I counted 18”", "A parent will settle it."]
+    expect not dads.is_visible("It stands") and not kits.is_visible("It stands")
+    expect moms.texts(css("#waiting .badge")) == ["In doubt", "Matched"]
+
+    stands = each(true, false)
+    moms.click(if stands { "It stands" } else { "It's a miss" })
+    moms.click("Settle it")
+    wait(5s)
+    expect kits.is_visible(
+      if stands { "Mom ruled that it stands." } else { "Mom ruled it a miss." }
+    )
+    expect crosses(kits) == [0, if stands { 0 } else { 1 }, 0]
+  })
+}
+
+test "a doubt is taken back, and the player owns up anyway" with scenarios, test_tabs {
+  play(() => {
+    Kellys { dad, kit, .. } = after_claims()
+    kit.send(Server.doubts.raise(claim_by(dad), ""))
+    kits = kit.open_tab("/")
+    kits.click("Take back my doubt")
+    expect kits.texts(css("article .badge")) == ["Matched", "Matched"]
+
+    dads = dad.open_tab("/")
+    dads.click("Own up about 20 catches")
+    dads.click("Take the strike")
+    expect dads.is_visible("Dad owned up to a miss.") and crosses(dads) == [0, 1, 0]
   })
 }

@@ -8,7 +8,9 @@ import ./dates
 import ./my_try { MyTry }
 import ./try_row { TryRow }
 
-pub fn needs_me(feat: FeatCard) -> Bool { feat.tries.any(it => it.may_report) }
+pub fn needs_me(feat: FeatCard) -> Bool {
+  feat.tries.any(it => it.may_report or it.moves.has(:settle))
+}
 
 pub view FeatList(id: HtmlName, heading: Str, cards: List<FeatCard>, today: Date) {
   if cards.is_empty() { return }
@@ -47,7 +49,9 @@ view Feat(feat: FeatCard, today: Date) {
     }
     if feat.tries.any(it => not it.may_report) {
       <ul class="list">
-        for attempt in feat.tries if not attempt.may_report { <TryRow attempt={attempt}/> }
+        for attempt in feat.tries if not attempt.may_report {
+          <TryRow feat={feat} attempt={attempt}/>
+        }
       </ul>
     }
   </article>

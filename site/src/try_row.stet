@@ -1,10 +1,11 @@
 // How one player's try at a feat stands.
 import avatar { Avatar }
 import icons { Icon }
-import ../../src/feat_cards { TryCard, TryState }
+import ../../src/feat_cards { FeatCard, TryCard, TryState }
+import ./claim_talk { ClaimButtons, ClaimTalk }
 import ./dates
 
-pub view TryRow(attempt: TryCard) {
+pub view TryRow(feat: FeatCard, attempt: TryCard) {
   <li>
     <Avatar name={attempt.name}/>
     <div>
@@ -14,7 +15,9 @@ pub view TryRow(attempt: TryCard) {
         <small>"No answer by {dates.short(deadline)}"</small>
       }
     </div>
+    <ClaimButtons feat={feat} attempt={attempt}/>
     <StateBadge state={attempt.state}/>
+    <ClaimTalk feat={feat} attempt={attempt}/>
   </li>
 }
 
