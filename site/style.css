@@ -18,9 +18,12 @@
 .with-aside { display: grid; grid-template-columns: minmax(0, 1fr); align-items: start; gap: 1rem }
 @media (width >= 58rem) { .with-aside { grid-template-columns: minmax(0, 1fr) 23rem } }
 
+.card .list > li { align-items: center; gap: 0.5rem 0.75rem }
 .pair { display: grid; grid-template-columns: repeat(2, minmax(0, 1fr)); gap: 0.75rem }
 .me { display: flex; align-items: center; gap: 0.5rem; color: inherit; text-decoration: none }
 .attention { border-color: var(--primary); box-shadow: 0 0 0 1px var(--primary) }
+.pick { align-items: center }
+.pick input { margin-block: 0 }
 .slim { max-width: 28rem }
 
 .sign-in { width: 100%; max-width: 24rem; margin-inline: auto }

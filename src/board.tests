@@ -73,11 +73,10 @@ test "a player passes, and a parent skips, deals in and ends the game" {
     tab.click("Pass")
     kits_tab = kit.open_tab("/")
     expect tab.is_visible("Dad sets the next feat.")
-    expect not kits_tab.is_visible("Skip their turn")
-      and not kits_tab.is_visible("End the game early")
+    expect not kits_tab.is_visible("Skip turn") and not kits_tab.is_visible("End the game early")
 
     wait(1s)
-    tab.click("Skip their turn")
+    tab.click("Skip turn")
     tab.click("Skip")
     expect tab.is_visible("Kit sets the next feat.")
     tab.click("Deal Ava in")

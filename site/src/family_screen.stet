@@ -11,13 +11,10 @@ view FamilyScreen() at "/family" in Shell {
   live home = await Server.household.overview()
 
   <title>"Family"</title>
-  <header>
-    <hgroup>
-      <h1>{@home.name}</h1>
-      <p>"Days end at midnight, {@home.zone.replace("_", " ")} time."</p>
-    </hgroup>
-    <button class="ghost" on.click={await leave()}>"Leave the family"</button>
-  </header>
+  <hgroup>
+    <h1>{@home.name}</h1>
+    <p>"Days end at midnight, {@home.zone.replace("_", " ")} time."</p>
+  </hgroup>
   <div class="with-aside">
     <div class="stack">
       if not @home.waiting.is_empty() {
@@ -38,6 +35,11 @@ view FamilyScreen() at "/family" in Shell {
       </div>
     </div>
     if @home.code is some(code) { <Invitation code={code}/> }
+  </div>
+  <div>
+    <button class="ghost" on.click={await leave()}>
+      <Icon name={icons.log_out}/>"Leave the family"
+    </button>
   </div>
 }
 
@@ -61,11 +63,12 @@ view WaitingRow(person: Waiting) {
       "Let in"
     </button>
     <button
-      class="ghost"
+      class="ghost icon"
+      title="Turn away"
       aria-label="Turn {person.name} away"
       on.click={await Server.household.turn_away(person.id)}
     >
-      "Turn away"
+      <Icon name={icons.x}/>
     </button>
   </li>
 }
@@ -101,8 +104,13 @@ view RelativeRow(person: Relative, may_manage: Bool) {
       >
         "Make a {other_role.name}"
       </button>
-      <button class="small ghost" aria-label="Remove {person.name}" on.click={await remove()}>
-        "Remove"
+      <button
+        class="ghost icon"
+        title="Remove"
+        aria-label="Remove {person.name}"
+        on.click={await remove()}
+      >
+        <Icon name={icons.user_minus}/>
       </button>
     }
   </li>

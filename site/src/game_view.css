@@ -1,9 +1,6 @@
 .game { display: grid; grid-template-columns: minmax(0, 1fr); align-items: start; gap: 1rem 1.5rem }
 
-@media (width >= 58rem) {
-  .game { grid-template-columns: 22rem minmax(0, 1fr) }
-  .standings { position: sticky; top: 4.5rem }
-}
+@media (width >= 58rem) { .game { grid-template-columns: 23rem minmax(0, 1fr) } }
 
 .announcement {
   display: flex;

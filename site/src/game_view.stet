@@ -5,6 +5,7 @@ import ../../src/board { Board, Headline }
 import ../../src/games
 import ./dates
 import ./feat_list { FeatList, needs_me }
+import ./how_to_play { HowToPlay }
 import ./new_game { NewGame }
 import ./scoreboard { Scoreboard }
 import ./turn_box { TurnBox }
@@ -15,7 +16,10 @@ pub view GameView(board: Board, family_name: Str, is_latest: Bool) {
     <p>"{family_name} · Today at home is {dates.short(board.today)}"</p>
   </hgroup>
   <div class="game">
-    <div class="standings"><Scoreboard board={board}/></div>
+    <div class="stack">
+      <Scoreboard board={board}/>
+      <div class="wide-only"><HowToPlay/></div>
+    </div>
     <div class="stack">
       <Announcement headline={board.headline}/>
       if is_latest and board.is_over { <NewGame/> }
@@ -32,6 +36,7 @@ pub view GameView(board: Board, family_name: Str, is_latest: Bool) {
         cards={board.feats.filter(feat => not needs_me(feat))}
         today={board.today}
       />
+      <div class="narrow-only"><HowToPlay/></div>
       if board.may_manage { <ParentsControls board={board}/> }
     </div>
   </div>

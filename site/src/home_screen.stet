@@ -2,6 +2,7 @@
 import ../../src/board
 import ../../src/families
 import ./game_view { GameView }
+import ./how_to_play { HowToPlay }
 import ./layout { Shell }
 import ./new_game { NewGame }
 import ./newcomer { Newcomer, Waiting }
@@ -26,16 +27,10 @@ view Home() at "/" in Shell {
 view BeforeFirstGame(family_name: Str) {
   <hgroup>
     <h1>{family_name}</h1>
-    <p>"Nearly ready for your first game."</p>
+    <p>"Before your first game, " <a href="/days">"mark your work and exam days"</a> "."</p>
   </hgroup>
   <div class="with-aside">
     <NewGame/>
-    <div class="card stack">
-      <h2>"Before you begin"</h2>
-      <p>
-        <a href="/days">"Mark your work and exam days"</a>
-        " now, so that they never count toward your three days to match a feat."
-      </p>
-    </div>
+    <HowToPlay open/>
   </div>
 }

@@ -28,6 +28,9 @@ pub view MyTry(feat: FeatCard, left: Countdown, today: Date) {
     <ol class="strip">
       for span in left.spans key span.first.day_number() { <SpanTile span={span} today={today}/> }
     </ol>
+    <small class="muted">
+      "Working on one of those days? " <a href="/days">"Mark it"</a> ", and your deadline moves."
+    </small>
     <div>
       // In an input, Enter would press the first button, and claim a match by accident.
       <textarea

@@ -26,7 +26,7 @@ view PlayerPicker(family: Household) {
     <fieldset name="players">
       <legend>"Who's playing?"</legend>
       for person in family.relatives {
-        <label>
+        <label class="pick">
           <input type="checkbox" name="players" value={person.id} aria-label={person.name} checked/>
           <span class="row"><Avatar name={person.name}/>{person.name}</span>
         </label>

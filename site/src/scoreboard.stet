@@ -6,7 +6,7 @@ import ../../src/board { Board, PlayerCard }
 import ./dates
 
 pub view Scoreboard(board: Board) {
-  <div class="card">
+  <div class="card slate">
     <h2>"Strikes"</h2>
     <ul class="list" id="scoreboard">
       for player in board.players {

@@ -55,7 +55,7 @@ pub view TurnBox(card: TurnCard) {
       <p><strong>{card.name}</strong> " sets the next feat."</p>
       if card.may_pass {
         <button class="ghost small end" on.click={await pass("Skip {card.name}'s turn?", "Skip")}>
-          "Skip their turn"
+          "Skip turn"
         </button>
       }
     </div>
