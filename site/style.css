@@ -26,6 +26,11 @@
 .pick input { margin-block: 0 }
 .slim { max-width: 28rem }
 
+/* The dot that tells a parent that someone is waiting to be let in. */
+.knock { position: absolute; inset: 0.2rem 0.2rem auto auto; padding: 0.3rem; border-radius: 50%; background: var(--primary) }
+nav a:has(.knock) { position: relative }
+@media (width < 45rem) { .knock { inset-inline-end: calc(50% - 1.3rem) } }
+
 .sign-in { width: 100%; max-width: 24rem; margin-inline: auto }
 .signed-out { visibility: hidden }
 .sign-in-again { width: 26rem; border: 0; background: none; box-shadow: none }

@@ -12,15 +12,18 @@ import ./state { State }
 
 pub type Belonging = no_family | waiting(family_name: Text) | member(family_name: Text)
 
-pub data Me { name: Text, belonging: Belonging }
+// `people_to_let_in` is 0 for all but a parent.
+pub data Me { name: Text, belonging: Belonging, people_to_let_in: Int = 0 }
 
 export query me(user: User, db: State, now: Now) -> Me {
-  Me { name: account.name_of(db, user.id), belonging: belonging_of(db, user, now) }
-}
+  name = account.name_of(db, user.id)
+  if access.find_viewer(db, user, now) is some(viewer) {
+    people_to_let_in = access.applicants(db, viewer).size
+    return Me { name, belonging: :member(viewer.family.name), people_to_let_in }
+  }
 
-fn belonging_of(db: State, user: User, now: Moment) -> Belonging {
-  if access.find_viewer(db, user, now) is some(viewer) { return :member(viewer.family.name) }
-  if access.name_of_family_asked(db, user) is some(name) { :waiting(name) } else { :no_family }
+  asked = access.name_of_family_asked(db, user) else return Me { name, belonging: :no_family }
+  Me { name, belonging: :waiting(asked) }
 }
 
 export mutation ask_to_join(user: User, edit db: State, edit tx: Tx, code: Text) {

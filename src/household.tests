@@ -123,7 +123,9 @@ test "a newcomer types the code, and is in as soon as a parent says so" with sce
     expect kit.is_visible("You've asked to join Mom's family")
     wait(5s)
     expect mom.texts(css("#waiting small")) == ["Kit@example.com"]
+    expect mom.count(css(".knock")) == 1
     mom.click("Let Kit in")
+    expect mom.count(css(".knock")) == 0
     expect becomes_true(5s, () => kit.is_visible("Family"))
 
     kit.click("Family")

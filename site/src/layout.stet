@@ -38,7 +38,13 @@ pub view Shell(children: view()) in Layout {
         <nav>
           <NavLink href="/" section=""><Icon name={icons.target}/>"Game"</NavLink>
           <NavLink href="/days" section="days"><Icon name={icons.calendar_days}/>"Days"</NavLink>
-          <NavLink href="/family" section="family"><Icon name={icons.users}/>"Family"</NavLink>
+          <NavLink href="/family" section="family">
+            <Icon name={icons.users}/>
+            "Family"
+            if @me.people_to_let_in > 0 {
+              <span class="knock" role="img" aria-label="{@me.people_to_let_in} waiting"></span>
+            }
+          </NavLink>
         </nav>
       }
       <div class="row">
