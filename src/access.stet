@@ -125,6 +125,10 @@ pub fn numbered_game(db: State, viewer: Viewer, number: Int) -> Scoresheet {
     else fail calls.not_found("There's no such game.")
 }
 
+pub fn all_games(db: State, viewer: Viewer) -> List<Scoresheet> {
+  db.games.all().under(viewer.family_id).keys().map(key => numbered_game(db, viewer, key.1))
+}
+
 // A game to change. A page names it, so that one that's behind can't act on a newer game.
 pub fn open_game(db: State, viewer: Viewer, number: Int) -> Scoresheet {
   sheet = numbered_game(db, viewer, number)

@@ -2,6 +2,7 @@
 import time { Date }
 import server/backend { Now, User }
 import ../share/game_terms { Reason }
+import ../share/headline { Headline }
 import ./access { Viewer }
 import ./account
 import ./calendar { date_of }
@@ -10,8 +11,6 @@ import ./feats { Turn }
 import ./referee
 import ./scoresheet { Player, Scoresheet }
 import ./state { State }
-
-pub type Headline = playing | last_stand(name: Text) | won(name: Text) | all_out | ended_early
 
 pub type Standing = playing | out | left
 
@@ -34,7 +33,9 @@ pub data Latecomer { key id: Text, name: Text }
 
 pub data Board {
   number: Int,
+  family_name: Text,
   today: Date,
+  started_on: Date,
   headline: Headline,
   is_over: Bool,
   may_manage: Bool,
@@ -50,10 +51,17 @@ export query latest(user: User, db: State, now: Now) -> Board? {
   board_of(db, viewer, try access.latest_game(db, viewer))
 }
 
+export query numbered(user: User, db: State, now: Now, number: Int) -> Board {
+  viewer = access.viewer_for(db, user, now)
+  board_of(db, viewer, access.numbered_game(db, viewer, number))
+}
+
 fn board_of(db: State, viewer: Viewer, sheet: Scoresheet) -> Board {
   Board {
     number: sheet.number,
+    family_name: viewer.family.name,
     today: date_of(viewer.today),
+    started_on: date_of(sheet.game.started_on),
     headline: headline_of(db, sheet),
     is_over: sheet.is_over(),
     may_manage: viewer.is_parent() and not sheet.is_over(),
@@ -64,7 +72,7 @@ fn board_of(db: State, viewer: Viewer, sheet: Scoresheet) -> Board {
   }
 }
 
-fn headline_of(db: State, sheet: Scoresheet) -> Headline {
+pub fn headline_of(db: State, sheet: Scoresheet) -> Headline {
   match sheet.status() {
     :playing => :playing
     :last_stand(id) => :last_stand(account.name_of(db, id))

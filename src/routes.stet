@@ -10,6 +10,7 @@ import ./doubts
 import ./families
 import ./feats
 import ./games
+import ./history
 import ./household
 import ./people
 import ./reset
@@ -32,6 +33,7 @@ pub fn add(edit router: backend.Router) {
   families.add_routes(edit router)
   feats.add_routes(edit router)
   games.add_routes(edit router)
+  history.add_routes(edit router)
   household.add_routes(edit router)
   people.add_routes(edit router)
   reset.add_routes(edit router)

@@ -5,6 +5,7 @@ import ./layout { Layout }
 import ./account_screen
 import ./days_screen
 import ./family_screen
+import ./history_screens
 import ./home_screen
 import ./people_screen
 import ./reset_screens

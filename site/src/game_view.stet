@@ -1,7 +1,9 @@
 // One game: how it stands, what's waiting for this person, and its feats.
 import icons { Icon }
+import locale
 import widgets/dialog
-import ../../src/board { Board, Headline }
+import ../../share/headline { Headline }
+import ../../src/board { Board }
 import ../../src/games
 import ./dates
 import ./feat_list { FeatList, needs_me }
@@ -10,10 +12,17 @@ import ./new_game { NewGame }
 import ./scoreboard { Scoreboard }
 import ./turn_box { TurnBox }
 
-pub view GameView(board: Board, family_name: Str, is_latest: Bool) {
+pub view GameView(board: Board, is_latest: Bool = false) {
   <hgroup>
     <h1>"Game {board.number}"</h1>
-    <p>"{family_name} · Today at home is {dates.short(board.today)}"</p>
+    <p>
+      "{board.family_name} · "
+      if board.is_over {
+        "Started on {locale.date(board.started_on)}"
+      } else {
+        "Today at home is {dates.short(board.today)}"
+      }
+    </p>
   </hgroup>
   <div class="game">
     <div class="stack">
@@ -42,23 +51,13 @@ pub view GameView(board: Board, family_name: Str, is_latest: Bool) {
   </div>
 }
 
-pub fn summary(headline: Headline) -> Text {
-  match headline {
-    :playing => "Still playing"
-    :last_stand(name) => "{name} is the last one in"
-    :won(name) => "{name} won"
-    :all_out => "Everyone went out"
-    :ended_early => "Ended early"
-  }
-}
-
 view Announcement(headline: Headline) {
   if headline is :playing { return }
 
   <div class="announcement" class.victory={headline is :won(_)}>
     <Icon name={if headline is :won(_) { icons.trophy } else { icons.flag }}/>
     <hgroup>
-      <h2>{summary(headline)}</h2>
+      <h2>{headline.summary()}</h2>
       <p>
         match headline {
           :won(_) => "The last one standing. Well played, all."

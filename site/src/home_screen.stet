@@ -16,7 +16,7 @@ view Home() at "/" in Shell {
     :waiting(family_name) => <Waiting family_name={family_name}/>
     :member(family_name) => {
       if @latest is some(game) {
-        <GameView key={game.number} board={game} family_name={family_name} is_latest={true}/>
+        <GameView key={game.number} board={game} is_latest={true}/>
       } else {
         <BeforeFirstGame family_name={family_name}/>
       }

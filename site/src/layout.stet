@@ -38,6 +38,7 @@ pub view Shell(children: view()) in Layout {
         <nav>
           <NavLink href="/" section=""><Icon name={icons.target}/>"Game"</NavLink>
           <NavLink href="/days" section="days"><Icon name={icons.calendar_days}/>"Days"</NavLink>
+          <NavLink href="/games" section="games"><Icon name={icons.trophy}/>"History"</NavLink>
           <NavLink href="/family" section="family">
             <Icon name={icons.users}/>
             "Family"

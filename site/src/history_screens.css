@@ -1,0 +1,4 @@
+.shelf { display: flex; flex-wrap: wrap; gap: 0.75rem; padding: 0 }
+.shelf li { margin: 0; gap: 0.75rem }
+.shelf strong { display: block; font-size: 1.15rem }
+.shelf :global(svg) { width: 2rem; height: 2rem; color: #d97706 }
