@@ -23,14 +23,19 @@ pub check Viewer {
 
 // Returns none for someone who isn't in a family.
 pub fn find_viewer(db: State, user: User, now: Moment) -> Viewer? {
+  viewer_with_id(db, user.id, now)
+}
+
+// This takes its caller's word for who is asking, so main.stet lists who may call it.
+pub fn viewer_with_id(db: State, user_id: Str, now: Moment) -> Viewer? {
   claim if result is some(found) {
-    found.id == user.id and db.memberships.row(user.id)?.family_id == found.reader.owner
+    found.id == user_id and db.memberships.row(user_id)?.family_id == found.reader.owner
   }
 
-  member = try db.memberships.get(user.id)
+  member = try db.memberships.get(user_id)
   home = db.families.get(member.family_id) else panic("a family is never removed")
   Viewer {
-    id: user.id,
+    id: user_id,
     family_id: member.family_id,
     family: home,
     today: home.today(now),
@@ -55,6 +60,10 @@ pub fn Viewer.check_is_parent(self, deed: Str) {
 
 pub fn check_has_no_family(db: State, user: User) {
   if db.memberships.has(user.id) { fail calls.invalid("You're already in a family.") }
+}
+
+pub fn family_of(db: State, user_id: Str) -> Family? {
+  db.families.get(try db.memberships.get(user_id)?.family_id)
 }
 
 // The members of the viewer's family, by id.

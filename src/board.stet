@@ -56,7 +56,7 @@ export query numbered(user: User, db: State, now: Now, number: Int) -> Board {
   board_of(db, viewer, access.numbered_game(db, viewer, number))
 }
 
-fn board_of(db: State, viewer: Viewer, sheet: Scoresheet) -> Board {
+pub fn board_of(db: State, viewer: Viewer, sheet: Scoresheet) -> Board {
   Board {
     number: sheet.number,
     family_name: viewer.family.name,

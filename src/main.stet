@@ -14,12 +14,16 @@ import server/private_rows
 import server/saved_state
 import ./access
 import ./people
+import ./reminders
 import ./routes
 import ./state { database }
 
 // Only a family's members, and the rules that judge each change, can look inside its private rows.
 // This doesn't cover a copy of one.
-claim never uses private_rows.read_as except [access.find_viewer, state.State.rules]
+claim never uses private_rows.read_as except [access.viewer_with_id, state.State.rules]
+
+// A viewer is always the caller, or else the person whom a reminder is being mailed to.
+claim never uses access.viewer_with_id except [access.find_viewer, reminders.send]
 
 fn main() {
   system.private_file_modes()  // so that this machine's other users can't read what it saves

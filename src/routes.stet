@@ -13,6 +13,7 @@ import ./games
 import ./history
 import ./household
 import ./people
+import ./reminders
 import ./reset
 import ./state { database }
 
@@ -36,10 +37,12 @@ pub fn add(edit router: backend.Router) {
   history.add_routes(edit router)
   household.add_routes(edit router)
   people.add_routes(edit router)
+  reminders.add_routes(edit router)
   reset.add_routes(edit router)
   backend.add_sign_out(edit router, database)
   router.background(() => account_mail.send_codes(database))
   router.background(() => account_mail.send_links(database))
+  reminders.add_jobs(edit router)
 }
 
 // Says who sent each request.

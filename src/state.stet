@@ -36,6 +36,9 @@ pub type State {
   pub games: store.Table<(Text, Int), Game> = store.Table(),
   pub feats: store.Table<(Text, Int, Int), Private<Feat>> = store.Table(),
   pub answers: store.Table<(Text, Int, Int, Text), Private<Answer>> = store.Table(),
+
+  // When to next see if there's something to remind them of, for each user who has asked for that.
+  pub reminders: store.Table<Text, Moment, store.InMemory, ReminderIndexes> = store.Table(),
 }
 
 pub State is store.Tables
@@ -59,6 +62,12 @@ pub data ApplicantIndexes { family: store.Index<Text> }
 
 pub ApplicantIndexes is store.Indexes<Text, Private<Applicant>> {
   fn add_keys(edit self, _id: Text, row: Private<Applicant>) { @family.add(row.owner) }
+}
+
+pub data ReminderIndexes { due: store.Due }
+
+pub ReminderIndexes is store.Indexes<Text, Moment> {
+  fn add_keys(edit self, _id: Text, next: Moment) { @due.add(next) }
 }
 
 pub fn State.is_parent(self, user_id: Str, family_id: Str) -> Bool {
@@ -100,6 +109,7 @@ pub State is saved_state.Stored {
       games: _,
       feats: _,
       answers: _,
+      reminders: _,
     } = after
 
     only_own_name = names.all_changes(before.names, (member_id, _, _) => member_id == tx.user_id)

@@ -1,5 +1,6 @@
 // Where a person marks their days, and sees when the rest of the family is free.
 import ../../src/days
+import ../../src/reminders
 import ./layout { Shell }
 import ./month { MonthCalendar }
 import ./outlook { FamilyOutlook }
@@ -8,6 +9,7 @@ import ./stretch_form { StretchForm }
 view DaysScreen() at "/days" in Shell {
   live mine = await Server.days.mine()
   live everyone = await Server.days.outlook()
+  live gets_reminders = await Server.reminders.are_on()
 
   <title>"Days"</title>
   <hgroup>
@@ -16,7 +18,26 @@ view DaysScreen() at "/days" in Shell {
   </hgroup>
   <div class="with-aside">
     <MonthCalendar mine={@mine}/>
-    <div class="stack"><StretchForm today={@mine.today}/></div>
+    <div class="stack">
+      <StretchForm today={@mine.today}/><ReminderSwitch is_on={@gets_reminders}/>
+    </div>
   </div>
   <FamilyOutlook outlook={@everyone}/>
+}
+
+view ReminderSwitch(is_on: Bool) {
+  live shown = Server.reminders.switch.pending.last()?.args.is_on else is_on
+
+  <div class="card">
+    <label>
+      <input
+        type="checkbox"
+        role="switch"
+        checked={@shown}
+        on.change={Server.reminders.switch(checked)}
+      />
+      "Email me on free mornings"
+    </label>
+    <small class="muted">"At 7, if something's waiting for you. Never on a marked day."</small>
+  </div>
 }
