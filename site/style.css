@@ -24,7 +24,7 @@
 .attention { border-color: var(--primary); box-shadow: 0 0 0 1px var(--primary) }
 .pick { align-items: center }
 .pick input { margin-block: 0 }
-.slim { max-width: 28rem }
+.columns > form { align-content: start }
 
 /* The dot that tells a parent that someone is waiting to be let in. */
 .knock { position: absolute; inset: 0.2rem 0.2rem auto auto; padding: 0.3rem; border-radius: 50%; background: var(--primary) }

@@ -1,18 +1,43 @@
 // A user's own account.
+import editing { Draft }
+import widgets/toasts
 import ../../src/account
 import ./layout { Field, Shell }
 
 view AccountScreen() at "/account" in Shell {
   live is_staff = await Server.account.is_staff()
-  var is_changed = false
+  live name = await Server.account.my_name()
 
   <title>"Your account"</title>
   <header>
     <h1>"Your account"</h1>
     if @is_staff { <a class="button" href="/people">"People"</a> }
   </header>
+  <div class="columns"><NameForm name={@name}/><PasswordForm/></div>
+}
+
+view NameForm(name: account.UserName) {
+  var draft = Draft.of(name)
+
   <form
-    class="card slim"
+    class="card"
+    edits={edit @draft}
+    key={1}
+    on.submit={
+      await Server.account.rename(form)
+      toasts.show("Your name has been saved.", kind: :success)
+    }
+  >
+    <Field label="What your family calls you" value={edit @draft} required autocomplete="nickname"/>
+    <button>"Save name"</button>
+  </form>
+}
+
+view PasswordForm() {
+  var is_changed = false
+
+  <form
+    class="card"
     on.submit={
       @is_changed = false
       await Server.account.change_password(form)
