@@ -27,7 +27,15 @@ export mutation set(user: User, edit db: State, now: Now, game: Int, title: Titl
   referee.enforce(referee.set_refusal(viewer, sheet))
 
   challenged = sheet.players_in().map(player => player.id).filter(id => id != user.id)
-  feat = Feat { setter_id: user.id, title, details, set_on: viewer.today, challenged }
+  feat = Feat {
+    setter_id: user.id,
+    title,
+    details,
+    set_on: viewer.today,
+    challenged,
+    turns_before: sheet.game.turns_taken,
+  }
+
   db.feats.insert((viewer.family_id, game, sheet.rounds.size + 1), Private(viewer.family_id, feat))
   end_turn(edit db, viewer, sheet)
 }
@@ -64,8 +72,9 @@ export mutation call_off(user: User, edit db: State, now: Now, id: FeatId) {
   feat = Feat { ..round.feat, called_off_by: user.id }
   db.feats.put((viewer.family_id, id.game, id.number), Private(viewer.family_id, feat))
 
-  seat = sheet.players.find_where(player => player.id == feat.setter_id)
-    else panic("a setter has a seat")
-  is_last_move = id.number == sheet.rounds.size and sheet.game.next_seat == seat + 1
-  if is_last_move and round.answers.is_empty() { give_turn(edit db, viewer, sheet, seat) }
+  if sheet.game.turns_taken == feat.turns_before + 1 and round.answers.is_empty() {
+    seat = sheet.players.find_where(player => player.id == feat.setter_id)
+      else panic("a setter has a seat")
+    give_turn(edit db, viewer, sheet, seat)
+  }
 }

@@ -2,6 +2,7 @@ import tasks
 import server/scenarios { TestClient }
 import ./days { go_to_work }
 import ./games { Kellys, board_for, kellys_playing }
+import ./household { admitted, user_id }
 import ./main { play }
 
 pub fn set_feat(setter: TestClient, title: Title = "20 catches") {
@@ -91,5 +92,24 @@ test "a feat that's called off at once gives its setter the turn again" with sce
     set_feat(dad)
     mom.send(Server.feats.call_off(feat_number(2)))
     expect whose_turn(kit) == "Kit"
+  })
+}
+
+test "dealing someone in doesn't take the turn from the player who has it" with scenarios {
+  play(() => {
+    Kellys { mom, dad, kit } = kellys_playing()
+    for player in [copy mom, dad, kit] { pass_turn(player) }
+    mom.send(Server.games.deal_in(1, user_id(admitted(mom, "Ava"))))
+    expect whose_turn(mom) == "Mom"
+  })
+}
+
+test "calling off a feat from a round ago doesn't move the turn" with scenarios {
+  play(() => {
+    Kellys { mom, dad, kit } = kellys_playing()
+    set_feat(mom)
+    for player in [dad, kit, copy mom] { pass_turn(player) }
+    mom.send(Server.feats.call_off(feat_number(1)))
+    expect whose_turn(mom) == "Dad"
   })
 }

@@ -28,6 +28,7 @@ pub data Feat {
   details: Note,
   set_on: Day,
   challenged: List<Text>,
+  turns_before: Int = 0,
   called_off_by: Text? = none,
 } where not challenged.has(setter_id)
 

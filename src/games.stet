@@ -38,12 +38,13 @@ export mutation deal_in(user: User, edit db: State, now: Now, game_number: Int, 
   viewer.check_is_parent("add a player")
   sheet = access.open_game(db, viewer, game_number)
   access.check_is_relative(db, viewer, id)
-  if sheet.status() is not :playing { fail calls.invalid("It's too late to join this game.") }
+  next_seat = sheet.seat_to_set() else fail calls.invalid("It's too late to join this game.")
   if sheet.player(id) is not none {
     fail calls.invalid("They already have a place in this game.")
   }
 
-  var bigger = copy sheet.game
+  // The turn stays where it is, even if it had just come round past the last seat.
+  var bigger = Game { ..sheet.game, next_seat }
   bigger.seats.push(Seat { player_id: id })
   db.games.put((viewer.family_id, game_number), bigger)
 }
