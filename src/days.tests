@@ -3,6 +3,8 @@ import tasks
 import test_tabs { BrowserTab, css }
 import server/scenarios { TestClient, wait }
 import ./families { founder }
+import ./feats { set_feat }
+import ./games { Kellys, kellys_playing }
 import ./household { admitted }
 import ./main { play }
 
@@ -158,5 +160,18 @@ test "a tap that arrives after midnight is refused, and the day goes back"
     wait(20s)
     expect days_drawn_as(tab, "work").is_empty()
     expect tab.has_text(css("body"), "A day that has passed can't be changed.")
+  })
+}
+
+test "my own deadline is flagged on my calendar, and moves as I mark days"
+    with scenarios, test_tabs {
+  play(() => {
+    Kellys { mom, dad, kit } = kellys_playing()
+    go_to_work(dad, 2, 15)
+    set_feat(mom)
+    tab = kit.open_tab("/days")
+    expect tab.texts(css(".day:has(.danger)")) == ["4"]
+    tab.click("Mar 3: Free")
+    expect tab.texts(css(".day:has(.danger)")) == ["5"] and tab.is_visible("Mar 5: Deadline")
   })
 }

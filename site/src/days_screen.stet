@@ -1,4 +1,6 @@
 // Where a person marks their days, and sees when the rest of the family is free.
+import time { Date }
+import ../../src/board { Board }
 import ../../src/days
 import ../../src/reminders
 import ./layout { Shell }
@@ -9,6 +11,7 @@ import ./stretch_form { StretchForm }
 view DaysScreen() at "/days" in Shell {
   live mine = await Server.days.mine()
   live everyone = await Server.days.outlook()
+  live game = await Server.board.latest()
   live gets_reminders = await Server.reminders.are_on()
 
   <title>"Days"</title>
@@ -17,12 +20,18 @@ view DaysScreen() at "/days" in Shell {
     <p>"Mark the days when you can't try a feat. They never count toward your three."</p>
   </hgroup>
   <div class="with-aside">
-    <MonthCalendar mine={@mine}/>
+    <MonthCalendar mine={@mine} deadlines={@game.map(my_deadlines) else []}/>
     <div class="stack">
       <StretchForm today={@mine.today}/><ReminderSwitch is_on={@gets_reminders}/>
     </div>
   </div>
   <FamilyOutlook outlook={@everyone}/>
+}
+
+fn my_deadlines(game: Board) -> List<Date> {
+  game.feats.flat_map(feat => feat.tries).filter_map(attempt => {
+    if attempt.may_report and attempt.state is :trying(left) { left.deadline } else { none }
+  })
 }
 
 view ReminderSwitch(is_on: Bool) {

@@ -6,7 +6,7 @@ import ../../share/game_terms { Reason, max_days_ahead }
 import ../../src/days { MyDays }
 import ./dates { ReasonIcon }
 
-pub view MonthCalendar(mine: MyDays) {
+pub view MonthCalendar(mine: MyDays, deadlines: List<Date>) {
   var month = mine.today.year_month()
   var brush = Reason.work
   live first = @month.first_day()
@@ -38,16 +38,23 @@ pub view MonthCalendar(mine: MyDays) {
       for _blank in 1..@first.weekday() { <span></span> }
       for date in @first.through(@month.last_day()) key date.day_number() {
         saved = mine.marked.first_where(it => it.date == date)?.reason
-        <DayButton date={date} saved={saved} today={mine.today} brush={@brush}/>
+        <DayButton
+          date={date}
+          saved={saved}
+          today={mine.today}
+          brush={@brush}
+          is_deadline={deadlines.has(date)}
+        />
       }
     </div>
     <small class="muted">
       "Tap a day to mark it, and again to clear it. Days that have passed are locked."
+      if not deadlines.is_empty() { " A flag is your last day for a feat." }
     </small>
   </div>
 }
 
-view DayButton(date: Date, saved: Reason?, today: Date, brush: Reason) {
+view DayButton(date: Date, saved: Reason?, today: Date, brush: Reason, is_deadline: Bool) {
   // The day shows what's being saved until the server replies. If it refuses, the day goes back.
   live reason = if Server.days.mark_day.pending_for(date) is some(call) {
     call.reason
@@ -57,12 +64,16 @@ view DayButton(date: Date, saved: Reason?, today: Date, brush: Reason) {
 
   <button
     class="plain day marked-{@reason?.name else "no"}"
-    aria-label="{dates.brief(date)}: {@reason?.label else "Free"}"
+    aria-label="{dates.brief(date)}: {@reason?.label else if is_deadline { "Deadline" } else { "Free" }}"
     aria-current={if date == today { "date" }}
     disabled={not (0 <= time.days_between(today, date) <= max_days_ahead)}
     on.click={Server.days.mark_day(date, if @reason == brush { none } else { brush })}
   >
     <span>{date.day}</span>
-    if @reason is some(why) { <ReasonIcon reason={why}/> }
+    if @reason is some(why) {
+      <ReasonIcon reason={why}/>
+    } else if is_deadline {
+      <Icon name={icons.flag} class="danger"/>
+    }
   </button>
 }
