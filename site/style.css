@@ -15,6 +15,9 @@
 .marked-exam { --day-fill: light-dark(#c4b5fd, #5b21b6); --day-ink: light-dark(#2e1065, #ede9fe) }
 .marked-other { --day-fill: light-dark(#a5d8f3, #075985); --day-ink: light-dark(#082f49, #e0f2fe) }
 
+/* Names and feats are whatever people typed, and may be one long word. */
+main :is(h1, h2, h3, p), dialog :is(h2, p), label .row { overflow-wrap: anywhere }
+
 .with-aside { display: grid; grid-template-columns: minmax(0, 1fr); align-items: start; gap: 1rem }
 @media (width >= 58rem) { .with-aside { grid-template-columns: minmax(0, 1fr) 23rem } }
 
@@ -22,6 +25,8 @@
 .pair { display: grid; grid-template-columns: repeat(2, minmax(0, 1fr)); gap: 0.75rem }
 .me { display: flex; align-items: center; gap: 0.5rem; color: inherit; text-decoration: none }
 .attention { border-color: var(--primary); box-shadow: 0 0 0 1px var(--primary) }
+.labeled { display: grid; gap: 0.375rem }
+.labeled input { width: 100% }
 .pick { align-items: center }
 .pick input { margin-block: 0 }
 .columns > form { align-content: start }

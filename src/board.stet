@@ -1,7 +1,7 @@
 // A game as the page shows it to one member of the family.
 import time { Date }
 import server/backend { Now, User }
-import ../share/game_terms { Reason }
+import ../share/game_terms { Reason, strikes_to_go_out }
 import ../share/headline { Headline }
 import ./access { Viewer }
 import ./account
@@ -89,13 +89,13 @@ fn latecomers(db: State, viewer: Viewer, sheet: Scoresheet) -> List<Latecomer> {
 }
 
 fn player_card(db: State, viewer: Viewer, sheet: Scoresheet, player: Player) -> PlayerCard {
-  is_in = sheet.is_in(player)
+  (is_in, strikes) = (sheet.is_in(player), sheet.strikes(player))
   PlayerCard {
     id: player.id,
     name: account.name_of(db, player.id),
     is_me: player.id == viewer.id,
-    strikes: sheet.strikes(player),
-    standing: if is_in { :playing } else if player.has_left { :left } else { :out },
+    strikes,
+    standing: if is_in { :playing } else if strikes < strikes_to_go_out { :left } else { :out },
     absence: if is_in and not sheet.is_over() { absence_of(player) } else { none },
   }
 }

@@ -1,8 +1,11 @@
 // The game's screen, as each person sees it.
+import calls { Edit }
 import test_tabs { BrowserTab, css }
 import server/scenarios { becomes_true, wait }
 import ./answers { miss_feat, set_feats, skip_days }
 import ./days { go_to_work }
+import ./doubts { claim_by }
+import ./feats { FeatId, pass_turn, set_feat }
 import ./games { Kellys, kellys, kellys_playing }
 import ./household { admitted }
 import ./main { play }
@@ -84,5 +87,36 @@ test "a player passes, and a parent skips, deals in and ends the game" {
     tab.click("End the game early")
     tab.click("End it")
     expect tab.is_visible("Ended early")
+  })
+}
+
+test "every screen fits a small phone, even with long words in it" {
+  set_time_limit(2m)
+  play(() => {
+    Kellys { mom, dad, kit } = kellys_playing()
+    long = "W".repeat(80)
+    _ = kit.send(Server.account.rename(Edit.of("Kit", long)))
+    go_to_work(dad, 3, 16)
+    mom.send(Server.feats.set(1, long, long))
+    kit.send(Server.answers.report(FeatId { game: 1, number: 1 }, true, long))
+    mom.send(Server.doubts.raise(claim_by(kit), long))
+    pass_turn(dad)
+    tab = dad.open_tab("/")
+    tab.resize(340, 700)
+    screens: [Href] = ["/", "/days", "/games", "/family", "/account"]
+    for screen in screens {
+      tab.visit(screen)
+      expect not tab.overflows_horizontally(css("html"))
+    }
+  })
+}
+
+test "a child who presses anything breaks nothing" {
+  set_time_limit(2m)
+  play(() => {
+    Kellys { mom, dad, kit } = kellys_playing()
+    set_feat(mom)
+    pass_turn(dad)
+    kit.open_tab(each("/", "/days")).run_random_steps(40)
   })
 }

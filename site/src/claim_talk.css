@@ -9,5 +9,5 @@
 }
 
 .unsettled { background: light-dark(#fef3c7, #42290a) }
-.talk button:not(.ghost) { background: var(--card); box-shadow: inset 0 0 0 1px var(--border) }
+.talk button { background: var(--card); box-shadow: inset 0 0 0 1px var(--border) }
 .ghost.small { color: var(--muted-foreground) }

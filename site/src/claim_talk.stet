@@ -94,7 +94,7 @@ pub view ClaimTalk(feat: FeatCard, attempt: TryCard) {
           <button on.click={await settle(false)}>"It's a miss"</button>
         }
         if attempt.moves.has(:take_back_doubt) {
-          <button class="ghost" on.click={await Server.doubts.take_back(claim_id(feat, attempt))}>
+          <button on.click={await Server.doubts.take_back(claim_id(feat, attempt))}>
             "Take back my doubt"
           </button>
         }

@@ -2,3 +2,4 @@
 .shelf li { margin: 0; gap: 0.75rem }
 .shelf strong { display: block; font-size: 1.15rem }
 .shelf :global(svg) { width: 2rem; height: 2rem; color: #d97706 }
+.row-link { color: var(--primary-text); font-weight: 600 }

@@ -29,7 +29,7 @@ view TrophyShelf(champions: List<Champion>) {
 
 view GamesTable(games: List<PastGame>) {
   live columns = [
-    data_table.column("number", "Game"),
+    data_table.column("number", "Game", width: 104),
     data_table.column("result", "Result"),
     data_table.column("started_on", "Started"),
     data_table.column("players", "Players", sortable: false, cell_class: "wrap"),

@@ -16,6 +16,7 @@ pub view MyTry(feat: FeatCard, left: Countdown, today: Date) {
     toasts.show(if did_match { "Matched. Nice one!" } else { "That's a strike. Bad luck!" })
   }
 
+  // allow(unchecked-edit): a report is new, and the note starts empty.
   <form class="my-try" on.submit={await report(form)}>
     <p class="deadline">
       if left.deadline == today {

@@ -44,7 +44,7 @@ view StartFamilyForm() {
       <p>"You'll be its first parent, so you let people in and settle doubts."</p>
     </hgroup>
     <Field label="Family name" name="name" placeholder="The Kellys" required autocomplete="off"/>
-    <div>
+    <div class="labeled">
       <label for="zone">"Time zone at home"</label>
       <combobox.SearchableSelect
         id="zone"
