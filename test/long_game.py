@@ -1,0 +1,93 @@
+#!/usr/bin/env python3
+"""Plays a year-long game of six players on the built server, and times the screen's query."""
+import json
+import os
+import re
+import subprocess
+import time
+import urllib.request
+import uuid
+
+PLAYERS = 6
+FEATS = 300
+LOG = "server.log"
+
+
+class Person:
+    def __init__(self, name):
+        self.opener = urllib.request.build_opener(urllib.request.ProxyHandler({}))
+        self.cookie = ""
+        account = {"name": name, "email": f"{name}@example.com", "password": "a-long-password"}
+        self.call("account/join", code=None, **account)
+        self.call("account/join", code=mailed_code(account["email"]), **account)
+
+    def call(self, path, **arguments):
+        headers = {
+            "content-type": "application/json",
+            "cookie": self.cookie,
+            "idempotency-key": str(uuid.uuid4()),
+            "origin": os.environ["URL"],
+        }
+        url = f"{os.environ['URL']}/_calls/{path}"
+        request = urllib.request.Request(url, json.dumps(arguments).encode(), headers)
+        with self.opener.open(request, timeout=30) as reply:
+            self.cookie = reply.headers.get("set-cookie", self.cookie).split(";")[0]
+            return json.loads(reply.read() or "null")
+
+
+def wait_for_log(pattern):
+    for _ in range(600):
+        with open(LOG) as log:
+            if found := re.search(pattern, log.read(), re.DOTALL):
+                return found
+        time.sleep(0.05)
+    raise TimeoutError(f"the server never logged {pattern}")
+
+
+def mailed_code(email):
+    return wait_for_log(re.escape(email) + r".*?(\w{4}-\w{4}-\w{4})\n").group(1)
+
+
+def start_game():
+    """Returns the players, in the order of their turns."""
+    people = [Person(f"player{number}") for number in range(PLAYERS)]
+    parent = people[0]
+    parent.call("families/start", name="The Kellys", zone="Australia/Perth")
+    code = parent.call("household/overview")["code"]
+    for person in people[1:]:
+        person.call("families/ask_to_join", code=code)
+    for waiting in parent.call("household/overview")["waiting"]:
+        parent.call("household/let_in", id=waiting["id"])
+    relatives = parent.call("household/overview")["relatives"]
+    parent.call("games/start", players=[relative["id"] for relative in relatives])
+    return people
+
+
+def play():
+    people = start_game()
+    for number in range(1, FEATS + 1):
+        setter = people[(number - 1) % PLAYERS]
+        setter.call("feats/set", game=1, title=f"Feat {number}", details="")
+        for person in people:
+            if person is not setter:
+                feat = {"game": 1, "number": number}
+                person.call("answers/report", feat=feat, did_match=number > 2, note="")
+
+    began = time.monotonic()
+    board = people[0].call("board/latest")
+    took = time.monotonic() - began
+    print(f"the board of {FEATS} feats took {took * 1000:.0f} ms")
+    assert len(board["feats"]) == FEATS
+    assert [player["strikes"] for player in board["players"]] == [1, 1, 2, 2, 2, 2]
+    assert took < 2, "an open page asks for the board every 2 seconds"
+
+
+with open(LOG, "w") as output:
+    settings = {**os.environ, "SMTP": "log"}
+    server = subprocess.Popen([os.environ["PROGRAM"]], env=settings, stdout=output, stderr=output)
+try:
+    wait_for_log("listening on")
+    play()
+finally:
+    server.terminate()
+    server.wait()
