@@ -98,6 +98,7 @@ test "the fifth strike puts a player out, and their other feats are dropped" wit
     match_feat(mom, 8)
     skip_days(4)
     expect strikes(mom) == [0, 5, 5] and board_for(kit).headline == :won("Mom")
+    expect board_for(kit).feats[2].tries.all(it => it.state is :dropped)
   })
 }
 

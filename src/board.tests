@@ -82,6 +82,7 @@ test "a player passes, and a parent skips, deals in and ends the game" {
     tab.click("Skip turn")
     tab.click("Skip")
     expect tab.is_visible("Kit sets the next feat.")
+    expect tab.texts(css("#scoreboard li:has(.has-turn) strong")) == ["Kit"]
     tab.click("Deal Ava in")
     expect crosses(tab).size == 4
     tab.click("End the game early")

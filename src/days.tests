@@ -125,6 +125,7 @@ test "a miner enters a roster, and the family sees it" with scenarios, test_tabs
 
     kit = admitted(dad, "Kit").open_tab("/days")
     expect days_drawn_as(kit, "work").is_empty() and kit.count(css(".cell.marked-work")) == 2
+    expect kit.texts(css(".date.monday")) == ["M 1", "M 8", "M 15", "M 22"]
     for day in ["Dad, Fri, Mar 26: Free", "Dad, Sat, Mar 27: Work", "Kit, Sat, Mar 27: Free"] {
       expect kit.count(css(".cell[title='{day}']")) == 1
     }

@@ -1,5 +1,6 @@
 import tasks
 import server/scenarios { TestClient }
+import ./answers { match_feat }
 import ./days { go_to_work }
 import ./games { Kellys, board_for, kellys_playing }
 import ./household { admitted, user_id }
@@ -109,6 +110,17 @@ test "calling off a feat from a round ago doesn't move the turn" with scenarios 
     Kellys { mom, dad, kit } = kellys_playing()
     set_feat(mom)
     for player in [dad, kit, copy mom] { pass_turn(player) }
+    mom.send(Server.feats.call_off(feat_number(1)))
+    expect whose_turn(mom) == "Dad"
+  })
+}
+
+test "a setter who calls off a feat that has been matched doesn't get to set a harder one"
+    with scenarios {
+  play(() => {
+    Kellys { mom, kit, .. } = kellys_playing()
+    set_feat(mom)
+    match_feat(kit)
     mom.send(Server.feats.call_off(feat_number(1)))
     expect whose_turn(mom) == "Dad"
   })

@@ -146,3 +146,12 @@ test "a parent promotes someone, who then removes them" with scenarios, test_tab
     expect mom.open_tab("/family").is_visible("You aren't in a family.")
   })
 }
+
+test "someone who is turned away is back at the start" with scenarios, test_tabs {
+  play(() => {
+    mom = founder("Mom")
+    (stranger, _) = applicant(mom, "Stranger")
+    mom.open_tab("/family").click("Turn Stranger away")
+    expect stranger.send(Server.families.me()).belonging is :no_family
+  })
+}

@@ -94,6 +94,15 @@ pub type Status =
   | ended_early
 
 pub fn Scoresheet.status(self) -> Status {
+  // Nobody wins while another player is in, or while a feat could still put them out.
+  claim if result is :won(id) {
+    every player in @players {
+      not @is_in(player)
+        or (player.id == id
+          and every round in @rounds { round.outcome(player) is not (:open(_) | :in_doubt) })
+    }
+  }
+
   unfinished: Status = match @players_in()[..] {
     [] => return :all_out
     [last] if not @has_loose_ends(last) => return :won(last.id)

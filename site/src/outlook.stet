@@ -21,7 +21,7 @@ pub view FamilyOutlook(outlook: Outlook) {
         for date in outlook.dates key date.day_number() {
           <span class="date" class.monday={date.weekday() == 1}>
             <small>{locale.weekday_name(date.weekday(), short: true).first_bytes(1)}</small>
-            {date.day}
+            " {date.day}"
           </span>
         }
       </div>
