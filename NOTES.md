@@ -7,8 +7,9 @@ The brief is silent on these. Each says what the app does today.
 - **Is saying nothing a miss?** Yes, once the third free day has ended.
 - **Can today be marked?** Yes, since it hasn't passed, and people get called in to work. So someone could stall by marking each day as it comes, but the whole family sees it.
 - **Whose midnight ends a day?** The one at home. A family picks its time zone when it's started, and that never changes, or a day that had passed could come back.
-- **Who settles a doubt about a parent's own claim?** Another parent. If there's only one, they settle it themselves.
+- **Who settles a doubt about a parent's own claim?** Another parent. If there's only one, they settle it themselves. Every ruling shows who made it.
 - **Does the game wait for someone who's away?** Only at their turn. The others go on setting feats until then, and the one who's away may set one or pass from where they are.
+- **Who wins?** The last player in, once their own feats are answered and their doubts settled. If those put them out too, nobody wins. Otherwise being away while the others went out would be a way to win.
 
 ## Rules that must always hold
 Days and deadlines
@@ -24,13 +25,15 @@ Feats and strikes
 - Only you report your own try, and only until your deadline.
 - Only a parent settles a doubt, and not about their own claim if there's another parent.
 - A miss is final, and so is a parent's ruling.
+- Nothing in a game changes once a parent has ended it or started the next.
 
 Families
 - Nobody outside a family sees its days, feats or answers. That includes the site's admin and someone who is waiting to be let in.
 - Only a parent lets someone in, changes a role or removes someone else.
 - A family that has members has a parent.
 
-## Who may do what
+Who may do what
+
 | Who | May |
 |-|-|
 | A visitor | Create an account and sign in |
@@ -38,3 +41,18 @@ Families
 | A player | See all of their family's game and days, mark their own days, set a feat on their turn, report their own tries, doubt someone else's claim, and leave |
 | A parent | All that, and let people in, change roles, remove people, start and end games, and settle doubts |
 | The site's staff and admins | Invite and disable accounts. That gives them nothing in any family |
+
+## Other rules
+- Days can be marked up to 366 days ahead. A stretch or a roster that starts in the past, or runs beyond that, marks nothing.
+- A marked day doesn't stop you from answering or setting a feat.
+- Turns go in the order of the scoreboard, and each game begins one seat further round. A turn has no time limit, but a parent may skip it on a day that its player hasn't marked.
+- A feat's setter or a parent may call it off while someone is still trying it, unless it has given a strike. If nobody has answered it or taken a turn since, its setter goes again.
+- Anyone in the family may doubt someone else's claim, and take their own doubt back. A claim in doubt is no strike, however long it waits.
+- A claim can be doubted until its player is out, or the game is ended or the next one starts. So a doubt can put a win on hold.
+- A player may own up that their claim was a miss, unless a parent has already ruled on it.
+- Once a player is out, the feats that they hadn't answered don't count.
+- A parent may deal a latecomer in while two or more are still playing. They start with no strikes, and only answer later feats.
+- Someone who leaves or is removed is out of that game for good, though a winner keeps the win. What they set and reported stays.
+- A person is in one family at a time. A parent can't change their own role, and the last parent can only leave if nobody else is left.
+- Only parents see the family's code, and the email address of someone who asks to join.
+- Reminders are off until you ask for them. One comes at 7 in the morning at home, on each unmarked day that a feat, a doubt or your turn is waiting for you.
