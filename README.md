@@ -34,6 +34,7 @@ That a family always keeps a parent is checked on every change.
 - src/calendar.stet works out deadlines, and src/scoresheet.stet the strikes, turns and winner. Strikes aren't saved, so none depends on a timer.
 - src/state.stet has the tables, and lists the rules in src/rules/. src/access.stet says who may see what, and src/referee.stet who may make which move.
 - site/ is the page, which starts in site/src/app.stet. share/ has what both sides use.
+- slow/long_game.py plays a game of 300 feats on the built server. Run it by hand, after `stet build`.
 - Run `stet accept` after changing a saved type.
 
 The page uses Stet's look, dialogs, toasts, combobox, avatars, icons and data table. The month and the four-week chart are drawn by hand, since they're pictures of days, with no rows to sort or filter.

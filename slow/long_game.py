@@ -1,9 +1,15 @@
 #!/usr/bin/env python3
-"""Plays a year-long game of six players on the built server, and times the screen's query."""
+"""Plays a year-long game of six players on the built server, and times the screen's query.
+
+Run `stet build` first. This isn't in test/, where scripts run side by side, because test/play.sh
+sometimes failed to remove Chromium's profile while this was running.
+"""
 import json
 import os
 import re
+import socket
 import subprocess
+import tempfile
 import time
 import urllib.request
 import uuid
@@ -11,6 +17,11 @@ import uuid
 PLAYERS = 6
 FEATS = 300
 LOG = "server.log"
+PROGRAM = os.path.abspath(os.path.join(os.path.dirname(__file__), "..", "tmp", "main"))
+
+with socket.create_server(("127.0.0.1", 0)) as spare:
+    PORT = spare.getsockname()[1]
+URL = f"http://127.0.0.1:{PORT}"
 
 
 class Person:
@@ -26,9 +37,9 @@ class Person:
             "content-type": "application/json",
             "cookie": self.cookie,
             "idempotency-key": str(uuid.uuid4()),
-            "origin": os.environ["URL"],
+            "origin": URL,
         }
-        url = f"{os.environ['URL']}/_calls/{path}"
+        url = f"{URL}/_calls/{path}"
         request = urllib.request.Request(url, json.dumps(arguments).encode(), headers)
         with self.opener.open(request, timeout=30) as reply:
             self.cookie = reply.headers.get("set-cookie", self.cookie).split(";")[0]
@@ -82,12 +93,14 @@ def play():
     assert took < 2, "an open page asks for the board every 2 seconds"
 
 
-with open(LOG, "w") as output:
-    settings = {**os.environ, "SMTP": "log"}
-    server = subprocess.Popen([os.environ["PROGRAM"]], env=settings, stdout=output, stderr=output)
-try:
-    wait_for_log("listening on")
-    play()
-finally:
-    server.terminate()
-    server.wait()
+with tempfile.TemporaryDirectory() as folder:
+    os.chdir(folder)
+    with open(LOG, "w") as output:
+        settings = {"SMTP": "log", "PORT": str(PORT)}
+        server = subprocess.Popen([PROGRAM], env=settings, stdout=output, stderr=output)
+    try:
+        wait_for_log("listening on")
+        play()
+    finally:
+        server.terminate()
+        server.wait()
