@@ -32,8 +32,15 @@ pub fn Round.outcome(self, player: Player) -> Outcome {
     (result is :struck(_)) == (not given.did_match or given.ruling?.stands == false)
   }
 
-  claim if @feat.challenged.has(player.id) and @feat.called_off_by is none {
-    result is not :not_asked
+  claim (result is not :not_asked)
+    == (@feat.challenged.has(player.id) and @feat.called_off_by is none)
+
+  // A try is undecided just while there's still time to answer, or a doubt waits for a ruling.
+  claim if result is not :not_asked {
+    (result is :open(_) | :in_doubt) == match @answers.get(player.id) {
+      some(given) => given.did_match and given.doubt is not none and given.ruling is none
+      none => player.as_of <= player.calendar.deadline(@feat.set_on)
+    }
   }
 
   if @feat.called_off_by is not none or not @feat.challenged.has(player.id) { return :not_asked }
@@ -96,12 +103,24 @@ pub type Status =
 pub fn Scoresheet.status(self) -> Status {
   // Nobody wins while another player is in, or while a feat could still put them out.
   claim if result is :won(id) {
-    every player in @players {
-      not @is_in(player)
-        or (player.id == id
-          and every round in @rounds { round.outcome(player) is not (:open(_) | :in_doubt) })
-    }
+    every player in @players { not @is_in(player) or (player.id == id and @is_safe(player)) }
   }
+
+  // Nobody wins who is out, or was never playing.
+  claim if result is :won(id) | :last_stand(id) {
+    any player in @players { player.id == id and @is_in(player) }
+  }
+
+  // The last player in does win, once they're safe, even if a parent then ends the game.
+  spec still_in = @players.count(player => @is_in(player))
+  claim every player in @players {
+    if still_in == 1 and @is_in(player) and @is_safe(player) { result == :won(player.id) }
+  }
+
+  claim (result is :all_out) == (still_in == 0)
+  claim (result is :playing) == (still_in >= 2 and @game.closed_on is none)
+  claim if result is :last_stand(_) { still_in == 1 and @game.closed_on is none }
+  claim if result is :ended_early { @game.closed_on is not none }
 
   unfinished: Status = match @players_in()[..] {
     [] => return :all_out
@@ -111,6 +130,11 @@ pub fn Scoresheet.status(self) -> Status {
   }
 
   if @game.closed_on is none { unfinished } else { :ended_early }
+}
+
+// They have no feat left to answer, and no claim in doubt.
+pub spec fn Scoresheet.is_safe(self, player: Player) -> Bool {
+  every round in @rounds { round.outcome(player) is not (:open(_) | :in_doubt) }
 }
 
 fn Scoresheet.has_loose_ends(self, player: Player) -> Bool {
@@ -123,13 +147,32 @@ pub fn Scoresheet.is_over(self) -> Bool { @status() is :won(_) | :all_out | :end
 pub fn Scoresheet.seat_to_set(self) -> Size? {
   claim if result is some(seat) { seat < @players.size and @is_in(@players[seat]) }
 
+  // It's always somebody's turn while the game is being played, and nobody who is in is passed
+  // over.
+  claim (result is not none) == (@status() is :playing)
+  claim if result is some(seat) {
+    every other, player in @players {
+      not @is_in(player) or @places_to_wait(seat) <= @places_to_wait(other)
+    }
+  }
+
   if @status() is not :playing { return none }
   for step in 0..@players.size {
+    invariant every other, player in @players {
+      not @is_in(player) or @places_to_wait(other) >= step
+    }
+
     seat = (@game.next_seat + step) % @players.size
     if @is_in(@players[seat]) { return seat }
   }
 
   none
+}
+
+// How far round the table a seat is from the one that's next in line.
+pub spec fn Scoresheet.places_to_wait(self, seat: Int) -> Int {
+  next = @game.next_seat % @players.size
+  if seat >= next { seat - next } else { seat + @players.size - next }
 }
 
 pub fn Scoresheet.next_setter(self) -> Player? { @players[try @seat_to_set()] }
