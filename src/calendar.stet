@@ -82,6 +82,18 @@ pub proof fn lateness_is_settled(before: Calendar, after: Calendar, set_on: Day,
   same_past_counts_alike(before, after, set_on, today - 1)
 }
 
+// A deadline that has passed stays on its day.
+pub proof fn passed_deadline_stays(before: Calendar, after: Calendar, set_on: Day, today: Day) {
+  require after.has_same_past(before, today)
+  claim if before.deadline(set_on) < today { after.deadline(set_on) == before.deadline(set_on) }
+
+  deadline = before.deadline(set_on)
+  if deadline < today {
+    lateness_is_settled(before, after, set_on, deadline)
+    lateness_is_settled(before, after, set_on, deadline + 1)
+  }
+}
+
 proof fn count_never_falls(days: Calendar, after: Day, earlier: Day, later: Day) {
   require earlier <= later
   claim free_days(days, after, earlier) <= free_days(days, after, later)

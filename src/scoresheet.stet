@@ -32,6 +32,18 @@ pub fn Round.outcome(self, player: Player) -> Outcome {
     (result is :struck(_)) == (not given.did_match or given.ruling?.stands == false)
   }
 
+  // A strike dates from the miss, from the ruling, or from the day after the deadline.
+  claim if result is :struck(day) {
+    match @answers.get(player.id) {
+      some(given) => if given.did_match {
+        given.ruling?.made_on == day
+      } else {
+        given.reported_on == day
+      }
+      none => day == player.calendar.deadline(@feat.set_on) + 1
+    }
+  }
+
   claim (result is not :not_asked)
     == (@feat.challenged.has(player.id) and @feat.called_off_by is none)
 
@@ -66,14 +78,46 @@ pub fn Scoresheet.strikes(self, player: Player) -> Int {
   min(strikes_to_go_out, @rounds.count(round => round.outcome(player) is :struck(_)))
 }
 
+// The day and the feat's number for each of the player's strikes, even any after they went out.
+fn Scoresheet.dated_strikes(self, player: Player) -> List<(Day, Int)> {
+  claim result.size == @rounds.count(round => round.outcome(player) is :struck(_))
+  claim every round in @rounds {
+    if round.outcome(player) is :struck(day) { result.has((day, round.number)) }
+  }
+
+  claim every strike in result {
+    any round in @rounds {
+      round.number == strike.1 and round.outcome(player) == :struck(strike.0)
+    }
+  }
+
+  @rounds.filter_map(round => {
+    if round.outcome(player) is :struck(day) { some((day, round.number)) } else { none }
+  })
+}
+
 // The numbers of the feats that gave the player their strikes, earliest first. Any that come after
 // the player went out don't count.
 pub fn Scoresheet.costly_feats(self, player: Player) -> List<Int> {
-  var struck = @rounds.filter_map(round => {
-    if round.outcome(player) is :struck(day) { some((day, round.number)) } else { none }
-  })
+  spec all = @dated_strikes(player)
+  claim result.size == min(5, all.size)
 
+  // A strike is only left out if five others came before it, and only counts if they didn't.
+  claim every strike in all { result.has(strike.1) or count_before(all, strike) >= 5 }
+  claim every number in result {
+    any strike in all { strike.1 == number and count_before(all, strike) < 5 }
+  }
+
+  var struck = @dated_strikes(player)
   struck.sort()
+  prove every at, strike in struck {
+    count_before(all, strike) <= at
+      and (at < 5 or struck[4].1 == strike.1 or count_before(all, strike) >= 5)
+  } by {
+    rank_in_sorted(struck, at)
+    prove count_before(all, strike) == count_before(struck, strike)
+  }
+
   struck.truncate(strikes_to_go_out)
   struck.map(((_, number)) => number)
 }
@@ -176,3 +220,38 @@ pub spec fn Scoresheet.places_to_wait(self, seat: Int) -> Int {
 }
 
 pub fn Scoresheet.next_setter(self) -> Player? { @players[try @seat_to_set()] }
+
+// ## Proofs
+
+// Once a feat has given a strike, neither time nor a change to the player's days undoes or moves
+// it.
+pub proof fn strike_is_settled(round: Round, player: Player, later: Player) {
+  require later.id == player.id and later.as_of >= player.as_of
+  require later.calendar.has_same_past(player.calendar, player.as_of)
+  claim if round.outcome(player) is :struck(day) { round.outcome(later) == :struck(day) }
+
+  calendar.passed_deadline_stays(player.calendar, later.calendar, round.feat.set_on, player.as_of)
+}
+
+// How many strikes came on an earlier day than `this`, or on that day from an earlier feat.
+spec fn count_before(strikes: [(Day, Int)], this: (Day, Int)) -> Int {
+  strikes.count(other => other.0 < this.0 or (other.0 == this.0 and other.1 < this.1))
+}
+
+proof fn rank_in_sorted(strikes: [(Day, Int)], at: Int) {
+  require 0 <= at < strikes.size
+  require every j in 0..strikes.size {
+    every i in 0..j { strikes[i] <= strikes[j] }
+  }
+
+  claim count_before(strikes, strikes[at]) <= at
+  claim at < 5 or strikes[4].1 == strikes[at].1 or count_before(strikes, strikes[at]) >= 5
+
+  prove strikes == strikes[..at] + strikes[at..]
+  prove count_before(strikes[at..], strikes[at]) == 0
+
+  if at >= 5 and strikes[4].1 != strikes[at].1 {
+    prove strikes == strikes[..5] + strikes[5..]
+    prove count_before(strikes[..5], strikes[at]) == 5
+  }
+}

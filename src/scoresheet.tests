@@ -56,6 +56,11 @@ test "only the five earliest strikes count" {
   expect score.costly_feats(score.players[2]) == [6, 1, 2, 3, 4]
 }
 
+test "of the strikes that come on one day, those from the earlier feats count" {
+  score = sheet(4, rounds_by("mom", 7))
+  expect score.costly_feats(score.players[2]) == [1, 2, 3, 4, 5]
+}
+
 test "the turn goes round, past anyone who is out" {
   expect sheet(4, rounds_by("mom", 4), next_seat: 2).next_setter()?.id == "kit"
   expect sheet(4, rounds_by("mom", 5), next_seat: 2).next_setter()?.id == "mom"
