@@ -1,6 +1,6 @@
 import tasks
 import server/scenarios { TestClient }
-import ./answers { match_feat }
+import ./answers { match_feat, set_feats, skip_days, strikes }
 import ./days { go_to_work }
 import ./games { Kellys, board_for, kellys_playing }
 import ./household { admitted, user_id }
@@ -123,5 +123,19 @@ test "a setter who calls off a feat that has been matched doesn't get to set a h
     match_feat(kit)
     mom.send(Server.feats.call_off(feat_number(1)))
     expect whose_turn(mom) == "Dad"
+  })
+}
+
+test "a strike for silence keeps its feat from being called off, unless it came after the fifth"
+    with scenarios {
+  play(() => {
+    family = kellys_playing()
+    go_to_work(family.dad, 2, 15)
+    set_feats(family, 6)
+    skip_days(4)
+    expect family.mom.send(Server.feats.call_off(feat_number(5))) fails e
+      and e.message == "That feat has already given a strike, so it stands."
+    family.mom.send(Server.feats.call_off(feat_number(6)))
+    expect strikes(family.kit) == [0, 0, 5]
   })
 }

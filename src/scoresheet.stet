@@ -233,6 +233,31 @@ pub proof fn strike_is_settled(round: Round, player: Player, later: Player) {
   calendar.passed_deadline_stays(player.calendar, later.calendar, round.feat.set_on, player.as_of)
 }
 
+// Calling off a feat that isn't one of a player's costly ones takes no strike from them, so it
+// can't bring them back in.
+pub proof fn call_off_wipes_no_strike(
+  before: Scoresheet,
+  after: Scoresheet,
+  at: Int,
+  player: Player,
+) {
+  require 0 <= at < before.rounds.size
+    and not before.costly_feats(player).has(before.rounds[at].number)
+  require after.rounds.size == before.rounds.size
+    and after.rounds[at].feat.called_off_by is not none
+  require every i, round in before.rounds { i == at or identical(after.rounds[i], round) }
+  claim after.strikes(player) == before.strikes(player)
+
+  prove identical(after.rounds, before.rounds.with_item_at(at, after.rounds[at]))
+
+  count_with(before.rounds, at, after.rounds[at], round => round.outcome(player) is :struck(_))
+  if before.rounds[at].outcome(player) is :struck(day) {
+    all = before.dated_strikes(player)
+    prove count_before(all, (day, before.rounds[at].number)) >= 5
+    prove all.size >= 6
+  }
+}
+
 // How many strikes came on an earlier day than `this`, or on that day from an earlier feat.
 spec fn count_before(strikes: [(Day, Int)], this: (Day, Int)) -> Int {
   strikes.count(other => other.0 < this.0 or (other.0 == this.0 and other.1 < this.1))

@@ -174,6 +174,12 @@ pub State is saved_state.Stored {
     )
     proved require kept_feats
 
+    kept_strikes = tx.keeps_rule(
+      "a feat that has given a strike isn't called off",
+      game_rules.strikes_outlast_call_offs(before, after, tx.now),
+    )
+    proved require kept_strikes
+
     kept_own_reports = tx.keeps_rule(
       "only you report your own try",
       answer_rules.only_own_reports(before, after, tx.user_id),

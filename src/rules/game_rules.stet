@@ -46,3 +46,12 @@ pub fn feats_stay(before: State, after: State, user_id: Str) -> Bool {
       and (was.setter_id == user_id or before.is_parent(user_id, key.0))
   })
 }
+
+// Calling off a feat wipes its strikes, whether they came from a miss, a ruling or silence.
+pub fn strikes_outlast_call_offs(before: State, after: State, now: Moment) -> Bool {
+  after.feats.all_changes(before.feats, ((family_id, game_number, number), old_row, _) => {
+    if old_row is none { return true }
+    sheet = scoresheet_of(before, family_id, game_number, now) else return false
+    sheet.players.all(player => not sheet.costly_feats(player).has(number))
+  })
+}

@@ -1,5 +1,5 @@
 import server/private_rows { Private }
-import ../game { Game, Seat }
+import ../game { Answer, Game, Ruling, Seat }
 import ../state { broken_rule, sample_state }
 
 fn new_game() -> Game {
@@ -36,7 +36,9 @@ pub fn feat_by(setter_id: Str, set_on: Int = 0) -> Feat {
   Feat { setter_id, title: "Juggle", details: "", set_on, challenged }
 }
 
-pub fn put_feat(edit db: State, feat: Feat) { db.feats.put(("us", 1, 1), Private("us", feat)) }
+pub fn put_feat(edit db: State, feat: Feat, number: Int = 1) {
+  db.feats.put(("us", 1, number), Private("us", feat))
+}
 
 test "only the player whose turn it is sets a feat" {
   rule = "only the player whose turn it is sets a feat"
@@ -62,4 +64,27 @@ test "a feat is only called off, by its setter or a parent" {
     == rule
   expect broken_rule(before, "mom", db => put_feat(edit db, Feat { ..feat, title: "Fly" })) == rule
   expect broken_rule(before, "mom", db => db.feats.remove(("us", 1, 1))) == rule
+}
+
+test "a feat that has given a strike isn't called off" {
+  rule = "a feat that has given a strike isn't called off"
+  in_time = feat_by("mom", -3)
+  expect rule_against_calling_off(in_time, none) is none
+  expect rule_against_calling_off(feat_by("mom", -4), none) == rule
+
+  claimed = Answer { did_match: true, note: "", reported_on: -1 }
+  ruling = Ruling { made_by: "dad", made_on: 0, stands: false }
+  expect rule_against_calling_off(in_time, claimed) is none
+  expect rule_against_calling_off(in_time, Answer { ..claimed, did_match: false }) == rule
+  expect rule_against_calling_off(in_time, Answer { ..claimed, ruling }) == rule
+}
+
+fn rule_against_calling_off(feat: Feat, kits_answer: Answer?) -> Text? {
+  var before = with_game()
+  put_feat(edit before, feat)
+  if kits_answer is some(answer) {
+    before.answers.put(("us", 1, 1, "kit"), Private("us", answer))
+  }
+
+  broken_rule(before, "mom", db => put_feat(edit db, Feat { ..feat, called_off_by: "mom" }))
 }
