@@ -198,6 +198,12 @@ pub State is saved_state.Stored {
     )
     proved require kept_reports
 
+    kept_answer_dates = tx.keeps_rule(
+      "a report or a ruling dates from the day that it's made",
+      answer_rules.answers_date_from_today(before, after, tx.now),
+    )
+    proved require kept_answer_dates
+
     kept_rulings = tx.keeps_rule(
       "only a parent settles a doubt, and not their own if there's another",
       answer_rules.parents_settle(before, after, tx.user_id),

@@ -27,6 +27,16 @@ fn is_due(db: State, key: Key, now: Moment) -> Bool {
   feat.challenged.has(player_id) and home.today(now) <= days.deadline(feat.set_on)
 }
 
+// The day of a strike decides which five count. A ruling is final, so one that's there is new.
+pub fn answers_date_from_today(before: State, after: State, now: Moment) -> Bool {
+  after.answers.all_changes(before.answers, (key, old_row, new_row) => {
+    answer = unsealed(new_row else return true)
+    today = before.families.get(key.0)?.today(now) else return false
+    (old_row is not none or answer.reported_on == today)
+      and (answer.ruling is not some(ruling) or ruling.made_on == today)
+  })
+}
+
 // All that can be added to a report is a doubt or a ruling, and only while its claim is undecided.
 pub fn reports_are_final(before: State, after: State) -> Bool {
   after.answers.all_changes(before.answers, (_, old_row, new_row) => {

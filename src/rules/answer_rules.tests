@@ -57,6 +57,21 @@ test "a report is final, and so is a ruling" {
     == rule
 }
 
+test "a report or a ruling dates from the day that it's made" {
+  (rule, day) = ("a report or a ruling dates from the day that it's made", each(-1, 0, 1))
+  expected = if day == 0 { none } else { some(rule) }
+  report = Answer { ..claimed, reported_on: day }
+  expect broken_rule(with_moms_feat(), "kit", db => put_answer(edit db, "kit", report)) == expected
+
+  yesterdays = Answer { ..claimed, reported_on: -1 }
+  owned_up = Answer { ..yesterdays, ruling: Ruling { made_by: "kit", made_on: day, stands: false } }
+  expect broken_rule(
+    with_answer("kit", yesterdays),
+    "kit",
+    db => put_answer(edit db, "kit", owned_up),
+  ) == expected
+}
+
 test "only a parent settles a doubt, and not their own if there's another" {
   rule = "only a parent settles a doubt, and not their own if there's another"
   (kits, dads) = (with_answer("kit", claimed), with_answer("dad", claimed))
