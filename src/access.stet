@@ -32,6 +32,14 @@ pub fn viewer_with_id(db: State, user_id: Str, now: Moment) -> Viewer? {
     found.id == user_id and db.memberships.row(user_id)?.family_id == found.reader.owner
   }
 
+  // It reads the same rows, and goes by the same day, as the rules that will judge its change.
+  claim if result is some(found) {
+    found.family_id == found.reader.owner
+      and identical(found.reader, private_rows.read_as(found.family_id))
+      and db.families.row(found.family_id) is some(home)
+      and found.today == home.today(now)
+  }
+
   member = try db.memberships.get(user_id)
   home = db.families.get(member.family_id) else panic("a family is never removed")
   Viewer {
