@@ -57,12 +57,15 @@ pub fn drop_player(edit db: State, viewer: Viewer, player_id: Str) {
   // A winner keeps their win.
   if sheet.status() == :won(player_id) { return close(edit db, viewer, sheet) }
 
-  var smaller = copy sheet.game
-  for edit seat in smaller.seats {
-    if seat.player_id == player_id and seat.left_on is none { seat.left_on = viewer.today }
-  }
+  seats = sheet.game.seats.map(seat => {
+    if seat.player_id == player_id {
+      Seat { player_id, left_on: seat.left_on else viewer.today }
+    } else {
+      seat
+    }
+  })
 
-  db.games.put((viewer.family_id, sheet.number), smaller)
+  db.games.put((viewer.family_id, sheet.number), Game { ..sheet.game, seats })
 }
 
 fn close(edit db: State, viewer: Viewer, sheet: Scoresheet) {

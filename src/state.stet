@@ -12,6 +12,7 @@ import ./rules/answer_rules
 import ./rules/day_rules
 import ./rules/family_rules
 import ./rules/game_rules
+import ./rules/seat_rules
 
 pub type UserName = Text
   where not it.is_blank() and it.char_count() <= 100, "Enter a name of up to 100 characters."
@@ -68,6 +69,10 @@ pub data ReminderIndexes { due: store.Due }
 
 pub ReminderIndexes is store.Indexes<Text, Moment> {
   fn add_keys(edit self, _id: Text, next: Moment) { @due.add(next) }
+}
+
+pub fn State.is_member(self, user_id: Str, family_id: Str) -> Bool {
+  @memberships.get(user_id)?.family_id == family_id
 }
 
 pub fn State.is_parent(self, user_id: Str, family_id: Str) -> Bool {
@@ -155,6 +160,24 @@ pub State is saved_state.Stored {
     kept_closed =
       tx.keeps_rule("nothing in a closed game changes", game_rules.closed_games_stay(before, after))
     proved require kept_closed
+
+    kept_seating = tx.keeps_rule(
+      "only a parent gives a seat, to a member who has none, while the game is being played",
+      seat_rules.parents_seat_members(before, after, tx.user_id, tx.now),
+    )
+    proved require kept_seating
+
+    kept_seats = tx.keeps_rule(
+      "a seat only changes when its player leaves the family",
+      seat_rules.seats_stay(before, after, tx.now),
+    )
+    proved require kept_seats
+
+    kept_leavers = tx.keeps_rule(
+      "someone who leaves the family is out of its game",
+      seat_rules.leavers_are_out(before, after),
+    )
+    proved require kept_leavers
 
     kept_turns = tx.keeps_rule(
       "only the player whose turn it is sets a feat",

@@ -2,7 +2,7 @@ import server/private_rows { Private }
 import ../game { Answer, Game, Ruling, Seat }
 import ../state { broken_rule, sample_state }
 
-fn new_game() -> Game {
+pub fn new_game() -> Game {
   Game { seats: ["mom", "dad", "kit"].map(id => Seat { player_id: id }), started_on: -9 }
 }
 
@@ -13,7 +13,19 @@ pub fn with_game() -> State {
   db
 }
 
-pub fn close_game(edit db: State) { db.games.put(("us", 1), Game { ..new_game(), closed_on: 0 }) }
+pub fn put_game(edit db: State, saved: Game) { db.games.put(("us", 1), saved) }
+
+pub fn close_game(edit db: State) { put_game(edit db, Game { ..new_game(), closed_on: 0 }) }
+
+// Each of these players left the family yesterday.
+pub fn game_without(leavers: [Str]) -> Game {
+  var smaller = new_game()
+  for edit seat in smaller.seats {
+    if leavers.has(seat.player_id) { seat.left_on = -1 }
+  }
+
+  smaller
+}
 
 test "only a parent starts a game" {
   expect broken_rule(sample_state(), "mom", db => db.games.put(("us", 1), new_game())) is none
