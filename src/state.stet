@@ -161,6 +161,18 @@ pub State is saved_state.Stored {
       tx.keeps_rule("nothing in a closed game changes", game_rules.closed_games_stay(before, after))
     proved require kept_closed
 
+    kept_beginnings = tx.keeps_rule(
+      "a game starts afresh, once the last one is over",
+      game_rules.games_start_afresh(before, after, tx.now),
+    )
+    proved require kept_beginnings
+
+    kept_endings = tx.keeps_rule(
+      "a game is closed as of today, by a parent or by its winner's leaving",
+      game_rules.parents_close_games(before, after, tx.user_id, tx.now),
+    )
+    proved require kept_endings
+
     kept_seating = tx.keeps_rule(
       "only a parent gives a seat, to a member who has none, while the game is being played",
       seat_rules.parents_seat_members(before, after, tx.user_id, tx.now),

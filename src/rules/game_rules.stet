@@ -1,11 +1,40 @@
 // The rules about games and their feats. `State.rules` applies them to every change.
-import ../game { Feat }
+import ../game { Feat, Game }
 import ../state { State }
 import ./unsealing { scoresheet_of, unsealed }
 
 pub fn parents_start_games(before: State, after: State, user_id: Str) -> Bool {
   after.games.all_changes(before.games, (key, old_game, _) => {
     old_game is not none or before.is_parent(user_id, key.0)
+  })
+}
+
+// So only a family's latest game is ever open. Each begins one seat further round than the last.
+pub fn games_start_afresh(before: State, after: State, now: Moment) -> Bool {
+  after.games.all_changes(before.games, ((family_id, number), old_game, new_game) => {
+    saved = new_game else return true
+    if old_game is some(was) { return saved.started_on == was.started_on }
+
+    earlier = before.games.count_under(family_id)
+    today = before.families.get(family_id)?.today(now) else return false
+    number == earlier + 1
+      and scoresheet_of(before, family_id, earlier, now)?.is_over() != false
+      and not is_open(after, family_id, earlier)
+      and saved.seats.size >= 2
+      and saved
+        == Game { seats: saved.seats, started_on: today, next_seat: earlier % saved.seats.size }
+  })
+}
+
+// An earlier date would wipe the strikes for silence since then. A winner who leaves the family
+// closes the game so as to keep the win.
+pub fn parents_close_games(before: State, after: State, user_id: Str, now: Moment) -> Bool {
+  after.games.all_changes(before.games, ((family_id, number), _, new_game) => {
+    closed_on = new_game?.closed_on else return true
+    before.families.get(family_id)?.today(now) == closed_on
+      and (before.is_parent(user_id, family_id)
+        or (not after.is_member(user_id, family_id)
+          and scoresheet_of(before, family_id, number, now)?.status() == :won(user_id)))
   })
 }
 

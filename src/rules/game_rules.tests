@@ -3,13 +3,13 @@ import ../game { Answer, Game, Ruling, Seat }
 import ../state { broken_rule, sample_state }
 
 pub fn new_game() -> Game {
-  Game { seats: ["mom", "dad", "kit"].map(id => Seat { player_id: id }), started_on: -9 }
+  Game { seats: ["mom", "dad", "kit"].map(id => Seat { player_id: id }), started_on: 0 }
 }
 
 // It's Mom's turn in the family's first game. Today is day 0.
-pub fn with_game() -> State {
+pub fn with_game(saved: Game = new_game()) -> State {
   var db = sample_state()
-  db.games.insert(("us", 1), new_game())
+  put_game(edit db, saved)
   db
 }
 
@@ -31,6 +31,58 @@ test "only a parent starts a game" {
   expect broken_rule(sample_state(), "mom", db => db.games.put(("us", 1), new_game())) is none
   expect broken_rule(sample_state(), each("kit", "zed"), db => db.games.put(("us", 1), new_game()))
     == "only a parent starts a game"
+}
+
+test "a game starts afresh, once the last one is over" {
+  rule = "a game starts afresh, once the last one is over"
+  for flawed in [
+    Game { ..new_game(), started_on: -1 },
+    Game { ..new_game(), next_seat: 1 },
+    Game { ..new_game(), turns_taken: 1 },
+    Game { ..new_game(), closed_on: 0 },
+    Game { ..new_game(), seats: [Seat { player_id: "mom" }] },
+  ] {
+    expect broken_rule(sample_state(), "mom", db => put_game(edit db, flawed)) == rule
+  }
+
+  expect broken_rule(sample_state(), "mom", db => db.games.put(("us", 2), new_game())) == rule
+  expect broken_rule(with_game(), "mom", db => put_game(edit db, Game {
+    ..new_game(),
+    started_on: -1,
+  })) == rule
+
+  (playing, won) = (new_game(), game_without(["dad", "kit"]))
+  expect rule_against_a_second_game(won, closed_on: 0) is none
+  expect rule_against_a_second_game(won, closed_on: none) == rule
+  expect rule_against_a_second_game(playing, closed_on: 0) == rule
+}
+
+fn rule_against_a_second_game(first: Game, closed_on: Int?) -> Text? {
+  broken_rule(with_game(first), "mom", db => {
+    put_game(edit db, Game { ..first, closed_on })
+    db.games.put(("us", 2), Game { ..new_game(), next_seat: 1 })
+  })
+}
+
+test "a game is closed as of today, by a parent or by its winner's leaving" {
+  rule = "a game is closed as of today, by a parent or by its winner's leaving"
+  expect broken_rule(with_game(), "mom", db => close_game(edit db)) is none
+  expect broken_rule(with_game(), each("kit", "zed"), db => close_game(edit db)) == rule
+  misdated = Game { ..new_game(), closed_on: each(-1, 1) }
+  expect broken_rule(with_game(), "mom", db => put_game(edit db, misdated)) == rule
+
+  kits_win = game_without(["mom", "dad"])
+  expect rule_against_kits_closing(kits_win, is_leaving: true) is none
+  expect rule_against_kits_closing(kits_win, is_leaving: false) == rule
+  expect rule_against_kits_closing(new_game(), is_leaving: true) == rule
+  expect rule_against_kits_closing(game_without(["dad", "kit"]), is_leaving: true) == rule
+}
+
+fn rule_against_kits_closing(saved: Game, is_leaving: Bool) -> Text? {
+  broken_rule(with_game(saved), "kit", db => {
+    put_game(edit db, Game { ..saved, closed_on: 0 })
+    if is_leaving { db.memberships.remove("kit") }
+  })
 }
 
 test "nothing in a closed game changes" {

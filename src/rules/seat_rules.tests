@@ -7,9 +7,8 @@ fn seated(ids: [Text]) -> Game {
 }
 
 fn rule_against_dealing_in(user_id: Str, seat: Seat, saved: Game = new_game()) -> Text? {
-  var before = sample_state()
+  var before = with_game(saved)
   set_role(edit before, "ava", :player)
-  put_game(edit before, saved)
   broken_rule(before, user_id, db => put_game(edit db, Game {
     ..saved,
     seats: saved.seats + [seat],
@@ -54,8 +53,7 @@ test "a seat only changes when its player leaves the family" {
 
 test "someone who has left a game doesn't come back to it, or leave it again" {
   rule = "a seat only changes when its player leaves the family"
-  var before = sample_state()
-  put_game(edit before, game_without(["kit"]))
+  before = with_game(game_without(["kit"]))
   expect broken_rule(before, "mom", db => put_game(edit db, new_game())) == rule
   expect broken_rule(before, "kit", db => kit_leaves(edit db)) == rule
   expect broken_rule(before, "kit", db => db.memberships.remove("kit")) is none
