@@ -72,7 +72,8 @@ export mutation call_off(user: User, edit db: State, now: Now, id: FeatId) {
   feat = Feat { ..round.feat, called_off_by: user.id }
   db.feats.put((viewer.family_id, id.game, id.number), Private(viewer.family_id, feat))
 
-  if sheet.game.turns_taken == feat.turns_before + 1 and round.answers.is_empty() {
+  is_newest = id.number == sheet.rounds.size
+  if is_newest and sheet.game.turns_taken == feat.turns_before + 1 and round.answers.is_empty() {
     seat = sheet.players.find_where(player => player.id == feat.setter_id)
       else panic("a setter has a seat")
     give_turn(edit db, viewer, sheet, seat)

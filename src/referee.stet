@@ -27,6 +27,8 @@ pub fn pass_refusal(viewer: Viewer, sheet: Scoresheet) -> Str? {
 }
 
 pub fn call_off_refusal(viewer: Viewer, sheet: Scoresheet, round: Round) -> Str? {
+  claim if result is none { round.feat.called_off_by is none }
+
   if round.feat.setter_id != viewer.id and not viewer.is_parent() {
     return "Only its setter or a parent can call off a feat."
   }

@@ -13,6 +13,7 @@ import ./rules/day_rules
 import ./rules/family_rules
 import ./rules/game_rules
 import ./rules/seat_rules
+import ./rules/turn_rules
 
 pub type UserName = Text
   where not it.is_blank() and it.char_count() <= 100, "Enter a name of up to 100 characters."
@@ -190,6 +191,12 @@ pub State is saved_state.Stored {
       seat_rules.leavers_are_out(before, after),
     )
     proved require kept_leavers
+
+    kept_order = tx.keeps_rule(
+      "the turn only moves when it's taken, skipped or given back",
+      turn_rules.turns_go_round(before, after, tx.user_id, tx.now),
+    )
+    proved require kept_order
 
     kept_turns = tx.keeps_rule(
       "only the player whose turn it is sets a feat",

@@ -1,0 +1,56 @@
+// The rules about how the turn moves. `State.rules` applies them to every change.
+import ../scoresheet { Scoresheet }
+import ../state { State }
+import ./unsealing { round_in, scoresheet_of, unsealed }
+
+pub fn turns_go_round(before: State, after: State, user_id: Str, now: Moment) -> Bool {
+  after.games.all_changes(before.games, ((family_id, number), old_game, new_game) => {
+    was = old_game else return true
+    saved = new_game else return true
+    has_same_seats = saved.seats.size == was.seats.size
+    is_same_turn = saved.turns_taken == was.turns_taken
+    if has_same_seats and is_same_turn and saved.next_seat == was.next_seat { return true }
+
+    sheet = scoresheet_of(before, family_id, number, now) else return false
+    if is_same_turn { return sheet.seat_to_set() == saved.next_seat }
+
+    has_same_seats
+      and saved.turns_taken == was.turns_taken + 1
+      and (is_passed_on(before, family_id, sheet, saved.next_seat, user_id, now)
+        or is_given_back(before, after, family_id, sheet, saved.next_seat))
+  })
+}
+
+// Its player has ended the turn, or a parent has skipped it on a day that they haven't marked.
+fn is_passed_on(
+  db: State,
+  family_id: Str,
+  sheet: Scoresheet,
+  next_seat: Size,
+  user_id: Str,
+  now: Moment,
+) -> Bool {
+  seat = sheet.seat_to_set() else return false
+  home = db.families.get(family_id) else return false
+  setter = sheet.players[seat]
+  may_skip = db.is_parent(user_id, family_id) and not setter.calendar.marks.has(home.today(now))
+  next_seat == seat + 1 and (setter.id == user_id or may_skip)
+}
+
+// This change calls off the last turn's feat, which nobody has answered, and its setter goes again.
+fn is_given_back(
+  before: State,
+  after: State,
+  family_id: Str,
+  sheet: Scoresheet,
+  next_seat: Size,
+) -> Bool {
+  newest: (Text, Int, Int) = (family_id, sheet.number, sheet.rounds.size)
+  round = round_in(before, newest, before.feats.get(newest) else return false)
+  feat = unsealed(after.feats.get(newest) else return false)
+  round.feat.called_off_by is none
+    and feat.called_off_by is not none
+    and feat.turns_before + 1 == sheet.game.turns_taken
+    and round.answers.is_empty()
+    and sheet.players.get(next_seat)?.id == feat.setter_id
+}

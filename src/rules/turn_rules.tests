@@ -1,0 +1,74 @@
+import server/private_rows { Private }
+import ../calendar { working }
+import ../game { Answer, Feat, Game, Seat }
+import ../state { broken_rule, set_role }
+import ./game_rules { feat_by, game_without, new_game, put_feat, put_game, with_game }
+
+const rule = "the turn only moves when it's taken, skipped or given back"
+
+fn move_turn(edit db: State, next_seat: Size, turns: Int = 1) {
+  _ = db.games.update(("us", 1), saved => {
+    saved.next_seat = next_seat
+    saved.turns_taken += turns
+  })
+}
+
+test "a turn is passed on by one seat, by its player or a parent" {
+  kits_turn = with_game(Game { ..new_game(), next_seat: 2 })
+  expect broken_rule(kits_turn, each("kit", "mom"), db => move_turn(edit db, 3)) is none
+  expect broken_rule(with_game(), each("kit", "zed"), db => move_turn(edit db, 1)) == rule
+  expect broken_rule(with_game(), "mom", db => move_turn(edit db, each(0, 2))) == rule
+  expect broken_rule(with_game(), "mom", db => move_turn(edit db, 1, turns: each(0, 2))) == rule
+
+  won = with_game(game_without(["dad", "kit"]))
+  expect broken_rule(won, "mom", db => move_turn(edit db, 1)) == rule
+}
+
+test "a turn isn't skipped on a day that its player has marked" {
+  var before = with_game()
+  before.calendars.put(("us", "mom"), Private("us", working([0])))
+  expect broken_rule(before, "dad", db => move_turn(edit db, 1)) == rule
+  expect broken_rule(before, "mom", db => move_turn(edit db, 1)) is none
+}
+
+test "a latecomer doesn't take the turn" {
+  come_round = Game { ..new_game(), next_seat: 3 }
+  var before = with_game(come_round)
+  set_role(edit before, "ava", :player)
+  bigger = Game { ..come_round, seats: come_round.seats + [Seat { player_id: "ava" }] }
+  expect broken_rule(before, "mom", db => put_game(edit db, Game { ..bigger, next_seat: 0 }))
+    is none
+  expect broken_rule(before, "mom", db => put_game(edit db, bigger)) == rule
+  expect broken_rule(before, "mom", db => put_game(edit db, Game {
+    ..bigger,
+    next_seat: 1,
+    turns_taken: 1,
+  })) == rule
+}
+
+fn call_off(edit db: State, next_seat: Size) {
+  put_feat(edit db, Feat { ..feat_by("mom"), called_off_by: "mom" })
+  move_turn(edit db, next_seat)
+}
+
+test "a turn only goes back to a setter whose feat is called off before anything else happens" {
+  var just_set = with_game()
+  put_feat(edit just_set, feat_by("mom"))
+  move_turn(edit just_set, 1)
+  expect broken_rule(just_set, "mom", db => call_off(edit db, 0)) is none
+  expect broken_rule(just_set, "mom", db => call_off(edit db, 1)) == rule
+  expect broken_rule(just_set, "mom", db => move_turn(edit db, 0)) == rule
+
+  var passed = copy just_set, answered = copy just_set, called_off = copy just_set
+  move_turn(edit passed, 2)
+  answered.answers.put(("us", 1, 1, "kit"), Private("us", Answer {
+    did_match: true,
+    note: "",
+    reported_on: 0,
+  }))
+
+  put_feat(edit called_off, Feat { ..feat_by("mom"), called_off_by: "mom" })
+  for before in [passed, answered, called_off] {
+    expect broken_rule(before, "mom", db => call_off(edit db, 0)) == rule
+  }
+}
