@@ -5,6 +5,7 @@ import server/private_rows { Private }
 import ./access { Viewer }
 import ./game { Feat, Game, Note, Title }
 import ./referee
+import ./rules/game_rules
 import ./scoresheet { Scoresheet }
 import ./state { State }
 
@@ -26,18 +27,23 @@ export mutation set(user: User, edit db: State, now: Now, game: Int, title: Titl
   sheet = access.open_game(db, viewer, game)
   referee.enforce(referee.set_refusal(viewer, sheet))
 
-  challenged = sheet.players_in().map(player => player.id).filter(id => id != user.id)
   feat = Feat {
     setter_id: user.id,
     title,
     details,
     set_on: viewer.today,
-    challenged,
+    challenged: others_in(sheet, user.id),
     turns_before: sheet.game.turns_taken,
   }
 
   db.feats.insert((viewer.family_id, game, sheet.rounds.size + 1), Private(viewer.family_id, feat))
   end_turn(edit db, viewer, sheet)
+}
+
+fn others_in(sheet: Scoresheet, setter_id: Str) -> List<Text> {
+  claim game_rules.are_the_others(sheet, setter_id, result)
+
+  sheet.players_in().map(player => player.id).filter(id => id != setter_id)
 }
 
 export mutation pass(user: User, edit db: State, now: Now, seen: Seen<Turn>) {

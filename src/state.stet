@@ -210,6 +210,18 @@ pub State is saved_state.Stored {
     )
     proved require kept_dates
 
+    kept_challenges = tx.keeps_rule(
+      "a new feat asks just the others who are still in",
+      game_rules.feats_ask_the_others(before, after, tx.now),
+    )
+    proved require kept_challenges
+
+    kept_one_each = tx.keeps_rule(
+      "a feat uses up its setter's turn",
+      turn_rules.feats_use_up_turns(before, after, tx.now),
+    )
+    proved require kept_one_each
+
     kept_feats = tx.keeps_rule(
       "a feat is only called off, by its setter or a parent",
       game_rules.feats_stay(before, after, tx.user_id),

@@ -1,5 +1,6 @@
 // The rules about games and their feats. `State.rules` applies them to every change.
 import ../game { Feat, Game }
+import ../scoresheet { Scoresheet }
 import ../state { State }
 import ./unsealing { scoresheet_of, unsealed }
 
@@ -64,6 +65,21 @@ pub fn feats_date_from_today(before: State, after: State, now: Moment) -> Bool {
       or (new_row is some(stored)
         and before.families.get(key.0)?.today(now) == unsealed(stored).set_on)
   })
+}
+
+pub fn feats_ask_the_others(before: State, after: State, now: Moment) -> Bool {
+  after.feats.all_changes(before.feats, ((family_id, game_number, _), old_row, new_row) => {
+    if old_row is not none { return true }
+    feat = unsealed(new_row else return true)
+    sheet = scoresheet_of(before, family_id, game_number, now) else return false
+    feat.called_off_by is none and are_the_others(sheet, feat.setter_id, feat.challenged)
+  })
+}
+
+pub fn are_the_others(sheet: Scoresheet, setter_id: Str, ids: [Text]) -> Bool {
+  sheet.players.all(
+    player => not sheet.is_in(player) or player.id == setter_id or ids.has(player.id)
+  ) and ids.all(id => sheet.players.any(player => player.id == id and sheet.is_in(player)))
 }
 
 // All that can happen to a feat is that it's called off.

@@ -1,6 +1,7 @@
 import server/private_rows { Private }
 import ../game { Answer, Game, Ruling, Seat }
 import ../state { broken_rule, sample_state }
+import ./turn_rules { take_turn }
 
 pub fn new_game() -> Game {
   Game { seats: ["mom", "dad", "kit"].map(id => Seat { player_id: id }), started_on: 0 }
@@ -106,7 +107,7 @@ pub fn put_feat(edit db: State, feat: Feat, number: Int = 1) {
 
 test "only the player whose turn it is sets a feat" {
   rule = "only the player whose turn it is sets a feat"
-  expect broken_rule(with_game(), "mom", db => put_feat(edit db, feat_by("mom"))) is none
+  expect broken_rule(with_game(), "mom", db => take_turn(edit db, feat_by("mom"))) is none
   expect broken_rule(with_game(), "kit", db => put_feat(edit db, feat_by("kit"))) == rule
   expect broken_rule(with_game(), "kit", db => put_feat(edit db, feat_by("mom"))) == rule
   expect broken_rule(with_game(), "mom", db => put_feat(edit db, feat_by("kit"))) == rule
@@ -115,6 +116,21 @@ test "only the player whose turn it is sets a feat" {
 test "a feat dates from the day that it's set" {
   expect broken_rule(with_game(), "mom", db => put_feat(edit db, feat_by("mom", each(-1, 1))))
     == "a feat dates from the day that it's set"
+}
+
+test "a new feat asks just the others who are still in" {
+  rule = "a new feat asks just the others who are still in"
+  (everyone, only_dad) = (feat_by("mom"), Feat { ..feat_by("mom"), challenged: ["dad"] })
+  kit_has_left = with_game(game_without(["kit"]))
+  expect broken_rule(kit_has_left, "mom", db => take_turn(edit db, only_dad)) is none
+  expect broken_rule(kit_has_left, "mom", db => take_turn(edit db, everyone)) == rule
+  for flawed in [
+    only_dad,
+    Feat { ..everyone, challenged: ["dad", "kit", "zed"] },
+    Feat { ..everyone, called_off_by: "mom" },
+  ] {
+    expect broken_rule(with_game(), "mom", db => take_turn(edit db, flawed)) == rule
+  }
 }
 
 test "a feat is only called off, by its setter or a parent" {

@@ -54,3 +54,15 @@ fn is_given_back(
     and round.answers.is_empty()
     and sheet.players.get(next_seat)?.id == feat.setter_id
 }
+
+// So nobody sets two feats in one turn.
+pub fn feats_use_up_turns(before: State, after: State, now: Moment) -> Bool {
+  after.feats.all_changes(before.feats, ((family_id, game_number, number), old_row, new_row) => {
+    if old_row is not none { return true }
+    feat = unsealed(new_row else return true)
+    sheet = scoresheet_of(before, family_id, game_number, now) else return false
+    number == sheet.rounds.size + 1
+      and feat.turns_before == sheet.game.turns_taken
+      and after.games.get((family_id, game_number))?.turns_taken == feat.turns_before + 1
+  })
+}

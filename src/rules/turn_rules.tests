@@ -13,6 +13,12 @@ fn move_turn(edit db: State, next_seat: Size, turns: Int = 1) {
   })
 }
 
+// Mom sets the game's first feat.
+pub fn take_turn(edit db: State, feat: Feat) {
+  put_feat(edit db, feat)
+  move_turn(edit db, 1)
+}
+
 test "a turn is passed on by one seat, by its player or a parent" {
   kits_turn = with_game(Game { ..new_game(), next_seat: 2 })
   expect broken_rule(kits_turn, each("kit", "mom"), db => move_turn(edit db, 3)) is none
@@ -53,8 +59,7 @@ fn call_off(edit db: State, next_seat: Size) {
 
 test "a turn only goes back to a setter whose feat is called off before anything else happens" {
   var just_set = with_game()
-  put_feat(edit just_set, feat_by("mom"))
-  move_turn(edit just_set, 1)
+  take_turn(edit just_set, feat_by("mom"))
   expect broken_rule(just_set, "mom", db => call_off(edit db, 0)) is none
   expect broken_rule(just_set, "mom", db => call_off(edit db, 1)) == rule
   expect broken_rule(just_set, "mom", db => move_turn(edit db, 0)) == rule
@@ -71,4 +76,18 @@ test "a turn only goes back to a setter whose feat is called off before anything
   for before in [passed, answered, called_off] {
     expect broken_rule(before, "mom", db => call_off(edit db, 0)) == rule
   }
+}
+
+test "a feat uses up its setter's turn" {
+  (one_each, feat) = ("a feat uses up its setter's turn", feat_by("mom"))
+  expect broken_rule(with_game(), "mom", db => put_feat(edit db, feat)) == one_each
+  expect broken_rule(with_game(), "mom", db => take_turn(edit db, Feat { ..feat, turns_before: 1 }))
+    == one_each
+
+  twice = broken_rule(with_game(), "mom", db => {
+    take_turn(edit db, feat)
+    put_feat(edit db, feat, number: 2)
+  })
+
+  expect twice == one_each
 }
