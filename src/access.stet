@@ -40,6 +40,11 @@ pub fn viewer_with_id(db: State, user_id: Str, now: Moment) -> Viewer? {
       and found.today == home.today(now)
   }
 
+  claim if result is some(found) {
+    found.is_parent() == db.is_parent(user_id, found.family_id)
+      and found.parent_count == db.parent_count(found.family_id)
+  }
+
   member = try db.memberships.get(user_id)
   home = db.families.get(member.family_id) else panic("a family is never removed")
   Viewer {

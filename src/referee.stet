@@ -66,6 +66,16 @@ pub fn claim_refusal(
   answer: Answer,
   move: ClaimMove,
 ) -> Str? {
+  claim if result is none {
+    answer.did_match and answer.ruling is none and round.feat.called_off_by is none
+  }
+
+  claim if result is none and move is :settle {
+    answer.doubt is not none
+      and viewer.is_parent()
+      and (player_id != viewer.id or viewer.parent_count <= 1)
+  }
+
   if not answer.did_match { return "That was reported as a miss." }
   if answer.ruling is not none { return "That claim has already been settled." }
   if round.feat.called_off_by is not none { return "That feat was called off." }

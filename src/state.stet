@@ -258,6 +258,18 @@ pub State is saved_state.Stored {
     )
     proved require kept_answer_dates
 
+    kept_tries = tx.keeps_rule(
+      "a try only changes while its player is in and its feat stands",
+      answer_rules.only_live_tries_change(before, after, tx.now),
+    )
+    proved require kept_tries
+
+    kept_doubts = tx.keeps_rule(
+      "a doubt is raised by someone else in the family, and only they take it back",
+      answer_rules.relatives_raise_doubts(before, after, tx.user_id),
+    )
+    proved require kept_doubts
+
     kept_rulings = tx.keeps_rule(
       "only a parent settles a doubt, and not their own if there's another",
       answer_rules.parents_settle(before, after, tx.user_id),

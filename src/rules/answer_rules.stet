@@ -1,7 +1,7 @@
 // The rules about answers. `State.rules` applies them to every change.
 import ../game { Answer }
 import ../state { State }
-import ./unsealing { calendar_in, unsealed }
+import ./unsealing { calendar_in, scoresheet_of, unsealed }
 
 type Key = (Text, Int, Int, Text)
 
@@ -48,14 +48,39 @@ pub fn reports_are_final(before: State, after: State) -> Bool {
   })
 }
 
+// Otherwise a late report or ruling could change which five strikes put someone out.
+pub fn only_live_tries_change(before: State, after: State, now: Moment) -> Bool {
+  after.answers.all_changes(before.answers, ((family_id, game_number, number, player_id), _, _) => {
+    sheet = scoresheet_of(before, family_id, game_number, now) else return false
+    feat = unsealed(before.feats.get((family_id, game_number, number)) else return false)
+    feat.called_off_by is none and sheet.player(player_id) is some(player) and sheet.is_in(player)
+  })
+}
+
+pub fn relatives_raise_doubts(before: State, after: State, user_id: Str) -> Bool {
+  after.answers.all_changes(before.answers, ((family_id, _, _, player_id), old_row, new_row) => {
+    answer = unsealed(new_row else return true)
+    was = unsealed(old_row else return answer.doubt is none)
+    match (was.doubt, answer.doubt) {
+      (none, some(raised)) => raised.raised_by == user_id
+        and user_id != player_id
+        and before.is_member(user_id, family_id)
+      (some(taken_back), none) => taken_back.raised_by == user_id
+      else => answer.doubt == was.doubt
+    }
+  })
+}
+
 // A player may also rule against themselves, by owning up.
 pub fn parents_settle(before: State, after: State, user_id: Str) -> Bool {
-  after.answers.all_changes(before.answers, ((family_id, _, _, player_id), _, new_row) => {
+  after.answers.all_changes(before.answers, ((family_id, _, _, player_id), old_row, new_row) => {
     answer = unsealed(new_row else return true)
     ruling = answer.ruling else return true
     is_own = player_id == user_id
-    may_settle =
-      before.is_parent(user_id, family_id) and (not is_own or before.parent_count(family_id) <= 1)
+    is_in_doubt = old_row is some(stored) and unsealed(stored).doubt is not none
+    may_settle = is_in_doubt
+      and before.is_parent(user_id, family_id)
+      and (not is_own or before.parent_count(family_id) <= 1)
     ruling.made_by == user_id and (may_settle or (is_own and not ruling.stands))
   })
 }

@@ -1,8 +1,8 @@
 import server/private_rows { Private }
 import ../calendar { working }
-import ../game { Ruling }
+import ../game { Doubt, Feat, Ruling }
 import ../state { broken_rule }
-import ./game_rules { close_game, feat_by, put_feat, with_game }
+import ./game_rules { close_game, feat_by, game_without, put_feat, put_game, with_game }
 
 const claimed = Answer { did_match: true, note: "", reported_on: 0 }
 
@@ -23,8 +23,12 @@ fn with_answer(player_id: Str, answer: Answer) -> State {
   db
 }
 
-fn ruled(made_by: Str, stands: Bool) -> Answer {
-  Answer { ..claimed, ruling: Ruling { made_by, made_on: 0, stands } }
+fn doubted(raised_by: Str = "mom") -> Answer {
+  Answer { ..claimed, doubt: Doubt { raised_by, reason: "" } }
+}
+
+fn ruled(made_by: Str, stands: Bool, answer: Answer = doubted()) -> Answer {
+  Answer { ..answer, ruling: Ruling { made_by, made_on: 0, stands } }
 }
 
 test "only you report your own try" {
@@ -74,7 +78,7 @@ test "a report or a ruling dates from the day that it's made" {
 
 test "only a parent settles a doubt, and not their own if there's another" {
   rule = "only a parent settles a doubt, and not their own if there's another"
-  (kits, dads) = (with_answer("kit", claimed), with_answer("dad", claimed))
+  (kits, dads) = (with_answer("kit", doubted()), with_answer("dad", doubted()))
   expect broken_rule(kits, "mom", db => put_answer(edit db, "kit", ruled("mom", true))) is none
   expect broken_rule(kits, "kit", db => put_answer(edit db, "kit", ruled("kit", false))) is none
   expect broken_rule(kits, "kit", db => put_answer(edit db, "kit", ruled("kit", true))) == rule
@@ -82,6 +86,51 @@ test "only a parent settles a doubt, and not their own if there's another" {
   expect broken_rule(kits, "zed", db => put_answer(edit db, "kit", ruled("zed", false))) == rule
   expect broken_rule(dads, "kit", db => put_answer(edit db, "dad", ruled("kit", false))) == rule
   expect broken_rule(dads, "dad", db => put_answer(edit db, "dad", ruled("dad", true))) == rule
+
+  undoubted = with_answer("kit", claimed)
+  expect broken_rule(
+    undoubted,
+    "kit",
+    db => put_answer(edit db, "kit", ruled("kit", false, answer: claimed)),
+  ) is none
+  expect broken_rule(
+    undoubted,
+    "mom",
+    db => put_answer(edit db, "kit", ruled("mom", false, answer: claimed)),
+  ) == rule
+}
+
+test "a try only changes while its player is in and its feat stands" {
+  rule = "a try only changes while its player is in and its feat stands"
+  var called_off = with_moms_feat(), has_left = with_moms_feat(), is_out = with_moms_feat()
+  put_feat(edit called_off, Feat { ..feat_by("mom"), called_off_by: "mom" })
+  put_game(edit has_left, game_without(["kit"]))
+  for number in 2..=6 { put_feat(edit is_out, feat_by("mom", -4), number: number) }
+  for before in [called_off, has_left, is_out] {
+    expect broken_rule(before, "kit", db => put_answer(edit db, "kit", claimed)) == rule
+
+    var in_doubt = copy before
+    put_answer(edit in_doubt, "kit", doubted())
+    expect broken_rule(in_doubt, "mom", db => put_answer(edit db, "kit", ruled("mom", false)))
+      == rule
+  }
+}
+
+test "a doubt is raised by someone else in the family, and only they take it back" {
+  rule = "a doubt is raised by someone else in the family, and only they take it back"
+  (dads, outsider) = (with_answer("dad", claimed), each("dad", "zed"))
+  expect broken_rule(dads, "kit", db => put_answer(edit db, "dad", doubted(raised_by: "kit")))
+    is none
+  expect broken_rule(dads, "mom", db => put_answer(edit db, "dad", doubted(raised_by: "kit")))
+    == rule
+  expect broken_rule(dads, outsider, db => put_answer(edit db, "dad", doubted(raised_by: outsider)))
+    == rule
+  expect broken_rule(with_moms_feat(), "dad", db => put_answer(edit db, "dad", doubted())) == rule
+
+  in_doubt = with_answer("dad", doubted(raised_by: "kit"))
+  expect broken_rule(in_doubt, "kit", db => put_answer(edit db, "dad", claimed)) is none
+  expect broken_rule(in_doubt, "dad", db => put_answer(edit db, "dad", claimed)) == rule
+  expect broken_rule(in_doubt, "mom", db => put_answer(edit db, "dad", doubted())) == rule
 }
 
 test "nobody answers in a closed game" {
