@@ -1,4 +1,5 @@
 // Who is in a family, and who is waiting to be let in.
+import calls
 import server/backend { After, Now, Tx, User }
 import ./access
 import ./account
@@ -67,10 +68,16 @@ export mutation remove(user: User, edit db: State, now: Now, id: Text) {
   db.memberships.remove(id)
 }
 
-// `State.rules` refuses the last parent, unless they're the last to go.
+// The last parent may only leave if they're the last to go.
 export mutation leave(user: User, edit db: State, now: Now) {
-  games.drop_player(edit db, access.viewer_for(db, user, now), user.id)
+  viewer = access.viewer_for(db, user, now)
+  games.drop_player(edit db, viewer, user.id)
   db.memberships.remove(user.id)
+  if db.parent_count(viewer.family_id) == 0 and db.member_count(viewer.family_id) > 0 {
+    fail calls.invalid(
+      "Make someone else a parent first, so that the family isn't left without one."
+    )
+  }
 }
 
 export mutation change_code(_user: User) -> After<NewCode, ()> {

@@ -83,7 +83,26 @@ pub fn State.is_parent(self, user_id: Str, family_id: Str) -> Bool {
 }
 
 pub fn State.parent_count(self, family_id: Str) -> Int {
+  // The rules and the code both go by this index, so only these claims would notice a mistake in
+  // it.
+  claim (result > 0) == any id: Text { @is_parent(id, family_id) }
+  claim every one: Text {
+    every other: Text {
+      if one != other and @is_parent(one, family_id) and @is_parent(other, family_id) {
+        result >= 2
+      }
+    }
+  }
+
   @memberships.count_by(it => it.parent_of, family_id)
+}
+
+pub fn State.member_count(self, family_id: Str) -> Int {
+  claim every id: Text {
+    if @is_member(id, family_id) { result > 0 }
+  }
+
+  @memberships.count_by(it => it.family, family_id)
 }
 
 pub const database = saved_state.Database<State>.new()
@@ -134,11 +153,11 @@ pub State is saved_state.Stored {
     )
     proved require kept_members
 
-    tx.guard_rule(
+    kept_parents = tx.keeps_rule(
       "a family that has members has a parent",
       family_rules.a_parent_remains(before, after),
-      message: "Make someone else a parent first, so that the family isn't left without one.",
     )
+    proved require kept_parents
 
     kept_own_days = tx.keeps_rule(
       "nobody changes someone else's days",

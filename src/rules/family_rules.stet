@@ -28,5 +28,5 @@ pub fn a_parent_remains(before: State, after: State) -> Bool {
 }
 
 fn is_looked_after(db: State, family_id: Str) -> Bool {
-  db.parent_count(family_id) > 0 or db.memberships.count_by(it => it.family, family_id) == 0
+  db.parent_count(family_id) > 0 or db.member_count(family_id) == 0
 }

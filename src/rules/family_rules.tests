@@ -21,9 +21,10 @@ test "only a parent lets someone in, changes a role or removes someone else" {
 }
 
 test "a family that has members has a parent" {
+  rule = "a family that has members has a parent"
   var before = sample_state()
   before.memberships.remove("dad")
-  expect broken_rule(before, "mom", db => db.memberships.remove("mom")) is not none
-  expect broken_rule(before, "mom", db => set_role(edit db, "mom", :player)) is not none
+  expect broken_rule(before, "mom", db => db.memberships.remove("mom")) == rule
+  expect broken_rule(before, "mom", db => set_role(edit db, "mom", :player)) == rule
   expect broken_rule(before, "zed", db => db.memberships.remove("zed")) is none
 }
