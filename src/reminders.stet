@@ -34,7 +34,8 @@ pub fn add_jobs(edit router: backend.Router) {
 
 fn queue_mail(edit db: State, edit tx: Tx, user_id: Str) {
   home = access.family_of(db, user_id) else return db.reminders.remove(user_id)
-  db.reminders.put(user_id, home.next_morning(tx.now))
+  morning = home.next_morning(tx.now)
+  _ = db.reminders.update(user_id, next => { next = morning })
 
   // After an outage of the relay, they get one mail and not one for each morning.
   if Mails {}.count_for(tx, user_id) == 0 { Mails {}.add(edit tx, user_id, user_id) }

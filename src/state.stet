@@ -134,24 +134,37 @@ pub State is saved_state.Stored {
       games: _,
       feats: _,
       answers: _,
-      reminders: _,
+      reminders,
     } = after
 
     only_own_name = names.all_changes(before.names, (member_id, _, _) => member_id == tx.user_id)
-    tx.guard_rule(
+    kept_names = tx.keeps_rule(
       "only staff can set someone else's name",
       only_own_name or tx.role >= Role.staff.rank(),
     )
+    proved require kept_names
 
     kept_zones =
       tx.keeps_rule("a family's time zone never changes", family_rules.zones_stay(before, after))
     proved require kept_zones
+
+    kept_codes = tx.keeps_rule(
+      "only a parent changes a family's name or code",
+      family_rules.parents_edit_families(before, after, tx.user_id),
+    )
+    proved require kept_codes
 
     kept_members = tx.keeps_rule(
       "only a parent lets someone in, changes a role or removes someone else",
       family_rules.parents_manage_members(before, after, tx.user_id),
     )
     proved require kept_members
+
+    kept_newcomers = tx.keeps_rule(
+      "nobody joins a family without asking to",
+      family_rules.newcomers_have_asked(before, after, tx.user_id),
+    )
+    proved require kept_newcomers
 
     kept_parents = tx.keeps_rule(
       "a family that has members has a parent",
@@ -294,5 +307,18 @@ pub State is saved_state.Stored {
       answer_rules.parents_settle(before, after, tx.user_id),
     )
     proved require kept_rulings
+
+    kept_owners = tx.keeps_rule(
+      "days, feats and answers are saved by a family's members, for that family alone",
+      family_rules.rows_stay_in_the_family(before, after, tx.user_id),
+    )
+    proved require kept_owners
+
+    only_own_reminders = reminders.all_changes(
+      before.reminders,
+      (id, old_time, _) => old_time is not none or id == tx.user_id,
+    )
+    kept_reminders = tx.keeps_rule("reminders are off until you ask for them", only_own_reminders)
+    proved require kept_reminders
   }
 }

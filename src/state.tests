@@ -34,3 +34,9 @@ test "only staff can set someone else's name" {
   expect broken_rule(State {}, "bo", db => db.names.put("ann", "Ann"), role: Role.staff.rank())
     is none
 }
+
+test "reminders are off until you ask for them" {
+  expect broken_rule(State {}, "ann", db => db.reminders.put("ann", Moment.epoch())) is none
+  expect broken_rule(State {}, each("bo", ""), db => db.reminders.put("ann", Moment.epoch()))
+    == "reminders are off until you ask for them"
+}

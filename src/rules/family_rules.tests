@@ -1,5 +1,8 @@
-import ../family { Family, Member }
+import ../calendar { working }
+import ../family { Applicant, Family, Member }
+import ../game { Answer, Feat }
 import ../state { broken_rule, sample_state, set_role }
+import ./game_rules { feat_by, put_feat, with_game }
 
 test "a family's time zone never changes" {
   moved = Family { name: "Family", zone: "Pacific/Honolulu", code: "us" }
@@ -7,9 +10,26 @@ test "a family's time zone never changes" {
     == "a family's time zone never changes"
 }
 
+test "only a parent changes a family's name or code" {
+  recoded = Family { name: "Family", zone: "UTC", code: "new" }
+  expect broken_rule(sample_state(), "mom", db => db.families.put("us", recoded)) is none
+  expect broken_rule(sample_state(), each("kit", "zed"), db => db.families.put("us", recoded))
+    == "only a parent changes a family's name or code"
+}
+
+fn ask(edit db: State, family_id: Str = "us") {
+  db.applicants.put("new", Private(family_id, Applicant { email: "new@example.com" }))
+}
+
+fn with_applicant(family_id: Str = "us") -> State {
+  var db = sample_state()
+  ask(edit db, family_id: family_id)
+  db
+}
+
 test "only a parent lets someone in, changes a role or removes someone else" {
   rule = "only a parent lets someone in, changes a role or removes someone else"
-  (before, other) = (sample_state(), each("kit", "zed", "new"))
+  (before, other) = (with_applicant(), each("kit", "zed", "new"))
   expect broken_rule(before, "mom", db => set_role(edit db, "new", :player)) is none
   expect broken_rule(before, "kit", db => db.memberships.remove("kit")) is none
   expect broken_rule(before, other, db => set_role(edit db, "new", :player)) == rule
@@ -27,4 +47,35 @@ test "a family that has members has a parent" {
   expect broken_rule(before, "mom", db => db.memberships.remove("mom")) == rule
   expect broken_rule(before, "mom", db => set_role(edit db, "mom", :player)) == rule
   expect broken_rule(before, "zed", db => db.memberships.remove("zed")) is none
+}
+
+test "nobody joins a family without asking to" {
+  rule = "nobody joins a family without asking to"
+  expect broken_rule(sample_state(), "new", db => ask(edit db)) is none
+  expect broken_rule(sample_state(), "mom", db => ask(edit db)) == rule
+  for before in [sample_state(), with_applicant(family_id: "them")] {
+    expect broken_rule(before, "mom", db => set_role(edit db, "new", :player)) == rule
+  }
+}
+
+test "days, feats and answers are saved by a family's members, for that family alone" {
+  rule = "days, feats and answers are saved by a family's members, for that family alone"
+  var before = with_game()
+  put_feat(edit before, feat_by("mom"))
+  (days, claimed) = (working([1]), Answer { did_match: true, note: "", reported_on: 0 })
+  called_off = Feat { ..feat_by("mom"), called_off_by: "mom" }
+  expect broken_rule(before, "zed", db => db.calendars.put(("us", "zed"), Private("us", days)))
+    == rule
+
+  owner = each("us", "them")
+  expected = if owner == "us" { none } else { some(rule) }
+  expect broken_rule(before, "kit", db => db.calendars.put(("us", "kit"), Private(owner, days)))
+    == expected
+  expect broken_rule(before, "mom", db => db.feats.put(("us", 1, 1), Private(owner, called_off)))
+    == expected
+  expect broken_rule(
+    before,
+    "kit",
+    db => db.answers.put(("us", 1, 1, "kit"), Private(owner, claimed)),
+  ) == expected
 }
