@@ -1,140 +1,177 @@
-// Plays random games on the real server, beside a model that keeps score as a family would on
-// paper: it crosses off a day each midnight, and adds each strike as it happens. The server works
-// all of that out afresh from what was reported, so the two share no code.
+// Plays random games on the real server, beside the model in paper.tests. The server has to allow
+// just the moves that the model does, and show the same board.
+import calls { Seen }
 import random { Rng }
 import server/scenarios { TestClient }
 import ./answers { skip_days }
+import ./board { Board }
 import ./days { march }
-import ./doubts { claim_by }
-import ./feats { feat_number }
-import ./games { Kellys, board_for, kellys_playing }
+import ./doubts { ClaimId }
+import ./feat_cards { TryState }
+import ./feats { FeatId, Turn }
+import ./games { Kellys, board_for, kellys }
+import ./household { admitted, user_id }
 import ./main { play }
+import ./paper { Move, Paper, PaperGame, PaperSeat, PaperTry, names }
+import ./referee { ClaimMove }
 
-type Stage = trying(days_left: Int) | claimed | finished
-data PaperTry { feat: Int, player: Int, set_on: Int, stage: Stage }
+// A client and an id for each of the model's people.
+data People { clients: List<TestClient>, ids: List<Text> }
 
-// Players are numbered from 0, and days are those of March.
-data Paper {
-  today: Int = 1,
-  marked: Set<(Int, Int)> = Set(),
-  strikes: List<Int> = [0, 0, 0],
-  tries: List<PaperTry> = [],
-  feats: Int = 0,
-  last_setter: Int = 2,
-}
+// ## Making moves
 
-fn Paper.is_in(self, player: Int) -> Bool { @strikes[player] < 5 }
-
-fn Paper.strike(edit self, player: Int) {
-  if @is_in(player) { @strikes[player] += 1 }
-}
-
-fn Paper.setter(self) -> Int? {
-  in_turn = [1, 2, 3].map(step => (@last_setter + step) % 3).filter(player => @is_in(player))
-  if in_turn.size >= 2 { in_turn[0] } else { none }
-}
-
-fn Paper.midnight(edit self) {
-  for i in 0..@tries.size {
-    PaperTry { player, set_on, stage, .. } = copy @tries[i]
-    :trying(days_left) = stage else continue
-    if set_on == @today or @marked.has((player, @today)) { continue }
-    @tries[i].stage = if days_left > 1 { :trying(days_left - 1) } else { :finished }
-    if days_left == 1 { @strike(player) }
-  }
-
-  @today += 1
-}
-
-fn Paper.mark(edit self, people: [TestClient], edit rng: Rng) {
-  (player, day, is_busy) = (rng.below(3), @today - 1 + rng.below(4), rng.chance(0.8))
-  marking = Server.days.mark_day(march(day), if is_busy { :work } else { none })
-  expect (people[player].send(marking) fails _) == (day < @today)
-  if day < @today { return }
-  if is_busy { @marked.add((player, day)) } else { _ = @marked.swap_remove((player, day)) }
-}
-
-fn Paper.set_feat(edit self, people: [TestClient], setter: Int) {
-  expect (people[setter].send(Server.feats.set(1, "Juggle", "")) fails _) == (@setter() != setter)
-  if @setter() != setter { return }
-  @feats += 1
-  @last_setter = setter
-  for player in 0..3 {
-    if player == setter or not @is_in(player) { continue }
-    @tries.push(PaperTry { feat: @feats, player, set_on: @today, stage: :trying(3) })
+fn random_move(paper: Paper, edit rng: Rng) -> Move {
+  tries = paper.game.tries
+  recent = tries.get(tries.size - 1 - rng.below(9))
+  (feat, player) = (recent?.feat else 1, recent?.player else 0)
+  match rng.below(20) {
+    0..=3 => :mark(paper.today - 1 + rng.below(4), rng.chance(0.8))
+    4..=6 => :set_feat
+    7 => :pass
+    8 => :call_off(if rng.chance(0.5) { feat } else { paper.game.feats.size })
+    9..=13 => :report(feat, rng.chance(0.8))
+    14..=16 => :doubt(feat, player)
+    17 => :take_back(feat, player)
+    18 => :settle(feat, player, rng.chance(0.5))
+    else => :own_up(feat)
   }
 }
 
-fn Paper.report(edit self, people: [TestClient], i: Int, did_match: Bool) {
-  PaperTry { feat, player, stage, .. } = copy @tries[i]
-  is_open = stage is :trying(_) and @is_in(player)
-  expect (people[player].send(Server.answers.report(feat_number(feat), did_match, "")) fails _)
-    != is_open
-  if not is_open { return }
-  @tries[i].stage = if did_match { :claimed } else { :finished }
-  if not did_match { @strike(player) }
+// Most moves are made by someone who may, or else little would happen.
+fn random_mover(paper: Paper, move: Move, edit rng: Rng) -> Int {
+  anyone = rng.below(names.size)
+  allowed = List.filled_by(names.size, person => person).filter(it => paper.allows(it, move))
+  if rng.chance(0.6) { rng.choice(allowed) else anyone } else { anyone }
 }
 
-// Mom doubts and settles, or Dad does if the claim is hers.
-fn Paper.dispute(edit self, people: [TestClient], i: Int, stands: Bool) {
-  PaperTry { feat, player, stage, .. } = copy @tries[i]
-  (parent, id) = (people[if player == 0 { 1 } else { 0 }], claim_by(people[player], feat))
-  is_open = stage is :claimed and @is_in(player)
-  expect (parent.send(Server.doubts.raise(id, "")) fails _) != is_open
-  if not is_open { return }
-  parent.send(Server.doubts.settle(id, stands))
-  @tries[i].stage = :finished
-  if not stands { @strike(player) }
-}
-
-fn Paper.make_a_move(edit self, people: [TestClient], edit rng: Rng) {
-  recent_try = max(0, @tries.size - 1 - rng.below(8))
-  match rng.below(8) {
-    0..=2 => @mark(people, edit rng)
-    3 => @set_feat(people, rng.below(3))
-    4 => @set_feat(people, @setter() else 0)
-    5 | 6 if @feats > 0 => @report(people, recent_try, rng.chance(0.8))
-    7 if @feats > 0 => @dispute(people, recent_try, rng.chance(0.5))
-    else => {}
+fn People.send(self, person: Int, move: Move) {
+  (client, game) = (@clients[person], 1)
+  match move {
+    :mark(day, is_busy) =>
+      client.send(Server.days.mark_day(march(day), if is_busy { :work } else { none }))
+    :set_feat => client.send(Server.feats.set(game, "Juggle", ""))
+    :pass => {
+      turn = board_for(client).turn?.turn else Turn { game, number: 0, player_id: "" }
+      client.send(Server.feats.pass(Seen.of(turn)))
+    }
+    :call_off(number) => client.send(Server.feats.call_off(FeatId { game, number }))
+    :report(number, did_match) =>
+      client.send(Server.answers.report(FeatId { game, number }, did_match, ""))
+    :doubt(feat, player) => client.send(Server.doubts.raise(@claim_id(game, feat, player), ""))
+    :take_back(feat, player) => client.send(Server.doubts.take_back(@claim_id(game, feat, player)))
+    :settle(feat, player, stands) =>
+      client.send(Server.doubts.settle(@claim_id(game, feat, player), stands))
+    :own_up(number) => client.send(Server.doubts.own_up(FeatId { game, number }))
   }
 }
 
-// The feat and the free days left, for each try that's still open, from the oldest.
-fn Paper.open_tries(self) -> List<(Int, Int)> {
-  @tries.filter_map(it => {
-    if @is_in(it.player) and it.stage is :trying(left) { some((it.feat, left)) } else { none }
-  })
+fn People.claim_id(self, game: Int, number: Int, player: Int) -> ClaimId {
+  ClaimId { feat: FeatId { game, number }, player_id: @ids[player] }
 }
 
-fn Paper.check_against(self, member: TestClient) {
-  shown = board_for(member)
-  expect shown.players.map(player => player.strikes) == @strikes
-  expect shown.turn?.name == @setter().map(player => shown.players[player].name)
-  open_tries = shown.feats.reversed().flat_map(feat => {
-    feat.tries.filter_map(it => {
-      if it.state is :trying(left) { some((feat.id.number, left.free_days_left)) } else { none }
-    })
+// A refusal has to be one that a route meant, and not a broken rule or a panic.
+fn People.is_accepted(self, person: Int, move: Move) -> Bool {
+  @send(person, move) catch refusal {
+    expect refusal.kind is :forbidden | :invalid | :not_found
+    return false
+  }
+
+  true
+}
+
+// ## Comparing boards
+
+fn as_shown(game: PaperGame, attempt: PaperTry) -> Text {
+  match attempt.stage {
+    :trying(_) | :doubted(_) if not game.is_live(attempt.player) => "dropped"
+    :trying(days_left) => "{days_left} days left"
+    :claimed | :upheld => "matched"
+    :doubted(_) => "in doubt"
+    :missed => "missed"
+    :ran_out => "ran out"
+  }
+}
+
+fn in_words(state: TryState) -> Text {
+  match state {
+    :trying(left) => "{left.free_days_left} days left"
+    :matched => "matched"
+    :in_doubt => "in doubt"
+    :missed => "missed"
+    :ran_out(_) => "ran out"
+    :dropped => "dropped"
+  }
+}
+
+fn check_score(game: PaperGame, shown: Board) {
+  expect shown.headline == game.headline()
+  expect shown.turn?.name == game.setter().map(player => names[player])
+  expect shown.players.map(it => (it.name, it.strikes, it.standing is :playing))
+    == game.seats.map(it => (names[it.player], it.strikes, game.still_in().has(it.player)))
+
+  tries = shown.feats.reversed().flat_map(feat => {
+    feat.tries.map(it => (feat.id.number, it.name, in_words(it.state)))
   })
 
-  expect open_tries == @open_tries()
+  expect tries == game.tries.map(it => (it.feat, names[it.player], as_shown(game, it)))
+}
+
+// The board offers the viewer just the moves that they may make.
+fn check_offers(paper: Paper, viewer: Int, shown: Board) {
+  expect (shown.turn?.is_mine == true) == paper.allows(viewer, :set_feat)
+  expect (shown.turn?.may_pass == true) == paper.allows(viewer, :pass)
+  for card in shown.feats {
+    feat = card.id.number
+    expect card.may_call_off == paper.allows(viewer, :call_off(feat))
+    for attempt in card.tries {
+      player = names.find(attempt.name) else panic("that's nobody's name")
+      expect attempt.may_report == (player == viewer and paper.allows(viewer, :report(feat, true)))
+      expect attempt.moves == ClaimMove.all.filter(move => match move {
+        :doubt => paper.allows(viewer, :doubt(feat, player))
+        :take_back_doubt => paper.allows(viewer, :take_back(feat, player))
+        :settle => paper.allows(viewer, :settle(feat, player, true))
+        :own_up => player == viewer and paper.allows(viewer, :own_up(feat))
+      })
+    }
+  }
+}
+
+fn People.check_against(self, paper: Paper, viewer: Int) {
+  shown = board_for(@clients[viewer])
+  check_score(paper.game, shown)
+  check_offers(paper, viewer, shown)
 }
 
 test "the server keeps the same score as a family would on paper" with scenarios {
   set_time_limit(3m)
   seed = each(0..12)
   play(() => {
-    Kellys { mom, dad, kit } = kellys_playing()
-    people = [mom, dad, kit]
-    var paper = Paper {}, rng = random.new(seed)
+    Kellys { mom, dad, kit } = kellys()
+    ava = admitted(mom, "Ava")
+    clients: List<TestClient> = [copy mom, dad, kit, ava]
+    people = People { ids: clients.map(user_id), clients }
+    mom.send(Server.games.start(people.ids))
+
+    seats = List.filled_by(names.size, player => PaperSeat { player })
+    var paper = Paper { game: PaperGame { seats } }, rng = random.new(seed)
     for _day in 0..28 {
-      for _move in 0..8 { paper.make_a_move(people, edit rng) }
-      paper.check_against(people[2])
+      for _move in 0..12 {
+        move = random_move(paper, edit rng)
+        person = random_mover(paper, move, edit rng)
+        is_allowed = paper.allows(person, move)
+        expect (person, move, people.is_accepted(person, move)) == (person, move, is_allowed)
+        if is_allowed {
+          paper.make(person, move)
+          people.check_against(paper, rng.below(names.size))
+        }
+      }
+
       skip_days(1)
       paper.midnight()
-      paper.check_against(people[2])
+      people.check_against(paper, rng.below(names.size))
     }
 
     // A game in which nobody went out would have tested little.
-    expect paper.strikes.has(5)
+    expect paper.game.seats.any(seat => seat.strikes == 5)
   })
 }

@@ -1,0 +1,169 @@
+// A model that keeps score as a family would on paper: it crosses off a day each midnight, adds
+// each strike as it happens, and hands a token round for the turn. It's written from NOTES.md. The
+// server works all of that out afresh from what was reported, so the two share no code.
+import ../share/headline { Headline }
+
+// People are numbered from 0, feats from 1, and days are those of March.
+pub const names: List<Text> = ["Mom", "Dad", "Kit", "Ava"]
+
+pub type Move =
+  | mark(day: Int, is_busy: Bool)
+  | set_feat
+  | pass
+  | call_off(feat: Int)
+  | report(feat: Int, did_match: Bool)
+  | doubt(feat: Int, player: Int)
+  | take_back(feat: Int, player: Int)
+  | settle(feat: Int, player: Int, stands: Bool)
+  | own_up(feat: Int)
+
+pub type Stage = trying(days_left: Int) | claimed | doubted(by: Int) | upheld | missed | ran_out
+
+pub data PaperTry { feat: Int, player: Int, stage: Stage }
+pub data PaperFeat { setter: Int, set_on: Int }
+pub data PaperSeat { player: Int, strikes: Int = 0 }
+
+// `token` is the seat whose turn it is. `last_turn` is the feat that was set on the last turn, if
+// any.
+pub data PaperGame {
+  seats: List<PaperSeat>,
+  token: Int = 0,
+  last_turn: Int? = none,
+  feats: List<PaperFeat> = [],
+  tries: List<PaperTry> = [],
+}
+
+pub data Paper {
+  today: Int = 1,
+  marked: Set<(Int, Int)> = Set(),
+  parents: Set<Int> = Set.of([0, 1]),
+  game: PaperGame,
+}
+
+// ## How a game stands
+
+pub fn PaperGame.still_in(self) -> List<Int> {
+  @seats.filter(seat => seat.strikes < 5).map(seat => seat.player)
+}
+
+pub fn PaperGame.is_live(self, player: Int) -> Bool { @still_in().has(player) }
+
+pub fn PaperGame.headline(self) -> Headline {
+  still_in = @still_in()
+  if still_in.size >= 2 { return :playing }
+  last = still_in.first() else return :all_out
+  is_waiting = @tries.any(it => it.player == last and it.stage is :trying(_) | :doubted(_))
+  if is_waiting { :last_stand(names[last]) } else { :won(names[last]) }
+}
+
+pub fn PaperGame.setter(self) -> Int? {
+  if @headline() is :playing { @seats[@token].player } else { none }
+}
+
+// A try that can no longer matter has no stage.
+fn PaperGame.live_stage(self, feat: Int, player: Int) -> Stage? {
+  if not @is_live(player) { return none }
+  @tries.first_where(it => it.feat == feat and it.player == player)?.stage
+}
+
+// ## Who may make which move
+
+pub fn Paper.allows(self, person: Int, move: Move) -> Bool {
+  is_parent = @parents.has(person)
+  match move {
+    :mark(day, _) => day >= @today
+    :set_feat => @game.setter() == person
+    :pass => @game.setter() is some(setter)
+      and (setter == person or (is_parent and not @marked.has((setter, @today))))
+    :call_off(feat) => {
+      tries = @game.tries.filter(it => it.feat == feat)
+      tries.any(it => it.stage is :trying(_) and @game.is_live(it.player))
+        and not tries.any(it => it.stage is :missed | :ran_out)
+        and (is_parent or @game.feats[feat - 1].setter == person)
+    }
+    :report(feat, _) => @game.live_stage(feat, person) is some(:trying(_))
+    :doubt(feat, player) => player != person and @game.live_stage(feat, player) == :claimed
+    :take_back(feat, player) => @game.live_stage(feat, player) == :doubted(person)
+    :settle(feat, player, _) => @game.live_stage(feat, player) is some(:doubted(_))
+      and is_parent
+      and (player != person or @parents.size == 1)
+    :own_up(feat) => @game.live_stage(feat, person) is some(:claimed | :doubted(_))
+  }
+}
+
+// ## Writing it down
+
+pub fn Paper.make(edit self, person: Int, move: Move) {
+  match move {
+    :mark(day, true) => @marked.add((person, day))
+    :mark(day, false) => _ = @marked.swap_remove((person, day))
+    :set_feat => @game.set_feat(person, @today)
+    :pass => @game.pass()
+    :call_off(feat) => @game.call_off(feat)
+    :report(feat, did_match) =>
+      @game.decide(feat, person, if did_match { :claimed } else { :missed })
+    :doubt(feat, player) => @game.decide(feat, player, :doubted(person))
+    :take_back(feat, player) => @game.decide(feat, player, :claimed)
+    :settle(feat, player, stands) =>
+      @game.decide(feat, player, if stands { :upheld } else { :missed })
+    :own_up(feat) => @game.decide(feat, person, :missed)
+  }
+}
+
+pub fn Paper.midnight(edit self) {
+  for PaperTry { feat, player, stage } in copy @game.tries {
+    :trying(days_left) = stage else continue
+    is_free = @game.feats[feat - 1].set_on != @today and not @marked.has((player, @today))
+    if is_free and @game.is_live(player) {
+      @game.decide(feat, player, if days_left > 1 { :trying(days_left - 1) } else { :ran_out })
+    }
+  }
+
+  @today += 1
+}
+
+fn PaperGame.set_feat(edit self, setter: Int, today: Int) {
+  @feats.push(PaperFeat { setter, set_on: today })
+  for player in @still_in() {
+    if player != setter {
+      @tries.push(PaperTry { feat: @feats.size, player, stage: :trying(3) })
+    }
+  }
+
+  @pass()
+  @last_turn = @feats.size
+}
+
+fn PaperGame.pass(edit self) {
+  @hand_token_to(@token + 1)
+  @last_turn = none
+}
+
+fn PaperGame.call_off(edit self, feat: Int) {
+  is_unanswered = @tries.all(it => it.feat != feat or it.stage is :trying(_))
+  if is_unanswered and @last_turn == feat { @hand_token_to(@seat_of(@feats[feat - 1].setter)) }
+  @tries.retain(it => it.feat != feat)
+}
+
+fn PaperGame.decide(edit self, feat: Int, player: Int, stage: Stage) {
+  for edit attempt in @tries {
+    if attempt.feat == feat and attempt.player == player { attempt.stage = stage }
+  }
+
+  if stage is :missed | :ran_out {
+    @seats[@seat_of(player)].strikes += 1
+    @hand_token_to(@token)
+  }
+}
+
+// Someone who is out hands it straight on.
+fn PaperGame.hand_token_to(edit self, seat: Int) {
+  @token = seat % @seats.size
+  if not @still_in().is_empty() and not @still_in().has(@seats[@token].player) {
+    @hand_token_to(@token + 1)
+  }
+}
+
+fn PaperGame.seat_of(self, player: Int) -> Int {
+  @seats.find_where(seat => seat.player == player) else panic("they have no seat")
+}
