@@ -4,7 +4,7 @@
 import ../share/headline { Headline }
 
 // People are numbered from 0, feats from 1, and days are those of March.
-pub const names: List<Text> = ["Mom", "Dad", "Kit", "Ava"]
+pub const names: List<Text> = ["Mom", "Dad", "Kit", "Ava", "Gran"]
 
 pub type Move =
   | mark(day: Int, is_busy: Bool)
@@ -16,12 +16,19 @@ pub type Move =
   | take_back(feat: Int, player: Int)
   | settle(feat: Int, player: Int, stands: Bool)
   | own_up(feat: Int)
+  | start(players: List<Int>)
+  | end
+  | deal_in(player: Int)
+  | leave
+  | remove(member: Int)
+  | let_back_in(leaver: Int)
+  | set_role(member: Int, is_parent: Bool)
 
 pub type Stage = trying(days_left: Int) | claimed | doubted(by: Int) | upheld | missed | ran_out
 
 pub data PaperTry { feat: Int, player: Int, stage: Stage }
 pub data PaperFeat { setter: Int, set_on: Int }
-pub data PaperSeat { player: Int, strikes: Int = 0 }
+pub data PaperSeat { player: Int, strikes: Int = 0, has_left: Bool = false }
 
 // `token` is the seat whose turn it is. `last_turn` is the feat that was set on the last turn, if
 // any.
@@ -31,29 +38,33 @@ pub data PaperGame {
   last_turn: Int? = none,
   feats: List<PaperFeat> = [],
   tries: List<PaperTry> = [],
+  is_closed: Bool = false,
 }
 
 pub data Paper {
   today: Int = 1,
   marked: Set<(Int, Int)> = Set(),
+  members: Set<Int> = Set.of([0, 1, 2, 3, 4]),
   parents: Set<Int> = Set.of([0, 1]),
+  earlier_games: List<PaperGame> = [],
   game: PaperGame,
 }
 
 // ## How a game stands
 
 pub fn PaperGame.still_in(self) -> List<Int> {
-  @seats.filter(seat => seat.strikes < 5).map(seat => seat.player)
+  @seats.filter(seat => seat.strikes < 5 and not seat.has_left).map(seat => seat.player)
 }
 
-pub fn PaperGame.is_live(self, player: Int) -> Bool { @still_in().has(player) }
+pub fn PaperGame.is_live(self, player: Int) -> Bool { not @is_closed and @still_in().has(player) }
 
 pub fn PaperGame.headline(self) -> Headline {
   still_in = @still_in()
-  if still_in.size >= 2 { return :playing }
+  if still_in.size >= 2 { return if @is_closed { :ended_early } else { :playing } }
   last = still_in.first() else return :all_out
   is_waiting = @tries.any(it => it.player == last and it.stage is :trying(_) | :doubted(_))
-  if is_waiting { :last_stand(names[last]) } else { :won(names[last]) }
+  if not is_waiting { return :won(names[last]) }
+  if @is_closed { :ended_early } else { :last_stand(names[last]) }
 }
 
 pub fn PaperGame.setter(self) -> Int? {
@@ -69,6 +80,7 @@ fn PaperGame.live_stage(self, feat: Int, player: Int) -> Stage? {
 // ## Who may make which move
 
 pub fn Paper.allows(self, person: Int, move: Move) -> Bool {
+  if not @members.has(person) { return false }
   is_parent = @parents.has(person)
   match move {
     :mark(day, _) => day >= @today
@@ -88,6 +100,18 @@ pub fn Paper.allows(self, person: Int, move: Move) -> Bool {
       and is_parent
       and (player != person or @parents.size == 1)
     :own_up(feat) => @game.live_stage(feat, person) is some(:claimed | :doubted(_))
+    :start(players) => is_parent
+      and @game.headline() is not (:playing | :last_stand(_))
+      and players.size >= 2
+      and players.all(player => @members.has(player))
+    :end => is_parent and not @game.is_closed
+    :deal_in(player) => is_parent
+      and @members.has(player)
+      and @game.headline() is :playing
+      and not @game.seats.any(seat => seat.player == player)
+    :leave => not is_parent or @parents.size > 1 or @members.size == 1
+    :remove(member) | :set_role(member, _) => is_parent and member != person and @members.has(member)
+    :let_back_in(leaver) => is_parent and not @members.has(leaver)
   }
 }
 
@@ -107,7 +131,30 @@ pub fn Paper.make(edit self, person: Int, move: Move) {
     :settle(feat, player, stands) =>
       @game.decide(feat, player, if stands { :upheld } else { :missed })
     :own_up(feat) => @game.decide(feat, person, :missed)
+    :start(players) => @start(players)
+    :end => @game.is_closed = true
+    :deal_in(player) => @game.seats.push(PaperSeat { player })
+    :leave => @cross_out(person)
+    :remove(member) => @cross_out(member)
+    :let_back_in(leaver) => @members.add(leaver)
+    :set_role(member, true) => @parents.add(member)
+    :set_role(member, false) => _ = @parents.swap_remove(member)
   }
+}
+
+fn Paper.start(edit self, players: [Int]) {
+  @earlier_games.push(PaperGame { ..@game, is_closed: true })
+  seats = players.map(player => PaperSeat { player })
+  @game = PaperGame { seats, token: @earlier_games.size % seats.size }
+}
+
+fn Paper.cross_out(edit self, person: Int) {
+  _ = @members.swap_remove(person)
+  _ = @parents.swap_remove(person)
+  if @game.headline() == :won(names[person]) { @game.is_closed = true }
+  if not @game.is_live(person) { return }
+  @game.seats[@game.seat_of(person)].has_left = true
+  @game.hand_token_to(@game.token)
 }
 
 pub fn Paper.midnight(edit self) {

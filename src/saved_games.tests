@@ -3,55 +3,97 @@
 import calls { Seen }
 import random { Rng }
 import server/scenarios { TestClient }
+import ./account { signed_in }
 import ./answers { skip_days }
 import ./board { Board }
 import ./days { march }
 import ./doubts { ClaimId }
 import ./feat_cards { TryState }
 import ./feats { FeatId, Turn }
-import ./games { Kellys, board_for, kellys }
-import ./household { admitted, user_id }
+import ./games { Kellys, kellys }
+import ./household { admitted, code_of, user_id }
 import ./main { play }
-import ./paper { Move, Paper, PaperGame, PaperSeat, PaperTry, names }
+import ./paper { Move, Paper, PaperGame, PaperSeat, PaperTry, Stage, names }
 import ./referee { ClaimMove }
+import ./families
+import ./history
 
-// A client and an id for each of the model's people.
-data People { clients: List<TestClient>, ids: List<Text> }
+// A client and an id for each of the model's people, and their family's code.
+data People { clients: List<TestClient>, ids: List<Text>, code: Text }
 
 // ## Making moves
 
 fn random_move(paper: Paper, edit rng: Rng) -> Move {
-  tries = paper.game.tries
-  recent = tries.get(tries.size - 1 - rng.below(9))
-  (feat, player) = (recent?.feat else 1, recent?.player else 0)
+  is_over = paper.game.headline() is not (:playing | :last_stand(_))
+  if rng.chance(if is_over { 0.5 } else { 0.12 }) { return random_family_move(paper, edit rng) }
+
+  (feat, player) = random_try(paper.game, edit rng, stage => stage is :claimed | :doubted(_))
   match rng.below(20) {
     0..=3 => :mark(paper.today - 1 + rng.below(4), rng.chance(0.8))
     4..=6 => :set_feat
     7 => :pass
     8 => :call_off(if rng.chance(0.5) { feat } else { paper.game.feats.size })
-    9..=13 => :report(feat, rng.chance(0.8))
-    14..=16 => :doubt(feat, player)
-    17 => :take_back(feat, player)
-    18 => :settle(feat, player, rng.chance(0.5))
-    else => :own_up(feat)
+    9..=15 => {
+      // Some are better than others, or most games would end with everyone out.
+      (open, trier) = random_try(paper.game, edit rng, stage => stage is :trying(_))
+      :report(open, rng.chance(if trier % 2 == 0 { 0.95 } else { 0.5 }))
+    }
+    16 | 17 => :doubt(feat, player)
+    else => {
+      (in_doubt, claimant) = random_try(paper.game, edit rng, stage => stage is :doubted(_))
+      match rng.below(4) {
+        0 => :take_back(in_doubt, claimant)
+        1 => :own_up(if rng.chance(0.5) { in_doubt } else { feat })
+        else => :settle(in_doubt, claimant, rng.chance(0.5))
+      }
+    }
   }
 }
+
+// The feat and the player of a try, which is usually a live one at a stage that `suits` the move.
+fn random_try(game: PaperGame, edit rng: Rng, suits: fn(Stage) -> Bool) -> (Int, Int) {
+  suited = game.tries.filter(it => suits(it.stage) and game.is_live(it.player))
+  chosen = if suited.is_empty() or rng.chance(0.2) {
+    rng.choice(game.tries)
+  } else {
+    rng.choice(suited)
+  }
+
+  (chosen?.feat else 1, chosen?.player else 0)
+}
+
+// The last member stays, since nobody could join the family after that.
+fn random_family_move(paper: Paper, edit rng: Rng) -> Move {
+  someone = rng.below(names.size)
+  match rng.below(20) {
+    0 if paper.members.size > 1 => :leave
+    1 => :remove(someone)
+    2 if rng.chance(0.3) => :end
+    3..=4 => :set_role(someone, rng.chance(0.6))
+    5..=7 => :deal_in(someone)
+    8..=13 => :let_back_in(someone)
+    else => :start(rng.sample(everyone(), 1 + rng.below(4)))
+  }
+}
+
+fn everyone() -> List<Int> { List.filled_by(names.size, person => person) }
 
 // Most moves are made by someone who may, or else little would happen.
 fn random_mover(paper: Paper, move: Move, edit rng: Rng) -> Int {
   anyone = rng.below(names.size)
-  allowed = List.filled_by(names.size, person => person).filter(it => paper.allows(it, move))
-  if rng.chance(0.6) { rng.choice(allowed) else anyone } else { anyone }
+  allowed = everyone().filter(person => paper.allows(person, move))
+  if rng.chance(0.7) { rng.choice(allowed) else anyone } else { anyone }
 }
 
-fn People.send(self, person: Int, move: Move) {
-  (client, game) = (@clients[person], 1)
+fn People.send(self, game: Int, person: Int, move: Move) {
+  client = @clients[person]
   match move {
     :mark(day, is_busy) =>
       client.send(Server.days.mark_day(march(day), if is_busy { :work } else { none }))
     :set_feat => client.send(Server.feats.set(game, "Juggle", ""))
     :pass => {
-      turn = board_for(client).turn?.turn else Turn { game, number: 0, player_id: "" }
+      turn = client.send(Server.board.latest())?.turn?.turn
+        else Turn { game, number: 0, player_id: "" }
       client.send(Server.feats.pass(Seen.of(turn)))
     }
     :call_off(number) => client.send(Server.feats.call_off(FeatId { game, number }))
@@ -62,6 +104,18 @@ fn People.send(self, person: Int, move: Move) {
     :settle(feat, player, stands) =>
       client.send(Server.doubts.settle(@claim_id(game, feat, player), stands))
     :own_up(number) => client.send(Server.doubts.own_up(FeatId { game, number }))
+    :start(players) => client.send(Server.games.start(players.map(player => copy @ids[player])))
+    :end => client.send(Server.games.end(game))
+    :deal_in(player) => client.send(Server.games.deal_in(game, @ids[player]))
+    :leave => client.send(Server.household.leave())
+    :remove(member) => client.send(Server.household.remove(@ids[member]))
+    :let_back_in(leaver) => {
+      @clients[leaver].send(Server.families.ask_to_join(@code))
+      client.send(Server.household.let_in(@ids[leaver]))
+    }
+    :set_role(member, is_parent) => client.send(
+      Server.household.set_role(@ids[member], if is_parent { :parent } else { :player })
+    )
   }
 }
 
@@ -70,8 +124,8 @@ fn People.claim_id(self, game: Int, number: Int, player: Int) -> ClaimId {
 }
 
 // A refusal has to be one that a route meant, and not a broken rule or a panic.
-fn People.is_accepted(self, person: Int, move: Move) -> Bool {
-  @send(person, move) catch refusal {
+fn People.is_accepted(self, game: Int, person: Int, move: Move) -> Bool {
+  @send(game, person, move) catch refusal {
     expect refusal.kind is :forbidden | :invalid | :not_found
     return false
   }
@@ -137,41 +191,76 @@ fn check_offers(paper: Paper, viewer: Int, shown: Board) {
 }
 
 fn People.check_against(self, paper: Paper, viewer: Int) {
-  shown = board_for(@clients[viewer])
-  check_score(paper.game, shown)
-  check_offers(paper, viewer, shown)
+  shown = @clients[viewer].send(Server.board.latest())
+  expect (shown is not none) == paper.members.has(viewer)
+  latest = shown else return
+  expect latest.number == paper.earlier_games.size + 1
+  check_score(paper.game, latest)
+  check_offers(paper, viewer, latest)
+}
+
+// Nothing that has happened since may have changed a game that's over.
+fn People.check_history(self, paper: Paper) {
+  member = @clients[everyone().first_where(it => paper.members.has(it)) else panic("one stays")]
+  games = paper.earlier_games + [paper.game]
+  for i, game in games { check_score(game, member.send(Server.board.numbered(i + 1))) }
+
+  champions = member.send(Server.history.all()).champions
+  for name in names {
+    expect (champions.first_where(it => it.name == name)?.wins else 0)
+      == games.count(game => game.headline() == :won(name))
+  }
+}
+
+// ## Playing
+
+fn gather_family() -> People {
+  Kellys { mom, dad, kit } = kellys()
+  clients: List<TestClient> = [copy mom, dad, kit, admitted(mom, "Ava"), admitted(mom, "Gran")]
+  People { ids: clients.map(user_id), clients, code: code_of(mom) }
+}
+
+fn People.play_a_day(self, edit paper: Paper, edit rng: Rng) {
+  for _ in 0..12 {
+    move = random_move(paper, edit rng)
+    person = random_mover(paper, move, edit rng)
+    is_allowed = paper.allows(person, move)
+    is_accepted = @is_accepted(paper.earlier_games.size + 1, person, move)
+
+    // A failure then says who tried what.
+    expect (person, move, is_accepted) == (person, move, is_allowed)
+    if is_allowed {
+      paper.make(person, move)
+      @check_against(paper, rng.below(names.size))
+    }
+  }
+
+  skip_days(1)
+  paper.midnight()
+  @check_against(paper, rng.below(names.size))
+}
+
+// Games in which nobody went out or won would have tested little.
+fn has_been_eventful(paper: Paper) -> Bool {
+  paper.earlier_games.any(game => game.seats.any(seat => seat.strikes == 5))
+    and paper.earlier_games.any(game => game.headline() is :won(_))
 }
 
 test "the server keeps the same score as a family would on paper" with scenarios {
   set_time_limit(3m)
-  seed = each(0..12)
+  seed = each(0..16)
   play(() => {
-    Kellys { mom, dad, kit } = kellys()
-    ava = admitted(mom, "Ava")
-    clients: List<TestClient> = [copy mom, dad, kit, ava]
-    people = People { ids: clients.map(user_id), clients }
-    mom.send(Server.games.start(people.ids))
-
-    seats = List.filled_by(names.size, player => PaperSeat { player })
+    var people = gather_family()
+    people.clients[0].send(Server.games.start(people.ids[..3]))
+    seats = List.filled_by(3, player => PaperSeat { player })
     var paper = Paper { game: PaperGame { seats } }, rng = random.new(seed)
-    for _day in 0..28 {
-      for _move in 0..12 {
-        move = random_move(paper, edit rng)
-        person = random_mover(paper, move, edit rng)
-        is_allowed = paper.allows(person, move)
-        expect (person, move, people.is_accepted(person, move)) == (person, move, is_allowed)
-        if is_allowed {
-          paper.make(person, move)
-          people.check_against(paper, rng.below(names.size))
-        }
-      }
-
-      skip_days(1)
-      paper.midnight()
-      people.check_against(paper, rng.below(names.size))
+    for month in 1..=6 {
+      people.clients = names.map(name => signed_in(name))  // A session lasts for 30 days.
+      for _ in 0..28 { people.play_a_day(edit paper, edit rng) }
+      people.check_history(paper)
+      if month >= 2 and has_been_eventful(paper) { break }
     }
 
-    // A game in which nobody went out would have tested little.
-    expect paper.game.seats.any(seat => seat.strikes == 5)
+    expect has_been_eventful(paper)
   })
 }
