@@ -7,8 +7,8 @@ import ./days { go_to_work }
 import ./doubts { claim_by }
 import ./families { founder }
 import ./feats { feat_number, pass_turn, set_feat }
-import ./games { kellys_playing }
-import ./household { admitted, applicant, user_id }
+import ./games { Kellys, kellys_playing }
+import ./household { admitted, applicant, code_of, user_id }
 import ./main { play }
 import ./people { id_of, invited }
 
@@ -21,8 +21,9 @@ test "each route keeps families apart" with scenarios {
     :shared("/_calls/reset/*"),
     :shared("/_calls/families/time_zones"),
 
-    // Only someone with no family may call this, with any family's code. household.tests has that.
-    :untested("/_calls/families/ask_to_join"),
+    // Anyone who has a family's code may ask, even if they've left. They then see only its name.
+    :outlives_removal("/_calls/families/ask_to_join"),
+    :shared_input("/_calls/families/ask_to_join", "code"),
   ])
 }
 
@@ -46,7 +47,9 @@ test "a family's days and feats are hidden from the admin, other families and th
   set_time_limit(5m)
   two_worlds.run(play, worlds => {
     (family, zed) = (kellys_playing(), founder("Zed"))
-    zed.send(Server.games.start([user_id(zed), user_id(admitted(zed, "Zoe"))]))
+    zoe_id = user_id(admitted(zed, "Zoe"))
+    zed.send(Server.household.set_role(zoe_id, :parent))  // so that Zed can try leaving
+    zed.send(Server.games.start([user_id(zed), zoe_id]))
     (waiting, _) = applicant(family.mom, "Stranger")
     _ = worlds.secretly(
       owner: family.mom,
@@ -62,6 +65,59 @@ test "a family's days and feats are hidden from the admin, other families and th
     // Their own game has the same number as the one that's hidden.
     expect zed.send(Server.doubts.settle(claim_by(family.kit), false)) fails e
       and e.kind is :not_found
+  })
+}
+
+test "someone who was removed learns nothing more, even if they ask to come back" with scenarios {
+  set_time_limit(5m)
+  two_worlds.run(play, worlds => {
+    Kellys { mom, dad, kit } = kellys_playing()
+    set_feat(mom)
+    match_feat(kit)
+    (code, kits_claim) = (code_of(dad), claim_by(kit))
+    mom.send(Server.household.remove(user_id(dad)))
+    _ = worlds.secretly(owner: mom, outsiders: [copy dad], () => {
+      go_to_work(kit, 2, 15)
+      set_feat(kit)
+      mom.send(Server.doubts.raise(kits_claim, "I counted 18"))
+      mom.post_call(Server.doubts.settle(kits_claim, false))
+    })
+
+    dad.send(Server.families.ask_to_join(code))
+    for call in [
+      Server.doubts.take_back(kits_claim),
+      Server.doubts.own_up(feat_number(1)),
+      Server.household.leave(),
+    ] {
+      expect dad.send(call) fails e and e.message == "You aren't in a family."
+    }
+  })
+}
+
+test "only a parent can tell who is asking to join" with scenarios {
+  set_time_limit(5m)
+  two_worlds.run(play, worlds => {
+    (mom, stranger) = (founder("Mom"), joined("Stranger"))
+    (kit, (waiting, _), code) = (admitted(mom, "Kit"), applicant(mom, "Waiting"), code_of(mom))
+    _ = worlds.secretly(
+      owner: mom,
+      outsiders: [kit, waiting],
+      () => stranger.post_call(Server.families.ask_to_join(code)),
+    )
+  })
+}
+
+// Whoever tries the old code is meant to find that it has stopped working.
+test "only a parent can tell what the family's code is" with scenarios {
+  set_time_limit(5m)
+  two_worlds.run(play, except: ["POST /_calls/families/ask_to_join"], worlds => {
+    mom = founder("Mom")
+    (kit, (waiting, _)) = (admitted(mom, "Kit"), applicant(mom, "Waiting"))
+    _ = worlds.secretly(
+      owner: mom,
+      outsiders: [kit, waiting],
+      () => mom.post_call(Server.household.change_code()),
+    )
   })
 }
 
@@ -83,13 +139,14 @@ fn set_up_family(name: Str) -> Customer {
   expect signed_out.post("/_calls/sign_out", "").status() == 204
   ((clerk, _), (leaver, leaver_id)) =
     (invited("clerk-{name}", :staff), invited("left-{name}", :staff))
-  admin.send(Server.people.invite("unsure-{name}", "unsure-{name}@example.com", :member))
-  admin.send(Server.people.withdraw(id_of(admin, "unsure-{name}")))
 
   (kid, removed) = (admitted(parent, "kid-{name}"), admitted(parent, "gone-{name}"))
-  parent.send(Server.household.set_role(user_id(removed), :parent))
+  removed_id = user_id(removed)
+  parent.send(Server.household.set_role(removed_id, :parent))
   _ = applicant(parent, "waiting-{name}")
-  make_every_move(name, parent, kid, removed)
+  make_every_move(name, parent, kid, removed_id)
+  admin.send(Server.people.invite("unsure-{name}", "unsure-{name}@example.com", :member))
+  admin.send(Server.people.withdraw(id_of(admin, "unsure-{name}")))
   Customer {
     people: [copy parent, copy kid],
     staff: [copy admin, copy clerk],
@@ -100,26 +157,28 @@ fn set_up_family(name: Str) -> Customer {
       (kid, only_for_parents),
     ],
     leavers: [
-      (copy removed, parent.new_call(Server.household.remove(user_id(removed)))),
+      (copy removed, parent.new_call(Server.household.remove(removed_id))),
       (leaver, admin.new_call(Server.people.set_disabled(leaver_id, true))),
     ],
   }
 }
 
-fn make_every_move(name: Str, parent: TestClient, kid: TestClient, latecomer: TestClient) {
+// Others can only try a move that works once if they've finished by then, so a parent's come last.
+fn make_every_move(name: Str, parent: TestClient, kid: TestClient, latecomer_id: Text) {
+  kids_claim = claim_by(kid, 2)
   parent.send(Server.games.start([user_id(parent), user_id(kid)]))
-  parent.send(Server.games.deal_in(1, user_id(latecomer)))
   go_to_work(parent, 2, 5)
   set_feat(parent, "mistake-{name}")
   parent.send(Server.feats.call_off(feat_number(1)))
   set_feat(parent, "feat-{name}")
   match_feat(kid, 2)
-  parent.send(Server.doubts.raise(claim_by(kid, 2), "whim-{name}"))
-  parent.send(Server.doubts.take_back(claim_by(kid, 2)))
-  parent.send(Server.doubts.raise(claim_by(kid, 2), "doubt-{name}"))
-  parent.send(Server.doubts.settle(claim_by(kid, 2), true))
   set_feat(kid, "trick-{name}")
   match_feat(parent, 3)
   parent.send(Server.doubts.own_up(feat_number(3)))
+  parent.send(Server.doubts.raise(kids_claim, "whim-{name}"))
+  parent.send(Server.doubts.take_back(kids_claim))
+  parent.send(Server.doubts.raise(kids_claim, "doubt-{name}"))
+  parent.send(Server.doubts.settle(kids_claim, true))
+  parent.send(Server.games.deal_in(1, latecomer_id))
   pass_turn(parent)
 }

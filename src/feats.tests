@@ -139,3 +139,24 @@ test "a strike for silence keeps its feat from being called off, unless it came 
     expect strikes(family.kit) == [0, 0, 5]
   })
 }
+
+test "if a feat is missed and called off at once, just one of those happens" with scenarios {
+  play(() => {
+    simulate(only: [], () => {
+      Kellys { mom, kit, .. } = kellys_playing()
+      set_feat(mom)
+      replies = tasks.map_index(2, i => {
+        if i == 0 {
+          kit.post_call(Server.answers.report(feat_number(1), false, ""))
+        } else {
+          mom.post_call(Server.feats.call_off(feat_number(1)))
+        }
+      })
+
+      was_missed = replies[0].status() == 200
+      expect replies.map(reply => reply.status())
+        == if was_missed { [200, 403] } else { [403, 200] }
+      expect strikes(mom) == [0, 0, if was_missed { 1 } else { 0 }]
+    })
+  })
+}

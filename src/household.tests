@@ -83,6 +83,19 @@ test "a code stops working once it's changed, or everyone has left" with scenari
   })
 }
 
+test "someone asks one family at a time, and not while they're in one" with scenarios {
+  play(() => {
+    (mom, zed) = (founder("Mom"), founder("Zed"))
+    expect zed.send(Server.families.ask_to_join(code_of(mom))) fails e
+      and e.message == "You're already in a family."
+
+    (kit, kit_id) = applicant(mom, "Kit")
+    kit.send(each(Server.families.ask_to_join(code_of(zed)), Server.families.start("Mine", "UTC")))
+    expect mom.send(Server.household.overview()).waiting.is_empty()
+    expect mom.send(Server.household.let_in(kit_id)) fails e and e.kind is :not_found
+  })
+}
+
 test "the last parent can't step down or leave the others behind" with scenarios {
   play(() => {
     mom = founder("Mom")
@@ -109,6 +122,20 @@ test "if two parents demote each other at once, one of them stays a parent" with
         i => parents[i].post_call(Server.household.set_role(ids[1 - i], :player)),
       )
       expect mom.send(Server.household.overview()).relatives.count(it => it.role is :parent) == 1
+    })
+  })
+}
+
+test "if both parents leave at once, one of them is refused" with scenarios {
+  play(() => {
+    simulate(only: [], () => {
+      mom = founder("Mom")
+      (parents, kit) = ([copy mom, admitted(mom, "Dad")], admitted(mom, "Kit"))
+      mom.send(Server.household.set_role(user_id(parents[1]), :parent))
+      replies = tasks.map_index(2, i => parents[i].post_call(Server.household.leave()))
+      expect replies.count(reply => reply.contains("Make someone else a parent first")) == 1
+      expect kit.send(Server.household.overview()).relatives.map(it => it.role)
+        == [:parent, :player]
     })
   })
 }

@@ -60,7 +60,10 @@ pub fn PaperGame.is_live(self, player: Int) -> Bool { not @is_closed and @still_
 
 pub fn PaperGame.headline(self) -> Headline {
   still_in = @still_in()
-  if still_in.size >= 2 { return if @is_closed { :ended_early } else { :playing } }
+  if still_in.size >= 2 {
+    return if @is_closed { :ended_early } else { :playing }
+  }
+
   last = still_in.first() else return :all_out
   is_waiting = @tries.any(it => it.player == last and it.stage is :trying(_) | :doubted(_))
   if not is_waiting { return :won(names[last]) }
@@ -110,7 +113,8 @@ pub fn Paper.allows(self, person: Int, move: Move) -> Bool {
       and @game.headline() is :playing
       and not @game.seats.any(seat => seat.player == player)
     :leave => not is_parent or @parents.size > 1 or @members.size == 1
-    :remove(member) | :set_role(member, _) => is_parent and member != person and @members.has(member)
+    :remove(member) | :set_role(member, _) =>
+      is_parent and member != person and @members.has(member)
     :let_back_in(leaver) => is_parent and not @members.has(leaver)
   }
 }
