@@ -77,12 +77,18 @@ def start_game():
 def play():
     people = start_game()
     for number in range(1, FEATS + 1):
+        began = time.monotonic()
         setter = people[(number - 1) % PLAYERS]
         setter.call("feats/set", game=1, title=f"Feat {number}", details="")
         for person in people:
             if person is not setter:
                 feat = {"game": 1, "number": number}
                 person.call("answers/report", feat=feat, did_match=number > 2, note="")
+
+    # The rules score the game again to judge each move, so the last ones are the slowest.
+    took = (time.monotonic() - began) / PLAYERS
+    print(f"each of the last moves took {took * 1000:.1f} ms")
+    assert took < 0.2
 
     began = time.monotonic()
     board = people[0].call("board/latest")
