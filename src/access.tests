@@ -1,4 +1,5 @@
 import server/access_test { Customer }
+import server/request_search
 import server/scenarios { TestClient, anonymous }
 import server/two_worlds
 import ./account { joined, signed_in }
@@ -27,7 +28,14 @@ test "each route keeps families apart" with scenarios {
   ])
 }
 
-// The test above lets a `:shared` route send anything. This one plays a scene twice, changing only
+// The proofs only cover calls that return, so this looks for one that panics. To search with 128
+// seeds, which takes over half an hour of CPU, make the seed a parameter of the test.
+test "no request panics or breaks a rule" with scenarios {
+  set_time_limit(5m)
+  request_search.run(play, u8(each(0..4)), set_up_family)
+}
+
+// The first test lets a `:shared` route send anything. This one plays a scene twice, changing only
 // a secret, and fails if any route then sends an outsider something different.
 test "only staff can tell what a member's email address is" with scenarios {
   set_time_limit(5m)
