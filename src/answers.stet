@@ -1,10 +1,10 @@
 // Reporting how a try went.
 import server/backend { Now, User }
-import server/private_rows { Private }
 import ./access { Viewer }
 import ./feats { FeatId }
 import ./game { Answer }
 import ./referee
+import ./saved_games { sealed }
 import ./state { State }
 
 pub type Note = game.Note
@@ -25,6 +25,6 @@ export mutation report(
   answer = Answer { did_match, note, reported_on: viewer.today }
   db.answers.insert(
     (viewer.family_id, feat.game, feat.number, user.id),
-    Private(viewer.family_id, answer),
+    sealed(viewer.family_id, answer),
   )
 }

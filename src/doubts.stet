@@ -1,10 +1,10 @@
 // Doubting someone's claim to have matched a feat, and having the last word on it.
 import server/backend { Now, User }
-import server/private_rows { Private }
 import ./access { Viewer }
 import ./feats { FeatId }
 import ./game { Answer, Doubt, Note, Ruling }
 import ./referee { ClaimMove }
+import ./saved_games { sealed }
 import ./state { State }
 
 pub data ClaimId { feat: FeatId, player_id: Text }
@@ -48,5 +48,5 @@ fn claim_for(db: State, viewer: Viewer, id: ClaimId, move: ClaimMove) -> Answer 
 
 fn save(edit db: State, viewer: Viewer, id: ClaimId, answer: Answer) {
   key = (viewer.family_id, id.feat.game, id.feat.number, id.player_id)
-  db.answers.put(key, Private(viewer.family_id, answer))
+  db.answers.put(key, sealed(viewer.family_id, answer))
 }

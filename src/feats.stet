@@ -1,11 +1,11 @@
 // Taking a turn: setting a feat, passing, or calling one off.
 import calls { Seen }
 import server/backend { Now, User }
-import server/private_rows { Private }
 import ./access { Viewer }
 import ./game { Feat, Game, Note, Title }
 import ./referee
 import ./rules/game_rules
+import ./saved_games { sealed }
 import ./scoresheet { Scoresheet }
 import ./state { State }
 
@@ -36,7 +36,7 @@ export mutation set(user: User, edit db: State, now: Now, game: Int, title: Titl
     turns_before: sheet.game.turns_taken,
   }
 
-  db.feats.insert((viewer.family_id, game, sheet.rounds.size + 1), Private(viewer.family_id, feat))
+  db.feats.insert((viewer.family_id, game, sheet.rounds.size + 1), sealed(viewer.family_id, feat))
   end_turn(edit db, viewer, sheet)
 }
 
@@ -76,7 +76,7 @@ export mutation call_off(user: User, edit db: State, now: Now, id: FeatId) {
   referee.enforce(referee.call_off_refusal(viewer, sheet, round))
 
   feat = Feat { ..round.feat, called_off_by: user.id }
-  db.feats.put((viewer.family_id, id.game, id.number), Private(viewer.family_id, feat))
+  db.feats.put((viewer.family_id, id.game, id.number), sealed(viewer.family_id, feat))
 
   is_newest = id.number == sheet.rounds.size
   if is_newest and sheet.game.turns_taken == feat.turns_before + 1 and round.answers.is_empty() {

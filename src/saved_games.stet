@@ -2,6 +2,7 @@
 import server/private_rows { Private, Reader }
 import ./calendar { Calendar, Day }
 import ./game { Answer, Feat, Seat }
+import ./rules/unsealing { unsealed }
 import ./scoresheet { Player, Round, Scoresheet }
 import ./state { State }
 
@@ -76,7 +77,16 @@ pub fn calendar_of(db: State, reader: Reader, person_id: Str) -> Calendar {
   opened(stored, reader)
 }
 
+// These two claims tell each rule's proof what it will find in a row, which is slow to work out.
+pub fn sealed<T: Copy + Owned>(family_id: Str, take row: T) -> Private<T> {
+  claim result.owner == family_id and identical(unsealed(result), old row)
+
+  Private(family_id, row)
+}
+
 pub fn opened<T: Copy + Owned>(stored: Private<T>, reader: Reader) -> T {
+  claim identical(result, unsealed(stored)) and identical(some(result), stored.read(reader))
+
   stored.read(reader) else panic("that row is another family's")
 }
 

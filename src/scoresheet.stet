@@ -13,7 +13,17 @@ pub data Round { number: Int, feat: Feat, answers: Map<Text, Answer> = Map() }
 // `players` is in the order of the game's seats, and `rounds` in the order that they were set.
 pub data Scoresheet { number: Int, game: Game, players: List<Player>, rounds: List<Round> }
 
-pub fn Scoresheet.player(self, id: Str) -> read Player? { @players.first_where(it => it.id == id) }
+pub fn Scoresheet.player(self, id: Str) -> read Player? {
+  claim if result is some(found) {
+    found.id == id and any player in @players { identical(player, found) }
+  }
+
+  claim if result is none {
+    every player in @players { player.id != id }
+  }
+
+  @players.first_where(it => it.id == id)
+}
 
 // What one feat has come to for one player. `struck` has the day that the strike was given.
 pub type Outcome = not_asked | open(deadline: Day) | matched | in_doubt | struck(on: Day)
@@ -185,7 +195,11 @@ fn Scoresheet.has_loose_ends(self, player: Player) -> Bool {
   @rounds.any(round => round.outcome(player) is :open(_) | :in_doubt)
 }
 
-pub fn Scoresheet.is_over(self) -> Bool { @status() is :won(_) | :all_out | :ended_early }
+pub fn Scoresheet.is_over(self) -> Bool {
+  claim result == (@status() is not (:playing | :last_stand(_)))
+
+  @status() is :won(_) | :all_out | :ended_early
+}
 
 // The position of the player who sets the next feat.
 pub fn Scoresheet.seat_to_set(self) -> Size? {
@@ -219,7 +233,15 @@ pub spec fn Scoresheet.places_to_wait(self, seat: Int) -> Int {
   if seat >= next { seat - next } else { seat + @players.size - next }
 }
 
-pub fn Scoresheet.next_setter(self) -> Player? { @players[try @seat_to_set()] }
+pub fn Scoresheet.next_setter(self) -> Player? {
+  claim if @seat_to_set() is some(seat) {
+    identical(result, some(@players[seat]))
+  } else {
+    result is none
+  }
+
+  @players[try @seat_to_set()]
+}
 
 // ## Proofs
 
