@@ -10,6 +10,7 @@ The brief is silent on these. Each says what the app does today.
 - **Who settles a doubt about a parent's own claim?** Another parent. If there's only one, they settle it themselves. Every ruling shows who made it.
 - **Does the game wait for someone who's away?** Only at their turn. The others go on setting feats until then, and the one who's away may set one or pass from where they are.
 - **Who wins?** The last player in, once their own feats are answered and their doubts settled. If those put them out too, nobody wins. Otherwise being away while the others went out would be a way to win.
+- **May a parent who is playing use their powers in their own favor?** Yes, as the family is trusted to notice. They can call off a feat that they have yet to match, or one where their own claim is in doubt, while someone is still trying it. They can also make the other parent a player, and then settle their own claim.
 
 ## Rules that must always hold
 Days and deadlines
@@ -20,16 +21,19 @@ Days and deadlines
 
 Feats and strikes
 - Only the player whose turn it is sets a feat, and its words never change afterward.
-- A feat gives a player at most one strike, and its setter none.
-- Five strikes put a player out.
+- A feat asks just the others who are still in. It gives a player at most one strike, and its setter none.
+- Five strikes put a player out. The five earliest count, and on one day, those from the earlier feats.
+- A feat, a report, a ruling, a leaving and the end of a game each date from the day that they happen.
 - Only you report your own try, and only until your deadline.
 - Only a parent settles a doubt, and not about their own claim if there's another parent.
-- A miss is final, and so is a parent's ruling.
-- Nothing in a game changes once a parent has ended it or started the next.
+- A miss is final, and so is a parent's ruling. A feat that has given a strike that counts isn't called off.
+- The turn only moves when it's taken, passed, skipped or given back, or its player goes out.
+- Nothing in a game changes once a parent has ended it or started the next, or its winner has left the family.
 
 Families
 - Nobody outside a family sees its days, feats or answers. That includes the site's admin and someone who is waiting to be let in.
 - Only a parent lets someone in, changes a role or removes someone else.
+- Nobody joins a family without asking to.
 - A family that has members has a parent.
 
 Who may do what
@@ -46,9 +50,9 @@ Who may do what
 - Days can be marked up to 366 days ahead. A stretch or a roster that starts in the past, or runs beyond that, marks nothing.
 - A marked day doesn't stop you from answering or setting a feat.
 - Turns go in the order of the scoreboard, and each game begins one seat further round. A turn has no time limit, but a parent may skip it on a day that its player hasn't marked.
-- A feat's setter or a parent may call it off while someone is still trying it, unless it has given a strike. If nobody has answered it or taken a turn since, its setter goes again.
+- A feat's setter or a parent may call it off while someone is still trying it, unless it has given one of someone's five strikes. If nobody has answered it or taken a turn since, its setter goes again.
 - Anyone in the family may doubt someone else's claim, and take their own doubt back. A claim in doubt is no strike, however long it waits.
-- A claim can be doubted until its player is out, or the game is ended or the next one starts. So a doubt can put a win on hold.
+- A claim can be doubted until its player is out, or the game is ended, its winner leaves or the next one starts. So a doubt can put a win on hold.
 - A player may own up that their claim was a miss, unless a parent has already ruled on it.
 - Once a player is out, the feats that they hadn't answered don't count.
 - A parent may deal a latecomer in while two or more are still playing. They start with no strikes, and only answer later feats.

@@ -9,30 +9,46 @@ Create an account with the code that's printed, and start a family. The others c
 
 ## What's proved
 For any calendar and any game:
-- A deadline is the third unmarked day after the feat was set. Changing today or later days never makes someone late on the spot, or undoes being late.
+- A deadline is the third unmarked day after the feat was set. Changing today or later days never makes someone late on the spot, and never undoes or moves a strike.
 - A player gets a strike just for a miss, a claim that's ruled a miss, or silence past their deadline. A feat gives at most one, and its setter none. Five put a player out.
-- Nobody wins while another player is in, or while they have a feat to answer or a claim in doubt.
+- A strike dates from the miss, the ruling or the day after the deadline, and the five earliest count. Calling off a feat that isn't among a player's five leaves their strikes as they were.
+- While the game is being played it's always somebody's turn, and nobody who is in is passed over.
+- The last player in wins once they have no feat to answer and no claim in doubt. Nobody else ever does.
+- A game is scored from just its own seats, feats and answers, and its players' own days. No deadline passes for someone after they've left, or after the game is closed.
 
-For every change that the server can save:
-- Nobody changes someone else's days, or a day that has passed.
-- Only you report your own try, and only by your deadline. A report is never reworded, and a miss or a ruling is final.
-- Only a parent rules on a claim, and not on their own if there's another parent. The exception is owning up to a miss.
-- A feat is set by the player whose turn it is, dates from that day, and is never reworded.
-- Only a parent starts a game, lets someone in, changes a role or removes someone else.
+For every change that the server can save, including those by routes that are added later:
+- **Days.** Nobody changes someone else's days, or a day that has passed. A family's time zone never changes.
+- **Feats.** A feat is set by the player whose turn it is, uses up that turn, dates from that day, and asks just the others who are still in. It's never reworded. Only its setter or a parent calls it off, and not once it has given a strike that counts.
+- **Reports.** Only you report your own try, and only by your deadline. A report is never reworded, and a miss or a ruling is final. Each dates from the day that it's made. A try only changes while its player is in and its feat stands.
+- **Doubts.** Only someone else in the family doubts a claim, and only they take that back. Only a parent rules on a claim, only if it's in doubt, and not on their own if there's another parent. The exception is owning up to a miss.
+- **Turns.** The turn only moves on by one player, when its player ends it or a parent skips it on a day that they haven't marked. It only goes back when the last turn's feat is called off unanswered. A latecomer doesn't take it.
+- **Seats.** Only a parent gives a seat, to a member who has none, and never in a game that's decided. Seats keep their order. Someone who leaves the family is out of its open game for good, and nobody else is marked as having left.
+- **Games.** Only a parent starts a game, once the last is over. Only a parent closes one, or else its winner by leaving the family. It's closed as of that day, and its seats, feats and answers never change afterward.
+- **Families.** Only a parent lets someone in, changes a role or the code, or removes someone else. Nobody joins without asking, and a family that has members keeps a parent. Only its members save its days, feats and answers.
+- **Accounts.** Only staff set someone else's name, and only you turn your reminders on.
 
-The compiler also checks that days, feats and answers are only opened for a member of their family, or by the rules that judge a change.
+Those rules are also checked as each change is saved, and none is only checked. The compiler checks that no change skips their proofs, and that days, feats and answers are only opened for a member of their family, or by the rules that judge a change.
+
+## Where the proofs stop
+- They take today's date at home as given. Working that out is only tested, and the server's clock is trusted not to go back a day.
+- They say what can't be saved, so a server that refused every move would keep them. That a fair move is accepted, and saves what was asked, is only tested.
+- Each covers one change. That no run of changes ever takes a strike away follows from several of them, but isn't proved as one claim.
+- They end at the score. Turning it into a board, a page or a mail is only tested, and so is the order of the feats.
+- They cover calls that don't panic, take the store's word for how its tables work, and say nothing of rows that an earlier release saved.
 
 ## What's only tested
-- Working out today's date at home and whose turn it is, and gathering a game's rows to be scored. The proofs above rely on those. Random games are played against a separate model that keeps score day by day.
-- That allowed moves succeed, and who may pass, skip, doubt, or end a game.
-- That no reply tells an outsider anything about a family's days or game.
+- Five people play months of random games beside a separate model, which keeps score day by day. Any of them tries any move in a game, or leaves, comes back or changes a role. The server has to allow just what the model does, show the same board, and offer just those moves. That's what checks that a winner who leaves keeps the win, and that a turn is given back when it should be.
+- No reply tells an outsider, or someone who was removed, anything about a family's days or game. None tells a player the family's code, or who is asking to join. These tests don't compare mail or timing.
+- Days can only be marked a year ahead.
+- Random requests cause no panic. That search is short, and seldom gets as far as an answer or a doubt.
 - The pages and the reminder mails, including lost replies, people acting at once, crashes and restarts.
 
-That a family always keeps a parent is checked on every change.
+The access test can't replay starting a game, dealing in or settling a doubt as someone who may not. The proofs and the model cover those.
 
 ## The code
 - src/calendar.stet works out deadlines, and src/scoresheet.stet the strikes, turns and winner. Strikes aren't saved, so none depends on a timer.
 - src/state.stet has the tables, and lists the rules in src/rules/. src/access.stet says who may see what, and src/referee.stet who may make which move.
+- src/paper.tests is the model, and src/saved_games.tests plays the server against it.
 - site/ is the page, which starts in site/src/app.stet. share/ has what both sides use.
 - slow/long_game.py plays a game of 300 feats on the built server. Run it by hand, after `stet build`.
 - Run `stet accept` after changing a saved type.
