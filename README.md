@@ -41,7 +41,7 @@ Those rules are also checked as each change is saved, and none is only checked. 
 - No reply tells an outsider, or someone who was removed, anything about a family's days or game. None tells a player the family's code, or who is asking to join. These tests don't compare mail or timing.
 - Days can only be marked a year ahead.
 - Random requests cause no panic. That search is short, and seldom gets as far as an answer or a doubt.
-- The pages and the reminder mails, including lost replies, people acting at once, crashes and restarts.
+- The pages and the reminder mails, including lost replies, people acting at once, crashes and restarts. Each race is tried in only about ten orders.
 
 The access test can't replay starting a game, dealing in or settling a doubt as someone who may not. The proofs and the model cover those.
 
