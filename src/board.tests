@@ -1,14 +1,18 @@
 // The game's screen, as each person sees it.
 import calls { Edit }
+import tasks
 import test_tabs { BrowserTab, css }
+import server/private_rows { Private }
 import server/scenarios { becomes_true, wait }
 import ./answers { miss_feat, set_feats, skip_days }
+import ./calendar { working }
 import ./days { go_to_work }
 import ./doubts { claim_by }
 import ./feats { FeatId, pass_turn, set_feat }
 import ./games { Kellys, kellys, kellys_playing }
 import ./household { admitted }
 import ./main { play }
+import ./rules/game_rules { feat_by, put_feat, with_game }
 
 with scenarios, test_tabs
 
@@ -120,4 +124,20 @@ test "a child who presses anything breaks nothing" {
     pass_turn(dad)
     kit.open_tab(each("/", "/days")).run_random_steps(40)
   })
+}
+
+// An unanswered feat costs the most to score, since its deadline is counted out day by day.
+test "a long game's board is ready in the time that a request gets, even with everyone away" {
+  set_time_limit(2m)
+  var db = with_game()
+  all_year = working(List.filled_by(367, day => day))
+  for id in ["dad", "kit"] { db.calendars.put(("us", id), Private("us", all_year)) }
+  for number in 1..=1000 { put_feat(edit db, feat_by("mom"), number: number) }
+
+  shown = tasks.isolated(limits: tasks.Limits { cpu: :total(10s) }, () => {
+    viewer = access.viewer_with_id(db, "dad", Moment.epoch()) else panic("Dad is a member")
+    board_of(db, viewer, access.numbered_game(db, viewer, 1))
+  })
+
+  expect shown.feats.count(feat => feat.may_call_off and feat.tries[0].may_report) == 1000
 }
