@@ -46,6 +46,10 @@ pub data FeatCard {
 }
 
 pub fn feat_card(db: State, viewer: Viewer, sheet: Scoresheet, round: Round) -> FeatCard {
+  // Scoring reads every feat, so doing it for each card would take the square of the game's length.
+  claim never uses Scoresheet.strikes
+  claim never uses Scoresheet.costly_feats
+
   asked = sheet.players.filter(player => round.outcome(player) is not :not_asked)
   FeatCard {
     id: FeatId { game: sheet.number, number: round.number },
