@@ -1,4 +1,5 @@
 // Reporting how a try went.
+import calls
 import server/backend { Now, User }
 import ./access { Viewer }
 import ./feats { FeatId }
@@ -20,7 +21,8 @@ export mutation report(
   viewer = access.viewer_for(db, user, now)
   sheet = access.open_game(db, viewer, feat.game)
   round = access.round(db, viewer, feat.game, feat.number)
-  referee.enforce(referee.report_refusal(viewer, sheet, round))
+  own = sheet.tally_of(user.id) else fail calls.forbidden("You aren't playing in this game.")
+  referee.enforce(referee.report_refusal(own, round))
 
   answer = Answer { did_match, note, reported_on: viewer.today }
   db.answers.insert(

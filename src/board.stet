@@ -57,6 +57,7 @@ export query numbered(user: User, db: State, now: Now, number: Int) -> Board {
 }
 
 pub fn board_of(db: State, viewer: Viewer, sheet: Scoresheet) -> Board {
+  tallies = sheet.tallies()
   Board {
     number: sheet.number,
     family_name: viewer.family.name,
@@ -68,7 +69,8 @@ pub fn board_of(db: State, viewer: Viewer, sheet: Scoresheet) -> Board {
     latecomers: latecomers(db, viewer, sheet),
     players: sheet.players.map(player => player_card(db, viewer, sheet, player)),
     turn: turn_card(db, viewer, sheet),
-    feats: sheet.rounds.reversed().map(round => feat_cards.feat_card(db, viewer, sheet, round)),
+    feats: sheet.rounds.reversed()
+      .map(round => feat_cards.feat_card(db, viewer, sheet.number, tallies, round)),
   }
 }
 

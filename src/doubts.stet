@@ -42,7 +42,8 @@ fn claim_for(db: State, viewer: Viewer, id: ClaimId, move: ClaimMove) -> Answer 
   sheet = access.open_game(db, viewer, id.feat.game)
   round = access.round(db, viewer, id.feat.game, id.feat.number)
   answer = access.answer(db, viewer, id.feat.game, id.feat.number, id.player_id)
-  referee.enforce(referee.claim_refusal(viewer, sheet, round, id.player_id, answer, move))
+  claimant = sheet.tally_of(id.player_id) else panic("whoever has answered has a seat")
+  referee.enforce(referee.claim_refusal(viewer, claimant, round, answer, move))
   answer
 }
 

@@ -7,7 +7,7 @@ import ./countdown { Countdown }
 import ./feats { FeatId }
 import ./game { Ruling }
 import ./referee { ClaimMove }
-import ./scoresheet { Player, Round, Scoresheet }
+import ./scoresheet { Player, Round, Scoresheet, Tally }
 import ./state { State }
 
 // A try is `dropped` if the player went out, or the game ended, before it was decided.
@@ -45,40 +45,42 @@ pub data FeatCard {
   tries: List<TryCard>,
 }
 
-pub fn feat_card(db: State, viewer: Viewer, sheet: Scoresheet, round: Round) -> FeatCard {
+pub fn feat_card(db: State, viewer: Viewer, game: Int, tallies: [Tally], round: Round) -> FeatCard {
   // Scoring reads every feat, so doing it for each card would take the square of the game's length.
   claim never uses Scoresheet.strikes
   claim never uses Scoresheet.costly_feats
 
-  asked = sheet.players.filter(player => round.outcome(player) is not :not_asked)
   FeatCard {
-    id: FeatId { game: sheet.number, number: round.number },
+    id: FeatId { game, number: round.number },
     title: round.feat.title,
     details: round.feat.details,
     setter: account.name_of(db, round.feat.setter_id),
     set_on: date_of(round.feat.set_on),
     called_off_by: round.feat.called_off_by.map(id => account.name_of(db, id)),
-    may_call_off: referee.call_off_refusal(viewer, sheet, round) is none,
-    tries: asked.map(player => try_card(db, viewer, sheet, round, player)),
+    may_call_off: referee.call_off_refusal(viewer, tallies, round) is none,
+    tries: tallies.filter_map(tally => {
+      if round.outcome(tally.player) is :not_asked { return none }
+      try_card(db, viewer, tally, round)
+    }),
   }
 }
 
-fn try_card(db: State, viewer: Viewer, sheet: Scoresheet, round: Round, player: Player) -> TryCard {
+fn try_card(db: State, viewer: Viewer, tally: Tally, round: Round) -> TryCard {
+  player = tally.player
   answer = round.answers.get(player.id)
   TryCard {
     player_id: player.id,
     name: account.name_of(db, player.id),
-    state: try_state(sheet, round, player),
+    state: try_state(tally, round),
     note: answer?.note else "",
     doubt: answer?.doubt.map(doubt => DoubtShown {
       raised_by: account.name_of(db, doubt.raised_by),
       reason: doubt.reason,
     }),
     verdict: answer?.ruling.map(ruling => verdict_of(db, player, ruling)),
-    may_report: player.id == viewer.id and referee.report_refusal(viewer, sheet, round) is none,
+    may_report: player.id == viewer.id and referee.report_refusal(tally, round) is none,
     moves: ClaimMove.all.filter(move => {
-      answer is some(given)
-        and referee.claim_refusal(viewer, sheet, round, player.id, given, move) is none
+      answer is some(given) and referee.claim_refusal(viewer, tally, round, given, move) is none
     }),
   }
 }
@@ -92,14 +94,15 @@ fn verdict_of(db: State, player: Player, ruling: Ruling) -> Verdict {
   }
 }
 
-fn try_state(sheet: Scoresheet, round: Round, player: Player) -> TryState {
+fn try_state(tally: Tally, round: Round) -> TryState {
+  player = tally.player
   match round.outcome(player) {
     :matched => :matched
-    :in_doubt if sheet.is_live_for(player) => :in_doubt
-    :open(_) if sheet.is_live_for(player) => {
+    :in_doubt if tally.is_live => :in_doubt
+    :open(_) if tally.is_live => {
       :trying(Countdown(player.calendar, round.feat.set_on, player.as_of))
     }
-    :struck(day) if sheet.costly_feats(player).has(round.number) => {
+    :struck(day) if tally.costly_feats.has(round.number) => {
       if round.answers.has(player.id) { :missed } else { :ran_out(date_of(day - 1)) }
     }
     else => :dropped

@@ -73,7 +73,7 @@ export mutation call_off(user: User, edit db: State, now: Now, id: FeatId) {
   viewer = access.viewer_for(db, user, now)
   sheet = access.open_game(db, viewer, id.game)
   round = access.round(db, viewer, id.game, id.number)
-  referee.enforce(referee.call_off_refusal(viewer, sheet, round))
+  referee.enforce(referee.call_off_refusal(viewer, sheet.tallies(), round))
 
   feat = Feat { ..round.feat, called_off_by: user.id }
   db.feats.put((viewer.family_id, id.game, id.number), sealed(viewer.family_id, feat))

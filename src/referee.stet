@@ -3,7 +3,7 @@
 import calls
 import ./access { Viewer }
 import ./game { Answer }
-import ./scoresheet { Round, Scoresheet }
+import ./scoresheet { Round, Scoresheet, Tally }
 
 pub fn enforce(refusal: Str?) {
   if refusal is some(reason) { fail calls.forbidden(reason) }
@@ -26,30 +26,29 @@ pub fn pass_refusal(viewer: Viewer, sheet: Scoresheet) -> Str? {
   none
 }
 
-pub fn call_off_refusal(viewer: Viewer, sheet: Scoresheet, round: Round) -> Str? {
+pub fn call_off_refusal(viewer: Viewer, tallies: [Tally], round: Round) -> Str? {
   claim if result is none { round.feat.called_off_by is none }
 
   if round.feat.setter_id != viewer.id and not viewer.is_parent() {
     return "Only its setter or a parent can call off a feat."
   }
 
-  if sheet.is_over() or not sheet.players_in().any(player => round.outcome(player) is :open(_)) {
+  if not tallies.any(tally => tally.is_live and round.outcome(tally.player) is :open(_)) {
     return "Nobody is still trying that feat."
   }
 
-  if sheet.players.any(player => sheet.costly_feats(player).has(round.number)) {
+  if tallies.any(tally => tally.costly_feats.has(round.number)) {
     return "That feat has already given a strike, so it stands."
   }
 
   none
 }
 
-pub fn report_refusal(viewer: Viewer, sheet: Scoresheet, round: Round) -> Str? {
-  player = sheet.player(viewer.id) else return "You aren't playing in this game."
+pub fn report_refusal(own: Tally, round: Round) -> Str? {
   if round.feat.called_off_by is not none { return "That feat was called off." }
-  if round.answers.has(player.id) { return "You've already answered that feat." }
-  if not sheet.is_live_for(player) { return "You're out of this game." }
-  match round.outcome(player) {
+  if round.answers.has(own.player.id) { return "You've already answered that feat." }
+  if not own.is_live { return "You're out of this game." }
+  match round.outcome(own.player) {
     :open(_) => none
     :not_asked => "That feat isn't one for you to answer."
     else => "Your three free days are up, so that was a strike."
@@ -60,9 +59,8 @@ pub type ClaimMove = doubt | take_back_doubt | settle | own_up
 
 pub fn claim_refusal(
   viewer: Viewer,
-  sheet: Scoresheet,
+  claimant: Tally,
   round: Round,
-  player_id: Str,
   answer: Answer,
   move: ClaimMove,
 ) -> Str? {
@@ -73,17 +71,15 @@ pub fn claim_refusal(
   claim if result is none and move is :settle {
     answer.doubt is not none
       and viewer.is_parent()
-      and (player_id != viewer.id or viewer.parent_count <= 1)
+      and (claimant.player.id != viewer.id or viewer.parent_count <= 1)
   }
 
   if not answer.did_match { return "That was reported as a miss." }
   if answer.ruling is not none { return "That claim has already been settled." }
   if round.feat.called_off_by is not none { return "That feat was called off." }
-  if sheet.player(player_id) is not some(player) or not sheet.is_live_for(player) {
-    return "That claim no longer matters to the game."
-  }
+  if not claimant.is_live { return "That claim no longer matters to the game." }
 
-  is_own = player_id == viewer.id
+  is_own = claimant.player.id == viewer.id
   match move {
     :doubt if is_own => "You can't doubt your own claim."
     :doubt if answer.doubt is not none => "That claim is already in doubt."

@@ -138,10 +138,18 @@ pub fn Scoresheet.is_in(self, player: Player) -> Bool {
   not player.has_left and @strikes(player) < strikes_to_go_out
 }
 
-// Whether anything can still happen to this player's tries.
-pub fn Scoresheet.is_live_for(self, player: Player) -> Bool {
-  @game.closed_on is none and @is_in(player)
+// What a player's whole game means for any one feat. `is_live` says whether anything can still
+// happen to their tries.
+pub data Tally { player: Player, is_live: Bool, costly_feats: List<Int> }
+
+fn Scoresheet.tally(self, player: Player) -> Tally {
+  is_live = @game.closed_on is none and @is_in(player)
+  Tally { player, is_live, costly_feats: @costly_feats(player) }
 }
+
+pub fn Scoresheet.tally_of(self, id: Str) -> Tally? { @tally(try @player(id)) }
+
+pub fn Scoresheet.tallies(self) -> List<Tally> { @players.map(player => @tally(player)) }
 
 pub fn Scoresheet.players_in(self) -> List<Player> { @players.filter(player => @is_in(player)) }
 
