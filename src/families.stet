@@ -37,7 +37,9 @@ export mutation ask_to_join(user: User, edit db: State, edit tx: Tx, code: Text)
 
 export mutation stop_asking(user: User, edit db: State) { db.applicants.remove(user.id) }
 
-export query time_zones(_user: User, search: Text) -> List<Text> {
+export query time_zones(_user: User, search: Text) -> List<Text> { zones_matching(search) }
+
+fn zones_matching(search: Str) -> List<Text> {
   var found = tzdata.names().filter(zone => text_search.contains(zone.replace("_", " "), search))
   found.truncate(50)
   found

@@ -1,3 +1,4 @@
+import tasks
 import test_tabs { css, open_blank_tab }
 import server/scenarios { TestClient }
 import ./account { join_by_form, joined }
@@ -36,4 +37,11 @@ test "a time zone is found by its city" with scenarios {
   play(() => {
     expect joined("Mom").send(Server.families.time_zones("new york")) == ["America/New_York"]
   })
+}
+
+// A request may have 2 MB, and other families wait while this one is served.
+test "the longest search for a time zone is soon over" {
+  search = "한".repeat(600_000)
+  found = tasks.isolated(limits: tasks.Limits { cpu: :total(1s) }, () => zones_matching(search))
+  expect found.is_empty()
 }
