@@ -40,7 +40,9 @@ export mutation stop_asking(user: User, edit db: State) { db.applicants.remove(u
 export query time_zones(_user: User, search: Text) -> List<Text> { zones_matching(search) }
 
 fn zones_matching(search: Str) -> List<Text> {
-  var found = tzdata.names().filter(zone => text_search.contains(zone.replace("_", " "), search))
+  wanted = text_search.fold(search)
+  var found =
+    tzdata.names().filter(zone => text_search.fold(zone.replace("_", " ")).contains(wanted))
   found.truncate(50)
   found
 }
