@@ -83,6 +83,20 @@ test "a code stops working once it's changed, or everyone has left" with scenari
   })
 }
 
+// A time zone can't be changed, so starting again is the way to put one right.
+test "someone stops waiting once everyone has left the family that they asked" with scenarios {
+  play(() => {
+    mom = founder("Mom")
+    (kit, _) = applicant(mom, "Kit")
+    mom.send(Server.household.leave())
+    mom.send(Server.families.start("Mom's family", "Australia/Perth"))
+    expect kit.send(Server.families.me()).belonging == :no_family
+
+    kit.send(Server.families.ask_to_join(code_of(mom)))
+    expect mom.send(Server.household.overview()).waiting.map(it => it.name) == ["Kit"]
+  })
+}
+
 test "someone asks one family at a time, and not while they're in one" with scenarios {
   play(() => {
     (mom, zed) = (founder("Mom"), founder("Zed"))
