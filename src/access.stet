@@ -121,6 +121,11 @@ pub fn check_may_decide_on(db: State, viewer: Viewer, applicant_id: Str) {
 
 // A family's name is all that someone may see while they wait to be let in.
 pub fn name_of_family_asked(db: State, user: User) -> Text? {
+  // Nobody is told to wait unless there's a parent who could let them in.
+  claim if result is not none {
+    db.applicants.row(user.id) is some(request) and any id: Text { db.is_parent(id, request.owner) }
+  }
+
   asking = try db.applicants.get(user.id)
   db.families.get(asking.owner)?.name
 }
