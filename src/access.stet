@@ -127,6 +127,7 @@ pub fn name_of_family_asked(db: State, user: User) -> Text? {
   }
 
   asking = try db.applicants.get(user.id)
+  if db.parent_count(asking.owner) == 0 { return none }
   db.families.get(asking.owner)?.name
 }
 
