@@ -5,8 +5,9 @@ import ./days { go_to_work }
 import ./doubts { claim_by }
 import ./feats { set_feat }
 import ./games { Kellys, kellys_playing }
-import ./household
+import ./household { admitted, user_id }
 import ./main { play }
+import ./families
 
 with scenarios, test_tabs
 
@@ -56,5 +57,23 @@ test "reminders stop for someone who turns them off or leaves" {
     kit.send(each(Server.reminders.switch(false), Server.household.leave()))
     expect next_days_mail("Kit") is none
     expect not kit.send(Server.reminders.are_on())
+  })
+}
+
+test "a reminder from an old family doesn't wake someone in a new one" {
+  play(() => {
+    Kellys { mom, kit, .. } = kellys_playing()
+    kit.send(Server.reminders.switch(true))
+    if each(true, false) {
+      kit.send(Server.household.leave())
+    } else {
+      mom.send(Server.household.remove(user_id(kit)))
+    }
+
+    kit.send(Server.families.start("Kit's family", "America/New_York"))
+    kit.send(Server.games.start([user_id(kit), user_id(admitted(kit, "Zoe"))]))
+
+    // This day has 7 in the morning in UTC, which is 2 in New York, and ends before 7 there.
+    expect next_days_mail("Kit") is none
   })
 }
