@@ -12,6 +12,7 @@ import ./rules/answer_rules
 import ./rules/day_rules
 import ./rules/family_rules
 import ./rules/game_rules
+import ./rules/reminder_rules
 import ./rules/seat_rules
 import ./rules/turn_rules
 
@@ -320,5 +321,11 @@ pub State is saved_state.Stored {
     )
     kept_reminders = tx.keeps_rule("reminders are off until you ask for them", only_own_reminders)
     proved require kept_reminders
+
+    kept_mornings = tx.keeps_rule(
+      "a reminder is due at 7 at home, and ends when its person leaves",
+      reminder_rules.reminders_go_by_home(before, after, tx.now),
+    )
+    proved require kept_mornings
   }
 }

@@ -1,6 +1,7 @@
 // The tests here and in rules/ break each rule on purpose. The mutations never do, so nothing else
 // would notice if a rule were weakened or removed.
 import ./family { FamilyRole }
+import ./rules/reminder_rules { remind }
 
 // Mom and Dad are the parents of the family "us", and Kit is a player. Zed is the parent of "them".
 pub fn sample_state() -> State {
@@ -36,7 +37,7 @@ test "only staff can set someone else's name" {
 }
 
 test "reminders are off until you ask for them" {
-  expect broken_rule(State {}, "ann", db => db.reminders.put("ann", Moment.epoch())) is none
-  expect broken_rule(State {}, each("bo", ""), db => db.reminders.put("ann", Moment.epoch()))
+  expect broken_rule(sample_state(), "kit", db => remind(edit db, "kit")) is none
+  expect broken_rule(sample_state(), each("mom", ""), db => remind(edit db, "kit"))
     == "reminders are off until you ask for them"
 }
