@@ -60,4 +60,4 @@ Who may do what
 - A person is in one family at a time. A parent can't change their own role, and the last parent can only leave if nobody else is left.
 - Once everyone has left a family, its code stops working, and anyone who had asked to join is no longer waiting.
 - Only parents see the family's code, and the email address of someone who asks to join.
-- Reminders are off until you ask for them. One comes at 7 in the morning at home, on each unmarked day that a feat, a doubt or your turn is waiting for you.
+- Reminders are off until you ask for them, and go off when you leave the family. One comes at 7 in the morning at home, on each unmarked day that a feat, a doubt or your turn is waiting for you.

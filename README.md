@@ -25,12 +25,12 @@ For every change that the server can save, including those by routes that are ad
 - **Seats.** Only a parent gives a seat, to a member who has none, and never in a game that's decided. Seats keep their order. Someone who leaves the family is out of its open game for good, and nobody else is marked as having left.
 - **Games.** Only a parent starts a game, once the last is over. Only a parent closes one, or else its winner by leaving the family. It's closed as of that day, and its seats, feats and answers never change afterward.
 - **Families.** Only a parent lets someone in, changes a role or the code, or removes someone else. Nobody joins without asking, and a family that has members keeps a parent. Only its members save its days, feats and answers.
-- **Accounts.** Only staff set someone else's name, and only you turn your reminders on.
+- **Accounts.** Only staff set someone else's name, and only you turn your reminders on. A reminder is set for the next 7 in the morning at home, and ends when you leave the family.
 
 Those rules are also checked as each change is saved, and none is only checked. The compiler checks that no change skips their proofs, and that days, feats and answers are only opened for a member of their family, or by the rules that judge a change.
 
 ## Where the proofs stop
-- They take today's date at home as given. Working that out is only tested, and the server's clock is trusted not to go back a day.
+- They take today's date at home as given. Working out the date and the time there is only tested, and the server's clock is trusted not to go back a day.
 - They say what can't be saved, so a server that refused every move would keep them. That a fair move is accepted, and saves what was asked, is only tested.
 - Each covers one change. That no run of changes ever takes a strike away follows from several of them, but isn't proved as one claim.
 - They end at the score. Turning it into a board, a page or a mail is only tested, and so is the order of the feats.

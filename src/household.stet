@@ -1,7 +1,7 @@
 // Who is in a family, and who is waiting to be let in.
 import calls
 import server/backend { After, Now, Tx, User }
-import ./access
+import ./access { Viewer }
 import ./account
 import ./family { Family, Member }
 import ./family_code
@@ -64,20 +64,24 @@ export mutation set_role(user: User, edit db: State, now: Now, id: Text, role: F
 export mutation remove(user: User, edit db: State, now: Now, id: Text) {
   viewer = access.viewer_for(db, user, now)
   access.check_may_manage(db, viewer, id)
-  games.drop_player(edit db, viewer, id)
-  db.memberships.remove(id)
+  take_out(edit db, viewer, id)
 }
 
 // The last parent may only leave if they're the last to go.
 export mutation leave(user: User, edit db: State, now: Now) {
   viewer = access.viewer_for(db, user, now)
-  games.drop_player(edit db, viewer, user.id)
-  db.memberships.remove(user.id)
+  take_out(edit db, viewer, user.id)
   if db.parent_count(viewer.family_id) == 0 and db.member_count(viewer.family_id) > 0 {
     fail calls.invalid(
       "Make someone else a parent first, so that the family isn't left without one."
     )
   }
+}
+
+fn take_out(edit db: State, viewer: Viewer, id: Str) {
+  games.drop_player(edit db, viewer, id)
+  db.memberships.remove(id)
+  db.reminders.remove(id)
 }
 
 export mutation change_code(_user: User) -> After<NewCode, ()> {

@@ -33,6 +33,7 @@ pub fn add_jobs(edit router: backend.Router) {
 }
 
 fn queue_mail(edit db: State, edit tx: Tx, user_id: Str) {
+  // An earlier release left someone's reminder behind when they left their family.
   home = access.family_of(db, user_id) else return db.reminders.remove(user_id)
   morning = home.next_morning(tx.now)
   _ = db.reminders.update(user_id, next => { next = morning })
