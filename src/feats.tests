@@ -105,6 +105,20 @@ test "dealing someone in doesn't take the turn from the player who has it" with 
   })
 }
 
+test "calling off the feat of a setter who is out doesn't hand the turn to a latecomer"
+    with scenarios {
+  play(() => {
+    Kellys { mom, dad, kit } = kellys_playing()
+    for player in [copy mom, dad] { pass_turn(player) }
+    set_feat(kit)
+    mom.send(Server.games.deal_in(1, user_id(admitted(mom, "Ava"))))
+    kit.send(Server.household.leave())
+    moms_turn = current_turn(mom)
+    mom.send(Server.feats.call_off(feat_number(1)))
+    expect whose_turn(mom) == "Mom" and current_turn(mom) == moms_turn
+  })
+}
+
 test "calling off a feat from a round ago doesn't move the turn" with scenarios {
   play(() => {
     Kellys { mom, dad, kit } = kellys_playing()
