@@ -192,7 +192,8 @@ fn PaperGame.pass(edit self) {
 
 fn PaperGame.call_off(edit self, feat: Int) {
   is_unanswered = @tries.all(it => it.feat != feat or it.stage is :trying(_))
-  if is_unanswered and @last_turn == feat { @hand_token_to(@seat_of(@feats[feat - 1].setter)) }
+  setter = @feats[feat - 1].setter
+  if is_unanswered and @last_turn == feat and @is_live(setter) { @hand_token_to(@seat_of(setter)) }
   @tries.retain(it => it.feat != feat)
 }
 

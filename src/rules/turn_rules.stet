@@ -38,6 +38,7 @@ fn is_passed_on(
 }
 
 // This change calls off the last turn's feat, which nobody has answered, and its setter goes again.
+// If they were out, the turn would go to whoever sits after them.
 fn is_given_back(
   before: State,
   after: State,
@@ -52,7 +53,9 @@ fn is_given_back(
     and feat.called_off_by is not none
     and feat.turns_before + 1 == sheet.game.turns_taken
     and round.answers.is_empty()
-    and sheet.players.get(next_seat)?.id == feat.setter_id
+    and sheet.players.get(next_seat) is some(setter)
+    and setter.id == feat.setter_id
+    and sheet.is_in(setter)
 }
 
 // So nobody sets two feats in one turn.

@@ -78,6 +78,17 @@ test "a turn only goes back to a setter whose feat is called off before anything
   }
 }
 
+test "a turn doesn't go back to a setter who is out" {
+  var before = with_game(game_without(["mom"]))
+  take_turn(edit before, feat_by("mom"))
+  called_off = Feat { ..feat_by("mom"), called_off_by: "dad" }
+  expect broken_rule(before, "dad", db => put_feat(edit db, called_off)) is none
+  expect broken_rule(before, "dad", db => {
+    put_feat(edit db, called_off)
+    move_turn(edit db, 0)
+  }) == rule
+}
+
 test "a feat uses up its setter's turn" {
   (one_each, feat) = ("a feat uses up its setter's turn", feat_by("mom"))
   expect broken_rule(with_game(), "mom", db => put_feat(edit db, feat)) == one_each
