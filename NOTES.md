@@ -50,7 +50,7 @@ Who may do what
 - Days can be marked up to 366 days ahead. A stretch or a roster that starts in the past, or runs beyond that, marks nothing.
 - A marked day doesn't stop you from answering or setting a feat.
 - Turns go in the order of the scoreboard, and each game begins one seat further round. A turn has no time limit, but a parent may skip it on a day that its player hasn't marked.
-- A feat's setter or a parent may call it off while someone is still trying it, unless it has given one of someone's five strikes. If nobody has answered it or taken a turn since, its setter goes again.
+- A feat's setter or a parent may call it off while someone is still trying it, unless it has given one of someone's five strikes. If nobody has answered it or taken a turn since, its setter goes again, unless they're out.
 - Anyone in the family may doubt someone else's claim, and take their own doubt back. A claim in doubt is no strike, however long it waits.
 - A claim can be doubted until its player is out, or the game is ended, its winner leaves or the next one starts. So a doubt can put a win on hold.
 - A player may own up that their claim was a miss, unless a parent has already ruled on it.

@@ -68,7 +68,7 @@ fn give_turn(edit db: State, viewer: Viewer, sheet: Scoresheet, next_seat: Size)
 }
 
 // This is for a feat that was mistyped, or isn't safe or fair. If nobody has answered it or taken a
-// turn since, its setter goes again.
+// turn since, its setter goes again, unless they're out.
 export mutation call_off(user: User, edit db: State, now: Now, id: FeatId) {
   viewer = access.viewer_for(db, user, now)
   sheet = access.open_game(db, viewer, id.game)
@@ -82,6 +82,6 @@ export mutation call_off(user: User, edit db: State, now: Now, id: FeatId) {
   if is_newest and sheet.game.turns_taken == feat.turns_before + 1 and round.answers.is_empty() {
     seat = sheet.players.find_where(player => player.id == feat.setter_id)
       else panic("a setter has a seat")
-    give_turn(edit db, viewer, sheet, seat)
+    if sheet.is_in(sheet.players[seat]) { give_turn(edit db, viewer, sheet, seat) }
   }
 }
