@@ -23,6 +23,10 @@ pub check Viewer {
 
 // Returns none for someone who isn't in a family.
 pub fn find_viewer(db: State, user: User, now: Moment) -> Viewer? {
+  claim if result is some(found) {
+    found.id == user.id and db.is_member(user.id, found.reader.owner)
+  }
+
   viewer_with_id(db, user.id, now)
 }
 

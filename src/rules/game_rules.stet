@@ -77,9 +77,11 @@ pub fn feats_ask_the_others(before: State, after: State, now: Moment) -> Bool {
 }
 
 pub fn are_the_others(sheet: Scoresheet, setter_id: Str, ids: [Text]) -> Bool {
-  sheet.players.all(
-    player => not sheet.is_in(player) or player.id == setter_id or ids.has(player.id)
-  ) and ids.all(id => sheet.players.any(player => player.id == id and sheet.is_in(player)))
+  not ids.has(setter_id)
+    and sheet.players.all(
+      player => not sheet.is_in(player) or player.id == setter_id or ids.has(player.id)
+    )
+    and ids.all(id => sheet.players.any(player => player.id == id and sheet.is_in(player)))
 }
 
 // All that can happen to a feat is that it's called off.
