@@ -5,12 +5,18 @@ The brief is silent on these. Each says what the app does today.
 
 - **Does the day on which a feat is set count as a free day?** No. Counting starts the next day, so a feat that's set at bedtime still gives three whole days.
 - **Is saying nothing a miss?** Yes, once the third free day has ended.
-- **Can today be marked?** Yes, since it hasn't passed, and people get called in to work. So someone could stall by marking each day as it comes, but the whole family sees it.
+- **Can today be marked?** Yes, since it hasn't passed, and people get called in to work. So someone could stall by marking each day as it comes, but the whole family sees it. The alternative is to lock a day as it begins.
+- **May someone hold up a game by marking every day?** Yes. They then get no strike and their turn can't be skipped, so a parent can only remove them or end the game. A parent could instead be allowed to skip a turn after some weeks.
 - **Whose midnight ends a day?** The one at home. A family picks its time zone when it's started, and that never changes, or a day that had passed could come back.
 - **Who settles a doubt about a parent's own claim?** Another parent. If there's only one, they settle it themselves. Every ruling shows who made it.
 - **Does the game wait for someone who's away?** Only at their turn. The others go on setting feats until then, and the one who's away may set one or pass from where they are.
 - **Who wins?** The last player in, once their own feats are answered and their doubts settled. If those put them out too, nobody wins. Otherwise being away while the others went out would be a way to win.
-- **May a parent who is playing use their powers in their own favor?** Yes, as the family is trusted to notice. They can call off a feat that they have yet to match, or one where their own claim is in doubt, while someone is still trying it. They can also make the other parent a player, and then settle their own claim.
+- **May a parent who is playing use their powers in their own favor?** Yes, as the family is trusted to notice. They can call off a feat that they have yet to match, or one where their own claim is in doubt, while someone is still trying it. They can also make the other parent a player, and then settle their own claim. They can skip the others' turns with no wait, or deal themselves in late with no strikes. The alternative is to need a second parent's consent, where there is one.
+- **May a parent take away a win?** Yes, until the next game starts. If they doubt one of the winner's claims and then end the game, nobody wins. Ending a game could instead wait for its doubts to be settled, or a win could be final.
+- **Does a day count if the server was down?** Yes, so an outage can cost someone a strike, and nobody can lift it. A parent could be allowed to.
+- **Which name does a family see for someone who has left?** Their current one. So someone who was removed can still put words on the family's scoreboard and history, by renaming themselves. Their name could instead be kept as it was when they left.
+- **What if staff disable a family's only parent?** The others can't settle a doubt, skip that parent's turn or start a game, and can only leave and start a new family. Someone else could instead be made a parent.
+- **Is there a limit on what one family may use?** No, and anyone may create an account. A move takes longer as a game grows, and other families' saves wait for it: about 0.15 s with 40 players and 400 unanswered feats. A public server may want limits on players, feats or calls.
 
 ## Rules that must always hold
 Days and deadlines
