@@ -24,7 +24,7 @@ For every change that the server can save, including those by routes that are ad
 - **Turns.** The turn only moves on by one player, when its player ends it or a parent skips it on a day that they haven't marked. It only goes back to a setter who is still in, when the last turn's feat is called off unanswered. A latecomer doesn't take it.
 - **Seats.** Only a parent gives a seat, to a member who has none, and never in a game that's decided. Seats keep their order. Someone who leaves the family is out of its open game for good, and nobody else is marked as having left.
 - **Games.** Only a parent starts a game, once the last is over. Only a parent closes one, or else its winner by leaving the family. It's closed as of that day, and its seats, feats and answers never change afterward.
-- **Families.** Only a parent lets someone in, changes a role or the code, or removes someone else. Nobody joins without asking, and a family that has members keeps a parent. Nobody is told to wait unless a parent could let them in. Only its members save its days, feats and answers.
+- **Families.** Only a parent lets someone in, changes a role or the code, or removes someone else. Nobody joins without asking, and a family that has members keeps a parent. Only its members save its days, feats and answers. Nobody is told to wait unless a parent could let them in.
 - **Accounts.** Only staff set someone else's name, and only you turn your reminders on. A reminder is set for the next 7 in the morning at home, and ends when you leave the family.
 
 Those rules are also checked as each change is saved, and none is only checked. The compiler checks that no change skips their proofs, and that days, feats and answers are only opened for a member of their family, or by the rules that judge a change.
