@@ -1,8 +1,11 @@
 import tasks
 import server/scenarios { TestClient }
+import ./answers { match_feat, miss_feat, strikes }
 import ./board { Board }
 import ./days { go_to_work, march }
+import ./doubts { claim_by }
 import ./families { founder }
+import ./feats { set_feat }
 import ./household { admitted, user_id }
 import ./main { play }
 
@@ -98,5 +101,92 @@ test "the board says when someone who is away is next free" with scenarios {
     go_to_work(dad, 1, 14)
     go_to_work(kit, 2, 3)
     expect board_for(kit).players.map(it => it.absence?.free_on) == [none, some(march(15)), none]
+  })
+}
+
+// ## A win that's in doubt
+
+// Five times over, Mom sets a feat that the winner matches, and misses the one that they set.
+pub fn beat_mom(mom: TestClient, winner: TestClient) {
+  mom.send(Server.games.start([user_id(mom), user_id(winner)]))
+  for round in 0..5 {
+    set_feat(mom)
+    match_feat(winner, 2 * round + 1)
+    set_feat(winner)
+    miss_feat(mom, 2 * round + 2)
+  }
+}
+
+const settle_first = "The last player in may have won, so settle the doubts first."
+
+test "nobody else ends the game or removes its winner until the doubts are settled" with scenarios {
+  play(() => {
+    Kellys { mom, dad, kit } = kellys()
+    beat_mom(mom, kit)
+    mom.send(Server.doubts.raise(claim_by(kit), ""))
+    for call in [Server.games.end(1), Server.household.remove(user_id(kit))] {
+      expect mom.send(call) fails e and e.message == settle_first
+      expect dad.send(call) fails e and e.message == settle_first
+    }
+
+    stands = each(true, false)
+    dad.send(Server.doubts.settle(claim_by(kit), stands))
+    expect board_for(dad).headline == :won("Kit") and strikes(dad) == [5, Int(not stands)]
+    mom.send(each(Server.games.end(1), Server.household.remove(user_id(kit))))
+    expect board_for(dad).headline == :won("Kit")
+  })
+}
+
+test "a winner whose claim is in doubt may end the game or leave, and then nobody wins"
+    with scenarios {
+  play(() => {
+    Kellys { mom, dad, kit } = kellys()
+    beat_mom(mom, dad)
+    kit.send(Server.doubts.raise(claim_by(dad), ""))
+    expect mom.send(Server.games.end(1)) fails e and e.message == settle_first
+
+    is_leaving = each(true, false)
+    dad.send(if is_leaving { Server.household.leave() } else { Server.games.end(1) })
+    expect board_for(kit).headline.summary()
+      == if is_leaving { "Everyone went out" } else { "Ended early" }
+  })
+}
+
+test "a parent still ends the game or removes its last player while they have a feat to answer"
+    with scenarios {
+  play(() => {
+    Kellys { mom, dad, kit } = kellys_playing()
+    set_feat(mom)
+    set_feat(dad)
+    match_feat(kit)
+    mom.send(Server.doubts.raise(claim_by(kit), ""))
+    gran = admitted(mom, "Gran")
+    mom.send(Server.household.set_role(user_id(gran), :parent))
+    for parent in [dad, mom] { parent.send(Server.household.leave()) }
+    expect board_for(gran).headline == :last_stand("Kit")
+
+    is_removing = each(true, false)
+    gran.send(if is_removing { Server.household.remove(user_id(kit)) } else { Server.games.end(1) })
+    expect board_for(gran).headline == if is_removing { :all_out } else { :ended_early }
+  })
+}
+
+test "if a winner is doubted as the game is ended, just one of those happens" with scenarios {
+  play(() => {
+    simulate(only: [], () => {
+      Kellys { mom, dad, kit } = kellys()
+      beat_mom(mom, kit)
+      (parents, calls) =
+        ([copy mom, dad], [Server.doubts.raise(claim_by(kit), ""), Server.games.end(1)])
+      replies = tasks.map_index(2, i => parents[i].post_call(calls[i]))
+      was_doubted = replies[0].status() == 200
+      expect if was_doubted {
+        replies[1].contains(settle_first)
+      } else {
+        replies[0].contains("That game is over.") and replies[1].status() == 200
+      }
+
+      expect board_for(kit).headline == if was_doubted { :last_stand("Kit") } else { :won("Kit") }
+    })
   })
 }
