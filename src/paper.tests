@@ -70,6 +70,13 @@ pub fn PaperGame.headline(self) -> Headline {
   if @is_closed { :ended_early } else { :last_stand(names[last]) }
 }
 
+// The last player in, while only doubts stand between them and the win.
+pub fn PaperGame.winner_on_hold(self) -> Int? {
+  if @headline() is not :last_stand(_) { return none }
+  last = @still_in()[0]
+  if @tries.any(it => it.player == last and it.stage is :trying(_)) { none } else { last }
+}
+
 pub fn PaperGame.setter(self) -> Int? {
   if @headline() is :playing { @seats[@token].player } else { none }
 }
@@ -107,14 +114,15 @@ pub fn Paper.allows(self, person: Int, move: Move) -> Bool {
       and @game.headline() is not (:playing | :last_stand(_))
       and players.size >= 2
       and players.all(player => @members.has(player))
-    :end => is_parent and not @game.is_closed
+    :end => is_parent and not @game.is_closed and (@game.winner_on_hold() else person) == person
     :deal_in(player) => is_parent
       and @members.has(player)
       and @game.headline() is :playing
       and not @game.seats.any(seat => seat.player == player)
     :leave => not is_parent or @parents.size > 1 or @members.size == 1
-    :remove(member) | :set_role(member, _) =>
-      is_parent and member != person and @members.has(member)
+    :remove(member) =>
+      is_parent and member != person and @members.has(member) and @game.winner_on_hold() != member
+    :set_role(member, _) => is_parent and member != person and @members.has(member)
     :let_back_in(leaver) => is_parent and not @members.has(leaver)
   }
 }

@@ -10,7 +10,7 @@ import ./days { march }
 import ./doubts { ClaimId }
 import ./feat_cards { TryState }
 import ./feats { FeatId, Turn }
-import ./games { Kellys, kellys }
+import ./games { Kellys, beat_mom, kellys }
 import ./household { admitted, code_of, user_id }
 import ./main { play }
 import ./paper { Move, Paper, PaperGame, PaperSeat, PaperTry, Stage, names }
@@ -24,6 +24,10 @@ data People { clients: List<TestClient>, ids: List<Text>, code: Text }
 // ## Making moves
 
 fn random_move(paper: Paper, edit rng: Rng) -> Move {
+  if paper.game.winner_on_hold() is some(winner) and rng.chance(0.3) {
+    return if rng.chance(0.5) { :end } else { :remove(winner) }
+  }
+
   is_over = paper.game.headline() is not (:playing | :last_stand(_))
   if rng.chance(if is_over { 0.5 } else { 0.12 }) { return random_family_move(paper, edit rng) }
 
@@ -262,5 +266,57 @@ test "the server keeps the same score as a family would on paper" with scenarios
     }
 
     expect has_been_eventful(paper)
+  })
+}
+
+// ## Bending the game
+// The model could share a mistake with the server, so these don't ask it what's allowed.
+
+// Any move at all by someone who would like to undo the win, apart from ruling a claim a miss.
+fn random_ploy(winner: Int, edit rng: Rng) -> Move {
+  (feat, someone) = (1 + rng.below(10), rng.below(names.size))
+  claim_number = 1 + 2 * rng.below(5)
+  ploys: List<Move> = [
+    :mark(1 + rng.below(9), rng.chance(0.5)),
+    :set_feat,
+    :pass,
+    :call_off(feat),
+    :report(feat, true),
+    :doubt(claim_number, winner),
+    :take_back(claim_number, winner),
+    :settle(claim_number, winner, true),
+    :own_up(feat),
+    :start(everyone()),
+    :end,
+    :deal_in(someone),
+    :leave,
+    :remove(winner),
+    :remove(someone),
+    :let_back_in(someone),
+    :set_role(someone, rng.chance(0.5)),
+  ]
+
+  rng.choice(ploys) else panic("there are some")
+}
+
+test "whatever the others do, a winner keeps the win unless a claim is ruled a miss"
+    with scenarios {
+  set_time_limit(2m)
+  (winner, seed) = (each(1, 2), each(0..4))
+  play(() => {
+    people = gather_family()
+    beat_mom(people.clients[0], people.clients[winner])
+    people.send(1, 0, :doubt(1, winner))
+    var rng = random.new(seed)
+    for step in 1..=100 {
+      person = (winner + 1 + rng.below(names.size - 1)) % names.size
+      _ = people.is_accepted(1, person, random_ploy(winner, edit rng))
+      if step % 20 == 0 { skip_days(2) }
+
+      member =
+        people.clients.first_where(it => it.send(Server.board.latest()) is not none) else break
+      headline = member.send(Server.board.numbered(1)).headline
+      expect headline == :won(names[winner]) or headline == :last_stand(names[winner])
+    }
   })
 }

@@ -203,6 +203,14 @@ fn Scoresheet.has_loose_ends(self, player: Player) -> Bool {
   @rounds.any(round => round.outcome(player) is :open(_) | :in_doubt)
 }
 
+pub fn Scoresheet.has_feat_to_answer(self, id: Str) -> Bool {
+  claim result == any player in @players {
+    player.id == id and any round in @rounds { round.outcome(player) is :open(_) }
+  }
+
+  @players.any(player => player.id == id and @rounds.any(it => it.outcome(player) is :open(_)))
+}
+
 pub fn Scoresheet.is_over(self) -> Bool {
   claim result == (@status() is not (:playing | :last_stand(_)))
 

@@ -225,6 +225,12 @@ pub State is saved_state.Stored {
     )
     proved require kept_leavers
 
+    kept_wins = tx.keeps_rule(
+      "nobody else takes a win away by closing the game or removing its winner",
+      game_rules.wins_stay(before, after, tx.user_id, tx.now),
+    )
+    proved require kept_wins
+
     kept_order = tx.keeps_rule(
       "the turn only moves when it's taken, skipped or given back",
       turn_rules.turns_go_round(before, after, tx.user_id, tx.now),

@@ -39,6 +39,30 @@ pub fn parents_close_games(before: State, after: State, user_id: Str, now: Momen
   })
 }
 
+// Once the last player in has no feat to answer, only a ruling or their own doing costs them the
+// win. So nobody else takes their seat, or closes the game while a doubt keeps them from having
+// won.
+pub fn wins_stay(before: State, after: State, user_id: Str, now: Moment) -> Bool {
+  after.games.all_changes(before.games, ((family_id, number), old_game, new_game) => {
+    was = old_game else return true
+    saved = new_game else return true
+    if saved.closed_on == was.closed_on and saved.seats == was.seats { return true }
+
+    sheet = scoresheet_of(before, family_id, number, now) else return false
+    if sheet.status() is not (:won(id) | :last_stand(id)) { return true }
+    if id == user_id or sheet.has_feat_to_answer(id) { return true }
+    keeps_seat(was, saved, id) and (saved.closed_on is none or sheet.status() is :won(_))
+  })
+}
+
+fn keeps_seat(was: Game, saved: Game, player_id: Str) -> Bool {
+  for i, seat in was.seats {
+    if seat.player_id == player_id and saved.seats.get(i) != seat { return false }
+  }
+
+  true
+}
+
 pub fn closed_games_stay(before: State, after: State) -> Bool {
   after.games.all_old_rows(before.games, saved => saved.closed_on is none)
     and after.feats.all_changes(before.feats, (key, _, _) => is_open(before, key.0, key.1))

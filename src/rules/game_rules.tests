@@ -1,5 +1,5 @@
 import server/private_rows { Private }
-import ../game { Answer, Game, Ruling, Seat }
+import ../game { Answer, Doubt, Game, Ruling, Seat }
 import ../state { broken_rule, sample_state }
 import ./turn_rules { take_turn }
 
@@ -86,6 +86,39 @@ fn rule_against_kits_closing(saved: Game, is_leaving: Bool) -> Text? {
   })
 }
 
+const claimed = Answer { did_match: true, note: "", reported_on: -1 }
+const doubted = Answer { ..claimed, doubt: Doubt { raised_by: "kit", reason: "" } }
+
+test "nobody else takes a win away by closing the game or removing its winner" {
+  rule = "nobody else takes a win away by closing the game or removing its winner"
+  dads_win = game_without(["mom", "kit"])
+  var without_dad = copy dads_win
+  without_dad.seats[1].left_on = 0
+  closed = Game { ..dads_win, closed_on: 0 }
+
+  expect rule_against_dads_going(claimed, "mom", closed) is none
+  expect rule_against_dads_going(claimed, "mom", without_dad) == rule
+  for saved in [closed, without_dad] {
+    expect rule_against_dads_going(doubted, "mom", saved) == rule
+    expect rule_against_dads_going(doubted, "dad", saved) is none
+    expect rule_against_dads_going(none, "mom", saved) is none
+  }
+}
+
+// Dad is the last player in, and was asked one feat. He leaves the family as the game is saved.
+fn rule_against_dads_going(dads_answer: Answer?, user_id: Str, saved: Game) -> Text? {
+  var before = with_game(game_without(["mom", "kit"]))
+  put_feat(edit before, feat_by("mom"))
+  if dads_answer is some(answer) {
+    before.answers.put(("us", 1, 1, "dad"), Private("us", answer))
+  }
+
+  broken_rule(before, user_id, db => {
+    put_game(edit db, saved)
+    db.memberships.remove("dad")
+  })
+}
+
 test "nothing in a closed game changes" {
   var before = with_game()
   close_game(edit before)
@@ -152,7 +185,6 @@ test "a feat that has given a strike isn't called off" {
   expect rule_against_calling_off(in_time, none) is none
   expect rule_against_calling_off(feat_by("mom", -4), none) == rule
 
-  claimed = Answer { did_match: true, note: "", reported_on: -1 }
   ruling = Ruling { made_by: "dad", made_on: 0, stands: false }
   expect rule_against_calling_off(in_time, claimed) is none
   expect rule_against_calling_off(in_time, Answer { ..claimed, did_match: false }) == rule
