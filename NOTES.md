@@ -12,7 +12,6 @@ The brief is silent on these. Each says what the app does today.
 - **Does the game wait for someone who's away?** Only at their turn. The others go on setting feats until then, and the one who's away may set one or pass from where they are.
 - **Who wins?** The last player in, once their own feats are answered and their doubts settled. If those put them out too, nobody wins. Otherwise being away while the others went out would be a way to win.
 - **May a parent who is playing use their powers in their own favor?** Yes, as the family is trusted to notice. They can call off a feat that they have yet to match, or one where their own claim is in doubt, while someone is still trying it. They can also make the other parent a player, and then settle their own claim. They can skip the others' turns with no wait, or deal themselves in late with no strikes. The alternative is to need a second parent's consent, where there is one.
-- **May a parent take away a win?** Yes, until the next game starts. If they doubt one of the winner's claims and then end the game, nobody wins. Ending a game could instead wait for its doubts to be settled, or a win could be final.
 - **Does a day count if the server was down?** Yes, so an outage can cost someone a strike, and nobody can lift it. A parent could be allowed to.
 - **Which name does a family see for someone who has left?** Their current one. So someone who was removed can still put words on the family's scoreboard and history, by renaming themselves. Their name could instead be kept as it was when they left.
 - **What if staff disable a family's only parent?** The others can't settle a doubt, skip that parent's turn or start a game, and can only leave and start a new family. Someone else could instead be made a parent.
@@ -34,6 +33,7 @@ Feats and strikes
 - Only a parent settles a doubt, and not about their own claim if there's another parent.
 - A miss is final, and so is a parent's ruling. A feat that has given a strike that counts isn't called off.
 - The turn only moves when it's taken, passed, skipped or given back, or its player goes out.
+- A winner only loses the win if one of their claims is ruled a miss, or they give it up themselves.
 - Nothing in a game changes once a parent has ended it or started the next, or its winner has left the family.
 
 Families
@@ -59,6 +59,7 @@ Who may do what
 - A feat's setter or a parent may call it off while someone is still trying it, unless it has given one of someone's five strikes. If nobody has answered it or taken a turn since, its setter goes again, unless they're out.
 - Anyone in the family may doubt someone else's claim, and take their own doubt back. A claim in doubt is no strike, however long it waits.
 - A claim can be doubted until its player is out, or the game is ended, its winner leaves or the next one starts. So a doubt can put a win on hold.
+- While only doubts stand between the last player in and the win, nobody else can end the game or remove them. That player may still leave, or end the game if they're a parent, and then nobody wins.
 - A player may own up that their claim was a miss, unless a parent has already ruled on it.
 - Once a player is out, the feats that they hadn't answered don't count.
 - A parent may deal a latecomer in while two or more are still playing. They start with no strikes, and only answer later feats.

@@ -24,6 +24,7 @@ For every change that the server can save, including those by routes that are ad
 - **Turns.** The turn only moves on by one player, when its player ends it or a parent skips it on a day that they haven't marked. It only goes back to a setter who is still in, when the last turn's feat is called off unanswered. A latecomer doesn't take it.
 - **Seats.** Only a parent gives a seat, to a member who has none, and never in a game that's decided. Seats keep their order. Someone who leaves the family is out of its open game for good, and nobody else is marked as having left.
 - **Games.** Only a parent starts a game, once the last is over. Only a parent closes one, or else its winner by leaving the family. It's closed as of that day, and its seats, feats and answers never change afterward.
+- **Wins.** Once the last player in has no feat to answer, nobody else takes them out of the game, or closes it while one of their claims is in doubt.
 - **Families.** Only a parent lets someone in, changes a role or the code, or removes someone else. Nobody joins without asking, and a family that has members keeps a parent. Only its members save its days, feats and answers. Nobody is told to wait unless a parent could let them in.
 - **Accounts.** Only staff set someone else's name, and only you turn your reminders on. A reminder is set for the next 7 in the morning at home, and ends when you leave the family.
 
@@ -32,12 +33,13 @@ Those rules are also checked as each change is saved, and none is only checked. 
 ## Where the proofs stop
 - They take today's date at home as given. Working out the date and the time there is only tested, and the server's clock is trusted. Setting it back past midnight, even by a few minutes, reopens the day before and undoes that night's strikes for silence.
 - They say what can't be saved, so a server that refused every move would keep them. That a fair move is accepted, and saves what was asked, is only tested.
-- Each covers one change. That no run of changes ever takes a strike away follows from several of them, but isn't proved as one claim.
+- Each covers one change. That no run of changes ever takes a strike away follows from several of them, but isn't proved as one claim. Nor is it that a win is only lost by a ruling or by giving it up.
 - They end at the score. Turning it into a board, a page or a mail is only tested, and so is the order of the feats.
 - They cover calls that don't panic, take the store's word for how its tables work, and say nothing of rows that an earlier release saved.
 
 ## What's only tested
 - Five people play months of random games beside a separate model, which keeps score day by day. Any of them tries any move in a game, or leaves, comes back or changes a role. The server has to allow just what the model does, show the same board, and offer just those moves. That's what checks that a winner who leaves keeps the win, and that a turn is given back when it should be.
+- A winner keeps the win through random moves by everyone else, short of ruling a claim a miss.
 - No reply tells an outsider, or someone who was removed, anything about a family's days or game. None tells a player the family's code, or who is asking to join. These tests don't compare mail or timing.
 - Days can only be marked a year ahead, and a feat is only called off while someone is still trying it.
 - The board of a 1,000-feat game is ready in time. The compiler checks that no feat's card scores the game again.

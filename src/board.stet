@@ -39,6 +39,7 @@ pub data Board {
   headline: Headline,
   is_over: Bool,
   may_manage: Bool,
+  end_refusal: Text?,  // Why they can't end the game yet, even if they may manage it.
   latecomers: List<Latecomer>,
   players: List<PlayerCard>,
   turn: TurnCard?,
@@ -66,6 +67,7 @@ pub fn board_of(db: State, viewer: Viewer, sheet: Scoresheet) -> Board {
     headline: headline_of(db, sheet),
     is_over: sheet.is_over(),
     may_manage: viewer.is_parent() and not sheet.is_over(),
+    end_refusal: referee.end_refusal(viewer, sheet).map(reason => Text(reason)),
     latecomers: latecomers(db, viewer, sheet),
     players: sheet.players.map(player => player_card(db, viewer, sheet, player)),
     turn: turn_card(db, viewer, sheet),

@@ -9,7 +9,7 @@ import ./calendar { working }
 import ./days { go_to_work }
 import ./doubts { claim_by }
 import ./feats { FeatId, pass_turn, set_feat }
-import ./games { Kellys, kellys, kellys_playing }
+import ./games { Kellys, beat_mom, kellys, kellys_playing, settle_first }
 import ./household { admitted }
 import ./main { play }
 import ./rules/game_rules { feat_by, put_feat, with_game }
@@ -92,6 +92,25 @@ test "a player passes, and a parent skips, deals in and ends the game" {
     tab.click("End the game early")
     tab.click("End it")
     expect tab.is_visible("Ended early")
+  })
+}
+
+test "while a win is in doubt, a parent is told to settle that before ending or removing" {
+  play(() => {
+    Kellys { mom, kit, .. } = kellys()
+    beat_mom(mom, kit)
+    mom.send(Server.doubts.raise(claim_by(kit), ""))
+    tab = mom.open_tab("/family")
+    tab.click("Remove Kit")
+    tab.click("Remove")
+    expect tab.is_visible(settle_first)
+
+    tab.click("Game")
+    expect tab.is_visible("You can't end the game yet. {settle_first}")
+    expect not tab.is_visible("End the game early")
+    tab.click("It stands")
+    tab.click("Settle it")
+    expect tab.is_visible("Kit won")
   })
 }
 

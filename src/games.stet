@@ -3,6 +3,7 @@ import calls
 import server/backend { Now, User }
 import ./access { Viewer }
 import ./game { Game, Seat }
+import ./referee
 import ./scoresheet { Scoresheet }
 import ./state { State }
 
@@ -29,7 +30,9 @@ export mutation start(user: User, edit db: State, now: Now, players: List<Text>)
 export mutation end(user: User, edit db: State, now: Now, game_number: Int) {
   viewer = access.viewer_for(db, user, now)
   viewer.check_is_parent("end a game")
-  close(edit db, viewer, access.open_game(db, viewer, game_number))
+  sheet = access.open_game(db, viewer, game_number)
+  referee.enforce(referee.end_refusal(viewer, sheet))
+  close(edit db, viewer, sheet)
 }
 
 // Gives a latecomer the last seat. They only answer the feats that are set from now on.
@@ -53,6 +56,7 @@ export mutation deal_in(user: User, edit db: State, now: Now, game_number: Int, 
 pub fn drop_player(edit db: State, viewer: Viewer, player_id: Str) {
   sheet = access.latest_game(db, viewer) else return
   if sheet.game.closed_on is not none { return }
+  referee.enforce(referee.drop_refusal(viewer, sheet, player_id))
 
   // A winner keeps their win.
   if sheet.status() == :won(player_id) { return close(edit db, viewer, sheet) }

@@ -117,7 +117,7 @@ pub fn beat_mom(mom: TestClient, winner: TestClient) {
   }
 }
 
-const settle_first = "The last player in may have won, so settle the doubts first."
+pub const settle_first = "The last player in may have won, so settle the doubts first."
 
 test "nobody else ends the game or removes its winner until the doubts are settled" with scenarios {
   play(() => {

@@ -26,6 +26,19 @@ pub fn pass_refusal(viewer: Viewer, sheet: Scoresheet) -> Str? {
   none
 }
 
+// For a parent who would end the game. While only doubts stand between the last player in and the
+// win, that would take it from them with no ruling.
+pub fn end_refusal(viewer: Viewer, sheet: Scoresheet) -> Str? {
+  :last_stand(last_id) = sheet.status() else return none
+  if last_id == viewer.id or sheet.has_feat_to_answer(last_id) { return none }
+  "The last player in may have won, so settle the doubts first."
+}
+
+// Taking the last player out of the family would end the game too.
+pub fn drop_refusal(viewer: Viewer, sheet: Scoresheet, player_id: Str) -> Str? {
+  if sheet.status() == :last_stand(player_id) { end_refusal(viewer, sheet) } else { none }
+}
+
 pub fn call_off_refusal(viewer: Viewer, tallies: [Tally], round: Round) -> Str? {
   claim if result is none { round.feat.called_off_by is none }
 

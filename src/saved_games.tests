@@ -178,6 +178,8 @@ fn check_score(game: PaperGame, shown: Board) {
 fn check_offers(paper: Paper, viewer: Int, shown: Board) {
   expect (shown.turn?.is_mine == true) == paper.allows(viewer, :set_feat)
   expect (shown.turn?.may_pass == true) == paper.allows(viewer, :pass)
+  expect (shown.may_manage and shown.end_refusal is none)
+    == (paper.allows(viewer, :end) and paper.game.headline() is :playing | :last_stand(_))
   for card in shown.feats {
     feat = card.id.number
     expect card.may_call_off == paper.allows(viewer, :call_off(feat))

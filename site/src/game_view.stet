@@ -86,6 +86,10 @@ view ParentsControls(board: Board) {
         "Deal {person.name} in"
       </button>
     }
-    <button class="ghost end" on.click={await end_game()}>"End the game early"</button>
+    if board.end_refusal is some(reason) {
+      <p class="muted">"You can't end the game yet. {reason}"</p>
+    } else {
+      <button class="ghost end" on.click={await end_game()}>"End the game early"</button>
+    }
   </div>
 }
