@@ -5,7 +5,7 @@ import ./answers { match_feat, miss_feat, set_feats, skip_days, strikes, try_sta
 import ./board { crosses }
 import ./feats { feat_number, set_feat }
 import ./games { Kellys, board_for, kellys_playing }
-import ./household { user_id }
+import ./household { bring_back, give_role, user_id }
 import ./main { play }
 
 pub fn claim_by(player: TestClient, number: Int = 1) -> ClaimId {
@@ -19,6 +19,13 @@ fn after_claims() -> Kellys {
   match_feat(family.dad)
   match_feat(family.kit)
   family
+}
+
+// Mom sets a feat, Dad matches it, and Kit doubts his claim.
+pub fn doubt_dad(family: Kellys) {
+  set_feat(family.mom)
+  match_feat(family.dad)
+  family.kit.send(Server.doubts.raise(claim_by(family.dad), ""))
 }
 
 test "a doubted claim is no strike however long it waits, and a parent's ruling is final"
@@ -50,6 +57,61 @@ test "a parent only settles their own claim if they're the only parent" with sce
       and e.message == "Another parent has to settle a doubt about your claim."
     mom.send(Server.household.leave())
     dad.send(settling)
+  })
+}
+
+fn check_cannot_settle_own(parent: TestClient) {
+  for stands in [true, false] {
+    expect parent.send(Server.doubts.settle(claim_by(parent), stands)) fails e
+      and e.message == "Another parent has to settle a doubt about your claim."
+  }
+}
+
+test "making the other parent a player doesn't let a parent settle their own claim" with scenarios {
+  play(() => {
+    family = kellys_playing()
+    Kellys { mom, dad, kit } = family
+    doubt_dad(family)
+    give_role(dad, mom, :player)
+    check_cannot_settle_own(dad)
+    skip_days(1)
+    check_cannot_settle_own(dad)
+
+    // Giving her the role that she already has doesn't wipe the slate.
+    give_role(dad, mom, :player)
+    check_cannot_settle_own(dad)
+    give_role(dad, mom, :parent)
+    mom.send(Server.doubts.settle(claim_by(dad), false))
+    expect strikes(kit) == [0, 1, 0]
+  })
+}
+
+test "someone who stopped being a parent before the day of a feat doesn't count for it"
+    with scenarios {
+  play(() => {
+    family = kellys_playing()
+    Kellys { mom, dad, kit } = family
+    give_role(dad, mom, :player)
+    skip_days(1)
+    doubt_dad(family)
+    if each(true, false) { give_role(dad, mom, :player) }
+    dad.send(Server.doubts.settle(claim_by(dad), true))
+    expect try_states(kit)[0] is :matched
+  })
+}
+
+test "someone who was a parent on the day of a feat counts until they leave" with scenarios {
+  play(() => {
+    family = kellys_playing()
+    Kellys { mom, dad, kit } = family
+    give_role(dad, mom, :player)
+    doubt_dad(family)
+    check_cannot_settle_own(dad)
+
+    mom.send(Server.household.leave())
+    if each(true, false) { bring_back(dad, mom) }
+    dad.send(Server.doubts.settle(claim_by(dad), true))
+    expect try_states(kit)[0] is :matched
   })
 }
 

@@ -29,6 +29,15 @@ pub fn user_id(member: TestClient) -> Text {
   copy (relatives.first_where(it => it.is_me) else panic("not listed")).id
 }
 
+pub fn give_role(parent: TestClient, member: TestClient, role: FamilyRole) {
+  parent.send(Server.household.set_role(user_id(member), role))
+}
+
+pub fn bring_back(parent: TestClient, leaver: TestClient) {
+  leaver.send(Server.families.ask_to_join(code_of(parent)))
+  parent.send(Server.household.let_in(parent.send(Server.household.overview()).waiting[0].id))
+}
+
 test "someone who asks to join sees only the family's name until a parent lets them in"
     with scenarios {
   play(() => {

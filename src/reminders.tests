@@ -2,10 +2,10 @@ import test_tabs
 import server/scenarios { Checkpoint, checkpoint, last_as_reply, move_clock, wait }
 import ./answers { match_feat }
 import ./days { go_to_work }
-import ./doubts { claim_by }
+import ./doubts { claim_by, doubt_dad }
 import ./feats { set_feat }
 import ./games { Kellys, kellys_playing }
-import ./household { admitted, user_id }
+import ./household { admitted, give_role, user_id }
 import ./main { play }
 import ./families
 
@@ -46,6 +46,20 @@ test "a parent is reminded of a doubt and of their turn, but only once they've a
     dad.send(Server.reminders.switch(true))
     expect next_days_mail("Dad")?.lines()
       == ["Settle the doubt about Kit's “20 catches”.", "It's your turn to set a feat."]
+  })
+}
+
+test "a parent isn't reminded of a doubt that they can't settle" {
+  play(() => {
+    family = kellys_playing()
+    Kellys { mom, dad, .. } = family
+    doubt_dad(family)
+    give_role(dad, mom, :player)
+    dad.send(Server.reminders.switch(true))
+    expect next_days_mail("Dad") == "It's your turn to set a feat."
+    mom.send(Server.household.leave())
+    expect next_days_mail("Dad")?.lines()
+      == ["Settle the doubt about Dad's “20 catches”.", "It's your turn to set a feat."]
   })
 }
 
