@@ -14,7 +14,8 @@ pub data Family { name: FamilyName, zone: Text, code: Text }
 
 pub type FamilyRole = player | parent
 
-pub data Member { family_id: Text, role: FamilyRole }
+// `demoted_on` is the last day since they joined on which they stopped being a parent.
+pub data Member { family_id: Text, role: FamilyRole, demoted_on: Day? = none }
 
 // Someone who has asked to join. A parent goes by their address, since anyone can take any name.
 pub data Applicant { email: Text }

@@ -41,11 +41,13 @@ pub data PaperGame {
   is_closed: Bool = false,
 }
 
+// `parent_days` has each person and day on which they were a parent, until they leave.
 pub data Paper {
   today: Int = 1,
   marked: Set<(Int, Int)> = Set(),
   members: Set<Int> = Set.of([0, 1, 2, 3, 4]),
   parents: Set<Int> = Set.of([0, 1]),
+  parent_days: Set<(Int, Int)> = Set.of([(0, 1), (1, 1)]),
   earlier_games: List<PaperGame> = [],
   game: PaperGame,
 }
@@ -108,7 +110,7 @@ pub fn Paper.allows(self, person: Int, move: Move) -> Bool {
     :take_back(feat, player) => @game.live_stage(feat, player) == :doubted(person)
     :settle(feat, player, _) => @game.live_stage(feat, player) is some(:doubted(_))
       and is_parent
-      and (player != person or @parents.size == 1)
+      and (player != person or @has_been_only_parent(person, feat))
     :own_up(feat) => @game.live_stage(feat, person) is some(:claimed | :doubted(_))
     :start(players) => is_parent
       and @game.headline() is not (:playing | :last_stand(_))
@@ -125,6 +127,10 @@ pub fn Paper.allows(self, person: Int, move: Move) -> Bool {
     :set_role(member, _) => is_parent and member != person and @members.has(member)
     :let_back_in(leaver) => is_parent and not @members.has(leaver)
   }
+}
+
+pub fn Paper.has_been_only_parent(self, person: Int, feat: Int) -> Bool {
+  @parent_days.all(((parent, day)) => parent == person or day < @game.feats[feat - 1].set_on)
 }
 
 // ## Writing it down
@@ -149,7 +155,10 @@ pub fn Paper.make(edit self, person: Int, move: Move) {
     :leave => @cross_out(person)
     :remove(member) => @cross_out(member)
     :let_back_in(leaver) => @members.add(leaver)
-    :set_role(member, true) => @parents.add(member)
+    :set_role(member, true) => {
+      @parents.add(member)
+      @parent_days.add((member, @today))
+    }
     :set_role(member, false) => _ = @parents.swap_remove(member)
   }
 }
@@ -163,6 +172,7 @@ fn Paper.start(edit self, players: [Int]) {
 fn Paper.cross_out(edit self, person: Int) {
   _ = @members.swap_remove(person)
   _ = @parents.swap_remove(person)
+  @parent_days.retain(((parent, _)) => parent != person)
   if @game.headline() == :won(names[person]) { @game.is_closed = true }
   if not @game.is_live(person) { return }
   @game.seats[@game.seat_of(person)].has_left = true
@@ -179,6 +189,7 @@ pub fn Paper.midnight(edit self) {
   }
 
   @today += 1
+  for parent in @parents { @parent_days.add((parent, @today)) }
 }
 
 fn PaperGame.set_feat(edit self, setter: Int, today: Int) {

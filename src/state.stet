@@ -4,7 +4,7 @@ import server/members
 import server/private_rows { Private }
 import server/saved_state
 import server/store
-import ./calendar { Calendar }
+import ./calendar { Calendar, Day }
 import ./family { Applicant, Family, Member }
 import ./game { Answer, Feat, Game }
 import ./roles { Role }
@@ -98,6 +98,19 @@ pub fn State.parent_count(self, family_id: Str) -> Int {
   @memberships.count_by(it => it.parent_of, family_id)
 }
 
+// Whether anyone else who is in the family is a parent, or has been one on or after that day.
+pub fn State.has_other_parent_since(self, user_id: Str, family_id: Str, day: Day) -> Bool {
+  claim result == any id: Text {
+    id != user_id
+      and @is_member(id, family_id)
+      and (@is_parent(id, family_id) or (@memberships.row(id)?.demoted_on is some(last) and last >= day))
+  }
+
+  @memberships.all_with_key(it => it.family, family_id).to_map().any((id, member) => {
+    id != user_id and (member.role is :parent or (member.demoted_on is some(last) and last >= day))
+  })
+}
+
 pub fn State.member_count(self, family_id: Str) -> Int {
   claim every id: Text {
     if @is_member(id, family_id) { result > 0 }
@@ -172,6 +185,12 @@ pub State is saved_state.Stored {
       family_rules.a_parent_remains(before, after),
     )
     proved require kept_parents
+
+    kept_demotions = tx.keeps_rule(
+      "the day that a parent is made a player is kept for as long as they stay",
+      family_rules.demotions_are_dated(before, after, tx.now),
+    )
+    proved require kept_demotions
 
     kept_own_days = tx.keeps_rule(
       "nobody changes someone else's days",
@@ -310,7 +329,7 @@ pub State is saved_state.Stored {
     proved require kept_doubts
 
     kept_rulings = tx.keeps_rule(
-      "only a parent settles a doubt, and not their own if there's another",
+      "only a parent settles a doubt, and not their own if there's been another since the feat",
       answer_rules.parents_settle(before, after, tx.user_id),
     )
     proved require kept_rulings

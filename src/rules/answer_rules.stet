@@ -73,14 +73,16 @@ pub fn relatives_raise_doubts(before: State, after: State, user_id: Str) -> Bool
 
 // A player may also rule against themselves, by owning up.
 pub fn parents_settle(before: State, after: State, user_id: Str) -> Bool {
-  after.answers.all_changes(before.answers, ((family_id, _, _, player_id), old_row, new_row) => {
+  after.answers.all_changes(before.answers, (key, old_row, new_row) => {
+    (family_id, game_number, number, player_id) = key
     answer = unsealed(new_row else return true)
     ruling = answer.ruling else return true
+    feat = unsealed(before.feats.get((family_id, game_number, number)) else return false)
     is_own = player_id == user_id
     is_in_doubt = old_row is some(stored) and unsealed(stored).doubt is not none
     may_settle = is_in_doubt
       and before.is_parent(user_id, family_id)
-      and (not is_own or before.parent_count(family_id) <= 1)
+      and not (is_own and before.has_other_parent_since(user_id, family_id, feat.set_on))
     ruling.made_by == user_id and (may_settle or (is_own and not ruling.stands))
   })
 }

@@ -1,5 +1,6 @@
 import server/private_rows { Private }
 import ../calendar { working }
+import ../family { Member }
 import ../game { Doubt, Feat, Ruling }
 import ../state { broken_rule }
 import ./game_rules { close_game, feat_by, game_without, put_feat, put_game, with_game }
@@ -76,8 +77,11 @@ test "a report or a ruling dates from the day that it's made" {
   ) == expected
 }
 
+const rule_on_settling =
+  "only a parent settles a doubt, and not their own if there's been another since the feat"
+
 test "only a parent settles a doubt, and not their own if there's another" {
-  rule = "only a parent settles a doubt, and not their own if there's another"
+  rule = rule_on_settling
   (kits, dads) = (with_answer("kit", doubted()), with_answer("dad", doubted()))
   expect broken_rule(kits, "mom", db => put_answer(edit db, "kit", ruled("mom", true))) is none
   expect broken_rule(kits, "kit", db => put_answer(edit db, "kit", ruled("kit", false))) is none
@@ -98,6 +102,15 @@ test "only a parent settles a doubt, and not their own if there's another" {
     "mom",
     db => put_answer(edit db, "kit", ruled("mom", false, answer: claimed)),
   ) == rule
+}
+
+test "nobody settles their own claim if a relative was a parent on or after the day of its feat" {
+  (demoted_on, family_id) = (each(none, some(-4), some(-3), some(0)), each("us", "them"))
+  var before = with_answer("dad", doubted())
+  before.memberships.put("mom", Member { family_id, role: :player, demoted_on })
+  does_count = family_id == "us" and (demoted_on == -3 or demoted_on == 0)
+  expect broken_rule(before, "dad", db => put_answer(edit db, "dad", ruled("dad", true)))
+    == if does_count { some(rule_on_settling) } else { none }
 }
 
 test "a try only changes while its player is in and its feat stands" {

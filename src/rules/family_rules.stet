@@ -71,3 +71,18 @@ pub fn a_parent_remains(before: State, after: State) -> Bool {
 fn is_looked_after(db: State, family_id: Str) -> Bool {
   db.parent_count(family_id) > 0 or db.member_count(family_id) == 0
 }
+
+// Otherwise a parent could make the other one a player, and then settle their own claim.
+pub fn demotions_are_dated(before: State, after: State, now: Moment) -> Bool {
+  after.memberships.all_changes(before.memberships, (id, old_member, new_member) => {
+    member = new_member else return true
+    if not before.is_member(id, member.family_id) { return member.demoted_on is none }
+    is_demoted = old_member?.role == :parent and member.role is :player
+    member.demoted_on
+      == if is_demoted {
+        before.families.get(member.family_id)?.today(now)
+      } else {
+        old_member?.demoted_on
+      }
+  })
+}

@@ -1,5 +1,5 @@
 import ../calendar { working }
-import ../family { Applicant, Family, Member }
+import ../family { Applicant, Family, FamilyRole, Member }
 import ../game { Answer, Feat }
 import ../state { broken_rule, sample_state, set_role }
 import ./game_rules { feat_by, put_feat, with_game }
@@ -47,6 +47,23 @@ test "a family that has members has a parent" {
   expect broken_rule(before, "mom", db => db.memberships.remove("mom")) == rule
   expect broken_rule(before, "mom", db => set_role(edit db, "mom", :player)) == rule
   expect broken_rule(before, "zed", db => db.memberships.remove("zed")) is none
+}
+
+fn save_member(edit db: State, id: Str, role: FamilyRole, demoted_on: Int?) {
+  db.memberships.put(id, Member { family_id: "us", role, demoted_on })
+}
+
+test "the day that a parent is made a player is kept for as long as they stay" {
+  rule = "the day that a parent is made a player is kept for as long as they stay"
+  var before = with_applicant()
+  save_member(edit before, "kit", :player, -1)
+  day = each(none, some(-1), some(0))
+  expect broken_rule(before, "mom", db => save_member(edit db, "dad", :player, day))
+    == if day == 0 { none } else { some(rule) }
+  expect broken_rule(before, "mom", db => save_member(edit db, "kit", each(:player, :parent), day))
+    == if day == -1 { none } else { some(rule) }
+  expect broken_rule(before, "mom", db => save_member(edit db, "new", :player, day))
+    == if day is none { none } else { some(rule) }
 }
 
 test "nobody joins a family without asking to" {
