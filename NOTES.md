@@ -8,10 +8,9 @@ The brief is silent on these. Each says what the app does today.
 - **Can today be marked?** Yes, since it hasn't passed, and people get called in to work. So someone could stall by marking each day as it comes, but the whole family sees it. The alternative is to lock a day as it begins.
 - **May someone hold up a game by marking every day?** Yes. They then get no strike and their turn can't be skipped, so a parent can only remove them or end the game. A parent could instead be allowed to skip a turn after some weeks.
 - **Whose midnight ends a day?** The one at home. A family picks its time zone when it's started, and that never changes, or a day that had passed could come back.
-- **Who settles a doubt about a parent's own claim?** Another parent. If there's only one, they settle it themselves. Every ruling shows who made it.
 - **Does the game wait for someone who's away?** Only at their turn. The others go on setting feats until then, and the one who's away may set one or pass from where they are.
 - **Who wins?** The last player in, once their own feats are answered and their doubts settled. If those put them out too, nobody wins. Otherwise being away while the others went out would be a way to win.
-- **May a parent who is playing use their powers in their own favor?** Yes, as the family is trusted to notice. They can call off a feat that they have yet to match, or one where their own claim is in doubt, while someone is still trying it. They can also make the other parent a player, and then settle their own claim. They can skip the others' turns with no wait, or deal themselves in late with no strikes. The alternative is to need a second parent's consent, where there is one.
+- **May a parent who is playing use their powers in their own favor?** Yes, as the family is trusted to notice. They can call off a feat that they have yet to match, or one where their own claim is in doubt, while someone is still trying it. They can skip the others' turns with no wait, or deal themselves in late with no strikes. The alternative is to need a second parent's consent, where there is one.
 - **Does a day count if the server was down?** Yes, so an outage can cost someone a strike, and nobody can lift it. A parent could be allowed to.
 - **Which name does a family see for someone who has left?** Their current one. So someone who was removed can still put words on the family's scoreboard and history, by renaming themselves. Their name could instead be kept as it was when they left.
 - **What if staff disable a family's only parent?** The others can't settle a doubt, skip that parent's turn or start a game, and can only leave and start a new family. Someone else could instead be made a parent.
@@ -30,7 +29,7 @@ Feats and strikes
 - Five strikes put a player out. The five earliest count, and on one day, those from the earlier feats.
 - A feat, a report, a ruling, a leaving and the end of a game each date from the day that they happen.
 - Only you report your own try, and only until your deadline.
-- Only a parent settles a doubt, and not about their own claim if there's another parent.
+- Only a parent settles a doubt. They only settle their own claim if nobody else in the family is a parent, or has been one on or after the day that the feat was set.
 - A miss is final, and so is a parent's ruling. A feat that has given a strike that counts isn't called off.
 - The turn only moves when it's taken, passed, skipped or given back, or its player goes out.
 - A winner only loses the win if one of their claims is ruled a miss, or they give it up themselves.
@@ -58,6 +57,8 @@ Who may do what
 - Turns go in the order of the scoreboard, and each game begins one seat further round. A turn has no time limit, but a parent may skip it on a day that its player hasn't marked.
 - A feat's setter or a parent may call it off while someone is still trying it, unless it has given one of someone's five strikes. If nobody has answered it or taken a turn since, its setter goes again, unless they're out.
 - Anyone in the family may doubt someone else's claim, and take their own doubt back. A claim in doubt is no strike, however long it waits.
+- A doubt that a parent can't settle for themselves waits for another parent. Its card tells everyone who can't settle it so, and no reminder asks them to. Every ruling shows who made it.
+- A parent who has left or was removed stops counting as another parent, even if they come back as a player. So does one who was made a player before the app began to save the day of that.
 - A claim can be doubted until its player is out, or the game is ended, its winner leaves or the next one starts. So a doubt can put a win on hold.
 - While only doubts stand between the last player in and the win, nobody else can end the game or remove them. That player may still leave, or end the game if they're a parent, and then nobody wins.
 - A player may own up that their claim was a miss, unless a parent has already ruled on it.

@@ -20,7 +20,7 @@ For every change that the server can save, including those by routes that are ad
 - **Days.** Nobody changes someone else's days, or a day that has passed. A family's time zone never changes.
 - **Feats.** A feat is set by the player whose turn it is, uses up that turn, dates from that day, and asks just the others who are still in. It's never reworded. Only its setter or a parent calls it off, and not once it has given a strike that counts.
 - **Reports.** Only you report your own try, and only by your deadline. A report is never reworded, and a miss or a ruling is final. Each dates from the day that it's made. A try only changes while its player is in and its feat stands.
-- **Doubts.** Only someone else in the family doubts a claim, and only they take that back. Only a parent rules on a claim, only if it's in doubt, and not on their own if there's another parent. The exception is owning up to a miss.
+- **Doubts.** Only someone else in the family doubts a claim, and only they take that back. Only a parent rules on a claim, only if it's in doubt, and not on their own if someone else in the family is a parent, or has been one since the day of the feat. The exception is owning up to a miss. The day that a parent is made a player is kept until they leave.
 - **Turns.** The turn only moves on by one player, when its player ends it or a parent skips it on a day that they haven't marked. It only goes back to a setter who is still in, when the last turn's feat is called off unanswered. A latecomer doesn't take it.
 - **Seats.** Only a parent gives a seat, to a member who has none, and never in a game that's decided. Seats keep their order. Someone who leaves the family is out of its open game for good, and nobody else is marked as having left.
 - **Games.** Only a parent starts a game, once the last is over. Only a parent closes one, or else its winner by leaving the family. It's closed as of that day, and its seats, feats and answers never change afterward.

@@ -16,7 +16,6 @@ pub check Viewer {
   pub readonly family_id: Text,
   pub readonly family: Family,
   pub readonly today: Day,
-  pub readonly parent_count: Int,
   role: FamilyRole,
   reader: Reader,
 }
@@ -44,10 +43,7 @@ pub fn viewer_with_id(db: State, user_id: Str, now: Moment) -> Viewer? {
       and found.today == home.today(now)
   }
 
-  claim if result is some(found) {
-    found.is_parent() == db.is_parent(user_id, found.family_id)
-      and found.parent_count == db.parent_count(found.family_id)
-  }
+  claim if result is some(found) { found.is_parent() == db.is_parent(user_id, found.family_id) }
 
   member = try db.memberships.get(user_id)
   home = db.families.get(member.family_id) else panic("a family is never removed")
@@ -56,7 +52,6 @@ pub fn viewer_with_id(db: State, user_id: Str, now: Moment) -> Viewer? {
     family_id: member.family_id,
     family: home,
     today: home.today(now),
-    parent_count: db.parent_count(member.family_id),
     role: member.role,
     reader: private_rows.read_as(member.family_id),
   }

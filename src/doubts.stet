@@ -43,7 +43,7 @@ fn claim_for(db: State, viewer: Viewer, id: ClaimId, move: ClaimMove) -> Answer 
   round = access.round(db, viewer, id.feat.game, id.feat.number)
   answer = access.answer(db, viewer, id.feat.game, id.feat.number, id.player_id)
   claimant = sheet.tally_of(id.player_id) else panic("whoever has answered has a seat")
-  referee.enforce(referee.claim_refusal(viewer, claimant, round, answer, move))
+  referee.enforce(referee.claim_refusal(db, viewer, claimant, round, answer, move))
   answer
 }
 

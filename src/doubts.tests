@@ -159,6 +159,23 @@ test "if both parents rule at once, and differently, one ruling stands" with sce
   })
 }
 
+test "if a parent demotes the other and settles their own claim at once, it stays in doubt"
+    with scenarios {
+  play(() => {
+    simulate(only: [], () => {
+      family = kellys_playing()
+      Kellys { mom, dad, kit } = family
+      doubt_dad(family)
+      calls = [
+        Server.household.set_role(user_id(mom), :player),
+        Server.doubts.settle(claim_by(dad), true),
+      ]
+      replies = tasks.map_index(2, i => dad.post_call(calls[i]))
+      expect replies.map(reply => reply.status()) == [200, 403] and try_states(kit)[0] is :in_doubt
+    })
+  })
+}
+
 test "a winner's claim can be doubted until the next game starts" with scenarios {
   play(() => {
     family = kellys_playing()
@@ -192,7 +209,7 @@ test "a child doubts one parent, and the other settles it" with scenarios, test_
 
     (moms, dads) = (mom.open_tab("/"), dad.open_tab("/"))
     expect dads.texts(css(".talk p"))
-      == ["Kit doubted it. “I counted 18”", "A parent will settle it."]
+      == ["Kit doubted it. “I counted 18”", "Another parent has to settle it."]
     expect not dads.is_visible("It stands") and not kits.is_visible("It stands")
     expect moms.texts(css("#waiting .badge")) == ["In doubt", "Matched"]
 
@@ -204,6 +221,28 @@ test "a child doubts one parent, and the other settles it" with scenarios, test_
       if stands { "Mom ruled that it stands." } else { "Mom ruled it a miss." }
     )
     expect crosses(kits) == [0, if stands { 0 } else { 1 }, 0]
+  })
+}
+
+test "the card says when a doubt has to wait for another parent" with scenarios, test_tabs {
+  play(() => {
+    family = kellys_playing()
+    Kellys { mom, dad, kit } = family
+    doubt_dad(family)
+    match_feat(kit)
+    mom.send(Server.doubts.raise(claim_by(kit), ""))
+    give_role(dad, mom, :player)
+    (dads, kits) = (dad.open_tab("/"), kit.open_tab("/"))
+    expect dads.texts(css(".talk .muted")) == ["Another parent has to settle it."]
+    expect dads.count(css("button", text: "It stands")) == 1
+    expect kits.texts(css(".talk .muted"))
+      == ["Another parent has to settle it.", "A parent will settle it."]
+
+    mom.send(Server.household.leave())
+    wait(5s)
+    expect dads.count(css("button", text: "It stands")) == 2
+    expect kits.texts(css(".talk .muted"))
+      == ["A parent will settle it.", "A parent will settle it."]
   })
 }
 

@@ -19,7 +19,9 @@ pub type TryState =
   | ran_out(deadline: Date)
   | dropped
 
-pub data DoubtShown { raised_by: Text, reason: Text }
+// `needs_another_parent` says that the claim is a parent's, who may not settle it themselves.
+pub data DoubtShown { raised_by: Text, reason: Text, needs_another_parent: Bool }
+
 pub type Verdict = upheld(by: Text) | overruled(by: Text) | owned_up
 
 // `may_report` and `moves` say what the viewer may do about this try.
@@ -68,19 +70,21 @@ pub fn feat_card(db: State, viewer: Viewer, game: Int, tallies: [Tally], round: 
 fn try_card(db: State, viewer: Viewer, tally: Tally, round: Round) -> TryCard {
   player = tally.player
   answer = round.answers.get(player.id)
+  state = try_state(tally, round)
   TryCard {
     player_id: player.id,
     name: account.name_of(db, player.id),
-    state: try_state(tally, round),
+    state,
     note: answer?.note else "",
     doubt: answer?.doubt.map(doubt => DoubtShown {
       raised_by: account.name_of(db, doubt.raised_by),
       reason: doubt.reason,
+      needs_another_parent: state is :in_doubt and referee.needs_another_parent(db, viewer, player.id, round),
     }),
     verdict: answer?.ruling.map(ruling => verdict_of(db, player, ruling)),
     may_report: player.id == viewer.id and referee.report_refusal(tally, round) is none,
     moves: ClaimMove.all.filter(move => {
-      answer is some(given) and referee.claim_refusal(viewer, tally, round, given, move) is none
+      answer is some(given) and referee.claim_refusal(db, viewer, tally, round, given, move) is none
     }),
   }
 }

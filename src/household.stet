@@ -58,7 +58,10 @@ export mutation turn_away(user: User, edit db: State, now: Now, id: Text) {
 export mutation set_role(user: User, edit db: State, now: Now, id: Text, role: FamilyRole) {
   viewer = access.viewer_for(db, user, now)
   access.check_may_manage(db, viewer, id)
-  db.memberships.put(id, Member { family_id: viewer.family_id, role })
+  var member = db.memberships.get(id) else panic("they're in the family")
+  if member.role is :parent and role is :player { member.demoted_on = viewer.today }
+  member.role = role
+  db.memberships.put(id, member)
 }
 
 export mutation remove(user: User, edit db: State, now: Now, id: Text) {

@@ -4,6 +4,7 @@ import calls
 import ./access { Viewer }
 import ./game { Answer }
 import ./scoresheet { Round, Scoresheet, Tally }
+import ./state { State }
 
 pub fn enforce(refusal: Str?) {
   if refusal is some(reason) { fail calls.forbidden(reason) }
@@ -70,7 +71,14 @@ pub fn report_refusal(own: Tally, round: Round) -> Str? {
 
 pub type ClaimMove = doubt | take_back_doubt | settle | own_up
 
+// Whether this player is a parent who may not settle their own claim on this feat.
+pub fn needs_another_parent(db: State, viewer: Viewer, player_id: Str, round: Round) -> Bool {
+  db.is_parent(player_id, viewer.family_id)
+    and db.has_other_parent_since(player_id, viewer.family_id, round.feat.set_on)
+}
+
 pub fn claim_refusal(
+  db: State,
   viewer: Viewer,
   claimant: Tally,
   round: Round,
@@ -84,7 +92,7 @@ pub fn claim_refusal(
   claim if result is none and move is :settle {
     answer.doubt is not none
       and viewer.is_parent()
-      and (claimant.player.id != viewer.id or viewer.parent_count <= 1)
+      and (claimant.player.id != viewer.id or not needs_another_parent(db, viewer, viewer.id, round))
   }
 
   if not answer.did_match { return "That was reported as a miss." }
@@ -99,7 +107,7 @@ pub fn claim_refusal(
     :take_back_doubt if answer.doubt?.raised_by != viewer.id => "That isn't your doubt."
     :settle if not viewer.is_parent() => "Only a parent can settle a doubt."
     :settle if answer.doubt is none => "That claim isn't in doubt."
-    :settle if is_own and viewer.parent_count > 1 =>
+    :settle if is_own and needs_another_parent(db, viewer, viewer.id, round) =>
       "Another parent has to settle a doubt about your claim."
     :own_up if not is_own => "That isn't your claim."
     else => none

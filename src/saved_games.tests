@@ -186,6 +186,10 @@ fn check_offers(paper: Paper, viewer: Int, shown: Board) {
     for attempt in card.tries {
       player = names.find(attempt.name) else panic("that's nobody's name")
       expect attempt.may_report == (player == viewer and paper.allows(viewer, :report(feat, true)))
+      expect (attempt.doubt?.needs_another_parent == true)
+        == (attempt.state is :in_doubt
+          and paper.parents.has(player)
+          and not paper.has_been_only_parent(player, feat))
       expect attempt.moves == ClaimMove.all.filter(move => match move {
         :doubt => paper.allows(viewer, :doubt(feat, player))
         :take_back_doubt => paper.allows(viewer, :take_back(feat, player))

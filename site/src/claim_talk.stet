@@ -85,7 +85,13 @@ pub view ClaimTalk(feat: FeatCard, attempt: TryCard) {
     if attempt.verdict is some(verdict) {
       <p>{describe(verdict, attempt.name)}</p>
     } else if attempt.state is :in_doubt and not attempt.moves.has(:settle) {
-      <p class="muted">"A parent will settle it."</p>
+      <p class="muted">
+        if attempt.doubt?.needs_another_parent == true {
+          "Another parent has to settle it."
+        } else {
+          "A parent will settle it."
+        }
+      </p>
     }
     if attempt.moves.has(:settle) or attempt.moves.has(:take_back_doubt) {
       <div class="row">
