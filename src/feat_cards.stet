@@ -79,7 +79,8 @@ fn try_card(db: State, viewer: Viewer, tally: Tally, round: Round) -> TryCard {
     doubt: answer?.doubt.map(doubt => DoubtShown {
       raised_by: account.name_of(db, doubt.raised_by),
       reason: doubt.reason,
-      needs_another_parent: state is :in_doubt and referee.needs_another_parent(db, viewer, player.id, round),
+      needs_another_parent: state is :in_doubt
+        and referee.needs_another_parent(db, viewer, player.id, round),
     }),
     verdict: answer?.ruling.map(ruling => verdict_of(db, player, ruling)),
     may_report: player.id == viewer.id and referee.report_refusal(tally, round) is none,

@@ -4,6 +4,7 @@ import server/scenarios { becomes_true, move_clock, wait }
 import ./answers { skip_days, strikes }
 import ./board { crosses }
 import ./days { go_to_work, march }
+import ./doubts { doubt_dad }
 import ./feats { set_feat }
 import ./games { Kellys, kellys_playing }
 import ./main { play }
@@ -67,6 +68,17 @@ test "the feats that are waiting come first, from the oldest" {
     tab.click("Call off Socks")
     tab.click("Call it off")
     expect tab.is_visible("Called off by Mom.") and tab.is_visible("Your turn to set a feat")
+  })
+}
+
+test "a parent isn't offered to call off a feat while their own claim on it is in doubt" {
+  play(() => {
+    family = kellys_playing()
+    doubt_dad(family)
+    (moms, dads) = (family.mom.open_tab("/"), family.dad.open_tab("/"))
+    expect moms.is_visible("Call off 20 catches") and not dads.is_visible("Call off 20 catches")
+    family.kit.open_tab("/").click("Take back my doubt")
+    expect becomes_true(5s, () => dads.is_visible("Call off 20 catches"))
   })
 }
 

@@ -2,8 +2,9 @@ import tasks
 import server/scenarios { TestClient }
 import ./answers { match_feat, set_feats, skip_days, strikes }
 import ./days { go_to_work }
+import ./doubts { claim_by, doubt_dad }
 import ./games { Kellys, board_for, kellys_playing }
-import ./household { admitted, user_id }
+import ./household { admitted, bring_back, give_role, user_id }
 import ./main { play }
 
 pub fn set_feat(setter: TestClient, title: Title = "20 catches") {
@@ -151,6 +152,70 @@ test "a strike for silence keeps its feat from being called off, unless it came 
       and e.message == "That feat has already given a strike, so it stands."
     family.mom.send(Server.feats.call_off(feat_number(6)))
     expect strikes(family.kit) == [0, 0, 5]
+  })
+}
+
+test "a parent can't call off a feat while their own claim on it is in doubt" with scenarios {
+  play(() => {
+    family = kellys_playing()
+    Kellys { mom, dad, kit } = family
+    doubt_dad(family)
+    call_off = Server.feats.call_off(feat_number(1))
+    expect dad.send(call_off) fails e
+      and e.message == "You can't call off a feat while your own claim on it is in doubt."
+
+    match each("Mom calls it off", "Kit takes it back", "Mom lets it stand") {
+      "Mom calls it off" => return mom.send(call_off)
+      "Kit takes it back" => kit.send(Server.doubts.take_back(claim_by(dad)))
+      else => mom.send(Server.doubts.settle(claim_by(dad), true))
+    }
+
+    dad.send(call_off)
+  })
+}
+
+test "a parent may call off a feat that they have yet to answer, whatever else is in doubt"
+    with scenarios {
+  play(() => {
+    family = kellys_playing()
+    Kellys { mom, dad, kit } = family
+    doubt_dad(family)
+    for player in [copy dad, copy kit] { pass_turn(player) }
+    set_feat(mom)
+    match_feat(kit, 2)
+    mom.send(Server.doubts.raise(claim_by(kit, 2), ""))
+    dad.send(Server.feats.call_off(feat_number(2)))
+    expect board_for(kit).feats.map(it => it.called_off_by) == [some("Dad"), none]
+  })
+}
+
+// Nobody can settle such a doubt or take it back, and its card says that it doesn't count.
+test "a doubt doesn't stop a parent who is out from calling off the feat" with scenarios {
+  play(() => {
+    family = kellys_playing()
+    Kellys { mom, dad, .. } = family
+    doubt_dad(family)
+    dad.send(Server.household.leave())
+    bring_back(mom, dad)
+    give_role(mom, dad, :parent)
+    expect board_for(dad).feats[0].tries[0].state is :dropped
+    dad.send(Server.feats.call_off(feat_number(1)))
+  })
+}
+
+test "if a claim is doubted as its player calls off the feat, just one of those happens"
+    with scenarios {
+  play(() => {
+    simulate(only: [], () => {
+      Kellys { mom, dad, kit } = kellys_playing()
+      set_feat(mom)
+      match_feat(dad)
+      calls = [Server.doubts.raise(claim_by(dad), ""), Server.feats.call_off(feat_number(1))]
+      people = [kit, dad]
+      replies = tasks.map_index(2, i => people[i].post_call(calls[i]))
+      stands = board_for(mom).feats[0].called_off_by is none
+      expect replies.map(reply => reply.status()) == if stands { [200, 403] } else { [403, 200] }
+    })
   })
 }
 
