@@ -103,6 +103,7 @@ pub fn Paper.allows(self, person: Int, move: Move) -> Bool {
       tries = @game.tries.filter(it => it.feat == feat)
       tries.any(it => it.stage is :trying(_) and @game.is_live(it.player))
         and not tries.any(it => it.stage is :missed | :ran_out)
+        and @game.live_stage(feat, person) is not some(:doubted(_))
         and (is_parent or @game.feats[feat - 1].setter == person)
     }
     :report(feat, _) => @game.live_stage(feat, person) is some(:trying(_))

@@ -292,6 +292,12 @@ pub State is saved_state.Stored {
     )
     proved require kept_strikes
 
+    kept_own_doubts = tx.keeps_rule(
+      "nobody calls off a feat while their own claim on it is in doubt",
+      game_rules.own_doubts_outlast_call_offs(before, after, tx.user_id, tx.now),
+    )
+    proved require kept_own_doubts
+
     kept_own_reports = tx.keeps_rule(
       "only you report your own try",
       answer_rules.only_own_reports(before, after, tx.user_id),

@@ -2,7 +2,7 @@
 import ../game { Feat, Game }
 import ../scoresheet { Scoresheet }
 import ../state { State }
-import ./unsealing { scoresheet_of, unsealed }
+import ./unsealing { round_in, scoresheet_of, unsealed }
 
 pub fn parents_start_games(before: State, after: State, user_id: Str) -> Bool {
   after.games.all_changes(before.games, (key, old_game, _) => {
@@ -124,5 +124,22 @@ pub fn strikes_outlast_call_offs(before: State, after: State, now: Moment) -> Bo
     if old_row is none { return true }
     sheet = scoresheet_of(before, family_id, game_number, now) else return false
     sheet.players.all(player => not sheet.costly_feats(player).has(number))
+  })
+}
+
+// Calling off a feat wipes its doubts too. One about a player who is out no longer counts.
+pub fn own_doubts_outlast_call_offs(
+  before: State,
+  after: State,
+  user_id: Str,
+  now: Moment,
+) -> Bool {
+  after.feats.all_changes(before.feats, (key, old_row, _) => {
+    round = round_in(before, key, old_row else return true)
+    if not round.answers.has(user_id) { return true }
+    sheet = scoresheet_of(before, key.0, key.1, now) else return false
+    sheet.players.all(player => {
+      player.id != user_id or round.outcome(player) is not :in_doubt or not sheet.is_in(player)
+    })
   })
 }

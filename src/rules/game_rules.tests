@@ -200,3 +200,20 @@ fn rule_against_calling_off(feat: Feat, kits_answer: Answer?) -> Text? {
 
   broken_rule(before, "mom", db => put_feat(edit db, Feat { ..feat, called_off_by: "mom" }))
 }
+
+test "nobody calls off a feat while their own claim on it is in doubt" {
+  rule = "nobody calls off a feat while their own claim on it is in doubt"
+  upheld = Answer { ..doubted, ruling: Ruling { made_by: "mom", made_on: 0, stands: true } }
+  expect rule_against_wiping(doubted, "dad") == rule
+  expect rule_against_wiping(doubted, "mom") is none
+  expect rule_against_wiping(each(claimed, upheld), "dad") is none
+  expect rule_against_wiping(doubted, "dad", saved: game_without(["dad"])) is none
+}
+
+fn rule_against_wiping(dads_answer: Answer, user_id: Str, saved: Game = new_game()) -> Text? {
+  var before = with_game(saved)
+  feat = feat_by("mom")
+  put_feat(edit before, feat)
+  before.answers.put(("us", 1, 1, "dad"), Private("us", dads_answer))
+  broken_rule(before, user_id, db => put_feat(edit db, Feat { ..feat, called_off_by: user_id }))
+}
