@@ -10,7 +10,7 @@ The brief is silent on these. Each says what the app does today.
 - **Whose midnight ends a day?** The one at home. A family picks its time zone when it's started, and that never changes, or a day that had passed could come back.
 - **Does the game wait for someone who's away?** Only at their turn. The others go on setting feats until then, and the one who's away may set one or pass from where they are.
 - **Who wins?** The last player in, once their own feats are answered and their doubts settled. If those put them out too, nobody wins. Otherwise being away while the others went out would be a way to win.
-- **May a parent who is playing use their powers in their own favor?** Yes, as the family is trusted to notice. They can call off a feat that they have yet to match, or one where their own claim is in doubt, while someone is still trying it. They can skip the others' turns with no wait, or deal themselves in late with no strikes. The alternative is to need a second parent's consent, where there is one.
+- **May a parent who is playing use their powers in their own favor?** Yes, as the family is trusted to notice. They can call off a feat that they have yet to match. They can skip the others' turns with no wait, or deal themselves in late with no strikes. The alternative is to need a second parent's consent, where there is one.
 - **Does a day count if the server was down?** Yes, so an outage can cost someone a strike, and nobody can lift it. A parent could be allowed to.
 - **Which name does a family see for someone who has left?** Their current one. So someone who was removed can still put words on the family's scoreboard and history, by renaming themselves. Their name could instead be kept as it was when they left.
 - **What if staff disable a family's only parent?** The others can't settle a doubt, skip that parent's turn or start a game, and can only leave and start a new family. Someone else could instead be made a parent.
@@ -30,6 +30,8 @@ Feats and strikes
 - A feat, a report, a ruling, a leaving and the end of a game each date from the day that they happen.
 - Only you report your own try, and only until your deadline.
 - Only a parent settles a doubt. They only settle their own claim if nobody else in the family is a parent, or has been one on or after the day that the feat was set.
+- Nobody calls off a feat while their own claim on it is in doubt.
+- A parent can't get rid of a doubt about their own claim by changing a role or by calling off the feat.
 - A miss is final, and so is a parent's ruling. A feat that has given a strike that counts isn't called off.
 - The turn only moves when it's taken, passed, skipped or given back, or its player goes out.
 - A winner only loses the win if one of their claims is ruled a miss, or they give it up themselves.
@@ -62,7 +64,7 @@ Who may do what
 - A claim can be doubted until its player is out, or the game is ended, its winner leaves or the next one starts. So a doubt can put a win on hold.
 - While only doubts stand between the last player in and the win, nobody else can end the game or remove them. That player may still leave, or end the game if they're a parent, and then nobody wins.
 - A player may own up that their claim was a miss, unless a parent has already ruled on it.
-- Once a player is out, the feats that they hadn't answered don't count.
+- Once a player is out, the feats that they hadn't answered don't count. Nor do the doubts about their claims, so those don't stop them from calling off a feat.
 - A parent may deal a latecomer in while two or more are still playing. They start with no strikes, and only answer later feats.
 - Someone who leaves or is removed is out of that game for good, though a winner keeps the win. What they set and reported stays.
 - A person is in one family at a time. A parent can't change their own role, and the last parent can only leave if nobody else is left.

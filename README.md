@@ -18,7 +18,7 @@ For any calendar and any game:
 
 For every change that the server can save, including those by routes that are added later:
 - **Days.** Nobody changes someone else's days, or a day that has passed. A family's time zone never changes.
-- **Feats.** A feat is set by the player whose turn it is, uses up that turn, dates from that day, and asks just the others who are still in. It's never reworded. Only its setter or a parent calls it off, and not once it has given a strike that counts.
+- **Feats.** A feat is set by the player whose turn it is, uses up that turn, dates from that day, and asks just the others who are still in. It's never reworded. Only its setter or a parent calls it off, and not once it has given a strike that counts, or while they're still in and their own claim on it is in doubt.
 - **Reports.** Only you report your own try, and only by your deadline. A report is never reworded, and a miss or a ruling is final. Each dates from the day that it's made. A try only changes while its player is in and its feat stands.
 - **Doubts.** Only someone else in the family doubts a claim, and only they take that back. Only a parent rules on a claim, only if it's in doubt, and not on their own if someone else in the family is a parent, or has been one since the day of the feat. The exception is owning up to a miss. The day that a parent is made a player is kept until they leave.
 - **Turns.** The turn only moves on by one player, when its player ends it or a parent skips it on a day that they haven't marked. It only goes back to a setter who is still in, when the last turn's feat is called off unanswered. A latecomer doesn't take it.

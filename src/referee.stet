@@ -55,6 +55,12 @@ pub fn call_off_refusal(viewer: Viewer, tallies: [Tally], round: Round) -> Str? 
     return "That feat has already given a strike, so it stands."
   }
 
+  if tallies.any(tally => {
+    tally.player.id == viewer.id and tally.is_live and round.outcome(tally.player) is :in_doubt
+  }) {
+    return "You can't call off a feat while your own claim on it is in doubt."
+  }
+
   none
 }
 
