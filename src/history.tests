@@ -1,11 +1,13 @@
 import test_tabs { css }
 import server/scenarios { TestClient }
-import ./answers { miss_feat, skip_days }
+import ./account { rename_to }
+import ./answers { match_feat, miss_feat, skip_days }
 import ./board { crosses }
+import ./doubts { claim_by }
 import ./families { founder }
 import ./feats { FeatId, pass_turn, set_feat }
-import ./games { Kellys, board_for, kellys_playing }
-import ./household { user_id }
+import ./games { Kellys, beat_mom, board_for, kellys, kellys_playing }
+import ./household { bring_back, code_of, user_id }
 import ./main { play }
 
 with scenarios, test_tabs
@@ -55,5 +57,80 @@ test "another family has no games, and can't open ours" {
     expect tab.is_visible("Your games will be listed here.")
     tab.visit("/games/1")
     expect tab.is_visible("There's no such game.")
+  })
+}
+
+// ## The name of someone who has left
+
+// Dad is the second player, and doubted Kit's claim.
+fn check_dad_is_called(name: Str, member: TestClient) {
+  tab = member.open_tab("/games/1")
+  expect tab.texts(css("#scoreboard strong"))[1] == name
+  expect tab.texts(css("article li > div"))[0] == name
+  expect tab.texts(css(".talk strong")) == ["{name} doubted it."]
+  expect member.send(Server.history.all()).games[0].players == "Mom, {name}, Kit"
+}
+
+test "someone who was removed keeps the name that they had, until they're let in again" {
+  play(() => {
+    Kellys { mom, dad, kit } = kellys_playing()
+    dad_id = user_id(dad)
+    set_feat(mom)
+    match_feat(kit)
+    dad.send(Server.doubts.raise(claim_by(kit), ""))
+    mom.send(Server.household.remove(dad_id))
+    rename_to(dad, "Mom cheats")
+    check_dad_is_called("Dad", kit)
+    mom.send(Server.games.end(1))
+    check_dad_is_called("Dad", kit)
+
+    dad.send(Server.families.ask_to_join(code_of(mom)))
+    expect mom.send(Server.household.overview()).waiting.map(it => it.name) == ["Mom cheats"]
+    check_dad_is_called("Dad", kit)
+
+    rename_to(dad, "Pa")
+    mom.send(Server.household.let_in(dad_id))
+    check_dad_is_called("Pa", kit)
+  })
+}
+
+test "a winner who leaves keeps their name on their win, their feats and their rulings" {
+  play(() => {
+    Kellys { mom, dad, kit } = kellys()
+    beat_mom(mom, dad)
+    mom.send(Server.doubts.raise(claim_by(dad), ""))
+    mom.send(Server.doubts.settle(claim_by(dad), true))
+    mom.send(Server.household.set_role(user_id(kit), :parent))
+    for leaver in [dad, mom] {
+      leaver.send(Server.household.leave())
+      rename_to(leaver, "Kit smells")
+    }
+
+    (shown, past) = (board_for(kit), kit.send(Server.history.all()))
+    expect shown.headline == :won("Dad") and shown.feats[..2].map(it => it.setter) == ["Dad", "Mom"]
+    expect shown.feats[9].tries[0].verdict == :upheld("Mom")
+    expect past.games[0].result == "Dad won" and past.champions.map(it => it.name) == ["Dad"]
+  })
+}
+
+test "each family keeps the name that someone had when they last left that family" {
+  play(() => {
+    (Kellys { mom, dad, kit }, zed) = (kellys_playing(), founder("Zed"))
+    dad.send(Server.household.leave())
+    rename_to(dad, "Uncle")
+    bring_back(zed, dad)
+    zed.send(Server.games.start([user_id(zed), user_id(dad)]))
+    expect board_for(kit).players[1].name == "Dad"
+
+    dad.send(Server.household.leave())
+    rename_to(dad, "Pa")
+    expect [kit, zed].map(member => board_for(member).players[1].name) == ["Dad", "Uncle"]
+
+    bring_back(mom, dad)
+    rename_to(dad, "Pops")
+    expect board_for(kit).players[1].name == "Pops"
+    dad.send(Server.household.leave())
+    rename_to(dad, "Mom cheats")
+    expect [kit, zed].map(member => board_for(member).players[1].name) == ["Pops", "Uncle"]
   })
 }

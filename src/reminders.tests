@@ -1,5 +1,6 @@
 import test_tabs
 import server/scenarios { Checkpoint, checkpoint, last_as_reply, move_clock, wait }
+import ./account { rename_to }
 import ./answers { match_feat }
 import ./days { go_to_work }
 import ./doubts { claim_by, doubt_dad }
@@ -60,6 +61,17 @@ test "a parent isn't reminded of a doubt that they can't settle" {
     mom.send(Server.household.leave())
     expect next_days_mail("Dad")?.lines()
       == ["Settle the doubt about Dad's “20 catches”.", "It's your turn to set a feat."]
+  })
+}
+
+test "a reminder calls someone who has left by the name that they had" {
+  play(() => {
+    Kellys { mom, kit, .. } = kellys_playing()
+    kit.send(Server.reminders.switch(true))
+    set_feat(mom)
+    mom.send(Server.household.leave())
+    rename_to(mom, "Dad cheats")
+    expect next_days_mail("Kit") == "Match Mom's “20 catches” by the end of Thursday, March 4."
   })
 }
 
