@@ -2,13 +2,13 @@ import server/access_test { Customer }
 import server/request_search
 import server/scenarios { TestClient, anonymous }
 import server/two_worlds
-import ./account { joined, signed_in }
+import ./account { joined, rename_to, signed_in }
 import ./answers { match_feat }
 import ./days { go_to_work }
-import ./doubts { claim_by }
+import ./doubts { ClaimId, claim_by }
 import ./families { founder }
-import ./feats { feat_number, pass_turn, set_feat }
-import ./games { Kellys, kellys_playing }
+import ./feats { FeatId, feat_number, pass_turn, set_feat }
+import ./games { Kellys, beat_mom, kellys, kellys_playing }
 import ./household { admitted, applicant, code_of, user_id }
 import ./main { play }
 import ./people { id_of, invited }
@@ -99,6 +99,31 @@ test "someone who was removed learns nothing more, even if they ask to come back
     ] {
       expect dad.send(call) fails e and e.message == "You aren't in a family."
     }
+  })
+}
+
+// Here it's the family that mustn't notice. Dad has left every kind of mark on their game.
+test "nothing that someone does after leaving changes what their family sees" with scenarios {
+  set_time_limit(5m)
+  two_worlds.run(play, worlds => {
+    Kellys { mom, dad, kit } = kellys()
+    beat_mom(mom, dad)
+    mom.send(Server.games.start([user_id(mom), user_id(dad), user_id(kit)]))
+    (first, second) = (FeatId { game: 2, number: 1 }, FeatId { game: 2, number: 2 })
+    kits_claim = ClaimId { feat: second, player_id: user_id(kit) }
+    dad.send(Server.feats.set(2, "A mistake", ""))
+    dad.send(Server.feats.call_off(first))
+    dad.send(Server.feats.set(2, "Plank", ""))
+    kit.send(Server.answers.report(second, true, ""))
+    dad.send(Server.doubts.raise(kits_claim, ""))
+    dad.send(Server.doubts.settle(kits_claim, false))
+    mom.send(Server.household.remove(user_id(dad)))
+    _ = worlds.secretly(owner: dad, outsiders: [mom, kit], () => {
+      rename_to(dad, "Mom cheats")
+      dad.send(Server.families.start("Better off", "UTC"))
+      go_to_work(dad, 2, 15)
+      dad.post_call(Server.household.leave())
+    })
   })
 }
 

@@ -13,6 +13,10 @@ import server/http
 import server/private_rows
 import server/saved_state
 import ./access
+import ./account
+import ./days
+import ./families
+import ./household
 import ./people
 import ./reminders
 import ./routes
@@ -24,6 +28,10 @@ claim never uses private_rows.read_as except [access.viewer_with_id, state.State
 
 // A viewer is always the caller, or else the person whom a reminder is being mailed to.
 claim never uses access.viewer_with_id except [access.find_viewer, reminders.send]
+
+// A family isn't shown the current name of someone who has left. These only name the caller, the
+// site's accounts for its staff, and a family's members and those who ask to join.
+claim never uses account.name_of except [families.me, people.list, household.overview, days.outlook]
 
 fn main() {
   system.private_file_modes()  // so that this machine's other users can't read what it saves

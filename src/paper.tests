@@ -23,6 +23,10 @@ pub type Move =
   | remove(member: Int)
   | let_back_in(leaver: Int)
   | set_role(member: Int, is_parent: Bool)
+  | rename(number: Int)
+
+// A new name has a number after the first one, so no two people share a name.
+pub fn numbered_name(person: Int, number: Int) -> Text { "{names[person]} {number}" }
 
 pub type Stage = trying(days_left: Int) | claimed | doubted(by: Int) | upheld | missed | ran_out
 
@@ -42,12 +46,15 @@ pub data PaperGame {
 }
 
 // `parent_days` has each person and day on which they were a parent, until they leave.
+// `own_names` has what each calls themselves, and `written_names` what the family's paper says.
 pub data Paper {
   today: Int = 1,
   marked: Set<(Int, Int)> = Set(),
   members: Set<Int> = Set.of([0, 1, 2, 3, 4]),
   parents: Set<Int> = Set.of([0, 1]),
   parent_days: Set<(Int, Int)> = Set.of([(0, 1), (1, 1)]),
+  own_names: List<Text> = names,
+  written_names: List<Text> = names,
   earlier_games: List<PaperGame> = [],
   game: PaperGame,
 }
@@ -60,7 +67,7 @@ pub fn PaperGame.still_in(self) -> List<Int> {
 
 pub fn PaperGame.is_live(self, player: Int) -> Bool { not @is_closed and @still_in().has(player) }
 
-pub fn PaperGame.headline(self) -> Headline {
+pub fn PaperGame.headline(self, written: [Text] = names) -> Headline {
   still_in = @still_in()
   if still_in.size >= 2 {
     return if @is_closed { :ended_early } else { :playing }
@@ -68,8 +75,8 @@ pub fn PaperGame.headline(self) -> Headline {
 
   last = still_in.first() else return :all_out
   is_waiting = @tries.any(it => it.player == last and it.stage is :trying(_) | :doubted(_))
-  if not is_waiting { return :won(names[last]) }
-  if @is_closed { :ended_early } else { :last_stand(names[last]) }
+  if not is_waiting { return :won(written[last]) }
+  if @is_closed { :ended_early } else { :last_stand(written[last]) }
 }
 
 // The last player in, while only doubts stand between them and the win.
@@ -92,7 +99,7 @@ fn PaperGame.live_stage(self, feat: Int, player: Int) -> Stage? {
 // ## Who may make which move
 
 pub fn Paper.allows(self, person: Int, move: Move) -> Bool {
-  if not @members.has(person) { return false }
+  if not @members.has(person) { return move is :rename(_) }
   is_parent = @parents.has(person)
   match move {
     :mark(day, _) => day >= @today
@@ -127,6 +134,7 @@ pub fn Paper.allows(self, person: Int, move: Move) -> Bool {
       is_parent and member != person and @members.has(member) and @game.winner_on_hold() != member
     :set_role(member, _) => is_parent and member != person and @members.has(member)
     :let_back_in(leaver) => is_parent and not @members.has(leaver)
+    :rename(_) => true
   }
 }
 
@@ -161,7 +169,10 @@ pub fn Paper.make(edit self, person: Int, move: Move) {
       @parent_days.add((member, @today))
     }
     :set_role(member, false) => _ = @parents.swap_remove(member)
+    :rename(number) => @own_names[person] = numbered_name(person, number)
   }
+
+  for member in @members { @written_names[member] = @own_names[member] }
 }
 
 fn Paper.start(edit self, players: [Int]) {

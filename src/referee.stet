@@ -98,7 +98,8 @@ pub fn claim_refusal(
   claim if result is none and move is :settle {
     answer.doubt is not none
       and viewer.is_parent()
-      and (claimant.player.id != viewer.id or not needs_another_parent(db, viewer, viewer.id, round))
+      and (claimant.player.id != viewer.id
+        or not needs_another_parent(db, viewer, viewer.id, round))
   }
 
   if not answer.did_match { return "That was reported as a miss." }

@@ -3,7 +3,7 @@
 import calls { Seen }
 import random { Rng }
 import server/scenarios { TestClient }
-import ./account { signed_in }
+import ./account { rename_to, signed_in }
 import ./answers { skip_days }
 import ./board { Board }
 import ./days { march }
@@ -13,7 +13,7 @@ import ./feats { FeatId, Turn }
 import ./games { Kellys, beat_mom, kellys }
 import ./household { admitted, code_of, user_id }
 import ./main { play }
-import ./paper { Move, Paper, PaperGame, PaperSeat, PaperTry, Stage, names }
+import ./paper { Move, Paper, PaperGame, PaperSeat, PaperTry, Stage, names, numbered_name }
 import ./referee { ClaimMove }
 import ./families
 import ./history
@@ -27,6 +27,8 @@ fn random_move(paper: Paper, edit rng: Rng) -> Move {
   if paper.game.winner_on_hold() is some(winner) and rng.chance(0.3) {
     return if rng.chance(0.5) { :end } else { :remove(winner) }
   }
+
+  if rng.chance(0.03) { return :rename(rng.below(100)) }
 
   is_over = paper.game.headline() is not (:playing | :last_stand(_))
   if rng.chance(if is_over { 0.5 } else { 0.12 }) { return random_family_move(paper, edit rng) }
@@ -120,6 +122,7 @@ fn People.send(self, game: Int, person: Int, move: Move) {
     :set_role(member, is_parent) => client.send(
       Server.household.set_role(@ids[member], if is_parent { :parent } else { :player })
     )
+    :rename(number) => rename_to(client, numbered_name(person, number))
   }
 }
 
@@ -161,17 +164,17 @@ fn in_words(state: TryState) -> Text {
   }
 }
 
-fn check_score(game: PaperGame, shown: Board) {
-  expect shown.headline == game.headline()
-  expect shown.turn?.name == game.setter().map(player => names[player])
+fn check_score(game: PaperGame, written: [Text], shown: Board) {
+  expect shown.headline == game.headline(written: written)
+  expect shown.turn?.name == game.setter().map(player => written[player])
   expect shown.players.map(it => (it.name, it.strikes, it.standing is :playing))
-    == game.seats.map(it => (names[it.player], it.strikes, game.still_in().has(it.player)))
+    == game.seats.map(it => (written[it.player], it.strikes, game.still_in().has(it.player)))
 
   tries = shown.feats.reversed().flat_map(feat => {
     feat.tries.map(it => (feat.id.number, it.name, in_words(it.state)))
   })
 
-  expect tries == game.tries.map(it => (it.feat, names[it.player], as_shown(game, it)))
+  expect tries == game.tries.map(it => (it.feat, written[it.player], as_shown(game, it)))
 }
 
 // The board offers the viewer just the moves that they may make.
@@ -184,7 +187,7 @@ fn check_offers(paper: Paper, viewer: Int, shown: Board) {
     feat = card.id.number
     expect card.may_call_off == paper.allows(viewer, :call_off(feat))
     for attempt in card.tries {
-      player = names.find(attempt.name) else panic("that's nobody's name")
+      player = paper.written_names.find(attempt.name) else panic("that's nobody's name")
       expect attempt.may_report == (player == viewer and paper.allows(viewer, :report(feat, true)))
       expect (attempt.doubt?.needs_another_parent == true)
         == (attempt.state is :in_doubt
@@ -205,7 +208,7 @@ fn People.check_against(self, paper: Paper, viewer: Int) {
   expect (shown is not none) == paper.members.has(viewer)
   latest = shown else return
   expect latest.number == paper.earlier_games.size + 1
-  check_score(paper.game, latest)
+  check_score(paper.game, paper.written_names, latest)
   check_offers(paper, viewer, latest)
 }
 
@@ -213,12 +216,14 @@ fn People.check_against(self, paper: Paper, viewer: Int) {
 fn People.check_history(self, paper: Paper) {
   member = @clients[everyone().first_where(it => paper.members.has(it)) else panic("one stays")]
   games = paper.earlier_games + [paper.game]
-  for i, game in games { check_score(game, member.send(Server.board.numbered(i + 1))) }
+  for i, game in games {
+    check_score(game, paper.written_names, member.send(Server.board.numbered(i + 1)))
+  }
 
   champions = member.send(Server.history.all()).champions
-  for name in names {
+  for name in paper.written_names {
     expect (champions.first_where(it => it.name == name)?.wins else 0)
-      == games.count(game => game.headline() == :won(name))
+      == games.count(game => game.headline(written: paper.written_names) == :won(name))
   }
 }
 

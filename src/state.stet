@@ -31,6 +31,9 @@ pub type State {
   pub applicants: store.Table<Text, Private<Applicant>, store.InMemory, ApplicantIndexes> =
     store.Table(),
 
+  // By family and user, the name that someone had when they last left that family.
+  pub former_names: store.Table<(Text, Text), UserName> = store.Table(),
+
   // By family and user. One stays when its person leaves, since past strikes depend on it.
   pub calendars: store.Table<(Text, Text), Private<Calendar>> = store.Table(),
 
@@ -103,7 +106,8 @@ pub fn State.has_other_parent_since(self, user_id: Str, family_id: Str, day: Day
   claim result == any id: Text {
     id != user_id
       and @is_member(id, family_id)
-      and (@is_parent(id, family_id) or (@memberships.row(id)?.demoted_on is some(last) and last >= day))
+      and (@is_parent(id, family_id)
+        or (@memberships.row(id)?.demoted_on is some(last) and last >= day))
   }
 
   @memberships.all_with_key(it => it.family, family_id).to_map().any((id, member) => {
@@ -144,6 +148,7 @@ pub State is saved_state.Stored {
       families: _,
       memberships: _,
       applicants: _,
+      former_names: _,
       calendars: _,
       games: _,
       feats: _,
@@ -191,6 +196,12 @@ pub State is saved_state.Stored {
       family_rules.demotions_are_dated(before, after, tx.now),
     )
     proved require kept_demotions
+
+    kept_former_names = tx.keeps_rule(
+      "a family keeps the name that someone had as they left",
+      family_rules.leavers_names_stay(before, after),
+    )
+    proved require kept_former_names
 
     kept_own_days = tx.keeps_rule(
       "nobody changes someone else's days",

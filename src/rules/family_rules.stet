@@ -86,3 +86,16 @@ pub fn demotions_are_dated(before: State, after: State, now: Moment) -> Bool {
       }
   })
 }
+
+// Otherwise someone who was removed could put words on the scoreboard, by renaming themselves.
+pub fn leavers_names_stay(before: State, after: State) -> Bool {
+  are_saved = after.memberships.all_changes(before.memberships, (id, old_member, _) => {
+    family_id = old_member?.family_id else return true
+    after.is_member(id, family_id)
+      or after.former_names.get((family_id, id)) == before.names.get(id)
+  })
+
+  are_saved and after.former_names.all_changes(before.former_names, ((family_id, id), _, _) => {
+    before.is_member(id, family_id) and not after.is_member(id, family_id)
+  })
+}

@@ -66,6 +66,25 @@ test "the day that a parent is made a player is kept for as long as they stay" {
     == if day is none { none } else { some(rule) }
 }
 
+fn dad_leaves(edit db: State, kept_name: Str?) {
+  db.memberships.remove("dad")
+  if kept_name is some(name) { db.former_names.put(("us", "dad"), name) }
+}
+
+test "a family keeps the name that someone had as they left" {
+  (rule, user_id) = ("a family keeps the name that someone had as they left", each("mom", "dad"))
+  var before = sample_state()
+  before.names.put("dad", "Dad")
+  expect broken_rule(before, user_id, db => dad_leaves(edit db, "Dad")) is none
+  expect broken_rule(before, user_id, db => dad_leaves(edit db, none)) == rule
+  expect broken_rule(before, user_id, db => dad_leaves(edit db, "Rude")) == rule
+  expect broken_rule(before, user_id, db => db.former_names.put(("them", "dad"), "Dad")) == rule
+
+  dad_leaves(edit before, "Dad")
+  expect broken_rule(before, user_id, db => db.former_names.put(("us", "dad"), "Rude")) == rule
+  expect broken_rule(before, user_id, db => db.former_names.remove(("us", "dad"))) == rule
+}
+
 test "nobody joins a family without asking to" {
   rule = "nobody joins a family without asking to"
   expect broken_rule(sample_state(), "new", db => ask(edit db)) is none
