@@ -12,7 +12,6 @@ The brief is silent on these. Each says what the app does today.
 - **Who wins?** The last player in, once their own feats are answered and their doubts settled. If those put them out too, nobody wins. Otherwise being away while the others went out would be a way to win.
 - **May a parent who is playing use their powers in their own favor?** Yes, as the family is trusted to notice. They can call off a feat that they have yet to match. They can skip the others' turns with no wait, or deal themselves in late with no strikes. The alternative is to need a second parent's consent, where there is one.
 - **Does a day count if the server was down?** Yes, so an outage can cost someone a strike, and nobody can lift it. A parent could be allowed to.
-- **Which name does a family see for someone who has left?** Their current one. So someone who was removed can still put words on the family's scoreboard and history, by renaming themselves. Their name could instead be kept as it was when they left.
 - **What if staff disable a family's only parent?** The others can't settle a doubt, skip that parent's turn or start a game, and can only leave and start a new family. Someone else could instead be made a parent.
 - **Is there a limit on what one family may use?** No, and anyone may create an account. A move takes longer as a game grows, and other families' saves wait for it: about 0.15 s with 40 players and 400 unanswered feats. A public server may want limits on players, feats or calls.
 
@@ -42,6 +41,7 @@ Families
 - Only a parent lets someone in, changes a role or removes someone else.
 - Nobody joins a family without asking to.
 - A family that has members has a parent.
+- Once someone is out of a family, nothing that they do changes what it sees, unless they ask to join again.
 
 Who may do what
 
@@ -67,6 +67,7 @@ Who may do what
 - Once a player is out, the feats that they hadn't answered don't count. Nor do the doubts about their claims, so those don't stop them from calling off a feat.
 - A parent may deal a latecomer in while two or more are still playing. They start with no strikes, and only answer later feats.
 - Someone who leaves or is removed is out of that game for good, though a winner keeps the win. What they set and reported stays.
+- A family sees someone who has left or was removed by the name that they had then, in its games, history and reminders. If they're let in again, it sees their current name everywhere. So does a parent, on their request to join. Someone who left before the app began to save those names goes by their current one.
 - A person is in one family at a time. A parent can't change their own role, and the last parent can only leave if nobody else is left.
 - Once everyone has left a family, its code stops working, and anyone who had asked to join is no longer waiting.
 - Only parents see the family's code, and the email address of someone who asks to join.

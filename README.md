@@ -26,6 +26,7 @@ For every change that the server can save, including those by routes that are ad
 - **Games.** Only a parent starts a game, once the last is over. Only a parent closes one, or else its winner by leaving the family. It's closed as of that day, and its seats, feats and answers never change afterward.
 - **Wins.** Once the last player in has no feat to answer, nobody else takes them out of the game, or closes it while one of their claims is in doubt.
 - **Families.** Only a parent lets someone in, changes a role or the code, or removes someone else. Nobody joins without asking, and a family that has members keeps a parent. Only its members save its days, feats and answers. Nobody is told to wait unless a parent could let them in.
+- **Leavers.** Someone's name is saved for their family as they leave it, and that copy changes at no other time. Looking up their name for that family gives the copy, until they're let in again.
 - **Accounts.** Only staff set someone else's name, and only you turn your reminders on. A reminder is set for the next 7 in the morning at home, and ends when you leave the family.
 
 Those rules are also checked as each change is saved, and none is only checked. The compiler checks that no change skips their proofs, and that days, feats and answers are only opened for a member of their family, or by the rules that judge a change.
@@ -38,9 +39,10 @@ Those rules are also checked as each change is saved, and none is only checked. 
 - They cover calls that don't panic, take the store's word for how its tables work, and say nothing of rows that an earlier release saved.
 
 ## What's only tested
-- Five people play months of random games beside a separate model, which keeps score day by day. Any of them tries any move in a game, or leaves, comes back or changes a role. The server has to allow just what the model does, show the same board, and offer just those moves. That's what checks that a winner who leaves keeps the win, and that a turn is given back when it should be.
+- Five people play months of random games beside a separate model, which keeps score day by day. Any of them tries any move in a game, or leaves, comes back, or changes a role or their name. The server has to allow just what the model does, show the same board, and offer just those moves. That's what checks that a winner who leaves keeps the win, and that a turn is given back when it should be.
 - A winner keeps the win through random moves by everyone else, short of ruling a claim a miss.
 - No reply tells an outsider, or someone who was removed, anything about a family's days or game. None tells a player the family's code, or who is asking to join. These tests don't compare mail or timing.
+- No reply to a family changes when someone who was removed renames themselves, starts another family or marks days there. The compiler checks that the board, the history and the reminders don't call `account.name_of` for a current name, but not that they leave its table alone.
 - Days can only be marked a year ahead, and a feat is only called off while someone is still trying it.
 - The board of a 1,000-feat game is ready in time. The compiler checks that no feat's card scores the game again.
 - Random requests cause no panic. That search is short, and seldom gets as far as an answer or a doubt.

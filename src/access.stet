@@ -3,6 +3,7 @@
 import calls
 import server/backend { User }
 import server/private_rows { Reader }
+import ./account
 import ./calendar { Calendar, Day }
 import ./family { Applicant, Family, FamilyRole, Member }
 import ./game { Answer }
@@ -81,6 +82,22 @@ pub fn family_of(db: State, user_id: Str) -> Family? {
 // The members of the viewer's family, by id.
 pub fn members(db: State, viewer: Viewer) -> Map<Text, Member> {
   db.memberships.all_with_key(it => it.family, viewer.family_id).to_map()
+}
+
+// What the viewer's family calls someone. One who left before former names were saved has none.
+pub fn name_of(db: State, viewer: Viewer, id: Str) -> Text {
+  claim if db.is_member(id, viewer.family_id) {
+    result == (db.names.row(id) else "")
+  } else if db.former_names.row((viewer.family_id, id)) is some(former) {
+    result == former
+  }
+
+  if db.former_names.get((viewer.family_id, id)) is some(former)
+      and not db.is_member(id, viewer.family_id) {
+    return former
+  }
+
+  account.name_of(db, id)
 }
 
 pub fn check_is_relative(db: State, viewer: Viewer, id: Str) {

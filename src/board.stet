@@ -4,7 +4,6 @@ import server/backend { Now, User }
 import ../share/game_terms { Reason, strikes_to_go_out }
 import ../share/headline { Headline }
 import ./access { Viewer }
-import ./account
 import ./calendar { date_of }
 import ./feat_cards { FeatCard }
 import ./feats { Turn }
@@ -64,7 +63,7 @@ pub fn board_of(db: State, viewer: Viewer, sheet: Scoresheet) -> Board {
     family_name: viewer.family.name,
     today: date_of(viewer.today),
     started_on: date_of(sheet.game.started_on),
-    headline: headline_of(db, sheet),
+    headline: headline_of(db, viewer, sheet),
     is_over: sheet.is_over(),
     may_manage: viewer.is_parent() and not sheet.is_over(),
     end_refusal: referee.end_refusal(viewer, sheet).map(reason => Text(reason)),
@@ -76,11 +75,11 @@ pub fn board_of(db: State, viewer: Viewer, sheet: Scoresheet) -> Board {
   }
 }
 
-pub fn headline_of(db: State, sheet: Scoresheet) -> Headline {
+pub fn headline_of(db: State, viewer: Viewer, sheet: Scoresheet) -> Headline {
   match sheet.status() {
     :playing => :playing
-    :last_stand(id) => :last_stand(account.name_of(db, id))
-    :won(id) => :won(account.name_of(db, id))
+    :last_stand(id) => :last_stand(access.name_of(db, viewer, id))
+    :won(id) => :won(access.name_of(db, viewer, id))
     :all_out => :all_out
     :ended_early => :ended_early
   }
@@ -89,14 +88,14 @@ pub fn headline_of(db: State, sheet: Scoresheet) -> Headline {
 fn latecomers(db: State, viewer: Viewer, sheet: Scoresheet) -> List<Latecomer> {
   if sheet.status() is not :playing { return [] }
   unseated = access.members(db, viewer).keys().filter(id => sheet.player(id) is none)
-  unseated.map(id => Latecomer { id, name: account.name_of(db, id) })
+  unseated.map(id => Latecomer { id, name: access.name_of(db, viewer, id) })
 }
 
 fn player_card(db: State, viewer: Viewer, sheet: Scoresheet, player: Player) -> PlayerCard {
   (is_in, strikes) = (sheet.is_in(player), sheet.strikes(player))
   PlayerCard {
     id: player.id,
-    name: account.name_of(db, player.id),
+    name: access.name_of(db, viewer, player.id),
     is_me: player.id == viewer.id,
     strikes,
     standing: if is_in { :playing } else if strikes < strikes_to_go_out { :left } else { :out },
@@ -113,7 +112,7 @@ fn turn_card(db: State, viewer: Viewer, sheet: Scoresheet) -> TurnCard? {
   turn = try feats.turn_in(sheet)
   TurnCard {
     turn,
-    name: account.name_of(db, turn.player_id),
+    name: access.name_of(db, viewer, turn.player_id),
     is_mine: referee.set_refusal(viewer, sheet) is none,
     may_pass: referee.pass_refusal(viewer, sheet) is none,
   }

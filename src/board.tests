@@ -13,6 +13,7 @@ import ./games { Kellys, beat_mom, kellys, kellys_playing, settle_first }
 import ./household { admitted }
 import ./main { play }
 import ./rules/game_rules { feat_by, put_feat, with_game }
+import ./account
 
 with scenarios, test_tabs
 

@@ -1,7 +1,6 @@
 // A feat, and each player's try at it, as the page shows them to one member of the family.
 import time { Date }
 import ./access { Viewer }
-import ./account
 import ./calendar { date_of }
 import ./countdown { Countdown }
 import ./feats { FeatId }
@@ -56,9 +55,9 @@ pub fn feat_card(db: State, viewer: Viewer, game: Int, tallies: [Tally], round: 
     id: FeatId { game, number: round.number },
     title: round.feat.title,
     details: round.feat.details,
-    setter: account.name_of(db, round.feat.setter_id),
+    setter: access.name_of(db, viewer, round.feat.setter_id),
     set_on: date_of(round.feat.set_on),
-    called_off_by: round.feat.called_off_by.map(id => account.name_of(db, id)),
+    called_off_by: round.feat.called_off_by.map(id => access.name_of(db, viewer, id)),
     may_call_off: referee.call_off_refusal(viewer, tallies, round) is none,
     tries: tallies.filter_map(tally => {
       if round.outcome(tally.player) is :not_asked { return none }
@@ -73,16 +72,16 @@ fn try_card(db: State, viewer: Viewer, tally: Tally, round: Round) -> TryCard {
   state = try_state(tally, round)
   TryCard {
     player_id: player.id,
-    name: account.name_of(db, player.id),
+    name: access.name_of(db, viewer, player.id),
     state,
     note: answer?.note else "",
     doubt: answer?.doubt.map(doubt => DoubtShown {
-      raised_by: account.name_of(db, doubt.raised_by),
+      raised_by: access.name_of(db, viewer, doubt.raised_by),
       reason: doubt.reason,
       needs_another_parent: state is :in_doubt
         and referee.needs_another_parent(db, viewer, player.id, round),
     }),
-    verdict: answer?.ruling.map(ruling => verdict_of(db, player, ruling)),
+    verdict: answer?.ruling.map(ruling => verdict_of(db, viewer, player, ruling)),
     may_report: player.id == viewer.id and referee.report_refusal(tally, round) is none,
     moves: ClaimMove.all.filter(move => {
       answer is some(given) and referee.claim_refusal(db, viewer, tally, round, given, move) is none
@@ -90,12 +89,12 @@ fn try_card(db: State, viewer: Viewer, tally: Tally, round: Round) -> TryCard {
   }
 }
 
-fn verdict_of(db: State, player: Player, ruling: Ruling) -> Verdict {
-  if ruling.stands { return :upheld(account.name_of(db, ruling.made_by)) }
+fn verdict_of(db: State, viewer: Viewer, player: Player, ruling: Ruling) -> Verdict {
+  if ruling.stands { return :upheld(access.name_of(db, viewer, ruling.made_by)) }
   if ruling.made_by == player.id {
     :owned_up
   } else {
-    :overruled(account.name_of(db, ruling.made_by))
+    :overruled(access.name_of(db, viewer, ruling.made_by))
   }
 }
 

@@ -1,3 +1,4 @@
+import tasks
 import test_tabs { css }
 import server/scenarios { TestClient }
 import ./account { rename_to }
@@ -9,6 +10,7 @@ import ./feats { FeatId, pass_turn, set_feat }
 import ./games { Kellys, beat_mom, board_for, kellys, kellys_playing }
 import ./household { bring_back, code_of, user_id }
 import ./main { play }
+import ./state { sample_state }
 
 with scenarios, test_tabs
 
@@ -111,6 +113,26 @@ test "a winner who leaves keeps their name on their win, their feats and their r
     expect shown.feats[9].tries[0].verdict == :upheld("Mom")
     expect past.games[0].result == "Dad won" and past.champions.map(it => it.name) == ["Dad"]
   })
+}
+
+test "if someone renames themselves as they're removed, the family's name for them then stays" {
+  play(() => {
+    simulate(only: [], () => {
+      Kellys { mom, dad, kit } = kellys_playing()
+      removal = Server.household.remove(user_id(dad))
+      _ = tasks.map_index(2, i => if i == 0 { mom.send(removal) } else { rename_to(dad, "Pa") })
+      kept = copy board_for(kit).players[1].name
+      rename_to(dad, "Mom cheats")
+      expect (kept == "Dad" or kept == "Pa") and board_for(kit).players[1].name == kept
+    })
+  })
+}
+
+test "someone who left before former names were saved goes by their current one" {
+  var db = sample_state()
+  db.names.put("gone", "Gran")
+  viewer = access.viewer_with_id(db, "kit", Moment.epoch()) else panic("Kit is a member")
+  expect access.name_of(db, viewer, "gone") == "Gran"
 }
 
 test "each family keeps the name that someone had when they last left that family" {

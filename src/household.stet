@@ -83,6 +83,8 @@ export mutation leave(user: User, edit db: State, now: Now) {
 
 fn take_out(edit db: State, viewer: Viewer, id: Str) {
   games.drop_player(edit db, viewer, id)
+  name = db.names.get(id) else panic("every account is given a name")
+  db.former_names.put((viewer.family_id, id), name)
   db.memberships.remove(id)
   db.reminders.remove(id)
 }

@@ -29,9 +29,15 @@ claim never uses private_rows.read_as except [access.viewer_with_id, state.State
 // A viewer is always the caller, or else the person whom a reminder is being mailed to.
 claim never uses access.viewer_with_id except [access.find_viewer, reminders.send]
 
-// A family isn't shown the current name of someone who has left. These only name the caller, the
-// site's accounts for its staff, and a family's members and those who ask to join.
-claim never uses account.name_of except [families.me, people.list, household.overview, days.outlook]
+// A family isn't shown the current name of someone who has left. Apart from access.name_of, these
+// only name the caller, the site's accounts for its staff, or a family's members and applicants.
+claim never uses account.name_of except [
+  access.name_of,
+  families.me,
+  people.list,
+  household.overview,
+  days.outlook,
+]
 
 fn main() {
   system.private_file_modes()  // so that this machine's other users can't read what it saves

@@ -269,7 +269,7 @@ test "the server keeps the same score as a family would on paper" with scenarios
     people.clients[0].send(Server.games.start(people.ids[..3]))
     seats = List.filled_by(3, player => PaperSeat { player })
     var paper = Paper { game: PaperGame { seats } }, rng = random.new(seed)
-    for month in 1..=6 {
+    for month in 1..=12 {
       people.clients = names.map(name => signed_in(name))  // A session lasts for 30 days.
       for _ in 0..28 { people.play_a_day(edit paper, edit rng) }
       people.check_history(paper)
