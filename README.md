@@ -24,7 +24,7 @@ For every change that the server can save, including those by routes that are ad
 - **Turns.** The turn only moves on by one player, when its player ends it or a parent skips it on a day that they haven't marked. It only goes back to a setter who is still in, when the last turn's feat is called off unanswered. A latecomer doesn't take it.
 - **Seats.** Only a parent gives a seat, to a member who has none, and never in a game that's decided. Seats keep their order. Someone who leaves the family is out of its open game for good, and nobody else is marked as having left.
 - **Games.** Only a parent starts a game, once the last is over. Only a parent closes one, or else its winner by leaving the family. It's closed as of that day, and its seats, feats and answers never change afterward.
-- **Wins.** Once the last player in has no feat to answer, nobody else takes them out of the game, or closes it while one of their claims is in doubt.
+- **Wins.** Once the last player in has no feat to answer, nobody else takes away their seat, or closes the game while one of their claims is in doubt.
 - **Families.** Only a parent lets someone in, changes a role or the code, or removes someone else. Nobody joins without asking, and a family that has members keeps a parent. Only its members save its days, feats and answers. Nobody is told to wait unless a parent could let them in.
 - **Leavers.** Someone's name is saved for their family as they leave it, and that copy changes at no other time. Looking up their name for that family gives the copy, until they're let in again.
 - **Accounts.** Only staff set someone else's name, and only you turn your reminders on. A reminder is set for the next 7 in the morning at home, and ends when you leave the family.
@@ -71,3 +71,8 @@ For a hosting service, run `stet release --verify --target x86_64-linux-gnu` and
 - SMTP is the mail relay's HOST:PORT, and SMTP_LOGIN is user:password@HOST if it needs a login. MAIL_FROM is the sender's address, and SITE_URL is where a mail's links lead.
 
 The server starts with no settings, but nobody can join until it can send mail. To try a built server on your own machine, set SMTP=log. An admin is optional: admins and staff invite and disable accounts at /people, and see nothing of any family. Any admin can demote or disable another.
+
+Know these three things before you run a server:
+- **An outage can cost someone a strike.** Days count while the server is down, and nobody can lift the strike, not even an admin.
+- **Disabling a family's only parent leaves it stuck.** The others can't settle a doubt, skip that parent's turn or start a game. Until you enable the account again, their only way on is to leave and start a new family.
+- **There are no quotas,** and anyone may create an account. A move takes longer as a game grows, and other families' saves wait for it: about 0.15 s with 40 players and 400 unanswered feats. For a public server, src/routes.stet says how to limit calls, and share/joining.stet can make it by invitation only.
