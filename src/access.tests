@@ -7,7 +7,7 @@ import ./answers { match_feat }
 import ./days { go_to_work }
 import ./doubts { ClaimId, claim_by }
 import ./families { founder }
-import ./feats { FeatId, feat_number, pass_turn, set_feat }
+import ./feats { FeatId, feat_number, pass_turn, save_turn_as, set_feat }
 import ./games { Kellys, beat_mom, kellys, kellys_playing }
 import ./household { admitted, applicant, code_of, user_id }
 import ./main { play }
@@ -213,5 +213,7 @@ fn make_every_move(name: Str, parent: TestClient, kid: TestClient, latecomer_id:
   parent.send(Server.doubts.raise(kids_claim, "doubt-{name}"))
   parent.send(Server.doubts.settle(kids_claim, true))
   parent.send(Server.games.deal_in(1, latecomer_id))
+  go_to_work(parent, 1, 1)
+  save_turn_as(kid)
   pass_turn(parent)
 }

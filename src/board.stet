@@ -21,11 +21,19 @@ pub data PlayerCard {
   name: Text,
   is_me: Bool,
   strikes: Int,
+  saved_turns: Int,
   standing: Standing,
   absence: Absence?,
 }
 
-pub data TurnCard { turn: Turn, name: Text, is_mine: Bool, may_pass: Bool }
+pub data TurnCard {
+  turn: Turn,
+  name: Text,
+  is_mine: Bool,
+  may_pass: Bool,
+  free_on: Date?,  // When its player is next free, if they've marked today.
+  save_refusal: Text?,
+}
 
 // Someone in the family who could be dealt in.
 pub data Latecomer { key id: Text, name: Text }
@@ -98,6 +106,7 @@ fn player_card(db: State, viewer: Viewer, sheet: Scoresheet, player: Player) -> 
     name: access.name_of(db, viewer, player.id),
     is_me: player.id == viewer.id,
     strikes,
+    saved_turns: sheet.saved_turns(player.id),
     standing: if is_in { :playing } else if strikes < strikes_to_go_out { :left } else { :out },
     absence: if is_in and not sheet.is_over() { absence_of(player) } else { none },
   }
@@ -115,5 +124,7 @@ fn turn_card(db: State, viewer: Viewer, sheet: Scoresheet) -> TurnCard? {
     name: access.name_of(db, viewer, turn.player_id),
     is_mine: referee.set_refusal(viewer, sheet) is none,
     may_pass: referee.pass_refusal(viewer, sheet) is none,
+    free_on: absence_of(try sheet.player(turn.player_id))?.free_on,
+    save_refusal: referee.save_refusal(viewer, sheet).map(reason => Text(reason)),
   }
 }

@@ -1,4 +1,4 @@
-// Taking a turn: setting a feat, passing, or calling one off.
+// Taking a turn: setting a feat, passing, saving the turn for later, or calling a feat off.
 import calls { Seen }
 import server/backend { Now, User }
 import ./access { Viewer }
@@ -55,6 +55,24 @@ export mutation pass(user: User, edit db: State, now: Now, seen: Seen<Turn>) {
 
   referee.enforce(referee.pass_refusal(viewer, sheet))
   end_turn(edit db, viewer, sheet)
+}
+
+export mutation save_turn(user: User, edit db: State, now: Now, seen: Seen<Turn>) {
+  viewer = access.viewer_for(db, user, now)
+  sheet = access.open_game(db, viewer, seen.value.game)
+  if turn_in(sheet) is some(turn) {
+    seen.check_unchanged(turn, "That turn has already been saved or taken.")
+  }
+
+  referee.enforce(referee.save_refusal(viewer, sheet))
+  end_turn(edit db, viewer, sheet)
+  add_saved_turns(edit db, viewer, sheet.number, seen.value.player_id, 1)
+}
+
+fn add_saved_turns(edit db: State, viewer: Viewer, game_number: Int, player_id: Str, count: Int) {
+  _ = db.games.update((viewer.family_id, game_number), saved => {
+    saved.saved_turns[player_id] = saved.saved_by(player_id) + count
+  })
 }
 
 fn end_turn(edit db: State, viewer: Viewer, sheet: Scoresheet) {

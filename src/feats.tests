@@ -1,9 +1,9 @@
 import tasks
 import server/scenarios { TestClient }
 import ./answers { match_feat, set_feats, skip_days, strikes }
-import ./days { go_to_work }
+import ./days { go_to_work, march }
 import ./doubts { claim_by, doubt_dad }
-import ./games { Kellys, board_for, kellys_playing }
+import ./games { Kellys, board_for, kellys, kellys_playing }
 import ./household { admitted, bring_back, give_role, user_id }
 import ./main { play }
 
@@ -237,5 +237,101 @@ test "if a feat is missed and called off at once, just one of those happens" wit
         == if was_missed { [200, 403] } else { [403, 200] }
       expect strikes(mom) == [0, 0, if was_missed { 1 } else { 0 }]
     })
+  })
+}
+
+// ## Saved turns
+
+pub fn save_turn_as(member: TestClient) {
+  member.send(Server.feats.save_turn(Seen.of(current_turn(member))))
+}
+
+pub fn saved_turns(member: TestClient) -> List<Int> {
+  board_for(member).players.map(it => it.saved_turns)
+}
+
+// All three play, and Dad has marked March 1 to 14.
+pub fn with_dad_away() -> Kellys {
+  family = kellys_playing()
+  go_to_work(family.dad, 1, 14)
+  family
+}
+
+// Mom and Dad play alone, and he has marked March 1 to 14. She sets six feats, and saves his turn
+// between one and the next.
+pub fn pile(feats: Int = 6) -> Kellys {
+  family = kellys()
+  family.mom.send(Server.games.start(family.ids()[..2]))
+  go_to_work(family.dad, 1, 14)
+  for number in 1..=feats {
+    if number > 1 { save_turn_as(family.mom) }
+    set_feat(family.mom, "Feat {number}")
+  }
+
+  family
+}
+
+test "the turn of someone who's away is saved once, and moves on" with scenarios {
+  play(() => {
+    Kellys { mom, kit, .. } = with_dad_away()
+    set_feat(mom)
+    expect board_for(kit).turn?.free_on == march(15)
+    expect pass_turn(mom) fails e and e.message == "A turn waits for someone who's away."
+    press = Server.feats.save_turn(Seen.of(current_turn(mom)))
+    mom.send(press)
+    expect kit.send(press) fails e and e.message == "That turn has already been saved or taken."
+    expect saved_turns(kit) == [0, 1, 0] and whose_turn(kit) == "Kit"
+
+    set_feat(kit)
+    expect board_for(kit).turn?.free_on is none
+    expect save_turn_as(each(mom, kit)) fails e
+      and e.message == "A turn can only be saved on a day that its player has marked."
+  })
+}
+
+test "a turn is saved by its own player, or by someone who isn't playing" with scenarios {
+  play(() => {
+    Kellys { mom, dad, kit } = pile(feats: 1)
+    save_turn_as(each(dad, kit))
+    expect saved_turns(mom) == [0, 1] and whose_turn(mom) == "Mom"
+  })
+}
+
+test "presses at the same time save one turn, even if the next player is away too" with scenarios {
+  play(() => {
+    simulate(only: [], () => {
+      Kellys { mom, dad, kit } = with_dad_away()
+      go_to_work(kit, 1, 1)
+      set_feat(mom)
+      press = Server.feats.save_turn(Seen.of(current_turn(mom)))
+      people = [copy mom, dad, kit]
+      replies = tasks.map_index(3, i => people[i].post_call(press))
+      expect replies.count(reply => reply.contains("already been saved or taken")) == 2
+      expect saved_turns(mom) == [0, 1, 0] and whose_turn(mom) == "Kit"
+    })
+  })
+}
+
+pub const holds_five = "Nobody can hold more than five saved turns, so the game waits."
+
+test "at five saved turns the game waits, and the player's own turn costs none of them"
+    with scenarios {
+  play(() => {
+    Kellys { mom, dad, .. } = pile()
+    expect saved_turns(mom) == [0, 5] and whose_turn(mom) == "Dad"
+    expect save_turn_as(each(copy mom, copy dad)) fails e and e.message == holds_five
+    expect pass_turn(mom) fails e and e.message == "A turn waits for someone who's away."
+    set_feat(dad)
+    expect saved_turns(mom) == [0, 5] and whose_turn(mom) == "Mom"
+  })
+}
+
+test "a setter doesn't go again once the next turn has been saved" with scenarios {
+  play(() => {
+    Kellys { mom, kit, .. } = with_dad_away()
+    set_feat(mom)
+    save_turn_as(kit)
+    mom.send(Server.feats.call_off(feat_number(1)))
+    expect saved_turns(mom) == [0, 1, 0] and whose_turn(mom) == "Kit"
   })
 }

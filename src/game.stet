@@ -1,5 +1,6 @@
 // A game, its feats and their answers, as they're saved. These only record what people did and
 // when. scoresheet.stet works out the strikes, so a deadline needs nothing to run for it to pass.
+import ../share/game_terms { max_saved_turns }
 import ./calendar { Day }
 
 pub type Title = Text
@@ -10,6 +11,8 @@ pub type Note = Text where it.char_count() <= 300, "Keep this to 300 characters.
 // `left_on` is the day that its player left the family.
 pub data Seat { player_id: Text, left_on: Day? = none }
 
+pub type SavedTurns = Int where 0 <= it <= max_saved_turns
+
 // The turn goes round `seats` in order. It's with the first player who is still in, counting from
 // `next_seat`. Once a game is closed, by a parent's ending it or starting the next, it never
 // changes.
@@ -19,7 +22,10 @@ pub data Game {
   next_seat: Size = 0,
   turns_taken: Int = 0,
   closed_on: Day? = none,
+  saved_turns: Map<Text, SavedTurns> = Map(),  // By player, including any that have lapsed.
 }
+
+pub fn Game.saved_by(self, player_id: Str) -> Int { @saved_turns.get(player_id) else 0 }
 
 // `challenged` has the players who have to answer, who are the others that were in when it was set.
 pub data Feat {

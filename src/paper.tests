@@ -10,6 +10,7 @@ pub type Move =
   | mark(day: Int, is_busy: Bool)
   | set_feat
   | pass
+  | save_turn
   | call_off(feat: Int)
   | report(feat: Int, did_match: Bool)
   | doubt(feat: Int, player: Int)
@@ -32,7 +33,7 @@ pub type Stage = trying(days_left: Int) | claimed | doubted(by: Int) | upheld | 
 
 pub data PaperTry { feat: Int, player: Int, stage: Stage }
 pub data PaperFeat { setter: Int, set_on: Int }
-pub data PaperSeat { player: Int, strikes: Int = 0, has_left: Bool = false }
+pub data PaperSeat { player: Int, strikes: Int = 0, saved_turns: Int = 0, has_left: Bool = false }
 
 // `token` is the seat whose turn it is. `last_turn` is the feat that was set on the last turn, if
 // any.
@@ -106,6 +107,9 @@ pub fn Paper.allows(self, person: Int, move: Move) -> Bool {
     :set_feat => @game.setter() == person
     :pass => @game.setter() is some(setter)
       and (setter == person or (is_parent and not @marked.has((setter, @today))))
+    :save_turn => @game.setter() is some(setter)
+      and @marked.has((setter, @today))
+      and @game.seats[@game.token].saved_turns < 5
     :call_off(feat) => {
       tries = @game.tries.filter(it => it.feat == feat)
       tries.any(it => it.stage is :trying(_) and @game.is_live(it.player))
@@ -150,6 +154,10 @@ pub fn Paper.make(edit self, person: Int, move: Move) {
     :mark(day, false) => _ = @marked.swap_remove((person, day))
     :set_feat => @game.set_feat(person, @today)
     :pass => @game.pass()
+    :save_turn => {
+      @game.seats[@game.token].saved_turns += 1
+      @game.pass()
+    }
     :call_off(feat) => @game.call_off(feat)
     :report(feat, did_match) =>
       @game.decide(feat, person, if did_match { :claimed } else { :missed })
@@ -173,6 +181,7 @@ pub fn Paper.make(edit self, person: Int, move: Move) {
   }
 
   for member in @members { @written_names[member] = @own_names[member] }
+  @game.rub_out_lapsed_turns()
 }
 
 fn Paper.start(edit self, players: [Int]) {
@@ -201,6 +210,7 @@ pub fn Paper.midnight(edit self) {
   }
 
   @today += 1
+  @game.rub_out_lapsed_turns()
   for parent in @parents { @parent_days.add((parent, @today)) }
 }
 
@@ -219,6 +229,13 @@ fn PaperGame.set_feat(edit self, setter: Int, today: Int) {
 fn PaperGame.pass(edit self) {
   @hand_token_to(@token + 1)
   @last_turn = none
+}
+
+fn PaperGame.rub_out_lapsed_turns(edit self) {
+  still_in = @still_in()
+  for edit seat in @seats {
+    if @is_closed or still_in.size < 2 or not still_in.has(seat.player) { seat.saved_turns = 0 }
+  }
 }
 
 fn PaperGame.call_off(edit self, feat: Int) {

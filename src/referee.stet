@@ -1,6 +1,7 @@
 // Who may make which move in a game. Each function returns why the viewer may not, or none if they
 // may. The mutations and the board both ask these, so the page offers just what the server allows.
 import calls
+import ../share/game_terms { max_saved_turns }
 import ./access { Viewer }
 import ./game { Answer }
 import ./scoresheet { Round, Scoresheet, Tally }
@@ -17,13 +18,27 @@ pub fn set_refusal(viewer: Viewer, sheet: Scoresheet) -> Str? {
   if setter.id == viewer.id { none } else { "It isn't your turn to set a feat." }
 }
 
-// A parent may move on a turn that's being ignored. Doing that to someone who's away would let the
-// feats pile up for their first days home.
+// A parent may move on a turn that's being ignored. Doing that to someone who's away would let a
+// marked day cost them a turn.
 pub fn pass_refusal(viewer: Viewer, sheet: Scoresheet) -> Str? {
   setter = sheet.next_setter() else return no_turns_left
   if setter.id == viewer.id { return none }
   if not viewer.is_parent() { return "Only a parent can skip someone else's turn." }
   if setter.calendar.marks.has(viewer.today) { return "A turn waits for someone who's away." }
+  none
+}
+
+// Anyone in the family may save the turn of a player who's away.
+pub fn save_refusal(viewer: Viewer, sheet: Scoresheet) -> Str? {
+  setter = sheet.next_setter() else return no_turns_left
+  if not setter.calendar.marks.has(viewer.today) {
+    return "A turn can only be saved on a day that its player has marked."
+  }
+
+  if sheet.game.saved_by(setter.id) >= max_saved_turns {
+    return "Nobody can hold more than five saved turns, so the game waits."
+  }
+
   none
 }
 

@@ -30,6 +30,9 @@ fn random_move(paper: Paper, edit rng: Rng) -> Move {
 
   if rng.chance(0.03) { return :rename(rng.below(100)) }
 
+  is_away = paper.game.setter() is some(setter) and paper.marked.has((setter, paper.today))
+  if rng.chance(if is_away { 0.25 } else { 0.02 }) { return :save_turn }
+
   is_over = paper.game.headline() is not (:playing | :last_stand(_))
   if rng.chance(if is_over { 0.5 } else { 0.12 }) { return random_family_move(paper, edit rng) }
 
@@ -97,11 +100,8 @@ fn People.send(self, game: Int, person: Int, move: Move) {
     :mark(day, is_busy) =>
       client.send(Server.days.mark_day(march(day), if is_busy { :work } else { none }))
     :set_feat => client.send(Server.feats.set(game, "Juggle", ""))
-    :pass => {
-      turn = client.send(Server.board.latest())?.turn?.turn
-        else Turn { game, number: 0, player_id: "" }
-      client.send(Server.feats.pass(Seen.of(turn)))
-    }
+    :pass => client.send(Server.feats.pass(turn_seen(client, game)))
+    :save_turn => client.send(Server.feats.save_turn(turn_seen(client, game)))
     :call_off(number) => client.send(Server.feats.call_off(FeatId { game, number }))
     :report(number, did_match) =>
       client.send(Server.answers.report(FeatId { game, number }, did_match, ""))
@@ -124,6 +124,11 @@ fn People.send(self, game: Int, person: Int, move: Move) {
     )
     :rename(number) => rename_to(client, numbered_name(person, number))
   }
+}
+
+fn turn_seen(client: TestClient, game: Int) -> Seen<Turn> {
+  shown = client.send(Server.board.latest())?.turn?.turn
+  Seen.of(shown else Turn { game, number: 0, player_id: "" })
 }
 
 fn People.claim_id(self, game: Int, number: Int, player: Int) -> ClaimId {
@@ -169,6 +174,7 @@ fn check_score(game: PaperGame, written: [Text], shown: Board) {
   expect shown.turn?.name == game.setter().map(player => written[player])
   expect shown.players.map(it => (it.name, it.strikes, it.standing is :playing))
     == game.seats.map(it => (written[it.player], it.strikes, game.still_in().has(it.player)))
+  expect shown.players.map(it => it.saved_turns) == game.seats.map(it => it.saved_turns)
 
   tries = shown.feats.reversed().flat_map(feat => {
     feat.tries.map(it => (feat.id.number, it.name, in_words(it.state)))
@@ -181,6 +187,8 @@ fn check_score(game: PaperGame, written: [Text], shown: Board) {
 fn check_offers(paper: Paper, viewer: Int, shown: Board) {
   expect (shown.turn?.is_mine == true) == paper.allows(viewer, :set_feat)
   expect (shown.turn?.may_pass == true) == paper.allows(viewer, :pass)
+  expect (shown.turn is some(card) and card.save_refusal is none)
+    == paper.allows(viewer, :save_turn)
   expect (shown.may_manage and shown.end_refusal is none)
     == (paper.allows(viewer, :end) and paper.game.headline() is :playing | :last_stand(_))
   for card in shown.feats {
@@ -291,6 +299,7 @@ fn random_ploy(winner: Int, edit rng: Rng) -> Move {
     :mark(1 + rng.below(9), rng.chance(0.5)),
     :set_feat,
     :pass,
+    :save_turn,
     :call_off(feat),
     :report(feat, true),
     :doubt(claim_number, winner),

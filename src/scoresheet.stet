@@ -259,6 +259,26 @@ pub fn Scoresheet.next_setter(self) -> Player? {
   @players[try @seat_to_set()]
 }
 
+// How many saved turns they could spend.
+pub fn Scoresheet.saved_turns(self, id: Str) -> Int {
+  claim 0 <= result <= 5
+
+  // They lapse when their player is out, or fewer than two are in, or the game ends, and only then.
+  claim result
+    == if @player(id) is some(player)
+        and @is_in(player)
+        and @players.count(other => @is_in(other)) >= 2
+        and @game.closed_on is none {
+          @game.saved_by(id)
+        } else {
+          0
+        }
+
+  player = @player(id) else return 0
+  saved = @game.saved_by(id)
+  if saved > 0 and @is_in(player) and @status() is :playing { saved } else { 0 }
+}
+
 // ## Proofs
 
 // Once a feat has given a strike, neither time nor a change to the player's days undoes or moves

@@ -262,10 +262,16 @@ pub State is saved_state.Stored {
     proved require kept_wins
 
     kept_order = tx.keeps_rule(
-      "the turn only moves when it's taken, skipped or given back",
+      "the turn only moves when it's taken, skipped, saved or given back",
       turn_rules.turns_go_round(before, after, tx.user_id, tx.now),
     )
     proved require kept_order
+
+    kept_saved_turns = tx.keeps_rule(
+      "a player's saved turns only change as one is saved, spent or given back",
+      turn_rules.saved_turns_add_up(before, after, tx.user_id, tx.now),
+    )
+    proved require kept_saved_turns
 
     kept_turns = tx.keeps_rule(
       "only the player whose turn it is sets a feat",

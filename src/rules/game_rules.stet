@@ -22,8 +22,12 @@ pub fn games_start_afresh(before: State, after: State, now: Moment) -> Bool {
       and scoresheet_of(before, family_id, earlier, now)?.is_over() != false
       and not is_open(after, family_id, earlier)
       and saved.seats.size >= 2
-      and saved
-        == Game { seats: saved.seats, started_on: today, next_seat: earlier % saved.seats.size }
+      and saved == Game {
+        seats: saved.seats,
+        started_on: today,
+        next_seat: earlier % saved.seats.size,
+        saved_turns: Map(),
+      }
   })
 }
 

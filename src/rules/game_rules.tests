@@ -40,6 +40,7 @@ test "a game starts afresh, once the last one is over" {
     Game { ..new_game(), started_on: -1 },
     Game { ..new_game(), next_seat: 1 },
     Game { ..new_game(), turns_taken: 1 },
+    Game { ..new_game(), saved_turns: Map.of(["mom"], id => (Text(id), 1)) },
     Game { ..new_game(), closed_on: 0 },
     Game { ..new_game(), seats: [Seat { player_id: "mom" }] },
   ] {

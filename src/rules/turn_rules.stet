@@ -1,4 +1,5 @@
-// The rules about how the turn moves. `State.rules` applies them to every change.
+// The rules about how the turn moves, and saved turns. `State.rules` applies them to every change.
+import ../game { Game }
 import ../scoresheet { Scoresheet }
 import ../state { State }
 import ./unsealing { round_in, scoresheet_of, unsealed }
@@ -17,6 +18,7 @@ pub fn turns_go_round(before: State, after: State, user_id: Str, now: Moment) ->
     has_same_seats
       and saved.turns_taken == was.turns_taken + 1
       and (is_passed_on(before, family_id, sheet, saved.next_seat, user_id, now)
+        or is_saved(before, family_id, sheet, saved, user_id, now)
         or is_given_back(before, after, family_id, sheet, saved.next_seat))
   })
 }
@@ -35,6 +37,44 @@ fn is_passed_on(
   setter = sheet.players[seat]
   may_skip = db.is_parent(user_id, family_id) and not setter.calendar.marks.has(home.today(now))
   next_seat == seat + 1 and (setter.id == user_id or may_skip)
+}
+
+// Someone in the family has moved the turn on from a player who has marked today, and who has one
+// more saved turn for it.
+fn is_saved(
+  db: State,
+  family_id: Str,
+  sheet: Scoresheet,
+  saved: Game,
+  user_id: Str,
+  now: Moment,
+) -> Bool {
+  seat = sheet.seat_to_set() else return false
+  home = db.families.get(family_id) else return false
+  setter = sheet.players[seat]
+  db.is_member(user_id, family_id)
+    and setter.calendar.marks.has(home.today(now))
+    and saved.next_seat == seat + 1
+    and saved.turns_taken == sheet.game.turns_taken + 1
+    and saved.saved_by(setter.id) == sheet.game.saved_by(setter.id) + 1
+}
+
+pub fn saved_turns_add_up(before: State, after: State, user_id: Str, now: Moment) -> Bool {
+  after.games.all_changes(before.games, ((family_id, number), old_game, new_game) => {
+    was = old_game else return true
+    saved = new_game else return true
+    if saved.saved_turns == was.saved_turns { return true }
+
+    sheet = scoresheet_of(before, family_id, number, now) else return false
+    sheet.next_setter() is some(setter)
+      and is_saved(before, family_id, sheet, saved, user_id, now)
+      and others_keep_theirs(was, saved, setter.id)
+  })
+}
+
+fn others_keep_theirs(was: Game, saved: Game, player_id: Str) -> Bool {
+  was.saved_turns.all((id, count) => id == player_id or saved.saved_by(id) == count)
+    and saved.saved_turns.all((id, count) => id == player_id or was.saved_by(id) == count)
 }
 
 // This change calls off the last turn's feat, which nobody has answered, and its setter goes again.
@@ -58,14 +98,16 @@ fn is_given_back(
     and sheet.is_in(setter)
 }
 
-// So nobody sets two feats in one turn.
+// So nobody sets two feats in one turn, or sets one and saves the turn too.
 pub fn feats_use_up_turns(before: State, after: State, now: Moment) -> Bool {
   after.feats.all_changes(before.feats, ((family_id, game_number, number), old_row, new_row) => {
     if old_row is not none { return true }
     feat = unsealed(new_row else return true)
     sheet = scoresheet_of(before, family_id, game_number, now) else return false
+    saved = after.games.get((family_id, game_number)) else return false
     number == sheet.rounds.size + 1
       and feat.turns_before == sheet.game.turns_taken
-      and after.games.get((family_id, game_number))?.turns_taken == feat.turns_before + 1
+      and saved.turns_taken == feat.turns_before + 1
+      and saved.saved_turns == sheet.game.saved_turns
   })
 }

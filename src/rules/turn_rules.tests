@@ -1,10 +1,10 @@
 import server/private_rows { Private }
 import ../calendar { working }
-import ../game { Answer, Feat, Game, Seat }
+import ../game { Answer, Feat, SavedTurns, Seat }
 import ../state { broken_rule, set_role }
 import ./game_rules { feat_by, game_without, new_game, put_feat, put_game, with_game }
 
-const rule = "the turn only moves when it's taken, skipped or given back"
+const rule = "the turn only moves when it's taken, skipped, saved or given back"
 
 fn move_turn(edit db: State, next_seat: Size, turns: Int = 1) {
   _ = db.games.update(("us", 1), saved => {
@@ -101,4 +101,54 @@ test "a feat uses up its setter's turn" {
   })
 
   expect twice == one_each
+}
+
+// ## Saved turns
+
+const adds_up = "a player's saved turns only change as one is saved, spent or given back"
+
+fn hold(edit db: State, player_id: Str, count: SavedTurns) {
+  _ = db.games.update(("us", 1), saved => { saved.saved_turns[player_id] = count })
+}
+
+// It's Mom's turn, and she has marked today.
+fn with_mom_away() -> State {
+  var db = with_game()
+  db.calendars.put(("us", "mom"), Private("us", working([0])))
+  db
+}
+
+fn save_turn(edit db: State, player_id: Str = "mom", count: SavedTurns = 1, next_seat: Size = 1) {
+  move_turn(edit db, next_seat)
+  hold(edit db, player_id, count)
+}
+
+test "anyone in the family moves on the turn of someone who's away, if that player gains it" {
+  away = with_mom_away()
+  expect broken_rule(away, each("mom", "dad", "kit"), db => save_turn(edit db)) is none
+  expect broken_rule(away, "zed", db => save_turn(edit db)) == rule
+  expect broken_rule(away, "kit", db => save_turn(edit db, player_id: "kit")) == rule
+  expect broken_rule(away, "kit", db => save_turn(edit db, next_seat: 2)) == rule
+  expect broken_rule(with_game(), "kit", db => save_turn(edit db)) == rule
+}
+
+test "a saved turn isn't made up, or taken away" {
+  var away = with_mom_away()
+  hold(edit away, "dad", 2)
+  expect broken_rule(with_game(), "mom", db => save_turn(edit db)) == adds_up
+  expect broken_rule(away, "mom", db => save_turn(edit db, count: 2)) == adds_up
+  expect broken_rule(away, "mom", db => hold(edit db, "mom", 1)) == adds_up
+  expect broken_rule(away, each("mom", "dad"), db => hold(edit db, "dad", 1)) == adds_up
+  expect broken_rule(away, "mom", db => put_game(edit db, new_game())) == adds_up
+  expect broken_rule(away, "mom", db => {
+    save_turn(edit db)
+    hold(edit db, each("dad", "kit"), 1)
+  }) == adds_up
+}
+
+test "a turn that sets a feat isn't saved as well" {
+  expect broken_rule(with_mom_away(), "mom", db => {
+    put_feat(edit db, feat_by("mom"))
+    save_turn(edit db)
+  }) == "a feat uses up its setter's turn"
 }
