@@ -30,6 +30,7 @@ pub data TurnCard {
   turn: Turn,
   name: Text,
   is_mine: Bool,
+  may_set: Bool,  // On this turn if it's theirs, or else with a saved one.
   may_pass: Bool,
   free_on: Date?,  // When its player is next free, if they've marked today.
   save_refusal: Text?,
@@ -122,7 +123,8 @@ fn turn_card(db: State, viewer: Viewer, sheet: Scoresheet) -> TurnCard? {
   TurnCard {
     turn,
     name: access.name_of(db, viewer, turn.player_id),
-    is_mine: referee.set_refusal(viewer, sheet) is none,
+    is_mine: turn.player_id == viewer.id,
+    may_set: referee.set_refusal(viewer, sheet) is none,
     may_pass: referee.pass_refusal(viewer, sheet) is none,
     free_on: absence_of(try sheet.player(turn.player_id))?.free_on,
     save_refusal: referee.save_refusal(viewer, sheet).map(reason => Text(reason)),

@@ -22,6 +22,7 @@ pub fn turn_in(sheet: Scoresheet) -> Turn? {
   }
 }
 
+// This uses the player's own turn if it's theirs, and otherwise spends a saved one.
 export mutation set(user: User, edit db: State, now: Now, game: Int, title: Title, details: Note) {
   viewer = access.viewer_for(db, user, now)
   sheet = access.open_game(db, viewer, game)
@@ -34,10 +35,15 @@ export mutation set(user: User, edit db: State, now: Now, game: Int, title: Titl
     set_on: viewer.today,
     challenged: others_in(sheet, user.id),
     turns_before: sheet.game.turns_taken,
+    is_from_saved_turn: sheet.next_setter()?.id != user.id,
   }
 
   db.feats.insert((viewer.family_id, game, sheet.rounds.size + 1), sealed(viewer.family_id, feat))
-  end_turn(edit db, viewer, sheet)
+  if feat.is_from_saved_turn {
+    add_saved_turns(edit db, viewer, game, user.id, -1)
+  } else {
+    end_turn(edit db, viewer, sheet)
+  }
 }
 
 fn others_in(sheet: Scoresheet, setter_id: Str) -> List<Text> {
@@ -86,7 +92,7 @@ fn give_turn(edit db: State, viewer: Viewer, sheet: Scoresheet, next_seat: Size)
 }
 
 // This is for a feat that was mistyped, or isn't safe or fair. If nobody has answered it or taken a
-// turn since, its setter goes again, unless they're out.
+// turn since, its setter gets back the turn that it used, unless they're out.
 export mutation call_off(user: User, edit db: State, now: Now, id: FeatId) {
   viewer = access.viewer_for(db, user, now)
   sheet = access.open_game(db, viewer, id.game)
@@ -96,10 +102,16 @@ export mutation call_off(user: User, edit db: State, now: Now, id: FeatId) {
   feat = Feat { ..round.feat, called_off_by: user.id }
   db.feats.put((viewer.family_id, id.game, id.number), sealed(viewer.family_id, feat))
 
-  is_newest = id.number == sheet.rounds.size
-  if is_newest and sheet.game.turns_taken == feat.turns_before + 1 and round.answers.is_empty() {
-    seat = sheet.players.find_where(player => player.id == feat.setter_id)
-      else panic("a setter has a seat")
-    if sheet.is_in(sheet.players[seat]) { give_turn(edit db, viewer, sheet, seat) }
+  turns_after = feat.turns_before + if feat.is_from_saved_turn { 0 } else { 1 }
+  is_last_turn = id.number == sheet.rounds.size and sheet.game.turns_taken == turns_after
+  if not is_last_turn or not round.answers.is_empty() { return }
+
+  seat = sheet.players.find_where(player => player.id == feat.setter_id)
+    else panic("a setter has a seat")
+  if not sheet.is_in(sheet.players[seat]) { return }
+  if feat.is_from_saved_turn {
+    add_saved_turns(edit db, viewer, id.game, feat.setter_id, 1)
+  } else {
+    give_turn(edit db, viewer, sheet, seat)
   }
 }

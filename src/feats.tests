@@ -1,6 +1,6 @@
 import tasks
 import server/scenarios { TestClient }
-import ./answers { match_feat, set_feats, skip_days, strikes }
+import ./answers { match_feat, miss_feat, set_feats, skip_days, strikes }
 import ./days { go_to_work, march }
 import ./doubts { claim_by, doubt_dad }
 import ./games { Kellys, board_for, kellys, kellys_playing }
@@ -271,9 +271,9 @@ pub fn pile(feats: Int = 6) -> Kellys {
   family
 }
 
-test "the turn of someone who's away is saved once, and moves on" with scenarios {
+test "the turn of someone who's away is saved once, and they spend it out of turn" with scenarios {
   play(() => {
-    Kellys { mom, kit, .. } = with_dad_away()
+    Kellys { mom, dad, kit } = with_dad_away()
     set_feat(mom)
     expect board_for(kit).turn?.free_on == march(15)
     expect pass_turn(mom) fails e and e.message == "A turn waits for someone who's away."
@@ -284,8 +284,13 @@ test "the turn of someone who's away is saved once, and moves on" with scenarios
 
     set_feat(kit)
     expect board_for(kit).turn?.free_on is none
-    expect save_turn_as(each(mom, kit)) fails e
+    expect save_turn_as(each(mom, copy dad, copy kit)) fails e
       and e.message == "A turn can only be saved on a day that its player has marked."
+
+    set_feat(dad)
+    expect board_for(kit).feats[0].tries.map(it => it.name) == ["Mom", "Kit"]
+    expect saved_turns(kit) == [0, 0, 0] and whose_turn(kit) == "Mom"
+    expect set_feat(dad) fails e and e.message == "It isn't your turn to set a feat."
   })
 }
 
@@ -333,5 +338,88 @@ test "a setter doesn't go again once the next turn has been saved" with scenario
     save_turn_as(kit)
     mom.send(Server.feats.call_off(feat_number(1)))
     expect saved_turns(mom) == [0, 1, 0] and whose_turn(mom) == "Kit"
+  })
+}
+
+// Mom has set feat 1, and Dad's turn has been saved, so it's Kit's.
+fn with_saved_turn() -> Kellys {
+  family = with_dad_away()
+  set_feat(family.mom)
+  save_turn_as(family.kit)
+  family
+}
+
+test "calling off a feat gives back its saved turn, unless it's been answered or a turn was taken"
+    with scenarios {
+  play(() => {
+    Kellys { mom, dad, kit } = with_saved_turn()
+    set_feat(dad)
+    since = each("nothing", "Kit answers", "Kit passes")
+    if since == "Kit answers" { match_feat(kit, 2) }
+    if since == "Kit passes" { pass_turn(kit) }
+    dad.send(Server.feats.call_off(feat_number(2)))
+    expect saved_turns(mom) == [0, Int(since == "nothing"), 0]
+    expect whose_turn(mom) == if since == "Kit passes" { "Mom" } else { "Kit" }
+  })
+}
+
+test "a setter doesn't go again once someone has spent a saved turn" with scenarios {
+  play(() => {
+    Kellys { mom, dad, kit } = with_saved_turn()
+    set_feat(kit)
+    set_feat(dad)
+    kit.send(Server.feats.call_off(feat_number(2)))
+    expect whose_turn(mom) == "Mom"
+  })
+}
+
+test "spending a saved turn doesn't spoil a pass that's on its way" with scenarios {
+  play(() => {
+    Kellys { mom, dad, kit } = with_saved_turn()
+    seen = Seen.of(current_turn(kit))
+    set_feat(dad)
+    kit.send(Server.feats.pass(seen))
+    expect whose_turn(mom) == "Mom"
+  })
+}
+
+test "one saved turn sets one feat, even from two devices as the turn is being taken"
+    with scenarios {
+  play(() => {
+    simulate(only: [], () => {
+      Kellys { mom, dad, kit } = with_saved_turn()
+      people = [copy dad, dad, kit]
+      replies = tasks.map_index(3, i => people[i].post_call(Server.feats.set(1, "Plank", "")))
+      expect replies[..2].count(reply => reply.contains("It isn't your turn")) == 1
+      expect board_for(mom).feats.map(it => it.setter).sorted() == ["Dad", "Kit", "Mom"]
+      expect saved_turns(mom) == [0, 0, 0] and whose_turn(mom) == "Mom"
+    })
+  })
+}
+
+test "saved turns lapse when their player is out, or the game ends" with scenarios {
+  play(() => {
+    Kellys { mom, dad, kit } = with_saved_turn()
+    match each("Dad goes out", "Dad leaves and comes back", "Mom ends it") {
+      "Dad goes out" => {
+        for player in [copy kit, copy mom] { set_feat(player) }
+        for _ in 0..2 {
+          save_turn_as(mom)
+          set_feat(kit)
+          pass_turn(mom)
+        }
+
+        for number in 1..=5 { miss_feat(dad, number) }
+      }
+      "Dad leaves and comes back" => {
+        dad.send(Server.household.leave())
+        bring_back(mom, dad)
+      }
+      else => mom.send(Server.games.end(1))
+    }
+
+    expect saved_turns(mom) == [0, 0, 0]
+    expect set_feat(dad) fails e
+      and ["It isn't your turn to set a feat.", "That game is over."].has(e.message)
   })
 }

@@ -14,7 +14,8 @@ pub data Seat { player_id: Text, left_on: Day? = none }
 pub type SavedTurns = Int where 0 <= it <= max_saved_turns
 
 // The turn goes round `seats` in order. It's with the first player who is still in, counting from
-// `next_seat`. Once a game is closed, by a parent's ending it or starting the next, it never
+// `next_seat`. `turns_taken` counts the times that it has been moved, which spending a saved turn
+// doesn't do. Once a game is closed, by a parent's ending it or starting the next, it never
 // changes.
 pub data Game {
   seats: List<Seat>,
@@ -36,6 +37,7 @@ pub data Feat {
   challenged: List<Text>,
   turns_before: Int = 0,
   called_off_by: Text? = none,
+  is_from_saved_turn: Bool = false,
 } where not challenged.has(setter_id)
 
 pub data Doubt { raised_by: Text, reason: Note }

@@ -32,7 +32,7 @@ pub fn numbered_name(person: Int, number: Int) -> Text { "{names[person]} {numbe
 pub type Stage = trying(days_left: Int) | claimed | doubted(by: Int) | upheld | missed | ran_out
 
 pub data PaperTry { feat: Int, player: Int, stage: Stage }
-pub data PaperFeat { setter: Int, set_on: Int }
+pub data PaperFeat { setter: Int, set_on: Int, is_out_of_turn: Bool }
 pub data PaperSeat { player: Int, strikes: Int = 0, saved_turns: Int = 0, has_left: Bool = false }
 
 // `token` is the seat whose turn it is. `last_turn` is the feat that was set on the last turn, if
@@ -105,6 +105,7 @@ pub fn Paper.allows(self, person: Int, move: Move) -> Bool {
   match move {
     :mark(day, _) => day >= @today
     :set_feat => @game.setter() == person
+      or @game.seats.any(seat => seat.player == person and seat.saved_turns > 0)
     :pass => @game.setter() is some(setter)
       and (setter == person or (is_parent and not @marked.has((setter, @today))))
     :save_turn => @game.setter() is some(setter)
@@ -215,14 +216,15 @@ pub fn Paper.midnight(edit self) {
 }
 
 fn PaperGame.set_feat(edit self, setter: Int, today: Int) {
-  @feats.push(PaperFeat { setter, set_on: today })
+  is_out_of_turn = @setter() != setter
+  @feats.push(PaperFeat { setter, set_on: today, is_out_of_turn })
   for player in @still_in() {
     if player != setter {
       @tries.push(PaperTry { feat: @feats.size, player, stage: :trying(3) })
     }
   }
 
-  @pass()
+  if is_out_of_turn { @seats[@seat_of(setter)].saved_turns -= 1 } else { @pass() }
   @last_turn = @feats.size
 }
 
@@ -241,7 +243,11 @@ fn PaperGame.rub_out_lapsed_turns(edit self) {
 fn PaperGame.call_off(edit self, feat: Int) {
   is_unanswered = @tries.all(it => it.feat != feat or it.stage is :trying(_))
   setter = @feats[feat - 1].setter
-  if is_unanswered and @last_turn == feat and @is_live(setter) { @hand_token_to(@seat_of(setter)) }
+  if is_unanswered and @last_turn == feat and @is_live(setter) {
+    seat = @seat_of(setter)
+    if @feats[feat - 1].is_out_of_turn { @seats[seat].saved_turns += 1 } else { @hand_token_to(seat) }
+  }
+
   @tries.retain(it => it.feat != feat)
 }
 

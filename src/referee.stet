@@ -15,7 +15,8 @@ const no_turns_left = "There are no more turns in this game."
 
 pub fn set_refusal(viewer: Viewer, sheet: Scoresheet) -> Str? {
   setter = sheet.next_setter() else return no_turns_left
-  if setter.id == viewer.id { none } else { "It isn't your turn to set a feat." }
+  if setter.id == viewer.id or sheet.saved_turns(viewer.id) > 0 { return none }
+  "It isn't your turn to set a feat."
 }
 
 // A parent may move on a turn that's being ignored. Doing that to someone who's away would let a

@@ -185,7 +185,8 @@ fn check_score(game: PaperGame, written: [Text], shown: Board) {
 
 // The board offers the viewer just the moves that they may make.
 fn check_offers(paper: Paper, viewer: Int, shown: Board) {
-  expect (shown.turn?.is_mine == true) == paper.allows(viewer, :set_feat)
+  expect (shown.turn?.is_mine == true) == (paper.game.setter() == viewer)
+  expect (shown.turn?.may_set == true) == paper.allows(viewer, :set_feat)
   expect (shown.turn?.may_pass == true) == paper.allows(viewer, :pass)
   expect (shown.turn is some(card) and card.save_refusal is none)
     == paper.allows(viewer, :save_turn)

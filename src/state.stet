@@ -274,7 +274,7 @@ pub State is saved_state.Stored {
     proved require kept_saved_turns
 
     kept_turns = tx.keeps_rule(
-      "only the player whose turn it is sets a feat",
+      "only the player whose turn it is sets a feat, or another who has a saved turn",
       game_rules.feats_are_set_in_turn(before, after, tx.user_id, tx.now),
     )
     proved require kept_turns

@@ -79,10 +79,16 @@ fn is_open(db: State, family_id: Str, number: Int) -> Bool {
 
 pub fn feats_are_set_in_turn(before: State, after: State, user_id: Str, now: Moment) -> Bool {
   after.feats.all_changes(before.feats, ((family_id, number, _), old_row, new_row) => {
-    old_row is not none
-      or (new_row is some(stored)
-        and unsealed(stored).setter_id == user_id
-        and scoresheet_of(before, family_id, number, now)?.next_setter()?.id == user_id)
+    if old_row is not none { return true }
+    feat = unsealed(new_row else return false)
+    sheet = scoresheet_of(before, family_id, number, now) else return false
+    is_own_turn = sheet.next_setter()?.id == user_id
+    feat.setter_id == user_id
+      and if feat.is_from_saved_turn {
+        not is_own_turn and sheet.saved_turns(user_id) > 0
+      } else {
+        is_own_turn
+      }
   })
 }
 

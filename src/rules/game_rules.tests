@@ -139,8 +139,11 @@ pub fn put_feat(edit db: State, feat: Feat, number: Int = 1) {
   db.feats.put(("us", 1, number), Private("us", feat))
 }
 
-test "only the player whose turn it is sets a feat" {
-  rule = "only the player whose turn it is sets a feat"
+pub const rule_on_setting =
+  "only the player whose turn it is sets a feat, or another who has a saved turn"
+
+test "only the player whose turn it is sets a feat with it" {
+  rule = rule_on_setting
   expect broken_rule(with_game(), "mom", db => take_turn(edit db, feat_by("mom"))) is none
   expect broken_rule(with_game(), "kit", db => put_feat(edit db, feat_by("kit"))) == rule
   expect broken_rule(with_game(), "kit", db => put_feat(edit db, feat_by("mom"))) == rule

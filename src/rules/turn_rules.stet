@@ -1,5 +1,5 @@
 // The rules about how the turn moves, and saved turns. `State.rules` applies them to every change.
-import ../game { Game }
+import ../game { Feat, Game }
 import ../scoresheet { Scoresheet }
 import ../state { State }
 import ./unsealing { round_in, scoresheet_of, unsealed }
@@ -59,26 +59,8 @@ fn is_saved(
     and saved.saved_by(setter.id) == sheet.game.saved_by(setter.id) + 1
 }
 
-pub fn saved_turns_add_up(before: State, after: State, user_id: Str, now: Moment) -> Bool {
-  after.games.all_changes(before.games, ((family_id, number), old_game, new_game) => {
-    was = old_game else return true
-    saved = new_game else return true
-    if saved.saved_turns == was.saved_turns { return true }
-
-    sheet = scoresheet_of(before, family_id, number, now) else return false
-    sheet.next_setter() is some(setter)
-      and is_saved(before, family_id, sheet, saved, user_id, now)
-      and others_keep_theirs(was, saved, setter.id)
-  })
-}
-
-fn others_keep_theirs(was: Game, saved: Game, player_id: Str) -> Bool {
-  was.saved_turns.all((id, count) => id == player_id or saved.saved_by(id) == count)
-    and saved.saved_turns.all((id, count) => id == player_id or was.saved_by(id) == count)
-}
-
-// This change calls off the last turn's feat, which nobody has answered, and its setter goes again.
-// If they were out, the turn would go to whoever sits after them.
+// This change calls off the last turn's feat, and its setter goes again. If they were out, the turn
+// would go to whoever sits after them.
 fn is_given_back(
   before: State,
   after: State,
@@ -86,16 +68,52 @@ fn is_given_back(
   sheet: Scoresheet,
   next_seat: Size,
 ) -> Bool {
-  newest: (Text, Int, Int) = (family_id, sheet.number, sheet.rounds.size)
-  round = round_in(before, newest, before.feats.get(newest) else return false)
-  feat = unsealed(after.feats.get(newest) else return false)
-  round.feat.called_off_by is none
-    and feat.called_off_by is not none
+  feat = withdrawn_feat(before, after, family_id, sheet) else return false
+  not feat.is_from_saved_turn
     and feat.turns_before + 1 == sheet.game.turns_taken
-    and round.answers.is_empty()
     and sheet.players.get(next_seat) is some(setter)
     and setter.id == feat.setter_id
     and sheet.is_in(setter)
+}
+
+// The newest feat, if this change calls it off and nobody has answered it.
+fn withdrawn_feat(before: State, after: State, family_id: Str, sheet: Scoresheet) -> Feat? {
+  newest: (Text, Int, Int) = (family_id, sheet.number, sheet.rounds.size)
+  round = round_in(before, newest, try before.feats.get(newest))
+  feat = unsealed(try after.feats.get(newest))
+  is_called_off = round.feat.called_off_by is none and feat.called_off_by is not none
+  if is_called_off and round.answers.is_empty() { feat } else { none }
+}
+
+pub fn saved_turns_add_up(before: State, after: State, user_id: Str, now: Moment) -> Bool {
+  after.games.all_changes(before.games, ((family_id, number), old_game, new_game) => {
+    was = old_game else return true
+    saved = new_game else return true
+    if saved.saved_turns == was.saved_turns { return true }
+
+    sheet = scoresheet_of(before, family_id, number, now) else return false
+    if saved.turns_taken != was.turns_taken {
+      return sheet.next_setter() is some(setter)
+        and is_saved(before, family_id, sheet, saved, user_id, now)
+        and changes_by(was, saved, setter.id, 1)
+    }
+
+    if after.feats.get((family_id, number, sheet.rounds.size + 1)) is some(spent_on) {
+      return unsealed(spent_on).is_from_saved_turn and changes_by(was, saved, user_id, -1)
+    }
+
+    withdrawn_feat(before, after, family_id, sheet) is some(feat)
+      and feat.is_from_saved_turn
+      and feat.turns_before == was.turns_taken
+      and changes_by(was, saved, feat.setter_id, 1)
+  })
+}
+
+// This player has gained so many saved turns, and everyone else has kept theirs.
+fn changes_by(was: Game, saved: Game, player_id: Str, gain: Int) -> Bool {
+  saved.saved_by(player_id) == was.saved_by(player_id) + gain
+    and was.saved_turns.all((id, count) => id == player_id or saved.saved_by(id) == count)
+    and saved.saved_turns.all((id, count) => id == player_id or was.saved_by(id) == count)
 }
 
 // So nobody sets two feats in one turn, or sets one and saves the turn too.
@@ -105,9 +123,10 @@ pub fn feats_use_up_turns(before: State, after: State, now: Moment) -> Bool {
     feat = unsealed(new_row else return true)
     sheet = scoresheet_of(before, family_id, game_number, now) else return false
     saved = after.games.get((family_id, game_number)) else return false
+    (turns_taken, gain) = if feat.is_from_saved_turn { (0, -1) } else { (1, 0) }
     number == sheet.rounds.size + 1
       and feat.turns_before == sheet.game.turns_taken
-      and saved.turns_taken == feat.turns_before + 1
-      and saved.saved_turns == sheet.game.saved_turns
+      and saved.turns_taken == feat.turns_before + turns_taken
+      and changes_by(sheet.game, saved, feat.setter_id, gain)
   })
 }

@@ -1,8 +1,10 @@
 import server/private_rows { Private }
 import ../calendar { working }
-import ../game { Answer, Feat, SavedTurns, Seat }
+import ../game { Answer, SavedTurns, Seat }
 import ../state { broken_rule, set_role }
-import ./game_rules { feat_by, game_without, new_game, put_feat, put_game, with_game }
+import ./game_rules {
+  feat_by, game_without, new_game, put_feat, put_game, rule_on_setting, with_game,
+}
 
 const rule = "the turn only moves when it's taken, skipped, saved or given back"
 
@@ -151,4 +153,82 @@ test "a turn that sets a feat isn't saved as well" {
     put_feat(edit db, feat_by("mom"))
     save_turn(edit db)
   }) == "a feat uses up its setter's turn"
+}
+
+fn saved_feat(setter_id: Str) -> Feat { Feat { ..feat_by(setter_id), is_from_saved_turn: true } }
+
+// It's Mom's turn, and she and Dad each hold two saved turns.
+fn with_saved_turns(saved: Game = new_game()) -> State {
+  var db = with_game(saved)
+  for id in ["mom", "dad"] { hold(edit db, id, 2) }
+  db
+}
+
+fn spend(edit db: State, setter_id: Str, left: SavedTurns = 1) {
+  put_feat(edit db, saved_feat(setter_id))
+  hold(edit db, setter_id, left)
+}
+
+test "a saved turn is only spent out of turn, by someone whose own hasn't lapsed" {
+  expect broken_rule(with_saved_turns(), "dad", db => spend(edit db, "dad")) is none
+  expect broken_rule(with_saved_turns(), "mom", db => spend(edit db, "mom")) == rule_on_setting
+  expect broken_rule(with_saved_turns(), "kit", db => put_feat(edit db, saved_feat("kit")))
+    == rule_on_setting
+
+  lapsed = with_saved_turns(game_without(each<[Str]>(["dad"], ["mom", "kit"])))
+  expect broken_rule(lapsed, "dad", db => spend(edit db, "dad")) == rule_on_setting
+}
+
+test "a feat out of turn costs one saved turn, and leaves the turn where it is" {
+  (before, one_each) = (with_saved_turns(), "a feat uses up its setter's turn")
+  expect broken_rule(before, "dad", db => spend(edit db, "dad", left: 2)) == one_each
+  expect broken_rule(before, "dad", db => spend(edit db, "dad", left: 0)) == adds_up
+  expect broken_rule(before, "kit", db => spend(edit db, "dad")) == adds_up
+  expect broken_rule(before, "dad", db => {
+    spend(edit db, "dad")
+    put_feat(edit db, saved_feat("dad"), number: 2)
+  }) == one_each
+
+  expect broken_rule(before, "dad", db => {
+    put_feat(edit db, saved_feat("dad"))
+    move_turn(edit db, 1)
+  }) == one_each
+}
+
+fn give_back(edit db: State, feat: Feat, left: SavedTurns = 2) {
+  put_feat(edit db, Feat { ..feat, called_off_by: "dad" })
+  hold(edit db, feat.setter_id, left)
+}
+
+test "a saved turn only comes back if its feat is called off before anything else happens" {
+  var just_set = with_saved_turns()
+  spend(edit just_set, "dad")
+  feat = saved_feat("dad")
+  expect broken_rule(just_set, "dad", db => give_back(edit db, feat)) is none
+  expect broken_rule(just_set, "dad", db => give_back(edit db, feat, left: 3)) == adds_up
+
+  var passed = copy just_set, answered = copy just_set, set_again = copy just_set
+  move_turn(edit passed, 1)
+  put_feat(edit set_again, feat, number: 2)
+  answered.answers.put(("us", 1, 1, "kit"), Private("us", Answer {
+    did_match: true,
+    note: "",
+    reported_on: 0,
+  }))
+
+  var called_off = copy just_set
+  give_back(edit called_off, feat, left: 1)
+  for before in [copy passed, answered, set_again, called_off] {
+    expect broken_rule(before, "dad", db => give_back(edit db, feat)) == adds_up
+  }
+
+  // It isn't swapped for the other kind of turn, either way.
+  expect broken_rule(passed, "dad", db => {
+    give_back(edit db, feat, left: 1)
+    move_turn(edit db, 1)
+  }) == rule
+
+  var in_turn = with_saved_turns()
+  take_turn(edit in_turn, feat_by("mom"))
+  expect broken_rule(in_turn, "dad", db => give_back(edit db, feat_by("mom"), left: 3)) == adds_up
 }
