@@ -8,8 +8,10 @@ import ./answers { miss_feat, set_feats, skip_days }
 import ./calendar { working }
 import ./days { go_to_work }
 import ./doubts { claim_by }
-import ./feats { FeatId, pass_turn, set_feat }
-import ./games { Kellys, beat_mom, kellys, kellys_playing, settle_first }
+import ./feats {
+  FeatId, holds_five, pass_turn, pile, save_turn_as, saved_turns, set_feat, with_dad_away,
+}
+import ./games { Kellys, beat_mom, board_for, kellys, kellys_playing, settle_first }
 import ./household { admitted }
 import ./main { play }
 import ./rules/game_rules { feat_by, put_feat, with_game }
@@ -93,6 +95,68 @@ test "a player passes, and a parent skips, deals in and ends the game" {
     tab.click("End the game early")
     tab.click("End it")
     expect tab.is_visible("Ended early")
+  })
+}
+
+test "the turn's box says when its player is next free, and anyone saves the turn there" {
+  play(() => {
+    Kellys { mom, dad, kit } = with_dad_away()
+    (moms, dads, kits) = (mom.open_tab("/"), dad.open_tab("/"), kit.open_tab("/"))
+    expect not kits.is_visible("Save the turn")
+    set_feat(mom)
+    wait(5s)
+    expect kits.is_visible("Dad is next free on Mon, Mar 15.") and not moms.is_visible("Skip turn")
+    expect dads.is_visible("You're next free on Mon, Mar 15.") and dads.is_visible("Save the turn")
+
+    is_overtaken = each(true, false)
+    moms.set_network(if is_overtaken { :late_request(1s) } else { :lost_reply(1) })
+    moms.click("Save the turn")
+    if is_overtaken { kits.click("Save the turn") }
+    wait(45s)
+    for tab in [moms, dads, kits] {
+      expect tab.texts(css("#scoreboard small")) == ["At work, free Mar 15", "1 saved turn"]
+      expect not tab.is_visible("Save the turn")
+    }
+
+    expect board_for(mom).turn?.name == "Kit"
+  })
+}
+
+test "at five saved turns the box says why the game waits, and they're spent one by one" {
+  play(() => {
+    Kellys { mom, dad, .. } = pile()
+    (moms, dads) = (mom.open_tab("/"), dad.open_tab("/"))
+    expect moms.is_visible("Dad is next free on Mon, Mar 15. {holds_five}")
+    expect not moms.is_visible("Save the turn") and not moms.is_visible("Skip turn")
+    dads.type("What did you do?", "Plank")
+    dads.click("Match that!")
+    for left in ["5 saved turns", "4 saved turns"] {
+      wait(1s)
+      expect dads.texts(css("#scoreboard .saved")) == [left] and not dads.is_visible("Match that!")
+      dads.click("Use a saved turn")
+      expect dads.value("What did you do?") == "" and not dads.is_visible("Pass my turn")
+      dads.type("What did you do?", "Skips")
+      dads.click("Match that!")
+    }
+
+    expect saved_turns(mom) == [0, 3] and dads.is_visible("Mom sets the next feat.")
+    expect not moms.is_visible("Use a saved turn")
+  })
+}
+
+test "a feat that's being typed outlasts the turn's being saved, and a saved turn's being spent" {
+  play(() => {
+    Kellys { mom, dad, kit } = pile(feats: 1)
+    (moms, dads) = (mom.open_tab("/"), dad.open_tab("/"))
+    dads.type("What did you do?", "Plank")
+    save_turn_as(kit)
+    wait(5s)
+    moms.type("What did you do?", "Skips")
+    expect dads.is_visible("Set a feat with a saved turn")
+    dads.click("Match that!")
+    wait(5s)
+    moms.click("Match that!")
+    expect board_for(kit).feats.map(it => it.title) == ["Skips", "Plank", "Feat 1"]
   })
 }
 

@@ -245,7 +245,11 @@ fn PaperGame.call_off(edit self, feat: Int) {
   setter = @feats[feat - 1].setter
   if is_unanswered and @last_turn == feat and @is_live(setter) {
     seat = @seat_of(setter)
-    if @feats[feat - 1].is_out_of_turn { @seats[seat].saved_turns += 1 } else { @hand_token_to(seat) }
+    if @feats[feat - 1].is_out_of_turn {
+      @seats[seat].saved_turns += 1
+    } else {
+      @hand_token_to(seat)
+    }
   }
 
   @tries.retain(it => it.feat != feat)

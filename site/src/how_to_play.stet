@@ -10,6 +10,11 @@ pub view HowToPlay(...details) {
         <a href="/days">"Days that you've marked"</a>
         " never count, though you may still try on one."
       </li>
+      <li>
+        "If it's your turn on a day that you've marked, anyone can save the turn for you, and play "
+        "goes on. You can hold up to five saved turns, and spend one on any day to set a feat out "
+        "of turn. They lapse if you go out, or nobody else is left in."
+      </li>
       <li>"A miss is a strike, and so is not answering. Five strikes put you out."</li>
       <li>"Anyone can doubt a claim, and a parent settles it."</li>
       <li>"The last player in wins, once they've answered all of their feats."</li>

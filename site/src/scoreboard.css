@@ -2,6 +2,7 @@
 .slate { --border: #ffffff26; border: 0; background: linear-gradient(160deg, #3b322c, #211c19); color: #faf7f2 }
 h2 { color: #fdba74; font-size: 0.85rem; letter-spacing: 0.12em; text-transform: uppercase }
 small { color: #d6cec6 }
+.saved { color: #fdba74 }
 
 li { flex-wrap: nowrap }
 li > div { min-width: 0; overflow-wrap: anywhere }

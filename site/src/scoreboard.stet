@@ -1,4 +1,4 @@
-// Each player's strikes, in the order of their turns.
+// Each player's strikes and saved turns, in the order of their turns.
 import avatar { Avatar }
 import icons { Icon }
 import ../../share/game_terms { Reason, strikes_to_go_out }
@@ -24,6 +24,9 @@ view PlayerRow(player: PlayerCard, has_turn: Bool) {
         {player.name} if player.is_me { " (you)" }
       </strong>
       if whereabouts(player) is some(words) { <small>{words}</small> }
+      if player.saved_turns > 0 {
+        <small class="saved">{player.saved_turns.with_noun("saved turn", "saved turns")}</small>
+      }
     </div>
     <span
       class="pips"

@@ -1,9 +1,11 @@
-// Whose turn it is, and the form for setting a feat if it's yours.
+// Whose turn it is, and the form for setting a feat if it's yours or you have a saved one.
 import avatar { Avatar }
 import calls
+import time { Date }
 import widgets/dialog
 import ../../src/board { TurnCard }
 import ../../src/feats
+import ./dates
 import ./layout { Field }
 
 const ideas: [Str] = [
@@ -16,22 +18,48 @@ const ideas: [Str] = [
 ]
 
 pub view TurnBox(card: TurnCard) {
+  // Whether they've begun a feat. The form then stays, even if someone saves the turn as they type.
+  var has_begun = false
   live decision = calls.deciding_on(card.turn)
 
   fn pass(question: Str, accept: Str) {
     if await dialog.confirm(question, "The next player will set a feat instead.", accept: accept) {
       await Server.feats.pass(@decision.seen)
+      @has_begun = false
     }
   }
 
-  if card.is_mine {
+  if not card.is_mine {
+    <div class="card stack" id="turn">
+      <div class="row">
+        <Avatar name={card.name}/>
+        <p><strong>{card.name}</strong> " sets the next feat."</p>
+        if card.may_pass {
+          <button class="ghost small end" on.click={await pass("Skip {card.name}'s turn?", "Skip")}>
+            "Skip turn"
+          </button>
+        }
+        if card.may_set and not @has_begun {
+          <button class="small end" on.click={@has_begun = true}>"Use a saved turn"</button>
+        }
+      </div>
+      if card.free_on is some(date) { <Away card={card} free_on={date}/> }
+    </div>
+  }
+  if card.is_mine or (card.may_set and @has_begun) {
     <form
       class="card attention"
-      key={card.turn.number}
-      on.submit={await Server.feats.set(card.turn.game, form)}
+      on.input={@has_begun = true}
+      on.submit={
+        await Server.feats.set(card.turn.game, form)
+        form.reset()
+        @has_begun = false
+      }
     >
       <hgroup>
-        <h2>"Your turn to set a feat"</h2>
+        <h2>
+          if card.is_mine { "Your turn to set a feat" } else { "Set a feat with a saved turn" }
+        </h2>
         <p>"It has to be something that you've just done yourself."</p>
       </hgroup>
       <Field
@@ -44,20 +72,37 @@ pub view TurnBox(card: TurnCard) {
       <Field label="Any rules? (optional)" name="details" autocomplete="off"/>
       <div class="row">
         <button class="primary">"Match that!"</button>
-        <button type="button" class="ghost" on.click={await pass("Pass your turn?", "Pass")}>
-          "Pass my turn"
-        </button>
+        if card.is_mine {
+          <button type="button" class="ghost" on.click={await pass("Pass your turn?", "Pass")}>
+            "Pass my turn"
+          </button>
+        } else {
+          <button type="button" class="ghost" on.click={@has_begun = false}>"Not now"</button>
+        }
       </div>
+      if card.is_mine and card.free_on is some(date) { <Away card={card} free_on={date}/> }
     </form>
-  } else {
-    <div class="card row" id="turn">
-      <Avatar name={card.name}/>
-      <p><strong>{card.name}</strong> " sets the next feat."</p>
-      if card.may_pass {
-        <button class="ghost small end" on.click={await pass("Skip {card.name}'s turn?", "Skip")}>
-          "Skip turn"
-        </button>
-      }
-    </div>
   }
+}
+
+// When the turn's player is next free, and the button that saves their turn.
+view Away(card: TurnCard, free_on: Date) {
+  live decision = calls.deciding_on(card.turn)
+
+  <div class="row away">
+    <p class="muted">
+      if card.is_mine { "You're" } else { "{card.name} is" }
+      " next free on {dates.short(free_on)}."
+      if card.save_refusal is some(reason) { " {reason}" }
+    </p>
+    if card.save_refusal is none {
+      <button
+        type="button"
+        class="small end"
+        on.click={await Server.feats.save_turn(@decision.seen)}
+      >
+        "Save the turn"
+      </button>
+    }
+  </div>
 }

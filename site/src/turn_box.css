@@ -1,0 +1,1 @@
+.away { padding-top: 0.75rem; border-top: 1px solid var(--border) }
