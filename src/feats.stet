@@ -99,7 +99,7 @@ export mutation call_off(user: User, edit db: State, now: Now, id: FeatId) {
   round = access.round(db, viewer, id.game, id.number)
   referee.enforce(referee.call_off_refusal(viewer, sheet.tallies(), round))
 
-  feat = Feat { ..round.feat, called_off_by: user.id }
+  feat = Feat { ..round.feat, called_off_by: user.id, called_off_on: viewer.today }
   db.feats.put((viewer.family_id, id.game, id.number), sealed(viewer.family_id, feat))
 
   turns_after = feat.turns_before + if feat.is_from_saved_turn { 0 } else { 1 }

@@ -29,6 +29,7 @@ pub data Game {
 pub fn Game.saved_by(self, player_id: Str) -> Int { @saved_turns.get(player_id) else 0 }
 
 // `challenged` has the players who have to answer, who are the others that were in when it was set.
+// A feat that was called off before there was a line has no `called_off_on`.
 pub data Feat {
   setter_id: Text,
   title: Title,
@@ -38,6 +39,7 @@ pub data Feat {
   turns_before: Int = 0,
   called_off_by: Text? = none,
   is_from_saved_turn: Bool = false,
+  called_off_on: Day? = none,
 } where not challenged.has(setter_id)
 
 pub data Doubt { raised_by: Text, reason: Note }

@@ -298,8 +298,8 @@ pub State is saved_state.Stored {
     proved require kept_one_each
 
     kept_feats = tx.keeps_rule(
-      "a feat is only called off, by its setter or a parent",
-      game_rules.feats_stay(before, after, tx.user_id),
+      "a feat is only called off, as of today, by its setter or a parent",
+      game_rules.feats_stay(before, after, tx.user_id, tx.now),
     )
     proved require kept_feats
 

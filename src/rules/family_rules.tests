@@ -1,8 +1,8 @@
 import ../calendar { working }
 import ../family { Applicant, Family, FamilyRole, Member }
-import ../game { Answer, Feat }
+import ../game { Answer }
 import ../state { broken_rule, sample_state, set_role }
-import ./game_rules { feat_by, put_feat, with_game }
+import ./game_rules { called_off, feat_by, put_feat, with_game }
 
 test "a family's time zone never changes" {
   moved = Family { name: "Family", zone: "Pacific/Honolulu", code: "us" }
@@ -99,7 +99,7 @@ test "days, feats and answers are saved by a family's members, for that family a
   var before = with_game()
   put_feat(edit before, feat_by("mom"))
   (days, claimed) = (working([1]), Answer { did_match: true, note: "", reported_on: 0 })
-  called_off = Feat { ..feat_by("mom"), called_off_by: "mom" }
+  withdrawn = called_off(feat_by("mom"), "mom")
   expect broken_rule(before, "zed", db => db.calendars.put(("us", "zed"), Private("us", days)))
     == rule
 
@@ -107,7 +107,7 @@ test "days, feats and answers are saved by a family's members, for that family a
   expected = if owner == "us" { none } else { some(rule) }
   expect broken_rule(before, "kit", db => db.calendars.put(("us", "kit"), Private(owner, days)))
     == expected
-  expect broken_rule(before, "mom", db => db.feats.put(("us", 1, 1), Private(owner, called_off)))
+  expect broken_rule(before, "mom", db => db.feats.put(("us", 1, 1), Private(owner, withdrawn)))
     == expected
   expect broken_rule(
     before,

@@ -106,7 +106,9 @@ pub fn feats_ask_the_others(before: State, after: State, now: Moment) -> Bool {
     if old_row is not none { return true }
     feat = unsealed(new_row else return true)
     sheet = scoresheet_of(before, family_id, game_number, now) else return false
-    feat.called_off_by is none and are_the_others(sheet, feat.setter_id, feat.challenged)
+    feat.called_off_by is none
+      and feat.called_off_on is none
+      and are_the_others(sheet, feat.setter_id, feat.challenged)
   })
 }
 
@@ -118,12 +120,15 @@ pub fn are_the_others(sheet: Scoresheet, setter_id: Str, ids: [Text]) -> Bool {
     and ids.all(id => sheet.players.any(player => player.id == id and sheet.is_in(player)))
 }
 
-// All that can happen to a feat is that it's called off.
-pub fn feats_stay(before: State, after: State, user_id: Str) -> Bool {
+// All that can happen to a feat is that it's called off, once. An earlier date would start the next
+// in line too soon, and a later one could undo its strike.
+pub fn feats_stay(before: State, after: State, user_id: Str, now: Moment) -> Bool {
   after.feats.all_changes(before.feats, (key, old_row, new_row) => {
     was = unsealed(old_row else return true)
-    new_row is some(stored)
-      and unsealed(stored) == Feat { ..was, called_off_by: user_id }
+    today = before.families.get(key.0)?.today(now) else return false
+    was.called_off_by is none
+      and new_row is some(stored)
+      and unsealed(stored) == Feat { ..was, called_off_by: user_id, called_off_on: today }
       and (was.setter_id == user_id or before.is_parent(user_id, key.0))
   })
 }

@@ -135,6 +135,10 @@ pub fn feat_by(setter_id: Str, set_on: Int = 0) -> Feat {
   Feat { setter_id, title: "Juggle", details: "", set_on, challenged }
 }
 
+pub fn called_off(feat: Feat, user_id: Str, day: Int? = 0) -> Feat {
+  Feat { ..feat, called_off_by: user_id, called_off_on: day }
+}
+
 pub fn put_feat(edit db: State, feat: Feat, number: Int = 1) {
   db.feats.put(("us", 1, number), Private("us", feat))
 }
@@ -165,22 +169,26 @@ test "a new feat asks just the others who are still in" {
     only_dad,
     Feat { ..everyone, challenged: ["dad", "kit", "zed"] },
     Feat { ..everyone, called_off_by: "mom" },
+    Feat { ..everyone, called_off_on: 0 },
   ] {
     expect broken_rule(with_game(), "mom", db => take_turn(edit db, flawed)) == rule
   }
 }
 
-test "a feat is only called off, by its setter or a parent" {
-  rule = "a feat is only called off, by its setter or a parent"
+test "a feat is only called off, as of today, by its setter or a parent" {
+  rule = "a feat is only called off, as of today, by its setter or a parent"
   var before = with_game()
   feat = feat_by("mom")
   put_feat(edit before, feat)
-  expect broken_rule(before, "dad", db => put_feat(edit db, Feat { ..feat, called_off_by: "dad" }))
-    is none
-  expect broken_rule(before, "kit", db => put_feat(edit db, Feat { ..feat, called_off_by: "kit" }))
-    == rule
+  expect broken_rule(before, "dad", db => put_feat(edit db, called_off(feat, "dad"))) is none
+  expect broken_rule(before, "kit", db => put_feat(edit db, called_off(feat, "kit"))) == rule
   expect broken_rule(before, "mom", db => put_feat(edit db, Feat { ..feat, title: "Fly" })) == rule
   expect broken_rule(before, "mom", db => db.feats.remove(("us", 1, 1))) == rule
+
+  misdated = called_off(feat, "dad", day: each(none, some(-1), some(1)))
+  expect broken_rule(before, "dad", db => put_feat(edit db, misdated)) == rule
+  put_feat(edit before, misdated)
+  expect broken_rule(before, "dad", db => put_feat(edit db, called_off(feat, "dad"))) == rule
 }
 
 test "a feat that has given a strike isn't called off" {
@@ -202,7 +210,7 @@ fn rule_against_calling_off(feat: Feat, kits_answer: Answer?) -> Text? {
     before.answers.put(("us", 1, 1, "kit"), Private("us", answer))
   }
 
-  broken_rule(before, "mom", db => put_feat(edit db, Feat { ..feat, called_off_by: "mom" }))
+  broken_rule(before, "mom", db => put_feat(edit db, called_off(feat, "mom")))
 }
 
 test "nobody calls off a feat while their own claim on it is in doubt" {
@@ -219,5 +227,5 @@ fn rule_against_wiping(dads_answer: Answer, user_id: Str, saved: Game = new_game
   feat = feat_by("mom")
   put_feat(edit before, feat)
   before.answers.put(("us", 1, 1, "dad"), Private("us", dads_answer))
-  broken_rule(before, user_id, db => put_feat(edit db, Feat { ..feat, called_off_by: user_id }))
+  broken_rule(before, user_id, db => put_feat(edit db, called_off(feat, user_id)))
 }

@@ -3,7 +3,7 @@ import ../calendar { working }
 import ../game { Answer, SavedTurns, Seat }
 import ../state { broken_rule, set_role }
 import ./game_rules {
-  feat_by, game_without, new_game, put_feat, put_game, rule_on_setting, with_game,
+  called_off, feat_by, game_without, new_game, put_feat, put_game, rule_on_setting, with_game,
 }
 
 const rule = "the turn only moves when it's taken, skipped, saved or given back"
@@ -55,7 +55,7 @@ test "a latecomer doesn't take the turn" {
 }
 
 fn call_off(edit db: State, next_seat: Size) {
-  put_feat(edit db, Feat { ..feat_by("mom"), called_off_by: "mom" })
+  put_feat(edit db, called_off(feat_by("mom"), "mom"))
   move_turn(edit db, next_seat)
 }
 
@@ -66,7 +66,7 @@ test "a turn only goes back to a setter whose feat is called off before anything
   expect broken_rule(just_set, "mom", db => call_off(edit db, 1)) == rule
   expect broken_rule(just_set, "mom", db => move_turn(edit db, 0)) == rule
 
-  var passed = copy just_set, answered = copy just_set, called_off = copy just_set
+  var passed = copy just_set, answered = copy just_set, withdrawn = copy just_set
   move_turn(edit passed, 2)
   answered.answers.put(("us", 1, 1, "kit"), Private("us", Answer {
     did_match: true,
@@ -74,8 +74,8 @@ test "a turn only goes back to a setter whose feat is called off before anything
     reported_on: 0,
   }))
 
-  put_feat(edit called_off, Feat { ..feat_by("mom"), called_off_by: "mom" })
-  for before in [passed, answered, called_off] {
+  put_feat(edit withdrawn, called_off(feat_by("mom"), "mom"))
+  for before in [passed, answered, withdrawn] {
     expect broken_rule(before, "mom", db => call_off(edit db, 0)) == rule
   }
 }
@@ -83,10 +83,10 @@ test "a turn only goes back to a setter whose feat is called off before anything
 test "a turn doesn't go back to a setter who is out" {
   var before = with_game(game_without(["mom"]))
   take_turn(edit before, feat_by("mom"))
-  called_off = Feat { ..feat_by("mom"), called_off_by: "dad" }
-  expect broken_rule(before, "dad", db => put_feat(edit db, called_off)) is none
+  withdrawn = called_off(feat_by("mom"), "dad")
+  expect broken_rule(before, "dad", db => put_feat(edit db, withdrawn)) is none
   expect broken_rule(before, "dad", db => {
-    put_feat(edit db, called_off)
+    put_feat(edit db, withdrawn)
     move_turn(edit db, 0)
   }) == rule
 }
@@ -196,7 +196,7 @@ test "a feat out of turn costs one saved turn, and leaves the turn where it is" 
 }
 
 fn give_back(edit db: State, feat: Feat, left: SavedTurns = 2) {
-  put_feat(edit db, Feat { ..feat, called_off_by: "dad" })
+  put_feat(edit db, called_off(feat, "dad"))
   hold(edit db, feat.setter_id, left)
 }
 
@@ -216,9 +216,9 @@ test "a saved turn only comes back if its feat is called off before anything els
     reported_on: 0,
   }))
 
-  var called_off = copy just_set
-  give_back(edit called_off, feat, left: 1)
-  for before in [copy passed, answered, set_again, called_off] {
+  var withdrawn = copy just_set
+  give_back(edit withdrawn, feat, left: 1)
+  for before in [copy passed, answered, set_again, withdrawn] {
     expect broken_rule(before, "dad", db => give_back(edit db, feat)) == adds_up
   }
 
