@@ -96,7 +96,7 @@ test "the fifth strike puts a player out, and their other feats are dropped" wit
     set_feat(dad)
     expect set_feat(kit) fails e and e.kind is :forbidden
     match_feat(mom, 8)
-    skip_days(4)
+    skip_days(8)
     expect strikes(mom) == [0, 5, 5] and board_for(kit).headline == :won("Mom")
     expect board_for(kit).feats[2].tries.all(it => it.state is :dropped)
   })

@@ -66,7 +66,7 @@ test "the scoreboard shows each player's strikes, and who is away, out or has wo
     expect crosses(tab) == [0, 1, 5] and not tab.is_visible("Mom won")
     expect tab.texts(css("#scoreboard small")) == ["At work, free Mar 15", "Out"]
 
-    skip_days(13)
+    skip_days(17)
     tab.reload()
     expect crosses(tab) == [0, 5, 5] and tab.is_visible("Mom won")
     tab.click("Start the game")

@@ -9,13 +9,13 @@ pub fn date_of(day: Day) -> time.Date { time.Date.from_day_number(day) }
 
 pub data Calendar { marks: Map<Day, Reason> = Map() }
 
-// The last day to answer a feat that was set on `set_on`. Counting starts the day after.
-pub fn Calendar.deadline(self, set_on: Day) -> Day {
-  claim free_days(self, set_on, result) == 3 and not @marks.has(result)
+// The last day to answer a feat that started running on `start`. Counting starts the day after.
+pub fn Calendar.deadline(self, start: Day) -> Day {
+  claim free_days(self, start, result) == 3 and not @marks.has(result)
 
-  var day = set_on, counted = 0
+  var day = start, counted = 0
   while counted < free_days_to_answer {
-    invariant day >= set_on and counted == free_days(self, set_on, day) and counted <= 3
+    invariant day >= start and counted == free_days(self, start, day) and counted <= 3
     invariant counted < 3 or not @marks.has(day)
 
     day += 1
@@ -61,36 +61,36 @@ spec fn free_days(days: Calendar, after: Day, through: Day) -> Int {
 }
 
 // Nobody is late until three whole free days have gone by, and then they are.
-pub proof fn late_after_three_free_days(days: Calendar, set_on: Day, today: Day) {
-  claim (days.deadline(set_on) < today) == (free_days(days, set_on, today - 1) >= 3)
+pub proof fn late_after_three_free_days(days: Calendar, start: Day, today: Day) {
+  claim (days.deadline(start) < today) == (free_days(days, start, today - 1) >= 3)
 
-  deadline = days.deadline(set_on)
+  deadline = days.deadline(start)
   if deadline < today {
-    count_never_falls(days, set_on, deadline, today - 1)
+    count_never_falls(days, start, deadline, today - 1)
   } else {
-    count_never_falls(days, set_on, today - 1, deadline - 1)
+    count_never_falls(days, start, today - 1, deadline - 1)
   }
 }
 
 // Changing today or later days never makes someone late on the spot, and never undoes being late.
-pub proof fn lateness_is_settled(before: Calendar, after: Calendar, set_on: Day, today: Day) {
+pub proof fn lateness_is_settled(before: Calendar, after: Calendar, start: Day, today: Day) {
   require before.has_same_past(after, today)
-  claim (before.deadline(set_on) < today) == (after.deadline(set_on) < today)
+  claim (before.deadline(start) < today) == (after.deadline(start) < today)
 
-  late_after_three_free_days(before, set_on, today)
-  late_after_three_free_days(after, set_on, today)
-  same_past_counts_alike(before, after, set_on, today - 1)
+  late_after_three_free_days(before, start, today)
+  late_after_three_free_days(after, start, today)
+  same_past_counts_alike(before, after, start, today - 1)
 }
 
 // A deadline that has passed stays on its day.
-pub proof fn passed_deadline_stays(before: Calendar, after: Calendar, set_on: Day, today: Day) {
+pub proof fn passed_deadline_stays(before: Calendar, after: Calendar, start: Day, today: Day) {
   require after.has_same_past(before, today)
-  claim if before.deadline(set_on) < today { after.deadline(set_on) == before.deadline(set_on) }
+  claim if before.deadline(start) < today { after.deadline(start) == before.deadline(start) }
 
-  deadline = before.deadline(set_on)
+  deadline = before.deadline(start)
   if deadline < today {
-    lateness_is_settled(before, after, set_on, deadline)
-    lateness_is_settled(before, after, set_on, deadline + 1)
+    lateness_is_settled(before, after, start, deadline)
+    lateness_is_settled(before, after, start, deadline + 1)
   }
 }
 

@@ -4,7 +4,7 @@ pub fn working(days: [Day]) -> Calendar {
   marked
 }
 
-test "the deadline is the third unmarked day after the feat was set" {
+test "the deadline is the third unmarked day after the feat starts running" {
   expect Calendar {}.deadline(10) == 13
   expect working([9, 10, 14]).deadline(10) == 13
   expect working([13]).deadline(10) == 14

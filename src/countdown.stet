@@ -1,4 +1,4 @@
-// The days from a feat to one player's deadline, laid out so that they can see how it was counted.
+// The days from a feat's start to a player's deadline, laid out so that they can see the count.
 import time { Date }
 import ../share/game_terms { Reason }
 import ./calendar { Calendar, Day, date_of }
@@ -9,10 +9,10 @@ pub data Span { first: Date, last: Date, reason: Reason? }
 // `free_days_left` includes today, if that's one of the three.
 pub data Countdown { deadline: Date, free_days_left: Int, spans: List<Span> }
 
-pub fn Countdown.new(days: Calendar, set_on: Day, today: Day) -> Countdown {
-  deadline = days.deadline(set_on)
+pub fn Countdown.new(days: Calendar, start: Day, today: Day) -> Countdown {
+  deadline = days.deadline(start)
   var spans = List<Span>(), free_days_left = 0
-  for day in set_on + 1..=deadline {
+  for day in start + 1..=deadline {
     (date, reason) = (date_of(day), days.marks.get(day))
     if reason is none and day >= today { free_days_left += 1 }
     if reason is not none and spans.last()?.reason == reason {

@@ -184,7 +184,7 @@ test "a winner's claim can be doubted until the next game starts" with scenarios
     set_feat(mom)
     set_feat(dad)
     match_feat(mom, 7)
-    skip_days(4)
+    skip_days(8)
     expect board_for(kit).headline == :won("Mom")
 
     doubting = Server.doubts.raise(claim_by(mom, 7), "")

@@ -12,6 +12,7 @@ import ./state { State }
 // A try is `dropped` if the player went out, or the game ended, before it was decided.
 pub type TryState =
   | trying(Countdown)
+  | in_line
   | matched
   | in_doubt
   | missed
@@ -103,8 +104,9 @@ fn try_state(tally: Tally, round: Round) -> TryState {
   match round.outcome(player) {
     :matched => :matched
     :in_doubt if tally.is_live => :in_doubt
+    :open(none) if tally.is_live => :in_line
     :open(_) if tally.is_live => {
-      :trying(Countdown(player.calendar, round.feat.set_on, player.as_of))
+      :trying(Countdown(player.calendar, player.start_of(round), player.as_of))
     }
     :struck(day) if tally.costly_feats.has(round.number) => {
       if round.answers.has(player.id) { :missed } else { :ran_out(date_of(day - 1)) }

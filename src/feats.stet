@@ -36,6 +36,7 @@ export mutation set(user: User, edit db: State, now: Now, game: Int, title: Titl
     challenged: others_in(sheet, user.id),
     turns_before: sheet.game.turns_taken,
     is_from_saved_turn: sheet.next_setter()?.id != user.id,
+    joins_line: true,
   }
 
   db.feats.insert((viewer.family_id, game, sheet.rounds.size + 1), sealed(viewer.family_id, feat))

@@ -147,7 +147,7 @@ test "a strike for silence keeps its feat from being called off, unless it came 
     family = kellys_playing()
     go_to_work(family.dad, 2, 15)
     set_feats(family, 6)
-    skip_days(4)
+    skip_days(8)
     expect family.mom.send(Server.feats.call_off(feat_number(5))) fails e
       and e.message == "That feat has already given a strike, so it stands."
     family.mom.send(Server.feats.call_off(feat_number(6)))

@@ -29,7 +29,8 @@ pub data Game {
 pub fn Game.saved_by(self, player_id: Str) -> Int { @saved_turns.get(player_id) else 0 }
 
 // `challenged` has the players who have to answer, who are the others that were in when it was set.
-// A feat that was called off before there was a line has no `called_off_on`.
+// `joins_line` is only false for a feat from before there was a line, and a call-off from then has
+// no `called_off_on`.
 pub data Feat {
   setter_id: Text,
   title: Title,
@@ -40,6 +41,7 @@ pub data Feat {
   called_off_by: Text? = none,
   is_from_saved_turn: Bool = false,
   called_off_on: Day? = none,
+  joins_line: Bool = false,
 } where not challenged.has(setter_id)
 
 pub data Doubt { raised_by: Text, reason: Note }

@@ -29,9 +29,16 @@ pub type Move =
 // A new name has a number after the first one, so no two people share a name.
 pub fn numbered_name(person: Int, number: Int) -> Text { "{names[person]} {number}" }
 
-pub type Stage = trying(days_left: Int) | claimed | doubted(by: Int) | upheld | missed | ran_out
+pub type Stage =
+  | in_line
+  | trying(days_left: Int)
+  | claimed
+  | doubted(by: Int)
+  | upheld
+  | missed
+  | ran_out
 
-pub data PaperTry { feat: Int, player: Int, stage: Stage }
+pub data PaperTry { feat: Int, player: Int, stage: Stage, started_on: Int? = none }
 pub data PaperFeat { setter: Int, set_on: Int, is_out_of_turn: Bool }
 pub data PaperSeat { player: Int, strikes: Int = 0, saved_turns: Int = 0, has_left: Bool = false }
 
@@ -75,7 +82,8 @@ pub fn PaperGame.headline(self, written: [Text] = names) -> Headline {
   }
 
   last = still_in.first() else return :all_out
-  is_waiting = @tries.any(it => it.player == last and it.stage is :trying(_) | :doubted(_))
+  is_waiting =
+    @tries.any(it => it.player == last and it.stage is :in_line | :trying(_) | :doubted(_))
   if not is_waiting { return :won(written[last]) }
   if @is_closed { :ended_early } else { :last_stand(written[last]) }
 }
@@ -84,7 +92,11 @@ pub fn PaperGame.headline(self, written: [Text] = names) -> Headline {
 pub fn PaperGame.winner_on_hold(self) -> Int? {
   if @headline() is not :last_stand(_) { return none }
   last = @still_in()[0]
-  if @tries.any(it => it.player == last and it.stage is :trying(_)) { none } else { last }
+  if @tries.any(it => it.player == last and it.stage is :in_line | :trying(_)) {
+    none
+  } else {
+    last
+  }
 }
 
 pub fn PaperGame.setter(self) -> Int? {
@@ -113,12 +125,12 @@ pub fn Paper.allows(self, person: Int, move: Move) -> Bool {
       and @game.seats[@game.token].saved_turns < 5
     :call_off(feat) => {
       tries = @game.tries.filter(it => it.feat == feat)
-      tries.any(it => it.stage is :trying(_) and @game.is_live(it.player))
+      tries.any(it => it.stage is :in_line | :trying(_) and @game.is_live(it.player))
         and not tries.any(it => it.stage is :missed | :ran_out)
         and @game.live_stage(feat, person) is not some(:doubted(_))
         and (is_parent or @game.feats[feat - 1].setter == person)
     }
-    :report(feat, _) => @game.live_stage(feat, person) is some(:trying(_))
+    :report(feat, _) => @game.live_stage(feat, person) is some(:in_line | :trying(_))
     :doubt(feat, player) => player != person and @game.live_stage(feat, player) == :claimed
     :take_back(feat, player) => @game.live_stage(feat, player) == :doubted(person)
     :settle(feat, player, _) => @game.live_stage(feat, player) is some(:doubted(_))
@@ -183,6 +195,7 @@ pub fn Paper.make(edit self, person: Int, move: Move) {
 
   for member in @members { @written_names[member] = @own_names[member] }
   @game.rub_out_lapsed_turns()
+  @game.move_up_the_line(@today)
 }
 
 fn Paper.start(edit self, players: [Int]) {
@@ -202,9 +215,9 @@ fn Paper.cross_out(edit self, person: Int) {
 }
 
 pub fn Paper.midnight(edit self) {
-  for PaperTry { feat, player, stage } in copy @game.tries {
+  for PaperTry { feat, player, stage, started_on } in copy @game.tries {
     :trying(days_left) = stage else continue
-    is_free = @game.feats[feat - 1].set_on != @today and not @marked.has((player, @today))
+    is_free = started_on != @today and not @marked.has((player, @today))
     if is_free and @game.is_live(player) {
       @game.decide(feat, player, if days_left > 1 { :trying(days_left - 1) } else { :ran_out })
     }
@@ -212,6 +225,7 @@ pub fn Paper.midnight(edit self) {
 
   @today += 1
   @game.rub_out_lapsed_turns()
+  @game.move_up_the_line(@today)
   for parent in @parents { @parent_days.add((parent, @today)) }
 }
 
@@ -220,7 +234,7 @@ fn PaperGame.set_feat(edit self, setter: Int, today: Int) {
   @feats.push(PaperFeat { setter, set_on: today, is_out_of_turn })
   for player in @still_in() {
     if player != setter {
-      @tries.push(PaperTry { feat: @feats.size, player, stage: :trying(3) })
+      @tries.push(PaperTry { feat: @feats.size, player, stage: :in_line })
     }
   }
 
@@ -233,6 +247,15 @@ fn PaperGame.pass(edit self) {
   @last_turn = none
 }
 
+fn PaperGame.move_up_the_line(edit self, today: Int) {
+  for i, waiting in copy @tries {
+    if waiting.stage is not :in_line { continue }
+    if @tries.count(it => it.player == waiting.player and it.stage is :trying(_)) < 3 {
+      @tries[i] = PaperTry { ..waiting, stage: :trying(3), started_on: today }
+    }
+  }
+}
+
 fn PaperGame.rub_out_lapsed_turns(edit self) {
   still_in = @still_in()
   for edit seat in @seats {
@@ -241,7 +264,7 @@ fn PaperGame.rub_out_lapsed_turns(edit self) {
 }
 
 fn PaperGame.call_off(edit self, feat: Int) {
-  is_unanswered = @tries.all(it => it.feat != feat or it.stage is :trying(_))
+  is_unanswered = @tries.all(it => it.feat != feat or it.stage is :in_line | :trying(_))
   setter = @feats[feat - 1].setter
   if is_unanswered and @last_turn == feat and @is_live(setter) {
     seat = @seat_of(setter)

@@ -2,6 +2,7 @@
 import server/private_rows { Private, Reader }
 import ./calendar { Calendar, Day }
 import ./game { Answer, Feat, Seat }
+import ./line
 import ./rules/unsealing { unsealed }
 import ./scoresheet { Player, Round, Scoresheet }
 import ./state { State }
@@ -19,8 +20,9 @@ pub fn load(db: State, reader: Reader, number: Int, today: Day) -> Scoresheet? {
 
   saved = try db.games.get((reader.owner, number))
   last_day = min(today, saved.closed_on else today)
-  players = saved.seats.map(seat => player_in(db, reader, seat, last_day))
-  Scoresheet { number, game: saved, players, rounds: rounds_of(db, reader, number) }
+  rounds = rounds_of(db, reader, number)
+  players = saved.seats.map(seat => player_in(db, reader, seat, last_day, rounds))
+  Scoresheet { number, game: saved, players, rounds }
 }
 
 fn rounds_of(db: State, reader: Reader, game_number: Int) -> List<Round> {
@@ -90,10 +92,12 @@ pub fn opened<T: Copy + Owned>(stored: Private<T>, reader: Reader) -> T {
   stored.read(reader) else panic("that row is another family's")
 }
 
-fn player_in(db: State, reader: Reader, seat: Seat, last_day: Day) -> Player {
+fn player_in(db: State, reader: Reader, seat: Seat, last_day: Day, rounds: [Round]) -> Player {
+  days = calendar_of(db, reader, seat.player_id)
   Player {
     id: seat.player_id,
-    calendar: calendar_of(db, reader, seat.player_id),
+    start_days: line.start_days(rounds, seat.player_id, days),
+    calendar: days,
     as_of: min(last_day, seat.left_on else last_day),
     has_left: seat.left_on is not none,
   }

@@ -44,7 +44,7 @@ fn random_move(paper: Paper, edit rng: Rng) -> Move {
     8 => :call_off(if rng.chance(0.5) { feat } else { paper.game.feats.size })
     9..=15 => {
       // Some are better than others, or most games would end with everyone out.
-      (open, trier) = random_try(paper.game, edit rng, stage => stage is :trying(_))
+      (open, trier) = random_try(paper.game, edit rng, stage => stage is :in_line | :trying(_))
       :report(open, rng.chance(if trier % 2 == 0 { 0.95 } else { 0.5 }))
     }
     16 | 17 => :doubt(feat, player)
@@ -149,7 +149,8 @@ fn People.is_accepted(self, game: Int, person: Int, move: Move) -> Bool {
 
 fn as_shown(game: PaperGame, attempt: PaperTry) -> Text {
   match attempt.stage {
-    :trying(_) | :doubted(_) if not game.is_live(attempt.player) => "dropped"
+    :in_line | :trying(_) | :doubted(_) if not game.is_live(attempt.player) => "dropped"
+    :in_line => "in line"
     :trying(days_left) => "{days_left} days left"
     :claimed | :upheld => "matched"
     :doubted(_) => "in doubt"
@@ -161,6 +162,7 @@ fn as_shown(game: PaperGame, attempt: PaperTry) -> Text {
 fn in_words(state: TryState) -> Text {
   match state {
     :trying(left) => "{left.free_days_left} days left"
+    :in_line => "in line"
     :matched => "matched"
     :in_doubt => "in doubt"
     :missed => "missed"
@@ -244,9 +246,10 @@ fn gather_family() -> People {
   People { ids: clients.map(user_id), clients, code: code_of(mom) }
 }
 
-fn People.play_a_day(self, edit paper: Paper, edit rng: Rng) {
+// On a busy day, feats are set faster than they're answered.
+fn People.play_a_day(self, edit paper: Paper, edit rng: Rng, is_busy: Bool) {
   for _ in 0..12 {
-    move = random_move(paper, edit rng)
+    move: Move = if is_busy and rng.chance(0.3) { :set_feat } else { random_move(paper, edit rng) }
     person = random_mover(paper, move, edit rng)
     is_allowed = paper.allows(person, move)
     is_accepted = @is_accepted(paper.earlier_games.size + 1, person, move)
@@ -264,15 +267,26 @@ fn People.play_a_day(self, edit paper: Paper, edit rng: Rng) {
   @check_against(paper, rng.below(names.size))
 }
 
-// Games in which nobody went out or won would have tested little.
-fn has_been_eventful(paper: Paper) -> Bool {
-  paper.earlier_games.any(game => game.seats.any(seat => seat.strikes == 5))
-    and paper.earlier_games.any(game => game.headline() is :won(_))
+// Games in which nobody went out or won would have tested little. So would busy ones in which no
+// feat ran out after waiting in line, or no saved turn was spent.
+fn has_been_eventful(paper: Paper, is_busy: Bool) -> Bool {
+  games = paper.earlier_games
+  games.any(game => game.seats.any(seat => seat.strikes == 5))
+    and if is_busy {
+      games.any(game => game.feats.any(feat => feat.is_out_of_turn)) and games.any(game => {
+        game.tries.any(
+          it => it.stage is :ran_out and it.started_on != game.feats[it.feat - 1].set_on
+        )
+      })
+    } else {
+      games.any(game => game.headline() is :won(_))
+    }
 }
 
 test "the server keeps the same score as a family would on paper" with scenarios {
   set_time_limit(3m)
-  seed = each(0..16)
+  seed = each(0..24)
+  is_busy = seed >= 16
   play(() => {
     var people = gather_family()
     people.clients[0].send(Server.games.start(people.ids[..3]))
@@ -280,12 +294,12 @@ test "the server keeps the same score as a family would on paper" with scenarios
     var paper = Paper { game: PaperGame { seats } }, rng = random.new(seed)
     for month in 1..=12 {
       people.clients = names.map(name => signed_in(name))  // A session lasts for 30 days.
-      for _ in 0..28 { people.play_a_day(edit paper, edit rng) }
+      for _ in 0..28 { people.play_a_day(edit paper, edit rng, is_busy) }
       people.check_history(paper)
-      if month >= 2 and has_been_eventful(paper) { break }
+      if month >= 2 and has_been_eventful(paper, is_busy) { break }
     }
 
-    expect has_been_eventful(paper)
+    expect has_been_eventful(paper, is_busy)
   })
 }
 

@@ -4,8 +4,19 @@ import ./calendar { Calendar, Day }
 import ./game { Answer, Feat, Game }
 
 // `as_of` is today, or else the day that the game was closed or the player left, if that's earlier.
-// No deadline passes for them after it.
-pub data Player { id: Text, calendar: Calendar, as_of: Day, has_left: Bool = false }
+// No deadline passes for them after it. `start_days` comes from line.stet.
+pub data Player {
+  id: Text,
+  calendar: Calendar,
+  as_of: Day,
+  has_left: Bool = false,
+  start_days: Map<Int, Day> = Map(),
+}
+
+// The day that this feat starts running for them.
+pub fn Player.start_of(self, round: Round) -> Day {
+  @start_days.get(round.number) else round.feat.set_on
+}
 
 // A feat, and its answers by player.
 pub data Round { number: Int, feat: Feat, answers: Map<Text, Answer> = Map() }
@@ -25,8 +36,9 @@ pub fn Scoresheet.player(self, id: Str) -> read Player? {
   @players.first_where(it => it.id == id)
 }
 
-// What one feat has come to for one player. `struck` has the day that the strike was given.
-pub type Outcome = not_asked | open(deadline: Day) | matched | in_doubt | struck(on: Day)
+// What one feat has come to for one player. An `open` one has no deadline while it's in line.
+// `struck` has the day that the strike was given.
+pub type Outcome = not_asked | open(deadline: Day?) | matched | in_doubt | struck(on: Day)
 
 pub fn Round.outcome(self, player: Player) -> Outcome {
   // A feat never gives its setter a strike, and nor does one that was called off.
@@ -34,7 +46,7 @@ pub fn Round.outcome(self, player: Player) -> Outcome {
 
   // Someone who hasn't answered gets a strike just when their deadline has passed.
   claim if result is not :not_asked and not @answers.has(player.id) {
-    (result is :struck(_)) == (player.calendar.deadline(@feat.set_on) < player.as_of)
+    (result is :struck(_)) == (player.calendar.deadline(player.start_of(self)) < player.as_of)
   }
 
   // Someone who has answered gets one just when they missed, or the claim was ruled a miss.
@@ -50,7 +62,7 @@ pub fn Round.outcome(self, player: Player) -> Outcome {
       } else {
         given.reported_on == day
       }
-      none => day == player.calendar.deadline(@feat.set_on) + 1
+      none => day == player.calendar.deadline(player.start_of(self)) + 1
     }
   }
 
@@ -61,14 +73,20 @@ pub fn Round.outcome(self, player: Player) -> Outcome {
   claim if result is not :not_asked {
     (result is :open(_) | :in_doubt) == match @answers.get(player.id) {
       some(given) => given.did_match and given.doubt is not none and given.ruling is none
-      none => player.as_of <= player.calendar.deadline(@feat.set_on)
+      none => player.as_of <= player.calendar.deadline(player.start_of(self))
     }
   }
+
+  // It has a deadline just once it has started running.
+  claim if result is :open(due) { (due is not none) == (player.start_of(self) <= player.as_of) }
 
   if @feat.called_off_by is not none or not @feat.challenged.has(player.id) { return :not_asked }
   if @answers.get(player.id) is some(answer) { return outcome_of(answer) }
 
-  deadline = player.calendar.deadline(@feat.set_on)
+  start = player.start_of(self)
+  if start > player.as_of { return :open(none) }
+
+  deadline = player.calendar.deadline(start)
   if deadline < player.as_of { :struck(deadline + 1) } else { :open(deadline) }
 }
 

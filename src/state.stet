@@ -285,6 +285,10 @@ pub State is saved_state.Stored {
     )
     proved require kept_dates
 
+    kept_line =
+      tx.keeps_rule("a new feat joins the line", game_rules.feats_join_the_line(before, after))
+    proved require kept_line
+
     kept_challenges = tx.keeps_rule(
       "a new feat asks just the others who are still in",
       game_rules.feats_ask_the_others(before, after, tx.now),

@@ -26,6 +26,7 @@ view StateBadge(state: TryState) {
     :trying(left) => <span class="badge">
       <Icon name={icons.hourglass}/>"Until {dates.short(left.deadline)}"
     </span>
+    :in_line => <span class="badge"><Icon name={icons.list_ordered}/>"In line"</span>
     :matched => <span class="badge success"><Icon name={icons.check}/>"Matched"</span>
     :in_doubt => <span class="badge warning"><Icon name={icons.scale}/>"In doubt"</span>
     :missed | :ran_out(_) => <span class="badge danger"><Icon name={icons.x}/>"Strike"</span>

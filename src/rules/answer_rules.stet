@@ -1,7 +1,7 @@
 // The rules about answers. `State.rules` applies them to every change.
 import ../game { Answer }
 import ../state { State }
-import ./unsealing { calendar_in, scoresheet_of, unsealed }
+import ./unsealing { round_in, scoresheet_of, unsealed }
 
 type Key = (Text, Int, Int, Text)
 
@@ -21,10 +21,13 @@ pub fn reports_are_in_time(before: State, after: State, now: Moment) -> Bool {
 // Whether this player was asked to answer this feat, and their deadline hasn't passed.
 fn is_due(db: State, key: Key, now: Moment) -> Bool {
   (family_id, game_number, feat_number, player_id) = key
+  feat_key: (Text, Int, Int) = (family_id, game_number, feat_number)
   home = db.families.get(family_id) else return false
-  feat = unsealed(db.feats.get((family_id, game_number, feat_number)) else return false)
-  days = calendar_in(db.calendars.get((family_id, player_id)))
-  feat.challenged.has(player_id) and home.today(now) <= days.deadline(feat.set_on)
+  round = round_in(db, feat_key, db.feats.get(feat_key) else return false)
+  sheet = scoresheet_of(db, family_id, game_number, now) else return false
+  player = sheet.player(player_id) else return false
+  round.feat.challenged.has(player_id)
+    and home.today(now) <= player.calendar.deadline(player.start_of(round))
 }
 
 // The day of a strike decides which five count. A ruling is final, so one that's there is new.

@@ -48,6 +48,22 @@ test "a report comes by its deadline, from someone who was asked" {
   expect broken_rule(late, "dad", db => put_answer(edit db, "dad", claimed)) is none
 }
 
+test "the deadline for a report counts from the day that its feat started running" {
+  // The first three feats ran out four days after they were set, and the fourth started then.
+  set_on = each(-8, -7, 0)
+  var before = with_game()
+  for number in 1..=4 {
+    put_feat(edit before, feat_by("mom", set_on), number: number)
+  }
+
+  broken = broken_rule(before, "kit", db => {
+    db.answers.put(("us", 1, 4, "kit"), Private("us", claimed))
+  })
+
+  rule = "a report comes by its deadline, from someone who was asked"
+  expect broken == if set_on == -8 { some(rule) } else { none }
+}
+
 test "a report is final, and so is a ruling" {
   rule = "a report is final, and so is a ruling"
   missed = with_answer("kit", Answer { ..claimed, did_match: false })
@@ -118,7 +134,8 @@ test "a try only changes while its player is in and its feat stands" {
   var called_off = with_moms_feat(), has_left = with_moms_feat(), is_out = with_moms_feat()
   put_feat(edit called_off, Feat { ..feat_by("mom"), called_off_by: "mom" })
   put_game(edit has_left, game_without(["kit"]))
-  for number in 2..=6 { put_feat(edit is_out, feat_by("mom", -4), number: number) }
+  old_feat = Feat { ..feat_by("mom", -4), joins_line: false }
+  for number in 2..=6 { put_feat(edit is_out, old_feat, number: number) }
   for before in [called_off, has_left, is_out] {
     expect broken_rule(before, "kit", db => put_answer(edit db, "kit", claimed)) == rule
 

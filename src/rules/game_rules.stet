@@ -101,6 +101,13 @@ pub fn feats_date_from_today(before: State, after: State, now: Moment) -> Bool {
   })
 }
 
+// One that didn't would make a fourth feat run.
+pub fn feats_join_the_line(before: State, after: State) -> Bool {
+  after.feats.all_changes(before.feats, (_, old_row, new_row) => {
+    old_row is not none or (new_row is some(stored) and unsealed(stored).joins_line)
+  })
+}
+
 pub fn feats_ask_the_others(before: State, after: State, now: Moment) -> Bool {
   after.feats.all_changes(before.feats, ((family_id, game_number, _), old_row, new_row) => {
     if old_row is not none { return true }

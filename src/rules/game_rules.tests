@@ -132,7 +132,7 @@ test "nothing in a closed game changes" {
 pub fn feat_by(setter_id: Str, set_on: Int = 0) -> Feat {
   everyone: List<Text> = ["mom", "dad", "kit"]
   challenged = everyone.filter(id => id != setter_id)
-  Feat { setter_id, title: "Juggle", details: "", set_on, challenged }
+  Feat { setter_id, title: "Juggle", details: "", set_on, challenged, joins_line: true }
 }
 
 pub fn called_off(feat: Feat, user_id: Str, day: Int? = 0) -> Feat {
@@ -157,6 +157,12 @@ test "only the player whose turn it is sets a feat with it" {
 test "a feat dates from the day that it's set" {
   expect broken_rule(with_game(), "mom", db => put_feat(edit db, feat_by("mom", each(-1, 1))))
     == "a feat dates from the day that it's set"
+}
+
+test "a new feat joins the line" {
+  jumper = Feat { ..feat_by("mom"), joins_line: false }
+  expect broken_rule(with_game(), "mom", db => take_turn(edit db, jumper))
+    == "a new feat joins the line"
 }
 
 test "a new feat asks just the others who are still in" {
