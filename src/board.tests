@@ -200,6 +200,29 @@ test "every screen fits a small phone, even with long words in it" {
   })
 }
 
+test "the line and the saved turns fit a small phone, even with long words in them" {
+  set_time_limit(2m)
+  play(() => {
+    Kellys { mom, dad, kit } = with_dad_away()
+    long = "W".repeat(80)
+    _ = dad.send(Server.account.rename(Edit.of("Dad", long)))
+    for _ in 0..4 {
+      mom.send(Server.feats.set(1, long, long))
+      save_turn_as(kit)
+      pass_turn(kit)
+    }
+
+    kit.send(Server.answers.report(FeatId { game: 1, number: 4 }, true, long))
+    mom.send(Server.doubts.raise(claim_by(kit, 4), long))
+    pass_turn(mom)
+    for tab in [mom.open_tab("/"), dad.open_tab("/")] {
+      tab.resize(340, 700)
+      if tab.is_visible("In line for you") { tab.click(css("#in-line .title")) }
+      expect tab.is_visible("Save the turn") and not tab.overflows_horizontally(css("html"))
+    }
+  })
+}
+
 test "a child who presses anything breaks nothing" {
   set_time_limit(2m)
   play(() => {

@@ -211,7 +211,7 @@ test "a child doubts one parent, and the other settles it" with scenarios, test_
     expect dads.texts(css(".talk p"))
       == ["Kit doubted it. “I counted 18”", "Another parent has to settle it."]
     expect not dads.is_visible("It stands") and not kits.is_visible("It stands")
-    expect moms.texts(css("#waiting .badge")) == ["In doubt", "Matched"]
+    expect moms.texts(css("#to-settle .badge")) == ["In doubt", "Matched"]
 
     stands = each(true, false)
     moms.click(if stands { "It stands" } else { "It's a miss" })

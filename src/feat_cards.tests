@@ -1,12 +1,12 @@
 // The feats on the game's screen, as each person sees them.
 import test_tabs { BrowserTab, css }
 import server/scenarios { becomes_true, move_clock, wait }
-import ./answers { skip_days, strikes }
+import ./answers { match_feat, skip_days, strikes }
 import ./board { crosses }
 import ./days { go_to_work, march }
-import ./doubts { doubt_dad }
-import ./feats { set_feat }
-import ./games { Kellys, kellys_playing }
+import ./doubts { claim_by, doubt_dad }
+import ./feats { pass_turn, pile, save_turn_as, set_feat, with_dad_away }
+import ./games { Kellys, beat_mom, kellys, kellys_playing }
 import ./main { play }
 
 with scenarios, test_tabs
@@ -68,6 +68,80 @@ test "the feats that are waiting come first, from the oldest" {
     tab.click("Call off Socks")
     tab.click("Call it off")
     expect tab.is_visible("Called off by Mom.") and tab.is_visible("Your turn to set a feat")
+  })
+}
+
+test "the feats in line follow the running ones as a short list, and are answered there" {
+  play(() => {
+    Kellys { mom, dad, .. } = pile()
+    (moms, dads) = (mom.open_tab("/"), dad.open_tab("/"))
+    expect badges(moms)
+      == List.filled(3, Text("In line")) + List.filled(3, Text("Until Wed, Mar 17"))
+    expect dads.texts(css("#waiting h3, #in-line .title, #feats h3"))
+      == List.filled_by(6, i => "Feat {i + 1}")
+    expect dads.count(css(".deadline")) == 3 and dads.count(css("#in-line li")) == 3
+
+    dads.click("I matched Feat 5")
+    wait(1s)
+    dads.click("Feat 6")
+    dads.type("How did Feat 6 go?", "No chance")
+    dads.click("I missed Feat 6")
+    dads.click("Take the strike")
+    expect dads.texts(css("#in-line .title")) == ["Feat 4"] and crosses(dads) == [0, 1]
+    expect becomes_true(5s, () => moms.is_visible("“No chance”"))
+
+    dads.click("I matched Feat 2")
+    expect dads.texts(css("#waiting h3")) == ["Feat 1", "Feat 3", "Feat 4"]
+    expect not dads.is_visible("In line for you")
+  })
+}
+
+test "a feat's row in the line shows its doubts, and opens to show the other tries" {
+  play(() => {
+    Kellys { mom, dad, kit } = with_dad_away()
+    for number in 1..=5 {
+      set_feat(mom, "Feat {number}")
+      save_turn_as(kit)
+      pass_turn(kit)
+      match_feat(kit, number)
+    }
+
+    for number in [1, 5] { mom.send(Server.doubts.raise(claim_by(kit, number), "")) }
+    tab = dad.open_tab("/")
+    expect tab.texts(css("#in-line .badge")) == ["In doubt"] and tab.count(css(".unsettled")) == 2
+    expect not tab.is_visible("Call off Feat 4")
+    tab.click("Feat 4")
+    expect tab.is_visible("Doubt Kit on Feat 4")
+    tab.click("Call off Feat 4")
+    tab.click("Call it off")
+    expect tab.texts(css("#in-line .title")) == ["Feat 5"]
+  })
+}
+
+test "my running feats come before an older doubt that's mine to settle" {
+  play(() => {
+    family = kellys_playing()
+    doubt_dad(family)
+    set_feat(family.dad, "Skips")
+    expect family.mom.open_tab("/").texts(css("h3")) == ["Skips", "20 catches"]
+  })
+}
+
+test "a doubt that holds up a win comes above the finished feats" {
+  play(() => {
+    Kellys { mom, kit, .. } = kellys()
+    beat_mom(mom, kit)
+    mom.send(Server.doubts.raise(claim_by(kit), ""))
+    expect badges(kit.open_tab("/"))[..3] == ["In doubt", "Strike", "Matched"]
+  })
+}
+
+test "a feat that someone is still trying comes above newer ones that are finished" {
+  play(() => {
+    Kellys { mom, dad, kit } = pile()
+    for number in [2, 6] { match_feat(dad, number) }
+    mom.send(Server.feats.call_off(FeatId { game: 1, number: 4 }))
+    expect kit.open_tab("/").texts(css("h3")) == [5, 3, 1, 6, 4, 2].map(it => "Feat {it}")
   })
 }
 

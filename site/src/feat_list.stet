@@ -8,8 +8,17 @@ import ./dates
 import ./my_try { MyTry }
 import ./try_row { TryRow }
 
-pub fn needs_me(feat: FeatCard) -> Bool {
-  feat.tries.any(it => it.may_report or it.moves.has(:settle))
+// Where a feat goes on this person's screen, from the top.
+pub type Place = running | in_line | to_settle | unfinished | finished
+
+pub fn place_of(feat: FeatCard) -> Place {
+  if feat.tries.first_where(it => it.may_report) is some(mine) {
+    return if mine.state is :in_line { :in_line } else { :running }
+  }
+
+  if feat.tries.any(it => it.moves.has(:settle)) { return :to_settle }
+  if feat.tries.any(it => it.state is :trying(_) | :in_line | :in_doubt) { return :unfinished }
+  :finished
 }
 
 pub view FeatList(id: HtmlName, heading: Str, cards: List<FeatCard>, today: Date) {
@@ -22,25 +31,17 @@ pub view FeatList(id: HtmlName, heading: Str, cards: List<FeatCard>, today: Date
 }
 
 view Feat(feat: FeatCard, today: Date) {
-  fn call_off() {
-    question = "Call off “{feat.title}”?"
-    if await dialog.confirm(question, "Nobody will get a strike for it.", accept: "Call it off") {
-      await Server.feats.call_off(feat.id)
-    }
-  }
-
-  <article class="card stack" id="feat-{feat.id.number}" class.attention={needs_me(feat)}>
+  <article
+    class="card stack"
+    id="feat-{feat.id.number}"
+    class.attention={place_of(feat) is :running | :to_settle}
+  >
     <div class="heading">
       <hgroup>
         <h3 class.called-off={feat.called_off_by is not none}>{feat.title}</h3>
         <p>"Set by {feat.setter} on {dates.short(feat.set_on)}"</p>
       </hgroup>
-      if feat.may_call_off {
-        <button class="ghost small" aria-label="Call off {feat.title}" on.click={await call_off()}>
-          <Icon name={icons.ban}/>
-          <span class="wide-only">"Call off"</span>
-        </button>
-      }
+      <CallOff feat={feat}/>
     </div>
     if not feat.details.is_blank() { <p>{feat.details}</p> }
     if feat.called_off_by is some(name) { <p class="muted">"Called off by {name}."</p> }
@@ -55,4 +56,20 @@ view Feat(feat: FeatCard, today: Date) {
       </ul>
     }
   </article>
+}
+
+pub view CallOff(feat: FeatCard) {
+  fn call_off() {
+    question = "Call off “{feat.title}”?"
+    if await dialog.confirm(question, "Nobody will get a strike for it.", accept: "Call it off") {
+      await Server.feats.call_off(feat.id)
+    }
+  }
+
+  if feat.may_call_off {
+    <button class="ghost small" aria-label="Call off {feat.title}" on.click={await call_off()}>
+      <Icon name={icons.ban}/>
+      <span class="wide-only">"Call off"</span>
+    </button>
+  }
 }

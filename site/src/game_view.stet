@@ -4,10 +4,12 @@ import locale
 import widgets/dialog
 import ../../share/headline { Headline }
 import ../../src/board { Board }
+import ../../src/feat_cards { FeatCard }
 import ../../src/games
 import ./dates
-import ./feat_list { FeatList, needs_me }
+import ./feat_list { FeatList, Place, place_of }
 import ./how_to_play { HowToPlay }
+import ./line_list { LineList }
 import ./new_game { NewGame }
 import ./scoreboard { Scoreboard }
 import ./turn_box { TurnBox }
@@ -36,19 +38,31 @@ pub view GameView(board: Board, is_latest: Bool = false) {
       <FeatList
         id="waiting"
         heading="Waiting for you"
-        cards={board.feats.filter(needs_me).reversed()}
+        cards={feats_at(board, :running).reversed()}
+        today={board.today}
+      />
+      <LineList cards={feats_at(board, :in_line).reversed()}/>
+      <FeatList
+        id="to-settle"
+        heading="For you to settle"
+        cards={feats_at(board, :to_settle).reversed()}
         today={board.today}
       />
       <FeatList
         id="feats"
         heading="Feats"
-        cards={board.feats.filter(feat => not needs_me(feat))}
+        cards={feats_at(board, :unfinished) + feats_at(board, :finished)}
         today={board.today}
       />
       <div class="narrow-only"><HowToPlay/></div>
       if board.may_manage { <ParentsControls board={board}/> }
     </div>
   </div>
+}
+
+// The newest comes first.
+fn feats_at(board: Board, place: Place) -> List<FeatCard> {
+  board.feats.filter(feat => place_of(feat) == place)
 }
 
 view Announcement(headline: Headline) {

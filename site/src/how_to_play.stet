@@ -11,6 +11,11 @@ pub view HowToPlay(...details) {
         " never count, though you may still try on one."
       </li>
       <li>
+        "You only have three feats running at a time. Any more wait in line with no deadline, and "
+        "the oldest starts when one is answered, is called off or runs out. Its three free days "
+        "begin the day after that. You can answer a feat while it's in line."
+      </li>
+      <li>
         "If it's your turn on a day that you've marked, anyone can save the turn for you, and play "
         "goes on. You can hold up to five saved turns, and spend one on any day to set a feat out "
         "of turn. They lapse if you go out, or nobody else is left in."

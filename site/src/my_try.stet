@@ -7,17 +7,12 @@ import widgets/toasts
 import ../../src/answers
 import ../../src/countdown { Countdown, Span }
 import ../../src/feat_cards { FeatCard }
+import ../../src/feats { FeatId }
 import ./dates { ReasonIcon }
 
 pub view MyTry(feat: FeatCard, left: Countdown, today: Date) {
-  fn report(did_match: Bool, note: answers.Note) {
-    if not did_match and not await is_sure_of_miss() { return }
-    await Server.answers.report(feat.id, did_match, note)
-    toasts.show(if did_match { "Matched. Nice one!" } else { "That's a strike. Bad luck!" })
-  }
-
   // allow(unchecked-edit): a report is new, and the note starts empty.
-  <form class="my-try" on.submit={await report(form)}>
+  <form class="my-try" on.submit={await report(feat.id, form)}>
     <p class="deadline">
       if left.deadline == today {
         <strong class="danger">"Today is your last day."</strong>
@@ -32,15 +27,7 @@ pub view MyTry(feat: FeatCard, left: Countdown, today: Date) {
     <small class="muted">
       "Working on one of those days? " <a href="/days">"Mark it"</a> ", and your deadline moves."
     </small>
-    <div>
-      // In an input, Enter would press the first button, and claim a match by accident.
-      <textarea
-        name="note"
-        rows="1"
-        aria-label="How did {feat.title} go?"
-        placeholder="How did it go? (optional)"
-      ></textarea>
-    </div>
+    <div><NoteField feat={feat}/></div>
     <div class="row">
       <button class="primary" name="did_match" value="true" aria-label="I matched {feat.title}">
         <Icon name={icons.check}/>
@@ -52,6 +39,22 @@ pub view MyTry(feat: FeatCard, left: Countdown, today: Date) {
       </button>
     </div>
   </form>
+}
+
+// In an input, Enter would press the first button, and claim a match by accident.
+pub view NoteField(feat: FeatCard) {
+  <textarea
+    name="note"
+    rows="1"
+    aria-label="How did {feat.title} go?"
+    placeholder="How did it go? (optional)"
+  ></textarea>
+}
+
+pub fn report(id: FeatId, did_match: Bool, note: answers.Note) {
+  if not did_match and not await is_sure_of_miss() { return }
+  await Server.answers.report(id, did_match, note)
+  toasts.show(if did_match { "Matched. Nice one!" } else { "That's a strike. Bad luck!" })
 }
 
 fn is_sure_of_miss() -> Bool {

@@ -40,7 +40,9 @@ pub view TurnBox(card: TurnCard) {
           </button>
         }
         if card.may_set and not @has_begun {
-          <button class="small end" on.click={@has_begun = true}>"Use a saved turn"</button>
+          <button class="small" class.end={not card.may_pass} on.click={@has_begun = true}>
+            "Use a saved turn"
+          </button>
         }
       </div>
       if card.free_on is some(date) { <Away card={card} free_on={date}/> }
