@@ -4,7 +4,7 @@ import ./account { rename_to }
 import ./answers { match_feat }
 import ./days { go_to_work }
 import ./doubts { claim_by, doubt_dad }
-import ./feats { set_feat }
+import ./feats { pass_turn, pile, save_turn_as, set_feat, with_dad_away }
 import ./games { Kellys, kellys_playing }
 import ./household { admitted, give_role, user_id }
 import ./main { play }
@@ -12,11 +12,17 @@ import ./families
 
 with scenarios, test_tabs
 
-// Lets a day go by, and returns the mail that they got in it, up to its link.
-fn next_days_mail(name: Str) -> Text? {
+fn next_day() -> Checkpoint {
   since = checkpoint()
   move_clock(24h)
   wait(2m)
+  since
+}
+
+fn next_days_mail(name: Str) -> Text? { mail_to(name, next_day()) }
+
+// The mail that they've had since then, up to its link.
+fn mail_to(name: Str, since: Checkpoint) -> Text? {
   mails = since.outgoing_calls("MAIL {name}@example.com")
   expect mails.size <= 1
   if mails.is_empty() { none } else { Text(last_as_reply(mails).body.cut_text("https:").0.trim()) }
@@ -47,6 +53,65 @@ test "a parent is reminded of a doubt and of their turn, but only once they've a
     dad.send(Server.reminders.switch(true))
     expect next_days_mail("Dad")?.lines()
       == ["Settle the doubt about Kit's “20 catches”.", "It's your turn to set a feat."]
+  })
+}
+
+test "a reminder lists the running feats, and counts those in line and the saved turns" {
+  play(() => {
+    Kellys { mom, dad, .. } = pile()
+    for player in [mom, dad] { player.send(Server.reminders.switch(true)) }
+    for _ in 2..=14 {
+      day = next_day()
+      expect mail_to("Mom", day) is none and mail_to("Dad", day) is none
+    }
+
+    home = next_day()
+    expect mail_to("Mom", home) is none
+    expect mail_to("Dad", home)?.lines() == [
+      "Match Mom's “Feat 1” by the end of Wednesday, March 17.",
+      "Match Mom's “Feat 2” by the end of Wednesday, March 17.",
+      "Match Mom's “Feat 3” by the end of Wednesday, March 17.",
+      "3 more feats are in line.",
+      "It's your turn to set a feat.",
+      "You have 5 saved turns.",
+    ]
+  })
+}
+
+test "saved turns alone send no reminder" {
+  play(() => {
+    Kellys { mom, dad, .. } = kellys_playing()
+    dad.send(Server.reminders.switch(true))
+    go_to_work(dad, 1, 1)
+    pass_turn(mom)
+    save_turn_as(mom)
+    expect next_days_mail("Dad") is none
+  })
+}
+
+const may_save = "Dad is away, so you can save Dad's turn."
+
+test "a reminder says that a turn can be saved" {
+  play(() => {
+    mom = pile(feats: 1).mom
+    mom.send(Server.reminders.switch(true))
+    expect next_days_mail("Mom") == may_save
+  })
+}
+
+test "only the next player who is in and hasn't marked today is told to save a turn" {
+  play(() => {
+    Kellys { mom, kit, .. } = with_dad_away()
+    for player in [copy mom, copy kit] { player.send(Server.reminders.switch(true)) }
+    pass_turn(mom)
+    go_to_work(kit, 3, 3)
+    kit_is_free = next_day()
+    expect mail_to("Kit", kit_is_free) == may_save and mail_to("Mom", kit_is_free) is none
+    kit_is_away = next_day()
+    expect mail_to("Kit", kit_is_away) is none and mail_to("Mom", kit_is_away) == may_save
+
+    kit.send(Server.household.leave())
+    expect next_days_mail("Mom") == may_save
   })
 }
 
