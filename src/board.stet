@@ -66,18 +66,18 @@ export query numbered(user: User, db: State, now: Now, number: Int) -> Board {
 }
 
 pub fn board_of(db: State, viewer: Viewer, sheet: Scoresheet) -> Board {
-  tallies = sheet.tallies()
+  (tallies, is_over) = (sheet.tallies(), sheet.is_over())
   Board {
     number: sheet.number,
     family_name: viewer.family.name,
     today: date_of(viewer.today),
     started_on: date_of(sheet.game.started_on),
     headline: headline_of(db, viewer, sheet),
-    is_over: sheet.is_over(),
-    may_manage: viewer.is_parent() and not sheet.is_over(),
+    is_over,
+    may_manage: viewer.is_parent() and not is_over,
     end_refusal: referee.end_refusal(viewer, sheet).map(reason => Text(reason)),
     latecomers: latecomers(db, viewer, sheet),
-    players: sheet.players.map(player => player_card(db, viewer, sheet, player)),
+    players: sheet.players.map(player => player_card(db, viewer, sheet, player, is_over)),
     turn: turn_card(db, viewer, sheet),
     feats: sheet.rounds.reversed()
       .map(round => feat_cards.feat_card(db, viewer, sheet.number, tallies, round)),
@@ -100,7 +100,7 @@ fn latecomers(db: State, viewer: Viewer, sheet: Scoresheet) -> List<Latecomer> {
   unseated.map(id => Latecomer { id, name: access.name_of(db, viewer, id) })
 }
 
-fn player_card(db: State, viewer: Viewer, sheet: Scoresheet, player: Player) -> PlayerCard {
+fn player_card(db: State, viewer: Viewer, sheet: Scoresheet, player: Player, is_over: Bool) -> PlayerCard {
   (is_in, strikes) = (sheet.is_in(player), sheet.strikes(player))
   PlayerCard {
     id: player.id,
@@ -109,7 +109,7 @@ fn player_card(db: State, viewer: Viewer, sheet: Scoresheet, player: Player) -> 
     strikes,
     saved_turns: sheet.saved_turns(player.id),
     standing: if is_in { :playing } else if strikes < strikes_to_go_out { :left } else { :out },
-    absence: if is_in and not sheet.is_over() { absence_of(player) } else { none },
+    absence: if is_in and not is_over { absence_of(player) } else { none },
   }
 }
 
