@@ -100,7 +100,13 @@ fn latecomers(db: State, viewer: Viewer, sheet: Scoresheet) -> List<Latecomer> {
   unseated.map(id => Latecomer { id, name: access.name_of(db, viewer, id) })
 }
 
-fn player_card(db: State, viewer: Viewer, sheet: Scoresheet, player: Player, is_over: Bool) -> PlayerCard {
+fn player_card(
+  db: State,
+  viewer: Viewer,
+  sheet: Scoresheet,
+  player: Player,
+  is_over: Bool,
+) -> PlayerCard {
   (is_in, strikes) = (sheet.is_in(player), sheet.strikes(player))
   PlayerCard {
     id: player.id,

@@ -12,6 +12,7 @@ pub data Calendar { marks: Map<Day, Reason> = Map() }
 // The last day to answer a feat that started running on `start`. Counting starts the day after.
 pub fn Calendar.deadline(self, start: Day) -> Day {
   claim free_days(self, start, result) == 3 and not @marks.has(result)
+  claim result > start
 
   var day = start, counted = 0
   while counted < free_days_to_answer {
@@ -52,7 +53,7 @@ pub fn Calendar.has_same_past(self, other: Calendar, today: Day) -> Bool {
 // ## Proofs
 
 // How many unmarked days there are after `after`, up to and including `through`.
-spec fn free_days(days: Calendar, after: Day, through: Day) -> Int {
+pub spec fn free_days(days: Calendar, after: Day, through: Day) -> Int {
   claim result >= 0
   decreases max(0, through - after)
 
@@ -94,7 +95,7 @@ pub proof fn passed_deadline_stays(before: Calendar, after: Calendar, start: Day
   }
 }
 
-proof fn count_never_falls(days: Calendar, after: Day, earlier: Day, later: Day) {
+pub proof fn count_never_falls(days: Calendar, after: Day, earlier: Day, later: Day) {
   require earlier <= later
   claim free_days(days, after, earlier) <= free_days(days, after, later)
   decreases later - earlier
@@ -102,7 +103,7 @@ proof fn count_never_falls(days: Calendar, after: Day, earlier: Day, later: Day)
   if earlier < later { count_never_falls(days, after, earlier, later - 1) }
 }
 
-proof fn same_past_counts_alike(one: Calendar, other: Calendar, after: Day, through: Day) {
+pub proof fn same_past_counts_alike(one: Calendar, other: Calendar, after: Day, through: Day) {
   require every day: Day { day > through or one.marks.has(day) == other.marks.has(day) }
   claim free_days(one, after, through) == free_days(other, after, through)
   decreases max(0, through - after)

@@ -58,6 +58,13 @@ pub fn drop_refusal(viewer: Viewer, sheet: Scoresheet, player_id: Str) -> Str? {
 
 pub fn call_off_refusal(viewer: Viewer, tallies: [Tally], round: Round) -> Str? {
   claim if result is none { round.feat.called_off_by is none }
+  claim if result is none {
+    every tally in tallies {
+      tally.player.id != viewer.id
+        or not tally.is_live
+        or round.outcome(tally.player) is not :in_doubt
+    }
+  }
 
   if round.feat.setter_id != viewer.id and not viewer.is_parent() {
     return "Only its setter or a parent can call off a feat."

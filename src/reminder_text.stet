@@ -10,7 +10,9 @@ pub fn lines(game: Board) -> List<Text> {
   })
 
   in_line = game.feats.count(feat => feat.tries.any(it => it.may_report and it.state is :in_line))
-  if in_line > 0 { waiting.push("{in_line.with_noun("more feat is", "more feats are")} in line.") }
+  if in_line > 0 {
+    waiting.push("{in_line.with_noun("more feat is", "more feats are")} in line.")
+  }
 
   if game.turn is some(card) {
     if card.is_mine { waiting.push("It's your turn to set a feat.") }
@@ -30,8 +32,8 @@ pub fn lines(game: Board) -> List<Text> {
 
 // The next player round from the turn who is in, and hasn't marked today.
 fn next_free_player(game: Board, card: TurnCard) -> PlayerCard? {
-  seat = game.players.find_where(it => it.id == card.turn.player_id)
-    else panic("the turn is a player's")
+  seat =
+    game.players.find_where(it => it.id == card.turn.player_id) else panic("the turn is a player's")
   after = game.players[seat + 1..] + game.players[..seat]
   after.first_where(it => it.standing is :playing and it.absence is none)
 }

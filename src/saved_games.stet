@@ -18,6 +18,10 @@ pub fn load(db: State, reader: Reader, number: Int, today: Day) -> Scoresheet? {
       }
   }
 
+  claim if result is some(sheet) {
+    every player in sheet.players { line.is_lined_up(sheet.rounds, player) }
+  }
+
   saved = try db.games.get((reader.owner, number))
   last_day = min(today, saved.closed_on else today)
   rounds = rounds_of(db, reader, number)
@@ -27,6 +31,7 @@ pub fn load(db: State, reader: Reader, number: Int, today: Day) -> Scoresheet? {
 
 fn rounds_of(db: State, reader: Reader, game_number: Int) -> List<Round> {
   claim has_every_round(db, reader, game_number, result)
+  claim line.have_own_numbers(result)
 
   var rounds = List<Round>()
   for row in db.feats.all().under((reader.owner, game_number)) {
@@ -37,6 +42,7 @@ fn rounds_of(db: State, reader: Reader, game_number: Int) -> List<Round> {
     }
 
     invariant every round in rounds { is_as_saved(db, reader, game_number, round) }
+    invariant line.have_own_numbers(rounds)
 
     rounds.push(round_with(db, reader, row.key(), row.value()))
   }
@@ -93,14 +99,15 @@ pub fn opened<T: Copy + Owned>(stored: Private<T>, reader: Reader) -> T {
 }
 
 fn player_in(db: State, reader: Reader, seat: Seat, last_day: Day, rounds: [Round]) -> Player {
-  days = calendar_of(db, reader, seat.player_id)
-  Player {
+  var player = Player {
     id: seat.player_id,
-    start_days: line.start_days(rounds, seat.player_id, days),
-    calendar: days,
+    calendar: calendar_of(db, reader, seat.player_id),
     as_of: min(last_day, seat.left_on else last_day),
     has_left: seat.left_on is not none,
   }
+
+  line.line_up(edit player, rounds)
+  player
 }
 
 // ## Proofs

@@ -2,6 +2,7 @@
 import ../share/game_terms { strikes_to_go_out }
 import ./calendar { Calendar, Day }
 import ./game { Answer, Feat, Game }
+import ./line
 
 // `as_of` is today, or else the day that the game was closed or the player left, if that's earlier.
 // No deadline passes for them after it. `start_days` comes from line.stet.
@@ -84,9 +85,8 @@ pub fn Round.outcome(self, player: Player) -> Outcome {
   if @answers.get(player.id) is some(answer) { return outcome_of(answer) }
 
   start = player.start_of(self)
-  if start > player.as_of { return :open(none) }
-
   deadline = player.calendar.deadline(start)
+  if start > player.as_of { return :open(none) }
   if deadline < player.as_of { :struck(deadline + 1) } else { :open(deadline) }
 }
 
@@ -300,29 +300,57 @@ pub fn Scoresheet.saved_turns(self, id: Str) -> Int {
 // ## Proofs
 
 // Once a feat has given a strike, neither time nor a change to the player's days undoes or moves
-// it.
-pub proof fn strike_is_settled(round: Round, player: Player, later: Player) {
-  require later.id == player.id and later.as_of >= player.as_of
-  require later.calendar.has_same_past(player.calendar, player.as_of)
-  claim if round.outcome(player) is :struck(day) { round.outcome(later) == :struck(day) }
+// it, and nor does anything that happens to the other feats.
+pub proof fn strike_is_settled(
+  before: [Round],
+  player: Player,
+  after: [Round],
+  later: Player,
+  at: Int,
+) {
+  require line.may_follow(before, player, after, later) and 0 <= at < before.size
+  require identical(after[at].feat, before[at].feat)
+    and after[at].answers.get(player.id) == before[at].answers.get(player.id)
+  claim if before[at].outcome(player) is :struck(day) { after[at].outcome(later) == :struck(day) }
 
-  calendar.passed_deadline_stays(player.calendar, later.calendar, round.feat.set_on, player.as_of)
+  if not after[at].answers.has(player.id) and after[at].feat.called_off_by is none {
+    line.silence_is_settled(before, player, after, later, at)
+  }
 }
 
 // Calling off a feat that isn't one of a player's costly ones takes no strike from them, so it
-// can't bring them back in.
+// can't bring them back in. Nor does it give them one, by moving the line up.
 pub proof fn call_off_wipes_no_strike(
   before: Scoresheet,
   after: Scoresheet,
   at: Int,
   player: Player,
+  later: Player,
 ) {
   require 0 <= at < before.rounds.size
     and not before.costly_feats(player).has(before.rounds[at].number)
   require after.rounds.size == before.rounds.size
     and after.rounds[at].feat.called_off_by is not none
   require every i, round in before.rounds { i == at or identical(after.rounds[i], round) }
-  claim after.strikes(player) == before.strikes(player)
+  require line.may_follow(before.rounds, player, after.rounds, later)
+    and later.as_of == player.as_of
+  require every round in after.rounds { round.outcome(later) returns _ }
+  require every round in before.rounds { round.outcome(player) returns _ }
+  claim after.strikes(later) == before.strikes(player)
+
+  prove every i, round in after.rounds {
+    (round.outcome(later) is :struck(_)) == (round.outcome(player) is :struck(_))
+  } by {
+    if i != at and not round.answers.has(player.id) and round.feat.called_off_by is none {
+      line.silence_is_settled(before.rounds, player, after.rounds, later, i)
+    }
+  }
+
+  count_same(
+    after.rounds,
+    round => round.outcome(later) is :struck(_),
+    round => round.outcome(player) is :struck(_),
+  )
 
   prove identical(after.rounds, before.rounds.with_item_at(at, after.rounds[at]))
 

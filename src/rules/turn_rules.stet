@@ -98,7 +98,8 @@ pub fn saved_turns_add_up(before: State, after: State, user_id: Str, now: Moment
         and changes_by(was, saved, setter.id, 1)
     }
 
-    if after.feats.get((family_id, number, sheet.rounds.size + 1)) is some(spent_on) {
+    next: (Text, Int, Int) = (family_id, number, sheet.rounds.size + 1)
+    if not before.feats.has(next) and after.feats.get(next) is some(spent_on) {
       return unsealed(spent_on).is_from_saved_turn and changes_by(was, saved, user_id, -1)
     }
 
