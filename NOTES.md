@@ -53,13 +53,13 @@ Who may do what
 - You may answer a feat that's in line, which starts no other. Like any unanswered feat, it holds up your win and can be called off.
 - A feat that was set before there was a line runs from the day that it was set, even if that makes more than three. Newer ones wait until fewer than three are running.
 - A day counts even if the server was down, and nobody can lift a strike that came of that.
-- Today can be marked, at any hour. Someone who marks every day gets no strike for silence and can't be skipped, so a parent can only remove them or end the game.
+- Today can be marked, at any hour. Someone who marks every day gets no strike for silence and can't be skipped, so once they hold five saved turns a parent can only remove them or end the game.
 - Days can be marked up to 366 days ahead. A stretch or a roster that starts in the past, or runs beyond that, marks nothing.
 - A marked day doesn't stop you from answering or setting a feat.
 - Turns go in the order of the scoreboard, and each game begins one seat further round. A turn has no time limit, but a parent may skip it, with no wait, on a day that its player hasn't marked.
 - When the turn is with someone who has marked today, anyone in the family may save it, even that player or someone who isn't playing. The player gains a saved turn, and the turn moves on as after a pass. Until then it's still theirs, and they may set a feat or pass from where they are. Two presses on one turn save one, and the second is told so.
 - The turn of someone who holds five saved turns can't be saved, so the game waits for them, and says why.
-- While two or more are in, a player may spend a saved turn on any day, to set a feat out of turn. The turn stays where it is, so a pass, a skip or a save that's on its way still counts. On their own turn, they use that one instead.
+- While two or more are in, a player may spend a saved turn on any day, to set a feat out of turn. The turn stays where it is, so a pass, a skip or a save that's on its way still counts. On their own turn, they use that one instead. Which it is depends on whose turn it is when the feat arrives.
 - Saved turns can't be skipped or passed, and clearing the mark doesn't take one back. They lapse when their player is out, or fewer than two are in, or the game ends.
 - The last player in wins, once their own feats are answered and their doubts settled. If those put them out too, nobody wins.
 - A parent who is playing keeps their powers, even where those help them. They may call off a feat that they have yet to answer, skip the others' turns, or deal themselves in late.
