@@ -25,7 +25,7 @@ For every change that the server can save, including those by routes that are ad
 - **Reports.** Only you report your own try, and only by your deadline. A report is never reworded, and a miss or a ruling is final. Each dates from the day that it's made. A try only changes while its player is in and its feat stands.
 - **Doubts.** Only someone else in the family doubts a claim, and only they take that back. Only a parent rules on a claim, only if it's in doubt, and not on their own if someone else in the family is a parent, or has been one since the day of the feat. The exception is owning up to a miss. The day that a parent is made a player is kept until they leave.
 - **Turns.** The turn only moves on by one player, when its player ends it, a parent skips it on a day that they haven't marked, or someone in the family saves it for them on a day that they have. It only goes back to a setter who is still in, when the last turn's feat is called off unanswered. A latecomer doesn't take it.
-- **Saved turns.** A game starts with none. A player gains one only when their turn is saved, or when the last turn's feat was from their saved turn and is called off unanswered. They lose one only by setting a feat with it, which leaves the turn where it is.
+- **Saved turns.** A game starts with none. A player gains one only when their turn is saved, or when the last turn's feat was from their saved turn and is called off unanswered. Until they lapse, one only goes by setting a feat with it, which leaves the turn where it is.
 - **Seats.** Only a parent gives a seat, to a member who has none, and never in a game that's decided. Seats keep their order. Someone who leaves the family is out of its open game for good, and nobody else is marked as having left.
 - **Games.** Only a parent starts a game, once the last is over. Only a parent closes one, or else its winner by leaving the family. It's closed as of that day, and its seats, feats and answers never change afterward.
 - **Wins.** Once the last player in has no feat to answer, nobody else takes away their seat, or closes the game while one of their claims is in doubt.
