@@ -117,6 +117,8 @@ test "nothing that someone does after leaving changes what their family sees" wi
     kit.send(Server.answers.report(second, true, ""))
     dad.send(Server.doubts.raise(kits_claim, ""))
     dad.send(Server.doubts.settle(kits_claim, false))
+    go_to_work(kit, 1, 1)
+    save_turn_as(mom)
     mom.send(Server.household.remove(user_id(dad)))
     _ = worlds.secretly(owner: dad, outsiders: [mom, kit], () => {
       rename_to(dad, "Mom cheats")
