@@ -63,8 +63,9 @@ test "a family's days and feats are hidden from the admin, other families and th
       owner: family.mom,
       outsiders: [copy zed, waiting, signed_in("admin"), anonymous()],
       () => {
-        go_to_work(family.dad, 2, 15)
+        go_to_work(family.dad, 1, 15)
         set_feat(family.mom)
+        save_turn_as(family.kit)
         match_feat(family.kit)
         family.mom.post_call(Server.doubts.raise(claim_by(family.kit), "I counted 18"))
       },
@@ -82,6 +83,8 @@ test "someone who was removed learns nothing more, even if they ask to come back
     Kellys { mom, dad, kit } = kellys_playing()
     set_feat(mom)
     match_feat(kit)
+    go_to_work(dad, 1, 1)
+    save_turn_as(dad)
     (code, kits_claim) = (code_of(dad), claim_by(kit))
     mom.send(Server.household.remove(user_id(dad)))
     _ = worlds.secretly(owner: mom, outsiders: [copy dad], () => {
