@@ -1,13 +1,15 @@
 # Notes
 
 ## Open questions
-None.
+- Should a roster move that would change a day that has passed be refused, or move just the rest? The ticket doesn't say, and nobody may change such a day. For now it's refused whole, as a stretch is, and the form says why.
 
 ## Rules that must always hold
 Days and deadlines
 - Each person gets three free days to answer a feat, and a marked day never uses one up.
 - Nobody marks or clears a day that has passed.
 - Nobody changes someone else's days, not even a parent.
+- Moving a roster never changes an Exam or Other day.
+- One press moves a roster once, even on a bad connection, and a move that's refused changes nothing.
 - At most three feats are running for you, unless they were set before there was a line. Silence costs you a strike only after that feat has run for three whole free days.
 - Nothing that anyone answers, marks or calls off makes you late on the spot, or undoes or moves a strike.
 
@@ -41,7 +43,7 @@ Who may do what
 |-|-|
 | A visitor | Create an account and sign in |
 | Someone with no family | Start one, as its first parent, or ask to join one by its code |
-| A player | See all of their family's game and days, mark their own days, set a feat on their turn or with a saved one, save the turn of someone who has marked today, report their own tries, doubt someone else's claim, and leave |
+| A player | See all of their family's game and days, mark their own days, move their own roster, set a feat on their turn or with a saved one, save the turn of someone who has marked today, report their own tries, doubt someone else's claim, and leave |
 | A parent | All that, and let people in, change roles, remove people, start and end games, and settle doubts |
 | The site's staff and admins | Invite and disable accounts. That gives them nothing in any family |
 
@@ -55,6 +57,9 @@ Who may do what
 - A day counts even if the server was down, and nobody can lift a strike that came of that.
 - Today can be marked, at any hour. Someone who marks every day gets no strike for silence and can't be skipped, so once they hold five saved turns a parent can only remove them or end the game.
 - Days can be marked up to 366 days ahead. A stretch or a roster that starts in the past, or runs beyond that, marks nothing.
+- Moving your roster takes all of your Work days on or after a date, From, and moves them 1 to 28 days earlier or later. A day that one leaves becomes free, unless another lands on it.
+- A Work day that lands on a day that stays marked merges into it, and that day keeps its reason. It counts among those moved, and moving back doesn't bring it back.
+- A move is refused if you have no Work day on or after From, if one would land more than 366 days ahead, or if a day that has passed would change. From may be in the past, and a Work day may land there, so long as every day that has passed ends up as it was. So a swing that began last week can be cut short from today.
 - A marked day doesn't stop you from answering or setting a feat.
 - Turns go in the order of the scoreboard, and each game begins one seat further round. A turn has no time limit, but a parent may skip it, with no wait, on a day that its player hasn't marked.
 - When the turn is with someone who has marked today, anyone in the family may save it, even that player or someone who isn't playing. The player gains a saved turn, and the turn moves on as after a pass. Until then it's still theirs, and they may set a feat or pass from where they are. Two presses on one turn save one, and the second is told so.
