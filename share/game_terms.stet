@@ -8,6 +8,9 @@ pub const max_running_feats = 3
 // How far ahead a day can be marked. With no limit, a deadline could be put off for good.
 pub const max_days_ahead = 366
 
+// How far a roster can be moved at once, either way.
+pub const max_days_moved = 28
+
 // Why someone isn't free on a day.
 pub table Reason | label: Str {
   work           | "Work"

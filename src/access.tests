@@ -12,6 +12,7 @@ import ./games { Kellys, beat_mom, kellys, kellys_playing }
 import ./household { admitted, applicant, code_of, user_id }
 import ./main { play }
 import ./people { id_of, invited }
+import ./roster { move_roster }
 
 // This fails if a family can see or change what's another's, or use what's only for staff. It finds
 // each export by itself.
@@ -64,6 +65,7 @@ test "a family's days and feats are hidden from the admin, other families and th
       outsiders: [copy zed, waiting, signed_in("admin"), anonymous()],
       () => {
         go_to_work(family.dad, 1, 15)
+        _ = move_roster(family.dad, 8, 2)
         set_feat(family.mom)
         save_turn_as(family.kit)
         match_feat(family.kit)
@@ -89,6 +91,7 @@ test "someone who was removed learns nothing more, even if they ask to come back
     mom.send(Server.household.remove(user_id(dad)))
     _ = worlds.secretly(owner: mom, outsiders: [copy dad], () => {
       go_to_work(kit, 2, 15)
+      _ = move_roster(kit, 2, 1)
       set_feat(kit)
       mom.send(Server.doubts.raise(kits_claim, "I counted 18"))
       mom.post_call(Server.doubts.settle(kits_claim, false))
@@ -127,6 +130,7 @@ test "nothing that someone does after leaving changes what their family sees" wi
       rename_to(dad, "Mom cheats")
       dad.send(Server.families.start("Better off", "UTC"))
       go_to_work(dad, 2, 15)
+      _ = move_roster(dad, 2, 1)
       dad.post_call(Server.household.leave())
     })
   })
@@ -137,6 +141,8 @@ test "only a parent can tell who is asking to join" with scenarios {
   two_worlds.run(play, worlds => {
     (mom, stranger) = (founder("Mom"), joined("Stranger"))
     (kit, (waiting, _), code) = (admitted(mom, "Kit"), applicant(mom, "Waiting"), code_of(mom))
+    go_to_work(kit, 2, 15)
+    _ = move_roster(kit, 2, 1)
     _ = worlds.secretly(
       owner: mom,
       outsiders: [kit, waiting],
@@ -151,6 +157,8 @@ test "only a parent can tell what the family's code is" with scenarios {
   two_worlds.run(play, except: ["POST /_calls/families/ask_to_join"], worlds => {
     mom = founder("Mom")
     (kit, (waiting, _)) = (admitted(mom, "Kit"), applicant(mom, "Waiting"))
+    go_to_work(kit, 2, 15)
+    _ = move_roster(kit, 2, 1)
     _ = worlds.secretly(
       owner: mom,
       outsiders: [kit, waiting],
@@ -206,6 +214,7 @@ fn make_every_move(name: Str, parent: TestClient, kid: TestClient, latecomer_id:
   kids_claim = claim_by(kid, 2)
   parent.send(Server.games.start([user_id(parent), user_id(kid)]))
   go_to_work(parent, 2, 5)
+  _ = move_roster(parent, 2, 1)
   set_feat(parent, "mistake-{name}")
   parent.send(Server.feats.call_off(feat_number(1)))
   set_feat(parent, "feat-{name}")

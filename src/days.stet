@@ -4,10 +4,11 @@ import calls
 import time { Date }
 import server/backend { Now, User }
 import server/private_rows { Private }
-import ../share/game_terms { Reason, max_days_ahead }
+import ../share/game_terms { Reason, max_days_ahead, max_days_moved }
 import ./access { Viewer }
 import ./account
 import ./calendar { Calendar, Day, date_of }
+import ./roster { MoveRefusal, move_work_days }
 import ./state { State }
 
 pub data MarkedDay { date: Date, reason: Reason }
@@ -79,6 +80,35 @@ fn days_of_stretch(first: Day, last: Day, roster: Roster?) -> List<Day> {
   }
 
   days
+}
+
+pub type DaysMoved = Int where 1 <= it <= max_days_moved, "Enter from 1 to 28 days."
+pub type Direction = earlier | later
+
+// Moves the Work days on or after `first`, and returns how many there were.
+export mutation move_roster(
+  user: User,
+  edit db: State,
+  now: Now,
+  first: Date,
+  days: DaysMoved,
+  direction: Direction,
+) -> Int {
+  viewer = access.viewer_for(db, user, now)
+  shift = if direction is :later { days } else { -days }
+  var own = access.calendar_of(db, viewer, viewer.id)
+  count = move_work_days(edit own, first.day_number(), shift, viewer.today) catch refusal {
+    fail calls.invalid(why_nothing_moved(refusal))
+  }
+
+  db.calendars.put((viewer.family_id, viewer.id), Private(viewer.family_id, own))
+  count
+}
+
+table why_nothing_moved(refusal: MoveRefusal) -> Str {
+  :nothing_to_move  => "You have no work days on or after that date."
+  :too_far_ahead    => "That would move a work day more than a year ahead."
+  :changes_the_past => "That would change a day that has passed."
 }
 
 fn mark(edit db: State, viewer: Viewer, days: [Day], reason: Reason?) {
