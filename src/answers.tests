@@ -23,7 +23,7 @@ pub fn try_states(member: TestClient) -> List<TryState> {
   board_for(member).feats[0].tries.map(it => it.state)
 }
 
-fn deadlines(member: TestClient) -> List<Text> {
+pub fn deadlines(member: TestClient) -> List<Text> {
   try_states(member).map(state => if state is :trying(left) { "{left.deadline}" } else { "none" })
 }
 

@@ -8,6 +8,7 @@ import ./feats { pass_turn, pile, save_turn_as, set_feat, with_dad_away }
 import ./games { Kellys, kellys_playing }
 import ./household { admitted, give_role, user_id }
 import ./main { play }
+import ./roster { move_roster }
 import ./families
 
 with scenarios, test_tabs
@@ -39,6 +40,20 @@ test "a reminder comes on each free morning until the deadline, and not on a mar
     expect next_days_mail("Kit") == "Match Mom's “20 catches” by the end of Friday, March 5."
     expect next_days_mail("Kit") == "Match Mom's “20 catches” by the end of today."
     expect next_days_mail("Kit") is none
+  })
+}
+
+test "reminders follow a roster that has moved" {
+  play(() => {
+    Kellys { mom, kit, .. } = kellys_playing()
+    kit.send(Server.reminders.switch(true))
+    go_to_work(kit, 2, 3)
+    set_feat(mom)
+    _ = move_roster(kit, 2, 3)
+    expect next_days_mail("Kit") == "Match Mom's “20 catches” by the end of Thursday, March 4."
+    _ = move_roster(kit, 5, -2)
+    expect next_days_mail("Kit") is none and next_days_mail("Kit") is none
+    expect next_days_mail("Kit") == "Match Mom's “20 catches” by the end of Saturday, March 6."
   })
 }
 

@@ -38,7 +38,10 @@ pub fn move_work_days(edit days: Calendar, first: Day, shift: Int, today: Day) -
   var moved = copy days
   moved.mark(leaving, none)
   moved.mark(landing.filter(day => not moved.marks.has(day)), :work)
-  prove every day: Day { moved.marks.get(day) == mark_after_move(days, first, shift, day) }
+  prove every day: Day {
+    moved.marks.get(day) == mark_after_move(days, first, shift, day)
+  }
+
   if not moved.has_same_past(days, today) { fail MoveRefusal.changes_the_past }
 
   days = moved

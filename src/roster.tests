@@ -1,9 +1,12 @@
 // Days are those of March, and run on past the 31st, so 42 is April 11.
 import tasks
-import server/scenarios { TestClient }
-import ./answers { skip_days }
+import test_server
+import test_tabs { BrowserTab, css }
+import server/scenarios { TestClient, becomes_true, kill, start, wait }
+import ./answers { deadlines, skip_days }
 import ./days { Direction, go_to_work, march }
-import ./games { Kellys, board_for, kellys_playing }
+import ./feats { set_feat }
+import ./games { Kellys, kellys_playing }
 import ./main { play }
 
 // It's March 1 and Mom's turn. Dad works March 8 to 21, and March 29 to April 11.
@@ -147,5 +150,160 @@ test "moves and taps that are made at once, from several devices, are all kept" 
       expect stretches(dad) == [(7, 20), (28, 41)] and stretches(dad, reason: :exam) == [(60, 60)]
       expect stretches(kit) == [(13, 13)]
     })
+  })
+}
+
+// ## Through the page
+
+fn press_move(tab: BrowserTab, first: Int, days: Int, direction: Direction = :later) {
+  tab.type("From", "{march(first)}")
+  tab.type("Days to move", "{days}")
+  tab.type("Which way", direction.name)
+  tab.click("Move my work days")
+}
+
+fn drawn_work_days(tab: BrowserTab) -> List<Int> {
+  tab.texts(css(".day.marked-work")).filter_map(it => it.to_int())
+}
+
+fn outlook_has(tab: BrowserTab, day: Str) -> Bool { tab.count(css(".cell[title='{day}']")) == 1 }
+
+test "a miner moves his roster, and the family sees it" with scenarios, test_tabs {
+  play(() => {
+    Kellys { mom, dad, .. } = with_two_swings()
+    (moms, dads) = (mom.open_tab("/days"), dad.open_tab("/days"))
+    press_move(dads, 8, 2)
+    expect dads.is_visible("Moved 28 work days.")
+    expect drawn_work_days(dads) == List.filled_by(14, i => 10 + i) + [31]
+    expect becomes_true(5s, () => outlook_has(moms, "Dad, Mon, Mar 8: Free"))
+    expect outlook_has(moms, "Dad, Tue, Mar 9: Free")
+      and outlook_has(moms, "Dad, Tue, Mar 23: Work")
+
+    wait(1s)
+    dads.click("Move my work days")
+    expect dads.value("From") == "" and stretches(dad) == [(10, 23), (31, 44)]
+
+    press_move(dads, 10, 2, direction: :earlier)
+    expect drawn_work_days(dads) == List.filled_by(14, i => 8 + i) + [29, 30, 31]
+    wait(1s)
+    press_move(dads, 42, 28)
+    expect dads.is_visible("Moved 1 work day.") and stretches(dad) == [(8, 21), (29, 41), (70, 70)]
+  })
+}
+
+test "the form says why nothing moved, and keeps what was typed" with scenarios, test_tabs {
+  play(() => {
+    Kellys { dad, .. } = with_two_swings()
+    tab = dad.open_tab("/days")
+    for (first, days, why) in [
+      (8, 0, "Enter from 1 to 28 days."),
+      (8, 29, "Enter from 1 to 28 days."),
+      (43, 2, "You have no work days on or after that date."),
+    ] {
+      press_move(tab, first, days)
+      expect tab.texts(css("form .field-error, form .form-error")) == [why]
+      expect tab.value("Days to move") == "{days}"
+    }
+
+    go_to_work(dad, 366, 366)
+    wait(1s)
+    press_move(tab, 8, 2)
+    expect tab.texts(css("form .form-error"))
+      == ["That would move a work day more than a year ahead."]
+    wait(1s)
+    press_move(tab, 8, 8, direction: :earlier)
+    expect tab.texts(css("form .form-error")) == ["That would change a day that has passed."]
+    expect stretches(dad) == [(8, 21), (29, 42), (366, 366)]
+  })
+}
+
+test "my deadline and the scoreboard follow my move, and nobody else's days do"
+    with scenarios, test_tabs {
+  play(() => {
+    Kellys { mom, dad, kit } = with_two_swings()
+    go_to_work(kit, 8, 8)
+    skip_days(5)
+    set_feat(mom)
+    expect deadlines(mom) == ["2027-03-23", "2027-03-10"]
+
+    tab = dad.open_tab("/days")
+    press_move(tab, 8, 2)
+    expect deadlines(mom) == ["2027-03-09", "2027-03-10"] and tab.is_visible("Mar 9: Deadline")
+    expect stretches(kit) == [(8, 8)]
+
+    press_move(tab, 10, 4, direction: :earlier)
+    expect mom.open_tab("/").texts(css("#scoreboard small")) == ["At work, free Mar 20"]
+  })
+}
+
+test "one press moves a roster once, whatever the network does" with scenarios, test_tabs {
+  play(() => {
+    Kellys { dad, .. } = with_two_swings()
+    tab = dad.open_tab("/days")
+    tab.set_network(
+      each(:lost_reply(1), :lost_request(1), :late_reply(5s), :late_request(5s), :repeat(5s))
+    )
+    press_move(tab, 8, 2)
+    expect becomes_true(10s, () => tab.is_visible("Moved 28 work days."))
+    wait(45s)
+    expect stretches(dad) == [(10, 23), (31, 44)]
+  })
+}
+
+test "a move whose reply is lost is made once, through a restart and a long outage"
+    with scenarios, test_tabs {
+  play(() => {
+    Kellys { dad, .. } = with_two_swings()
+    tab = dad.open_tab("/days")
+    tab.set_network(:lost_reply(1))
+    press_move(tab, 8, 2)
+    kill()
+    wait(each(1s, 2m))
+    start([])
+    expect becomes_true(1m, () => tab.is_visible("Moved 28 work days."))
+    wait(45s)
+    expect stretches(dad) == [(10, 23), (31, 44)]
+  })
+}
+
+test "pressing again, when the page can't tell if it moved, doesn't move it twice"
+    with scenarios, test_tabs {
+  play(() => {
+    Kellys { dad, .. } = with_two_swings()
+    tab = dad.open_tab("/days")
+    tab.set_network(:lost_reply(test_server.every_time))
+    press_move(tab, 8, 2)
+    wait(2m)
+    tab.set_network(:ok)
+    tab.click("Move my work days")
+    wait(45s)
+    expect stretches(dad) == [(10, 23), (31, 44)]
+  })
+}
+
+test "a reload after a lost reply shows the move, and doesn't offer it again"
+    with scenarios, test_tabs {
+  play(() => {
+    tab = with_two_swings().dad.open_tab("/days")
+    tab.set_network(:lost_reply(1))
+    press_move(tab, 8, 2)
+    tab.reload()
+    wait(15s)
+    expect drawn_work_days(tab) == List.filled_by(14, i => 10 + i) + [31]
+    expect tab.value("From") == "" and not tab.has_text(css("body"), "may not have been saved")
+  })
+}
+
+test "a move that was refused isn't made by a copy of it that arrives late"
+    with scenarios, test_tabs {
+  play(() => {
+    Kellys { dad, .. } = with_two_swings()
+    tab = dad.open_tab("/days")
+    tab.set_network(each(:repeat(20s), :late_request(20s)))
+    press_move(tab, 43, 2)
+    expect becomes_true(5s, () => tab.is_visible("You have no work days on or after that date."))
+    go_to_work(dad, 50, 50)
+    wait(45s)
+    expect stretches(dad) == [(8, 21), (29, 42), (50, 50)]
   })
 }

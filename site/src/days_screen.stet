@@ -5,6 +5,7 @@ import ../../src/days
 import ../../src/reminders
 import ./layout { Shell }
 import ./month { MonthCalendar }
+import ./move_form { MoveForm }
 import ./outlook { FamilyOutlook }
 import ./stretch_form { StretchForm }
 
@@ -24,6 +25,7 @@ view DaysScreen() at "/days" in Shell {
     <div class="stack">
       <StretchForm today={@mine.today}/><ReminderSwitch is_on={@gets_reminders}/>
     </div>
+    <MoveForm/>
   </div>
   <FamilyOutlook outlook={@everyone}/>
 }
