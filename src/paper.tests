@@ -1,13 +1,15 @@
 // A model that keeps score as a family would on paper: it crosses off a day each midnight, adds
 // each strike as it happens, and hands a token round for the turn. It's written from NOTES.md. The
 // server works all of that out afresh from what was reported, so the two share no code.
+import ../share/game_terms { Reason }
 import ../share/headline { Headline }
 
 // People are numbered from 0, feats from 1, and days are those of March.
 pub const names: List<Text> = ["Mom", "Dad", "Kit", "Ava", "Gran"]
 
 pub type Move =
-  | mark(day: Int, is_busy: Bool)
+  | mark(day: Int, reason: Reason?)
+  | move_roster(first: Int, shift: Int)
   | set_feat
   | pass
   | save_turn
@@ -57,7 +59,7 @@ pub data PaperGame {
 // `own_names` has what each calls themselves, and `written_names` what the family's paper says.
 pub data Paper {
   today: Int = 1,
-  marked: Set<(Int, Int)> = Set(),
+  marked: Map<(Int, Int), Reason> = Map(),
   members: Set<Int> = Set.of([0, 1, 2, 3, 4]),
   parents: Set<Int> = Set.of([0, 1]),
   parent_days: Set<(Int, Int)> = Set.of([(0, 1), (1, 1)]),
@@ -116,6 +118,12 @@ pub fn Paper.allows(self, person: Int, move: Move) -> Bool {
   is_parent = @parents.has(person)
   match move {
     :mark(day, _) => day >= @today
+    :move_roster(first, shift) => {
+      (moving, after) = (@work_days(person, first), @marks_after_move(person, first, shift))
+      not moving.is_empty()
+        and moving.all(day => day + shift <= @today + 366)
+        and (@marked.keys() + after.keys()).all(key => key.1 >= @today or after.get(key) == @marked.get(key))
+    }
     :set_feat => @game.setter() == person
       or @game.seats.any(seat => seat.player == person and seat.saved_turns > 0)
     :pass => @game.setter() is some(setter)
@@ -163,8 +171,9 @@ pub fn Paper.has_been_only_parent(self, person: Int, feat: Int) -> Bool {
 
 pub fn Paper.make(edit self, person: Int, move: Move) {
   match move {
-    :mark(day, true) => @marked.add((person, day))
-    :mark(day, false) => _ = @marked.swap_remove((person, day))
+    :mark(day, some(reason)) => @marked[(person, day)] = reason
+    :mark(day, none) => _ = @marked.swap_remove((person, day))
+    :move_roster(first, shift) => @marked = @marks_after_move(person, first, shift)
     :set_feat => @game.set_feat(person, @today)
     :pass => @game.pass()
     :save_turn => {
@@ -196,6 +205,25 @@ pub fn Paper.make(edit self, person: Int, move: Move) {
   for member in @members { @written_names[member] = @own_names[member] }
   @game.rub_out_lapsed_turns()
   @game.move_up_the_line(@today)
+}
+
+fn Paper.work_days(self, person: Int, first: Int) -> List<Int> {
+  @marked.keys()
+    .filter(key => key.0 == person and key.1 >= first and @marked.get(key) == :work)
+    .map(key => key.1)
+    .sorted()
+}
+
+// Each is rubbed out and written in again, from the leading end so that none is moved twice.
+fn Paper.marks_after_move(self, person: Int, first: Int, shift: Int) -> Map<(Int, Int), Reason> {
+  var marks = copy @marked, moving = @work_days(person, first)
+  if shift > 0 { moving.reverse() }
+  for day in moving {
+    _ = marks.swap_remove((person, day))
+    if not marks.has((person, day + shift)) { marks[(person, day + shift)] = :work }
+  }
+
+  marks
 }
 
 fn Paper.start(edit self, players: [Int]) {

@@ -3,6 +3,7 @@
 import calls { Seen }
 import random { Rng }
 import server/scenarios { TestClient }
+import ../share/game_terms { Reason }
 import ./account { rename_to, signed_in }
 import ./answers { skip_days }
 import ./board { Board }
@@ -15,6 +16,7 @@ import ./household { admitted, code_of, user_id }
 import ./main { play }
 import ./paper { Move, Paper, PaperGame, PaperSeat, PaperTry, Stage, names, numbered_name }
 import ./referee { ClaimMove }
+import ./roster { move_roster }
 import ./families
 import ./history
 
@@ -29,6 +31,9 @@ fn random_move(paper: Paper, edit rng: Rng) -> Move {
   }
 
   if rng.chance(0.03) { return :rename(rng.below(100)) }
+  if rng.chance(0.06) {
+    return :move_roster(paper.today - 2 + rng.below(5), random_shift(edit rng))
+  }
 
   is_away = paper.game.setter() is some(setter) and paper.marked.has((setter, paper.today))
   if rng.chance(if is_away { 0.25 } else { 0.02 }) { return :save_turn }
@@ -38,7 +43,10 @@ fn random_move(paper: Paper, edit rng: Rng) -> Move {
 
   (feat, player) = random_try(paper.game, edit rng, stage => stage is :claimed | :doubted(_))
   match rng.below(20) {
-    0..=3 => :mark(paper.today - 1 + rng.below(4), rng.chance(0.8))
+    0..=3 => :mark(
+      paper.today - 1 + rng.below(4),
+      if rng.chance(0.8) { random_reason(edit rng) } else { none },
+    )
     4..=6 => :set_feat
     7 => :pass
     8 => :call_off(if rng.chance(0.5) { feat } else { paper.game.feats.size })
@@ -57,6 +65,16 @@ fn random_move(paper: Paper, edit rng: Rng) -> Move {
       }
     }
   }
+}
+
+fn random_reason(edit rng: Rng) -> Reason {
+  if rng.chance(0.7) { :work } else if rng.chance(0.5) { :exam } else { :other }
+}
+
+// Most are short, so that days land on each other and on deadlines.
+fn random_shift(edit rng: Rng) -> Int {
+  days = 1 + rng.below(if rng.chance(0.9) { 3 } else { 28 })
+  if rng.chance(0.5) { days } else { -days }
 }
 
 // The feat and the player of a try, which is usually a live one at a stage that `suits` the move.
@@ -97,8 +115,8 @@ fn random_mover(paper: Paper, move: Move, edit rng: Rng) -> Int {
 fn People.send(self, game: Int, person: Int, move: Move) {
   client = @clients[person]
   match move {
-    :mark(day, is_busy) =>
-      client.send(Server.days.mark_day(march(day), if is_busy { :work } else { none }))
+    :mark(day, reason) => client.send(Server.days.mark_day(march(day), reason))
+    :move_roster(first, shift) => _ = move_roster(client, first, shift)
     :set_feat => client.send(Server.feats.set(game, "Juggle", ""))
     :pass => client.send(Server.feats.pass(turn_seen(client, game)))
     :save_turn => client.send(Server.feats.save_turn(turn_seen(client, game)))
@@ -223,6 +241,13 @@ fn People.check_against(self, paper: Paper, viewer: Int) {
   check_offers(paper, viewer, latest)
 }
 
+fn People.check_days(self, paper: Paper, person: Int) {
+  shown = @clients[person].send(Server.days.mine()).marked
+  written = paper.marked.keys().filter(key => key.0 == person).sorted()
+  expect shown.map(it => (it.date, some(it.reason)))
+    == written.map(key => (march(key.1), paper.marked.get(key)))
+}
+
 // Nothing that has happened since may have changed a game that's over.
 fn People.check_history(self, paper: Paper) {
   member = @clients[everyone().first_where(it => paper.members.has(it)) else panic("one stays")]
@@ -260,6 +285,8 @@ fn People.play_a_day(self, edit paper: Paper, edit rng: Rng, is_busy: Bool) {
       paper.make(person, move)
       @check_against(paper, rng.below(names.size))
     }
+
+    if move is :move_roster(_, _) and paper.members.has(person) { @check_days(paper, person) }
   }
 
   skip_days(1)
@@ -311,7 +338,8 @@ fn random_ploy(winner: Int, edit rng: Rng) -> Move {
   (feat, someone) = (1 + rng.below(10), rng.below(names.size))
   claim_number = 1 + 2 * rng.below(5)
   ploys: List<Move> = [
-    :mark(1 + rng.below(9), rng.chance(0.5)),
+    :mark(1 + rng.below(9), if rng.chance(0.5) { :work } else { none }),
+    :move_roster(1 + rng.below(9), random_shift(edit rng)),
     :set_feat,
     :pass,
     :save_turn,
