@@ -9,6 +9,7 @@ import ./access { Viewer }
 import ./account
 import ./calendar { Calendar, Day, date_of }
 import ./roster { MoveRefusal, move_work_days }
+import ./rules/unsealing { calendar_in }
 import ./state { State }
 
 pub data MarkedDay { date: Date, reason: Reason }
@@ -94,6 +95,14 @@ export mutation move_roster(
   days: DaysMoved,
   direction: Direction,
 ) -> Int {
+  // No Exam or Other day that's saved, of anyone's, is changed, and no day becomes one.
+  claim every key: (Text, Text) {
+    roster.only_work_differs(
+      calendar_in((old db).calendars.row(key)),
+      calendar_in(db.calendars.row(key)),
+    )
+  }
+
   viewer = access.viewer_for(db, user, now)
   shift = if direction is :later { days } else { -days }
   var own = access.calendar_of(db, viewer, viewer.id)

@@ -122,7 +122,9 @@ pub fn Paper.allows(self, person: Int, move: Move) -> Bool {
       (moving, after) = (@work_days(person, first), @marks_after_move(person, first, shift))
       not moving.is_empty()
         and moving.all(day => day + shift <= @today + 366)
-        and (@marked.keys() + after.keys()).all(key => key.1 >= @today or after.get(key) == @marked.get(key))
+        and (@marked.keys() + after.keys()).all(
+          key => key.1 >= @today or after.get(key) == @marked.get(key)
+        )
     }
     :set_feat => @game.setter() == person
       or @game.seats.any(seat => seat.player == person and seat.saved_turns > 0)

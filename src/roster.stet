@@ -20,11 +20,9 @@ pub fn move_work_days(edit days: Calendar, first: Day, shift: Int, today: Day) -
   }
 
   // Whatever the rule above says, nobody loses or gains an Exam or Other day, or rewrites the past.
+  claim only_work_differs(old days, days)
   claim every day: Day {
-    (before, after) = ((old days).marks.get(day), days.marks.get(day))
-    if day < today or before is some(:exam | :other) or after is some(:exam | :other) {
-      after == before
-    }
+    day >= today or days.marks.get(day) == (old days).marks.get(day)
   }
 
   leaving = days.marks.keys().filter(day => day >= first and days.marks.get(day) == :work)
@@ -49,6 +47,13 @@ pub fn move_work_days(edit days: Calendar, first: Day, shift: Int, today: Day) -
 }
 
 // ## Proofs
+
+pub spec fn only_work_differs(one: Calendar, other: Calendar) -> Bool {
+  every day: Day {
+    (this, that) = (one.marks.get(day), other.marks.get(day))
+    if this is some(:exam | :other) or that is some(:exam | :other) { this == that }
+  }
+}
 
 spec fn leaves(days: Calendar, first: Day, day: Day) -> Bool {
   day >= first and days.marks.get(day) == :work

@@ -24,7 +24,13 @@ pub view MoveForm() {
     <div class="columns">
       <Field label="From" name="first" type="date" required/>
       <div class="pair">
-        <Field label="Days to move" name="days" inputmode="numeric" placeholder="1 to {max_days_moved}" required/>
+        <Field
+          label="Days to move"
+          name="days"
+          inputmode="numeric"
+          placeholder="1 to {max_days_moved}"
+          required
+        />
         <div>
           <label>
             "Which way"
