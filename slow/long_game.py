@@ -1,9 +1,11 @@
 #!/usr/bin/env python3
-"""Plays a year-long game of six players on the built server, and times the screen's query.
+"""Plays a year-long game of six players on the built server, and times the screen's query
+and the largest move of a roster.
 
 Run `stet build` first. This isn't in test/, where scripts run side by side, because test/play.sh
 sometimes failed to remove Chromium's profile while this was running.
 """
+import datetime
 import json
 import os
 import re
@@ -97,6 +99,31 @@ def play():
     assert len(board["feats"]) == FEATS
     assert [player["strikes"] for player in board["players"]] == [1, 1, 2, 2, 2, 2]
     assert took < 2, "an open page asks for the board every 2 seconds"
+
+    move_largest_roster(people[0])
+
+
+def move_largest_roster(miner):
+    """Moves a year of work by a day, and then as much of it as fits by 28 days, each way."""
+    today = datetime.date.fromisoformat(miner.call("days/mine")["today"])
+
+    def ahead(days):
+        return str(today + datetime.timedelta(days))
+
+    miner.call("days/mark_stretch", first=ahead(0), last=ahead(365), reason="work", roster=None)
+    for first, days, direction, count in [
+        (0, 1, "later", 366),
+        (28, 28, "earlier", 339),
+        (0, 28, "later", 339),
+    ]:
+        began = time.monotonic()
+        moved = miner.call("days/move_roster", first=ahead(first), days=days, direction=direction)
+        took = time.monotonic() - began
+        print(f"moving {moved} work days took {took * 1000:.1f} ms")
+        assert moved == count and took < 0.2
+
+    marked = [day["date"] for day in miner.call("days/mine")["marked"]]
+    assert marked == [ahead(days) for days in range(28, 367)]
 
 
 with tempfile.TemporaryDirectory() as folder:
