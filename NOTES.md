@@ -60,6 +60,7 @@ Who may do what
 - Moving your roster takes all of your Work days on or after a date, From, and moves them 1 to 28 days earlier or later. A day that one leaves becomes free, unless another lands on it.
 - A Work day that lands on a day that stays marked merges into it, and that day keeps its reason. It counts among those moved, and moving back doesn't bring it back.
 - A move is refused if you have no Work day on or after From, if one would land more than 366 days ahead, or if a day that has passed would change. From may be in the past, and a Work day may land there, so long as every day that has passed ends up as it was. So a swing that began last week can be cut short from today.
+- The form that moves a roster is blank again after a move or a reload, so that a stray press can't repeat it.
 - A marked day doesn't stop you from answering or setting a feat.
 - Turns go in the order of the scoreboard, and each game begins one seat further round. A turn has no time limit, but a parent may skip it, with no wait, on a day that its player hasn't marked.
 - When the turn is with someone who has marked today, anyone in the family may save it, even that player or someone who isn't playing. The player gains a saved turn, and the turn moves on as after a pass. Until then it's still theirs, and they may set a feat or pass from where they are. Two presses on one turn save one, and the second is told so.

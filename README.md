@@ -1,6 +1,6 @@
 # Match That While Away
 
-A family game of matching each other's feats, with deadlines that count only the days each person is free to try. Players take turns to set something that they've just done. The others get three free days to match it, a miss is a strike, and five put you out. Everyone marks their work and exam days, by tapping a calendar or entering a roster, and a parent settles doubtful claims. Play goes on while someone is away: their turns are saved for later, and only three feats run for them at a time. [NOTES.md](NOTES.md) has the full rules.
+A family game of matching each other's feats, with deadlines that count only the days each person is free to try. Players take turns to set something that they've just done. The others get three free days to match it, a miss is a strike, and five put you out. Everyone marks their work and exam days, by tapping a calendar or entering a roster, which they can move when the flights change. A parent settles doubtful claims. Play goes on while someone is away: their turns are saved for later, and only three feats run for them at a time. [NOTES.md](NOTES.md) has the full rules.
 
     stet run --watch    # serves it at http://127.0.0.1:8081, and prints each mail
     stet test           # these two need Node 22.15 or later, and some tests need Chromium
@@ -12,6 +12,7 @@ For any calendar and any game:
 - A feat starts running for a player as soon as it's set and fewer than three earlier ones are running or in line. One from before there was a line starts on the day that it was set. So at most three run, apart from those.
 - A feat has no deadline until it's running, and then it's the third unmarked day after it started. Silence only gives a strike once it has run for three whole free days.
 - Changing today or later days, answering in time and calling off a feat today never make someone late on the spot. Nor do they undo or move a strike from a feat that stands.
+- Moving a roster moves just the Work days on or after its date, all by the same amount, and counts them. It's refused just when there are none, one would land more than 366 days ahead, or a day that has passed would change, and then the calendar stays as it was. No Exam or Other day changes, and that one is also proved of what the route saves.
 - A player gets a strike just for a miss, a claim that's ruled a miss, or silence past their deadline. A feat gives at most one, and its setter none. Five put a player out.
 - A strike dates from the miss, the ruling or the day after the deadline, and the five earliest count. Calling off a feat that isn't among a player's five leaves them with as many strikes as before.
 - While the game is being played it's always somebody's turn, and nobody who is in is passed over.
@@ -43,11 +44,12 @@ Those rules are also checked as each change is saved, and none is only checked. 
 - They cover calls that don't panic, take the store's word for how its tables work, and say nothing of rows that an earlier release saved.
 
 ## What's only tested
-- Five people play months of random games beside a separate model, which keeps score day by day. Any of them tries any move in a game, or leaves, comes back, or changes a role or their name. The server has to allow just what the model does, show the same board, and offer just those moves. That's what checks that a winner who leaves keeps the win, and that a turn or a saved turn is given back when it should be. A third of the runs set feats faster than they're answered, so that the line fills.
+- Five people play months of random games beside a separate model, which keeps score day by day. Any of them tries any move in a game, or moves their roster, leaves, comes back, or changes a role or their name. The server has to allow just what the model does, show the same board, and offer just those moves. That's what checks that a winner who leaves keeps the win, and that a turn or a saved turn is given back when it should be. A third of the runs set feats faster than they're answered, so that the line fills.
 - Feats from before there was a line, beside newer ones. The model has none of those.
 - A winner keeps the win through random moves by everyone else, short of ruling a claim a miss.
 - No reply tells an outsider, or someone who was removed, anything about a family's days or game. None tells a player the family's code, or who is asking to join. These tests don't compare mail or timing.
 - No reply to a family changes when someone who was removed renames themselves, starts another family or marks days there. The compiler checks that the board, the history and the reminders don't call `account.name_of` for a current name, but not that they leave its table alone.
+- The form passes on the date, the number of days and the direction that were entered. One press moves a roster once, through lost, late and repeated calls, a restart and a long outage, and a late copy of a refused move does nothing. That rests on Stet's own handling of a call that's sent again. Entering the same move a second time moves the roster again.
 - Days can only be marked a year ahead, and a feat is only called off while someone is still trying it.
 - The board of a 1,000-feat game is ready in time. The compiler checks that no feat's card scores the game again.
 - Random requests cause no panic. That search is short, and seldom gets as far as an answer or a doubt.
@@ -57,10 +59,11 @@ The access test can't replay starting a game, dealing in or settling a doubt as 
 
 ## The code
 - src/line.stet works out when each feat starts running, src/calendar.stet the deadlines, and src/scoresheet.stet the strikes, turns and winner. Starts and strikes aren't saved, so none depends on a timer.
+- src/roster.stet moves a roster.
 - src/state.stet has the tables, and lists the rules in src/rules/. src/access.stet says who may see what, and src/referee.stet who may make which move.
 - src/paper.tests is the model, and src/saved_games.tests plays the server against it.
 - site/ is the page, which starts in site/src/app.stet. share/ has what both sides use.
-- slow/long_game.py plays a game of 300 feats on the built server. Run it by hand, after `stet build`.
+- slow/long_game.py plays a game of 300 feats on the built server, and moves a year's roster. Run it by hand, after `stet build`.
 - Run `stet accept` after changing a saved type.
 
 The page uses Stet's look, dialogs, toasts, combobox, avatars, icons and data table. The month and the four-week chart are drawn by hand, since they're pictures of days, with no rows to sort or filter. The feats in line are the look's plain list, in a fixed order.
