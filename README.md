@@ -8,39 +8,50 @@ A family game of matching each other's feats, with deadlines that count only the
 Create an account with the code that's printed, and start a family. The others create accounts and enter the code on your Family page, and you let them in. Each player needs an email address of their own. One server holds any number of families.
 
 ## What's proved
-For any calendar and any game:
-- A feat starts running for a player as soon as it's set and fewer than three earlier ones are running or in line. One from before there was a line starts on the day that it was set. So at most three run, apart from those.
-- A feat has no deadline until it's running, and then it's the third unmarked day after it started. Silence only gives a strike once it has run for three whole free days.
-- Changing today or later days, answering in time and calling off a feat today never make someone late on the spot. Nor do they undo or move a strike from a feat that stands.
-- Moving a roster moves just the Work days on or after its date, all by the same amount, and counts them. It's refused just when there are none, one would land more than 366 days ahead, or a day that has passed would change, and then the calendar stays as it was. No Exam or Other day changes, and that one is also proved of what the route saves.
-- A player gets a strike just for a miss, a claim that's ruled a miss, or silence past their deadline. A feat gives at most one, and its setter none. Five put a player out.
-- A strike dates from the miss, the ruling or the day after the deadline, and the five earliest count. Calling off a feat that isn't among a player's five leaves them with as many strikes as before.
-- While the game is being played it's always somebody's turn, and nobody who is in is passed over.
-- Saved turns lapse just when their player is out, fewer than two are in, or the game is closed.
-- The last player in wins once they have no feat to answer and no claim in doubt. Nobody else ever does.
-- A game is scored from just its own seats, feats and answers, and its players' own days. No deadline passes for someone after they've left, or after the game is closed.
+How a game is scored, for any calendar and any game:
+- **The line.** A feat starts running for you once it's set and fewer than three earlier ones are running or in line. So at most three run at a time. The exception is a feat from before the app had a line, which runs from the day that it was set.
+- **Deadlines.** A feat has no deadline until it's running, and then it's your third unmarked day after it started. Silence only gives a strike once that day has ended.
+- **Strikes.** You get a strike just for a miss, a claim that's ruled a miss, or silence past your deadline. A feat gives you at most one, and its setter none. Five put you out.
+- **Which strikes count.** A strike dates from the miss, the ruling or the day after the deadline, and your five earliest count. Calling off any other feat leaves you with as many as before.
+- **No surprises.** Changing today or later days, answering in time and calling off a feat never make you late on the spot. Nor do they undo or move a strike, unless it's from the feat that was called off.
+- **Whose turn.** While two or more are in an open game, it's the turn of the next player round who is still in. Saved turns lapse just when their player is out, fewer than two are in, or the game is closed.
+- **The winner.** The last player in wins once they have no feat to answer and no claim in doubt. Nobody else ever does.
+- **What's scored.** A game goes by just its own players, feats and answers, and each player's own days. No deadline passes for you after you've left, or after the game is closed.
 
-For every change that the server can save, including those by routes that are added later:
+How a roster moves, for any calendar:
+- A move takes just the Work days on or after its date, shifts them all by the same amount, and counts them.
+- It's refused just when there are none, one would land more than 366 days ahead, or a day that has passed would change. The calendar then stays as it was.
+- It never changes an Exam or Other day. That's also proved of what the server saves.
+
+What the server can save, even by routes that are added later:
 - **Days.** Nobody changes someone else's days, or a day that has passed. A family's time zone never changes.
-- **Feats.** A feat is set by the player whose turn it is, and uses up that turn, or else by another player, and uses up one saved turn that hasn't lapsed. It dates from that day, joins the line, and asks just the others who are still in. It's never reworded. Only its setter or a parent calls it off, as of that day, and not once it has given a strike that counts, or while they're still in and their own claim on it is in doubt.
-- **Reports.** Only you report your own try, and only by your deadline. A report is never reworded, and a miss or a ruling is final. Each dates from the day that it's made. A try only changes while its player is in and its feat stands.
-- **Doubts.** Only someone else in the family doubts a claim, and only they take that back. Only a parent rules on a claim, only if it's in doubt, and not on their own if someone else in the family is a parent, or has been one since the day of the feat. The exception is owning up to a miss. The day that a parent is made a player is kept until they leave.
-- **Turns.** The turn only moves on by one player, when its player ends it, a parent skips it on a day that they haven't marked, or someone in the family saves it for them on a day that they have. It only goes back to a setter who is still in, when the last turn's feat is called off unanswered. A latecomer doesn't take it.
-- **Saved turns.** A game starts with none. A player gains one only when their turn is saved, or when the last turn's feat was from their saved turn and is called off unanswered. Until they lapse, one only goes by setting a feat with it, which leaves the turn where it is.
-- **Seats.** Only a parent gives a seat, to a member who has none, and never in a game that's decided. Seats keep their order. Someone who leaves the family is out of its open game for good, and nobody else is marked as having left.
-- **Games.** Only a parent starts a game, once the last is over. Only a parent closes one, or else its winner by leaving the family. It's closed as of that day, and its seats, feats and answers never change afterward.
-- **Wins.** Once the last player in has no feat to answer, nobody else takes away their seat, or closes the game while one of their claims is in doubt.
-- **Families.** Only a parent lets someone in, changes a role or the code, or removes someone else. Nobody joins without asking, and a family that has members keeps a parent. Only its members save its days, feats and answers. Nobody is told to wait unless a parent could let them in.
-- **Leavers.** Someone's name is saved for their family as they leave it, and that copy changes at no other time. Looking up their name for that family gives the copy, until they're let in again.
+- **Feats.** Setting a feat uses up your turn, or if it isn't yours, one saved turn that hasn't lapsed. The feat dates from that day, joins the line, and asks just the others who are still in. It's never reworded.
+- **Call-offs.** Only its setter or a parent calls off a feat, as of that day, and never once it has given a strike that counts. Nobody who is still in does so while their own claim on it is in doubt.
+- **Reports.** Only you report your own try, and only by your deadline. A report is never reworded, a miss or a ruling is final, and each dates from the day that it's made. Nothing about a try changes once its player is out or its feat is called off.
+- **Doubts.** Only someone else in the family doubts your claim, and only they take that back. You may own up to a miss, but otherwise only a parent rules on a claim, and only if it's in doubt.
+- **A parent's own claim.** A parent doesn't settle it while the family has another parent, or someone who was made a player on or after the day of the feat. But a parent who has left or been removed no longer counts, even if they come back as a player.
+- **Turns.** The turn moves on when its player sets a feat, passes or goes out. Otherwise it only moves on if a parent skips it on a day that its player hasn't marked, or someone in the family saves it on a day that they have. It only goes back to a setter who is still in, when the last turn's feat is called off unanswered. Dealing in a latecomer doesn't move it.
+- **Saved turns.** A game starts with none. You only gain one when your turn is saved, or when you spent one on the last turn's feat and that's called off unanswered. Until they lapse, you only lose one by setting a feat with it, which leaves the turn where it is.
+- **Players.** Only a parent deals someone in, and only a member who isn't in that game, while two or more are still playing. The order of play never changes. Leaving the family puts you out of its open game for good, and nobody else is marked as having left.
+- **Games.** Only a parent starts a game, once the last is over. Only a parent closes one, or else its winner by leaving the family. It's closed as of that day, and its players, feats and answers never change afterward.
+- **Wins.** Once the last player in has no feat to answer, nobody else takes them out of the game, or closes it while one of their claims is in doubt.
+- **Families.** Only a parent lets someone in, changes a role or the code, or removes someone else. Nobody joins without asking, and a family that has members keeps a parent. Only its members save its days, feats and answers.
+- **Leavers.** Your name is saved for your family as you leave it, and that copy changes at no other time.
 - **Accounts.** Only staff set someone else's name, and only you turn your reminders on. A reminder is set for the next 7 in the morning at home, and ends when you leave the family.
 
-Those rules are also checked as each change is saved, and none is only checked. That nobody holds more than five saved turns is checked on every save, by its type. The compiler checks that no change skips their proofs, and that days, feats and answers are only opened for a member of their family, or by the rules that judge a change.
+The server also checks those rules on every save, and the compiler checks that no change skips their proofs. That nobody holds more than five saved turns is checked on every save too.
+
+What the server reads:
+- A family's days, feats and answers are only opened for one of its members, or to check a save.
+- Looking up a leaver's name for their family gives the saved copy, until they're let in again.
+- Nobody is told to wait to join a family that has no parent.
 
 ## Where the proofs stop
-- They take today's date at home as given. Working out the date and the time there is only tested, and the server's clock is trusted. Setting it back past midnight, even by a few minutes, reopens the day before and undoes that night's strikes for silence.
-- They say what can't be saved, so a server that refused every move would keep them. That a fair move is accepted, and saves what was asked, is only tested.
-- Each covers one change. That no run of changes ever takes a strike away, or makes someone late on the spot, follows from several of them, but isn't proved as one claim. Nor is it that a win is only lost by a ruling or by giving it up.
-- They end at the score. Turning it into a board, a page or a mail is only tested, and so is the order of the feats, which the line takes as given.
+- They take the date and the time at home as given. Working out today's date, and when it's next 7 in the morning, is only tested. The server's clock is trusted: setting it back past midnight, even by a few minutes, reopens the day before and undoes that night's strikes for silence.
+- They take Stet's word for who is signed in, and don't know when an account is disabled. So a parent who can't sign in still counts as a parent.
+- The rules about saving say what can't be saved, so a server that refused every move would keep them. That a fair move is accepted, and saves what was asked, is only tested.
+- Each covers one change. Three things follow from several of them together, but aren't proved as one claim: no run of changes takes a strike away, none makes someone late on the spot, and a win is only lost by a ruling or by giving it up.
+- They end at the score. Turning it into a board, a page or a mail is only tested, and that includes the deadlines that you see. So is putting the feats in the order that they were set, which the line relies on.
 - They cover calls that don't panic, take the store's word for how its tables work, and say nothing of rows that an earlier release saved.
 
 ## What's only tested
