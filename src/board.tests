@@ -91,6 +91,7 @@ test "a player passes, and a parent skips, deals in and ends the game" {
     expect tab.is_visible("Kit sets the next feat.")
     expect tab.texts(css("#scoreboard li:has(.has-turn) strong")) == ["Kit"]
     tab.click("Deal Ava in")
+    tab.click("Deal them in")
     expect crosses(tab).size == 4
     tab.click("End the game early")
     tab.click("End it")
@@ -111,7 +112,12 @@ test "the turn's box says when its player is next free, and anyone saves the tur
     is_overtaken = each(true, false)
     moms.set_network(if is_overtaken { :late_request(1s) } else { :lost_reply(1) })
     moms.click("Save the turn")
-    if is_overtaken { kits.click("Save the turn") }
+    moms.click("Save it")
+    if is_overtaken {
+      kits.click("Save the turn")
+      kits.click("Save it")
+    }
+
     wait(45s)
     for tab in [moms, dads, kits] {
       expect tab.texts(css("#scoreboard small")) == ["At work, free Mar 15", "1 saved turn"]

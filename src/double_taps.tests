@@ -5,7 +5,7 @@ import ./account { signed_in }
 import ./answers { match_feat }
 import ./days { go_to_work }
 import ./doubts { claim_by }
-import ./feats { pile, saved_turns, set_feat, with_dad_away }
+import ./feats { pile, save_turn_as, saved_turns, set_feat, with_dad_away }
 import ./games { Kellys, board_for, kellys_playing }
 import ./household { FamilyRole, admitted, applicant, give_role }
 import ./main { play }
@@ -24,8 +24,9 @@ fn tap_twice(tab: BrowserTab, target: Str, trial: (Int, Duration)) {
   box = tab.bounding_box(target)
   (x, y) = (box.x + box.width / 2.0, box.y + box.height / 2.0)
   for pause in [gap, 1s] {
-    page = tab.bounding_box(css("html"))
-    tab.finger_down(css("html"), x - page.x, y - page.y)
+    top = css(if is_asking(tab) { "dialog" } else { "html" })  // A dialog includes its backdrop.
+    corner = tab.bounding_box(top)
+    tab.finger_down(top, x - corner.x, y - corner.y)
     tab.finger_up()
     wait(pause)
   }
@@ -33,8 +34,10 @@ fn tap_twice(tab: BrowserTab, target: Str, trial: (Int, Duration)) {
   agree_if_asked(tab)
 }
 
+fn is_asking(tab: BrowserTab) -> Bool { tab.is_visible(css("dialog")) }
+
 fn agree_if_asked(tab: BrowserTab) {
-  if tab.count(css("dialog")) > 0 { tab.click(css("dialog button:last-of-type")) }
+  if is_asking(tab) { tab.click(css("dialog button:last-of-type")) }
   wait(1s)
 }
 
@@ -148,5 +151,47 @@ test "two taps delete one invitation" {
       admin.send(Server.people.list()).filter(it => it.is_invited) else panic("two are invited")
     tap_twice(admin.open_tab("/people"), "Delete {first.email}", trial)
     expect admin.send(Server.people.list()).filter(it => it.is_invited) == [next]
+  })
+}
+
+// ## While the question is open
+
+test "someone who says no has claimed nothing, and keeps their note" {
+  play(() => {
+    dad = pile().dad
+    tab = dad.open_tab("/")
+    tab.type("How did Feat 1 go?", "Nearly")
+    tab.click("I matched Feat 1")
+    tab.click("Cancel")
+    expect board_for(dad).feats.all(it => it.tries[0].may_report)
+    expect tab.value("How did Feat 1 go?") == "Nearly"
+  })
+}
+
+test "a yes isn't passed on to the next person, if another parent got there first" {
+  play(() => {
+    Kellys { mom, dad, .. } = kellys_playing()
+    ((_, ava_id), _) = (applicant(mom, "Ava"), applicant(mom, "Zed"))
+    tab = mom.open_tab("/family")
+    tab.click("Let Ava in")
+    dad.send(Server.household.turn_away(ava_id))
+    wait(5s)
+    agree_if_asked(tab)
+    expect waiting(mom) == ["Zed"] and with_role(mom, :player) == ["Kit"]
+  })
+}
+
+test "a yes doesn't save the next player's turn, if someone else has saved the first" {
+  play(() => {
+    Kellys { mom, kit, .. } = with_dad_away()
+    go_to_work(kit, 1, 14)
+    set_feat(mom)
+    tab = mom.open_tab("/")
+    tab.click("Save the turn")
+    expect tab.is_visible("Save Dad's turn?")
+    save_turn_as(kit)
+    wait(5s)
+    agree_if_asked(tab)
+    expect saved_turns(mom) == [0, 1, 0]
   })
 }

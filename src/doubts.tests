@@ -252,6 +252,7 @@ test "a doubt is taken back, and the player owns up anyway" with scenarios, test
     kit.send(Server.doubts.raise(claim_by(dad), ""))
     kits = kit.open_tab("/")
     kits.click("Take back my doubt")
+    kits.click("Take it back")
     expect kits.texts(css("article .badge")) == ["Matched", "Matched"]
 
     dads = dad.open_tab("/")

@@ -43,6 +43,8 @@ test "a match and a miss show on everyone's screen" {
     expect not moms.is_visible("I matched 20 catches")
     dads.type("How did 20 catches go?", "First go")
     dads.click("I matched 20 catches")
+    expect dads.is_visible("Did you match “20 catches”?")
+    dads.click("Yes, I matched it")
     wait(5s)
     kits.click("I missed 20 catches")
     kits.click("Keep trying")
@@ -82,6 +84,7 @@ test "the feats in line follow the running ones as a short list, and are answere
     expect dads.count(css(".deadline")) == 3 and dads.count(css("#in-line li")) == 3
 
     dads.click("I matched Feat 5")
+    dads.click("Yes, I matched it")
     wait(1s)
     dads.click("Feat 6")
     dads.type("How did Feat 6 go?", "No chance")
@@ -91,6 +94,7 @@ test "the feats in line follow the running ones as a short list, and are answere
     expect becomes_true(5s, () => moms.is_visible("“No chance”"))
 
     dads.click("I matched Feat 2")
+    dads.click("Yes, I matched it")
     expect dads.texts(css("#waiting h3")) == ["Feat 1", "Feat 3", "Feat 4"]
     expect not dads.is_visible("In line for you")
   })
@@ -151,7 +155,9 @@ test "a parent isn't offered to call off a feat while their own claim on it is i
     doubt_dad(family)
     (moms, dads) = (family.mom.open_tab("/"), family.dad.open_tab("/"))
     expect moms.is_visible("Call off 20 catches") and not dads.is_visible("Call off 20 catches")
-    family.kit.open_tab("/").click("Take back my doubt")
+    kits = family.kit.open_tab("/")
+    kits.click("Take back my doubt")
+    kits.click("Take it back")
     expect becomes_true(5s, () => dads.is_visible("Call off 20 catches"))
   })
 }
@@ -181,6 +187,7 @@ test "a feat is set once, and answered once, whatever the network does" {
     kits = kit.open_tab("/")
     kits.set_network(each(:lost_request(1), :lost_reply(1), :repeat(5s)))
     kits.click("I matched Plank")
+    kits.click("Yes, I matched it")
     wait(45s)
     for tab in [moms, kits] {
       expect badges(tab) == ["Until Thu, Mar 4", "Matched"]
@@ -198,6 +205,7 @@ test "an answer that's overtaken by the feat's being called off says so" {
     tab = kit.open_tab("/")
     tab.set_network(:late_request(1s))
     tab.click("I matched 20 catches")
+    tab.click("Yes, I matched it")
     mom.send(Server.feats.call_off(FeatId { game: 1, number: 1 }))
     expect becomes_true(5s, () => tab.has_text(css("body"), "That feat was called off."))
   })

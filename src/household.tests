@@ -175,6 +175,8 @@ test "a newcomer types the code, and is in as soon as a parent says so" with sce
     expect mom.texts(css("#waiting small")) == ["Kit@example.com"]
     expect mom.count(css(".knock")) == 1
     mom.click("Let Kit in")
+    expect mom.is_visible("Let Kit in?") and mom.has_text(css("dialog"), "Kit@example.com")
+    mom.click("Let them in")
     expect mom.count(css(".knock")) == 0
     expect becomes_true(5s, () => kit.is_visible("Family"))
 
@@ -188,7 +190,10 @@ test "a parent promotes someone, who then removes them" with scenarios, test_tab
   play(() => {
     mom = founder("Mom")
     dad = admitted(mom, "Dad")
-    mom.open_tab("/family").click("Make Dad a parent")
+    moms = mom.open_tab("/family")
+    moms.click("Make Dad a parent")
+    expect moms.is_visible("Make Dad a parent?")
+    moms.click("Make them a parent")
     tab = dad.open_tab("/family")
     tab.click("Remove Mom")
     tab.click("Remove")
@@ -201,7 +206,10 @@ test "someone who is turned away is back at the start" with scenarios, test_tabs
   play(() => {
     mom = founder("Mom")
     (stranger, _) = applicant(mom, "Stranger")
-    mom.open_tab("/family").click("Turn Stranger away")
+    tab = mom.open_tab("/family")
+    tab.click("Turn Stranger away")
+    expect tab.is_visible("Turn Stranger away?")
+    tab.click("Turn them away")
     expect stranger.send(Server.families.me()).belonging is :no_family
   })
 }

@@ -2,6 +2,12 @@
 import calls { CallError }
 import site
 import widgets/dialog
+import ../../src/answers
+import ../../src/doubts
+import ../../src/feats
+import ../../src/games
+import ../../src/household
+import ../../src/people
 import ./layout { Layout }
 import ./account_screen
 import ./days_screen
@@ -11,12 +17,6 @@ import ./home_screen
 import ./people_screen
 import ./reset_screens
 import ./welcome { Welcome }
-import ../../src/household
-import ../../src/games
-import ../../src/feats
-import ../../src/answers
-import ../../src/doubts
-import ../../src/people
 
 // Anything may slide under a finger between two taps. So no tap acts on a person or a feat by
 // itself: it asks first. Raising a doubt has a dialog of its own.

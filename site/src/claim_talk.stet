@@ -73,6 +73,13 @@ pub view ClaimTalk(feat: FeatCard, attempt: TryCard) {
     }
   }
 
+  fn take_back() {
+    detail = "{attempt.name}'s claim on “{feat.title}” will count as a match."
+    if await dialog.confirm("Take back your doubt?", detail, accept: "Take it back") {
+      await Server.doubts.take_back(claim_id(feat, attempt))
+    }
+  }
+
   if attempt.doubt is none and attempt.verdict is none { return }
 
   <aside class="talk" class.unsettled={attempt.state is :in_doubt}>
@@ -100,7 +107,7 @@ pub view ClaimTalk(feat: FeatCard, attempt: TryCard) {
           <button on.click={await settle(false)}>"It's a miss"</button>
         }
         if attempt.moves.has(:take_back_doubt) {
-          <button on.click={await Server.doubts.take_back(claim_id(feat, attempt))}>
+          <button on.click={await take_back()}>
             "Take back my doubt"
           </button>
         }

@@ -52,13 +52,27 @@ fn leave() {
 }
 
 view WaitingRow(person: Waiting) {
+  fn let_in() {
+    detail = "Their address is {person.email}. They'll see the family's days and feats."
+    if await dialog.confirm("Let {person.name} in?", detail, accept: "Let them in") {
+      await Server.household.let_in(person.id)
+    }
+  }
+
+  fn turn_away() {
+    detail = "Their address is {person.email}. They can ask again."
+    if await dialog.confirm("Turn {person.name} away?", detail, accept: "Turn them away") {
+      await Server.household.turn_away(person.id)
+    }
+  }
+
   <li>
     <Avatar name={person.name}/>
     <div>{person.name} <small>{person.email}</small></div>
     <button
       class="primary"
       aria-label="Let {person.name} in"
-      on.click={await Server.household.let_in(person.id)}
+      on.click={await let_in()}
     >
       "Let in"
     </button>
@@ -66,7 +80,7 @@ view WaitingRow(person: Waiting) {
       class="ghost icon"
       title="Turn away"
       aria-label="Turn {person.name} away"
-      on.click={await Server.household.turn_away(person.id)}
+      on.click={await turn_away()}
     >
       <Icon name={icons.x}/>
     </button>
@@ -74,6 +88,13 @@ view WaitingRow(person: Waiting) {
 }
 
 view RelativeRow(person: Relative, may_manage: Bool) {
+  fn give_role(role: household.FamilyRole) {
+    detail = "Only a parent lets people in, changes roles and settles doubts."
+    if await dialog.confirm("Make {person.name} a {role.name}?", detail, accept: "Make them a {role.name}") {
+      await Server.household.set_role(person.id, role)
+    }
+  }
+
   fn remove() {
     detail = "They'll be out of any game that's going, and won't see the family's days or feats."
     if await dialog.confirm(
@@ -100,7 +121,7 @@ view RelativeRow(person: Relative, may_manage: Bool) {
       <button
         class="small"
         aria-label="Make {person.name} a {other_role.name}"
-        on.click={await Server.household.set_role(person.id, other_role)}
+        on.click={await give_role(other_role)}
       >
         "Make a {other_role.name}"
       </button>

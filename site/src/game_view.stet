@@ -86,6 +86,13 @@ view Announcement(headline: Headline) {
 }
 
 view ParentsControls(board: Board) {
+  fn deal_in(id: Text, name: Text) {
+    detail = "They start with no strikes, and only answer later feats."
+    if await dialog.confirm("Deal {name} in?", detail, accept: "Deal them in") {
+      await Server.games.deal_in(board.number, id)
+    }
+  }
+
   fn end_game() {
     detail = "Nobody wins, and the feats that are still open are dropped."
     if await dialog.confirm("End this game?", detail, accept: "End it", is_destructive: true) {
@@ -95,7 +102,7 @@ view ParentsControls(board: Board) {
 
   <div class="row">
     for person in board.latecomers {
-      <button on.click={await Server.games.deal_in(board.number, person.id)}>
+      <button on.click={await deal_in(person.id, person.name)}>
         <Icon name={icons.user_plus}/>
         "Deal {person.name} in"
       </button>

@@ -30,7 +30,7 @@ view LineRow(feat: FeatCard) {
 
   <li id="feat-{feat.id.number}">
     // allow(unchecked-edit): a report is new, and the note starts empty.
-    <form on.submit={await report(feat.id, form)}>
+    <form on.submit={await report(feat, form)}>
       <button
         type="button"
         class="plain title"

@@ -7,12 +7,11 @@ import widgets/toasts
 import ../../src/answers
 import ../../src/countdown { Countdown, Span }
 import ../../src/feat_cards { FeatCard }
-import ../../src/feats { FeatId }
 import ./dates { ReasonIcon }
 
 pub view MyTry(feat: FeatCard, left: Countdown, today: Date) {
   // allow(unchecked-edit): a report is new, and the note starts empty.
-  <form class="my-try" on.submit={await report(feat.id, form)}>
+  <form class="my-try" on.submit={await report(feat, form)}>
     <p class="deadline">
       if left.deadline == today {
         <strong class="danger">"Today is your last day."</strong>
@@ -51,10 +50,16 @@ pub view NoteField(feat: FeatCard) {
   ></textarea>
 }
 
-pub fn report(id: FeatId, did_match: Bool, note: answers.Note) {
-  if not did_match and not await is_sure_of_miss() { return }
-  await Server.answers.report(id, did_match, note)
+pub fn report(feat: FeatCard, did_match: Bool, note: answers.Note) {
+  is_sure = if did_match { await is_sure_of_match(feat.title) } else { await is_sure_of_miss() }
+  if not is_sure { return }
+  await Server.answers.report(feat.id, did_match, note)
   toasts.show(if did_match { "Matched. Nice one!" } else { "That's a strike. Bad luck!" })
+}
+
+fn is_sure_of_match(title: Str) -> Bool {
+  detail = "Only a strike undoes a claim."
+  await dialog.confirm("Did you match “{title}”?", detail, accept: "Yes, I matched it")
 }
 
 fn is_sure_of_miss() -> Bool {

@@ -1,4 +1,5 @@
 // The staff's list of accounts. For anyone else the query is refused, and they get the error page.
+import widgets/dialog
 import ../../src/account
 import ../../src/people { Person }
 import ../../src/roles { Role }
@@ -40,6 +41,24 @@ view PeopleScreen() at "/people" in Shell {
 }
 
 view PersonRow(person: Person, is_admin: Bool) {
+  fn give_role(role: Role) {
+    if await dialog.confirm("Make {person.email} {role.name}?", accept: "Change their role") {
+      await Server.people.set_role(person.id, role)
+    }
+  }
+
+  fn set_disabled(verb: Str, is_disabled: Bool) {
+    if await dialog.confirm("{verb} {person.email}?", accept: "{verb} them") {
+      await Server.people.set_disabled(person.id, is_disabled)
+    }
+  }
+
+  fn withdraw() {
+    if await dialog.confirm("Delete {person.email}?", accept: "Delete them", is_destructive: true) {
+      await Server.people.withdraw(person.id)
+    }
+  }
+
   <li tabindex="-1">
     <div>
       "{person.name} ({person.email})"
@@ -52,7 +71,7 @@ view PersonRow(person: Person, is_admin: Bool) {
       for role in Role.all.filter(it => is_admin and it != person.role) key role {
         <button
           aria-label="Make {person.email} {role.name}"
-          on.click={await Server.people.set_role(person.id, role)}
+          on.click={await give_role(role)}
         >
           "Make {role.name}"
         </button>
@@ -60,14 +79,14 @@ view PersonRow(person: Person, is_admin: Bool) {
       verb = if person.is_disabled { "Enable" } else { "Disable" }
       <button
         aria-label="{verb} {person.email}"
-        on.click={await Server.people.set_disabled(person.id, not person.is_disabled)}
+        on.click={await set_disabled(verb, not person.is_disabled)}
       >
         {verb}
       </button>
       if person.is_invited {
         <button
           aria-label="Delete {person.email}"
-          on.click={await Server.people.withdraw(person.id)}
+          on.click={await withdraw()}
         >
           "Delete"
         </button>

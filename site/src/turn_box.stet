@@ -91,6 +91,13 @@ pub view TurnBox(card: TurnCard) {
 view Away(card: TurnCard, free_on: Date) {
   live decision = calls.deciding_on(card.turn)
 
+  fn save() {
+    question = if card.is_mine { "Save your turn?" } else { "Save {card.name}'s turn?" }
+    if await dialog.confirm(question, "The next player will set a feat now.", accept: "Save it") {
+      await Server.feats.save_turn(@decision.seen)
+    }
+  }
+
   <div class="row away">
     <p class="muted">
       if card.is_mine { "You're" } else { "{card.name} is" }
@@ -101,7 +108,7 @@ view Away(card: TurnCard, free_on: Date) {
       <button
         type="button"
         class="small end"
-        on.click={await Server.feats.save_turn(@decision.seen)}
+        on.click={await save()}
       >
         "Save the turn"
       </button>
