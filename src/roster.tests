@@ -3,7 +3,7 @@ import tasks
 import test_server
 import test_tabs { BrowserTab, css }
 import server/scenarios { TestClient, becomes_true, kill, start, wait }
-import ./answers { deadlines, skip_days }
+import ./answers { deadlines, skip_days, strikes }
 import ./days { Direction, go_to_work, march }
 import ./feats { set_feat }
 import ./games { Kellys, kellys_playing }
@@ -57,6 +57,41 @@ test "a move from the middle of a swing splits it" with scenarios {
   play(() => {
     Kellys { dad, .. } = with_two_swings()
     expect move_roster(dad, 15, 1) == 21 and stretches(dad) == [(8, 14), (16, 22), (30, 43)]
+  })
+}
+
+test "a swing that's moved later from inside grows longer, so it costs no strike" with scenarios {
+  play(() => {
+    Kellys { mom, dad, .. } = with_two_swings()
+    skip_days(9)
+    expect move_roster(dad, 10, 4) == 26 and stretches(dad) == [(8, 25), (33, 46)]
+    set_feat(mom)
+    expect deadlines(mom)[0] == "2027-03-28"
+    skip_days(4)
+    expect strikes(mom)[1] == 0
+    expect move_roster(dad, 18, -4) == 22 and stretches(dad) == [(8, 21), (29, 42)]
+  })
+}
+
+test "a swing that has begun grows from a day inside it, but doesn't move from its first"
+    with scenarios {
+  play(() => {
+    Kellys { dad, .. } = with_two_swings()
+    skip_days(9)
+    expect move_roster(dad, 8, 4) fails e
+      and e.message == "That would change a day that has passed."
+    expect stretches(dad) == [(8, 21), (29, 42)]
+    expect move_roster(dad, 9, 4) == 27 and stretches(dad) == [(8, 25), (33, 46)]
+  })
+}
+
+test "an Exam or Other day in the gap stays, and the rest of the gap is Work" with scenarios {
+  play(() => {
+    Kellys { dad, .. } = with_two_swings()
+    reason: Reason = each(:exam, :other)
+    dad.send(Server.days.mark_day(march(22), reason))
+    expect move_roster(dad, 20, 4) == 16 and stretches(dad) == [(8, 21), (23, 25), (33, 46)]
+    expect stretches(dad, reason: reason) == [(22, 22)]
   })
 }
 
