@@ -217,12 +217,17 @@ fn Paper.work_days(self, person: Int, first: Int) -> List<Int> {
 }
 
 // Each is rubbed out and written in again, from the leading end so that none is moved twice.
+// Someone who was in the middle of a swing then works on until the days that were put back.
 fn Paper.marks_after_move(self, person: Int, first: Int, shift: Int) -> Map<(Int, Int), Reason> {
   var marks = copy @marked, moving = @work_days(person, first)
   if shift > 0 { moving.reverse() }
   for day in moving {
     _ = marks.swap_remove((person, day))
     if not marks.has((person, day + shift)) { marks[(person, day + shift)] = :work }
+  }
+
+  if [first - 1, first].all(day => @marked.get((person, day)) == :work) {
+    for late in 0..shift { _ = marks.get_or_insert((person, first + late), :work) }
   }
 
   marks

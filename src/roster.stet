@@ -25,6 +25,9 @@ pub fn move_work_days(edit days: Calendar, first: Day, shift: Int, today: Day) -
     day >= today or days.marks.get(day) == (old days).marks.get(day)
   }
 
+  // Nor does anyone whose flight home has slipped get a free day while they're still at work.
+  claim if succeeds { stays_away(old days, days, first, shift) }
+
   leaving = days.marks.keys().filter(day => day >= first and days.marks.get(day) == :work)
   if leaving.is_empty() { fail MoveRefusal.nothing_to_move }
 
@@ -52,6 +55,13 @@ pub spec fn only_work_differs(one: Calendar, other: Calendar) -> Bool {
   every day: Day {
     (this, that) = (one.marks.get(day), other.marks.get(day))
     if this is some(:exam | :other) or that is some(:exam | :other) { this == that }
+  }
+}
+
+// Someone who works on `first` and the day before has no free day until `delay` days after it.
+pub spec fn stays_away(before: Calendar, after: Calendar, first: Day, delay: Int) -> Bool {
+  if before.marks.get(first - 1) == :work and before.marks.get(first) == :work {
+    every day: Day { if first <= day < first + delay { after.marks.has(day) } }
   }
 }
 
