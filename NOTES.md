@@ -1,14 +1,15 @@
 # Notes
 
 ## Open questions
-- Should a roster move that would change a day that has passed be refused, or move just the rest? The ticket doesn't say, and nobody may change such a day. For now it's refused whole, as a stretch is, and the form says why.
+None.
 
 ## Rules that must always hold
 Days and deadlines
 - Each person gets three free days to answer a feat, and a marked day never uses one up.
 - Nobody marks or clears a day that has passed.
 - Nobody changes someone else's days, not even a parent.
-- Moving a roster never changes an Exam or Other day.
+- Moving a roster never changes an Exam or Other day, or a day that has passed.
+- Moving a roster later from inside a swing leaves no free day in the gap that it opens.
 - One press moves a roster once, even on a bad connection, and a move that's refused changes nothing.
 - At most three feats are running for you, unless they were set before there was a line. Silence costs you a strike only after that feat has run for three whole free days.
 - Nothing that anyone answers, marks or calls off makes you late on the spot, or undoes or moves a strike.
@@ -60,9 +61,10 @@ Who may do what
 - A day counts even if the server was down, and nobody can lift a strike that came of that.
 - Today can be marked, at any hour. Someone who marks every day gets no strike for silence and can't be skipped, so once they hold five saved turns a parent can only remove them or end the game.
 - Days can be marked up to 366 days ahead. A stretch or a roster that starts in the past, or runs beyond that, marks nothing.
-- Moving your roster takes all of your Work days on or after a date, From, and moves them 1 to 28 days earlier or later. A day that one leaves becomes free, unless another lands on it.
+- Moving your roster takes all of your Work days on or after a date, From, and moves them 1 to 28 days earlier or later. A day that one leaves becomes free, unless another lands on it or the swing is lengthened.
+- From is inside a swing if it and the day before are both Work. A move later from there lengthens the swing: the gap, which starts at From and is as long as the move, is Work too, apart from its Exam and Other days. Filling it adds nothing to the count of days moved.
 - A Work day that lands on a day that stays marked merges into it, and that day keeps its reason. It counts among those moved, and moving back doesn't bring it back.
-- A move is refused if you have no Work day on or after From, if one would land more than 366 days ahead, or if a day that has passed would change. From may be in the past, and a Work day may land there, so long as every day that has passed ends up as it was. So a swing that began last week can be cut short from today.
+- A move is refused whole if you have no Work day on or after From, if one would land more than 366 days ahead, or if a day that has passed would change. From may be in the past, and a Work day may land there, so long as every day that has passed ends up as it was. So a swing that began last week can be cut short from today, or lengthened.
 - The form that moves a roster is blank again after a move or a reload, so that a stray press can't repeat it.
 - A marked day doesn't stop you from answering or setting a feat.
 - Turns go in the order of the scoreboard, and each game begins one seat further round. A turn has no time limit, but a parent may skip it, with no wait, on a day that its player hasn't marked.

@@ -2,6 +2,8 @@
 
 A family game of matching each other's feats, with deadlines that count only the days each person is free to try. Players take turns to set something that they've just done. The others get three free days to match it, a miss is a strike, and five put you out. Everyone marks their work and exam days, by tapping a calendar or entering a roster, which they can move when the flights change. A parent settles doubtful claims. Play goes on while someone is away: their turns are saved for later, and only three feats run for them at a time. [NOTES.md](NOTES.md) has the full rules.
 
+Moving a roster later from inside a swing lengthens that swing, so the gap that opens is Work too. If you really are home for that gap, you have to clear it.
+
     stet run --watch    # serves it at http://127.0.0.1:8081, and prints each mail
     stet test           # these two need Node 22.15 or later, and some tests need Chromium
 
@@ -20,6 +22,7 @@ How a game is scored, for any calendar and any game:
 
 How a roster moves, for any calendar:
 - A move takes just the Work days on or after its date, shifts them all by the same amount, and counts them.
+- A move later from inside a swing also fills the gap that it opens with Work, apart from Exam and Other days. That it leaves no free day there is also proved of what the server saves.
 - It's refused just when there are none, one would land more than 366 days ahead, or a day that has passed would change. The calendar then stays as it was.
 - It never changes an Exam or Other day. That's also proved of what the server saves.
 

@@ -104,7 +104,10 @@ def play():
 
 
 def move_largest_roster(miner):
-    """Moves a year of work by a day, and then as much of it as fits by 28 days, each way."""
+    """Moves a year of work by a day, and then as much of it as fits by 28 days, each way.
+
+    The last move is from inside the swing, so it leaves no gap.
+    """
     today = datetime.date.fromisoformat(miner.call("days/mine")["today"])
 
     def ahead(days):
@@ -115,6 +118,8 @@ def move_largest_roster(miner):
         (0, 1, "later", 366),
         (28, 28, "earlier", 339),
         (0, 28, "later", 339),
+        (28, 28, "earlier", 339),
+        (1, 28, "later", 338),
     ]:
         began = time.monotonic()
         moved = miner.call("days/move_roster", first=ahead(first), days=days, direction=direction)
@@ -123,7 +128,7 @@ def move_largest_roster(miner):
         assert moved == count and took < 0.2
 
     marked = [day["date"] for day in miner.call("days/mine")["marked"]]
-    assert marked == [ahead(days) for days in range(28, 367)]
+    assert marked == [ahead(days) for days in range(367)]
 
 
 with tempfile.TemporaryDirectory() as folder:

@@ -103,6 +103,16 @@ export mutation move_roster(
     )
   }
 
+  // What's saved leaves no free day in the gap that a move later opens inside a swing.
+  claim if succeeds and direction is :later and db.memberships.row(user.id) is some(member) {
+    roster.stays_away(
+      calendar_in((old db).calendars.row((member.family_id, user.id))),
+      calendar_in(db.calendars.row((member.family_id, user.id))),
+      first.day_number(),
+      days,
+    )
+  }
+
   viewer = access.viewer_for(db, user, now)
   shift = if direction is :later { days } else { -days }
   var own = access.calendar_of(db, viewer, viewer.id)

@@ -5,7 +5,8 @@ import ./calendar { Calendar, Day }
 pub type MoveRefusal = nothing_to_move | too_far_ahead | changes_the_past
 
 // Moves each Work day on or after `first` by `shift` days, which is negative for earlier. Returns
-// how many it moved, counting any that landed on a day that was marked.
+// how many it moved, counting any that landed on a day that was marked. A move later from
+// inside a swing lengthens it, so the gap that opens is Work too.
 pub fn move_work_days(edit days: Calendar, first: Day, shift: Int, today: Day) -> Int {
   claim succeeds == is_fair_move(old days, first, shift, today)
   claim if fails { identical(days, old days) }
@@ -39,6 +40,10 @@ pub fn move_work_days(edit days: Calendar, first: Day, shift: Int, today: Day) -
   var moved = copy days
   moved.mark(leaving, none)
   moved.mark(landing.filter(day => not moved.marks.has(day)), :work)
+  if days.marks.get(first) == :work and days.marks.get(first - 1) == :work {
+    fill_with_work(edit moved, first, first + shift)
+  }
+
   prove every day: Day {
     moved.marks.get(day) == mark_after_move(days, first, shift, day)
   }
@@ -47,6 +52,22 @@ pub fn move_work_days(edit days: Calendar, first: Day, shift: Int, today: Day) -
 
   days = moved
   leaving.size
+}
+
+// Marks the free days from `first` up to, but not including, `end` as Work.
+fn fill_with_work(edit days: Calendar, first: Day, end: Day) {
+  claim every day: Day {
+    days.marks.get(day)
+      == if first <= day < end and not (old days).marks.has(day) {
+        some(:work)
+      } else {
+        (old days).marks.get(day)
+      }
+  }
+
+  for day in first..end {
+    if not days.marks.has(day) { days.marks[day] = :work }
+  }
 }
 
 // ## Proofs
@@ -61,7 +82,9 @@ pub spec fn only_work_differs(one: Calendar, other: Calendar) -> Bool {
 // Someone who works on `first` and the day before has no free day until `delay` days after it.
 pub spec fn stays_away(before: Calendar, after: Calendar, first: Day, delay: Int) -> Bool {
   if before.marks.get(first - 1) == :work and before.marks.get(first) == :work {
-    every day: Day { if first <= day < first + delay { after.marks.has(day) } }
+    every day: Day {
+      if first <= day < first + delay { after.marks.has(day) }
+    }
   }
 }
 
@@ -71,7 +94,10 @@ spec fn leaves(days: Calendar, first: Day, day: Day) -> Bool {
 
 spec fn mark_after_move(days: Calendar, first: Day, shift: Int, day: Day) -> Reason? {
   if days.marks.has(day) and not leaves(days, first, day) { return days.marks.get(day) }
-  if leaves(days, first, day - shift) { :work } else { none }
+  is_in_gap = leaves(days, first, first)
+    and days.marks.get(first - 1) == :work
+    and first <= day < first + shift
+  if is_in_gap or leaves(days, first, day - shift) { :work } else { none }
 }
 
 spec fn is_fair_move(days: Calendar, first: Day, shift: Int, today: Day) -> Bool {

@@ -53,10 +53,13 @@ test "a swing moves earlier, even onto the one before, which stays" with scenari
   })
 }
 
-test "a move from the middle of a swing splits it" with scenarios {
+test "a move later lengthens a swing just if From and the day before are both Work" with scenarios {
   play(() => {
     Kellys { dad, .. } = with_two_swings()
-    expect move_roster(dad, 15, 1) == 21 and stretches(dad) == [(8, 14), (16, 22), (30, 43)]
+    expect move_roster(dad, 15, 1) == 21 and stretches(dad) == [(8, 22), (30, 43)]
+    expect move_roster(dad, 23, 2) == 14 and stretches(dad) == [(8, 22), (32, 45)]
+    dad.send(Server.days.mark_day(march(14), :exam))
+    expect move_roster(dad, 15, 1) == 22 and stretches(dad) == [(8, 13), (16, 23), (33, 46)]
   })
 }
 
@@ -153,10 +156,21 @@ test "a move that would mark or clear a day that has passed moves nothing" with 
   play(() => {
     Kellys { dad, .. } = with_two_swings()
     skip_days(9)
-    (first, shift) = each((9, 2), (10, -3), (29, -22))
+    (first, shift) = each((8, 2), (10, -3), (29, -22))
     expect move_roster(dad, first, shift) fails e
       and e.message == "That would change a day that has passed."
     expect stretches(dad) == [(8, 21), (29, 42)]
+  })
+}
+
+test "a gap that would fill a free day that has passed is refused too" with scenarios {
+  play(() => {
+    dad = kellys_playing().dad
+    go_to_work(dad, 1, 3)
+    skip_days(4)
+    expect move_roster(dad, 2, 7) fails e
+      and e.message == "That would change a day that has passed."
+    expect stretches(dad) == [(1, 3)]
   })
 }
 
@@ -166,7 +180,7 @@ test "a move may reach into the past, if it leaves those days as they were" with
     expect move_roster(dad, -100, -7) == 28 and stretches(dad) == [(1, 14), (22, 35)]
     skip_days(9)
     expect move_roster(dad, 10, -2) == 19 and stretches(dad) == [(1, 12), (20, 33)]
-    expect move_roster(dad, 10, 1) == 17 and stretches(dad) == [(1, 9), (11, 13), (21, 34)]
+    expect move_roster(dad, 10, 1) == 17 and stretches(dad) == [(1, 13), (21, 34)]
   })
 }
 
@@ -222,7 +236,8 @@ test "a miner moves his roster, and the family sees it" with scenarios, test_tab
     expect drawn_work_days(dads) == List.filled_by(14, i => 8 + i) + [29, 30, 31]
     wait(1s)
     press_move(dads, 42, 28)
-    expect dads.is_visible("Moved 1 work day.") and stretches(dad) == [(8, 21), (29, 41), (70, 70)]
+    expect dads.is_visible("Moved 1 work day.") and stretches(dad) == [(8, 21), (29, 70)]
+    expect dads.has_text(css("form small"), "If you're really home for that gap, clear it")
   })
 }
 

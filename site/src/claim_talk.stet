@@ -107,9 +107,7 @@ pub view ClaimTalk(feat: FeatCard, attempt: TryCard) {
           <button on.click={await settle(false)}>"It's a miss"</button>
         }
         if attempt.moves.has(:take_back_doubt) {
-          <button on.click={await take_back()}>
-            "Take back my doubt"
-          </button>
+          <button on.click={await take_back()}>"Take back my doubt"</button>
         }
       </div>
     }

@@ -69,11 +69,7 @@ view WaitingRow(person: Waiting) {
   <li>
     <Avatar name={person.name}/>
     <div>{person.name} <small>{person.email}</small></div>
-    <button
-      class="primary"
-      aria-label="Let {person.name} in"
-      on.click={await let_in()}
-    >
+    <button class="primary" aria-label="Let {person.name} in" on.click={await let_in()}>
       "Let in"
     </button>
     <button
@@ -90,7 +86,11 @@ view WaitingRow(person: Waiting) {
 view RelativeRow(person: Relative, may_manage: Bool) {
   fn give_role(role: household.FamilyRole) {
     detail = "Only a parent lets people in, changes roles and settles doubts."
-    if await dialog.confirm("Make {person.name} a {role.name}?", detail, accept: "Make them a {role.name}") {
+    if await dialog.confirm(
+      "Make {person.name} a {role.name}?",
+      detail,
+      accept: "Make them a {role.name}",
+    ) {
       await Server.household.set_role(person.id, role)
     }
   }

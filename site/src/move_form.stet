@@ -42,7 +42,11 @@ pub view MoveForm() {
         </div>
       </div>
     </div>
-    <small class="muted">"Work days from that date on all move. Exam and Other days stay."</small>
+    <small class="muted">
+      "Work days from that date on all move. Exam and Other days stay. "
+      "A move later from inside a swing lengthens it: the gap that opens is Work too. "
+      "If you're really home for that gap, clear it afterward."
+    </small>
     <button>"Move my work days"</button>
   </form>
 }

@@ -69,10 +69,7 @@ view PersonRow(person: Person, is_admin: Bool) {
     </div>
     if person.may_change {
       for role in Role.all.filter(it => is_admin and it != person.role) key role {
-        <button
-          aria-label="Make {person.email} {role.name}"
-          on.click={await give_role(role)}
-        >
+        <button aria-label="Make {person.email} {role.name}" on.click={await give_role(role)}>
           "Make {role.name}"
         </button>
       }
@@ -84,12 +81,7 @@ view PersonRow(person: Person, is_admin: Bool) {
         {verb}
       </button>
       if person.is_invited {
-        <button
-          aria-label="Delete {person.email}"
-          on.click={await withdraw()}
-        >
-          "Delete"
-        </button>
+        <button aria-label="Delete {person.email}" on.click={await withdraw()}>"Delete"</button>
       }
     }
   </li>

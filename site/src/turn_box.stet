@@ -105,13 +105,7 @@ view Away(card: TurnCard, free_on: Date) {
       if card.save_refusal is some(reason) { " {reason}" }
     </p>
     if card.save_refusal is none {
-      <button
-        type="button"
-        class="small end"
-        on.click={await save()}
-      >
-        "Save the turn"
-      </button>
+      <button type="button" class="small end" on.click={await save()}>"Save the turn"</button>
     }
   </div>
 }
