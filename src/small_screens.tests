@@ -3,8 +3,9 @@ import test_tabs { BrowserTab, css }
 import server/scenarios
 import ./account { rename_to }
 import ./doubts { claim_by }
-import ./feats { feat_number, set_feat }
+import ./feats { feat_number, pass_turn, save_turn_as, set_feat, with_dad_away }
 import ./games { Kellys, kellys_playing }
+import ./household { admitted, applicant }
 import ./main { play }
 import ./answers
 
@@ -51,6 +52,55 @@ test "all of a note shows, wherever its try does" {
     wherever_the_try_shows(note, tab => {
       shown = css("article small", text: "“{note}”")
       expect tab.is_visible(shown) and not tab.overflows_horizontally(shown)
+    })
+  })
+}
+
+// ## On every screen
+
+// Everyone is called `name`, and types `words` wherever they can. This looks at each width of a
+// game that has a line, a doubt and a latecomer, at the family's other screens, and at a win.
+fn on_every_screen(name: Str, words: Str, check: fn(BrowserTab)) {
+  Kellys { mom, dad, kit } = with_dad_away()
+  for _ in 0..4 {
+    mom.send(Server.feats.set(1, words.first_bytes(80), words))
+    save_turn_as(kit)
+    pass_turn(kit)
+  }
+
+  pass_turn(mom)
+  for number in 3..=4 {
+    kit.send(Server.answers.report(feat_number(number), true, words))
+  }
+
+  mom.send(Server.doubts.raise(claim_by(kit, 4), words))
+  (ava, (zed, _)) = (admitted(mom, "Ava"), applicant(mom, "Zed"))
+  for person in [copy mom, copy dad, copy kit, copy ava, zed] { rename_to(person, name) }
+
+  dads = dad.open_tab("/")
+  dads.click(css("#in-line .title"))
+  at_each_width(dads, check)
+  moms = mom.open_tab("/")
+  at_each_width(moms, check)
+  moms.visit("/family")
+  at_each_width(moms, check)
+
+  for leaver in [dad, kit] { leaver.send(Server.household.leave()) }
+  screens: [Href] = ["/", "/days", "/games", "/account"]
+  for screen in screens {
+    moms.visit(screen)
+    at_each_width(moms, check)
+  }
+}
+
+test "no line of text is cut off, on any screen" {
+  set_time_limit(3m)
+  words: Text = each(kits_note, "w".repeat(300))
+  play(() => {
+    on_every_screen("Christopher", words, tab => {
+      expect not tab.overflows_horizontally(
+        css("main :is(h1, h2, h3, p, li, strong, small):not(.date *)")
+      )
     })
   })
 }
