@@ -22,6 +22,10 @@ main :is(h1, h2, h3, p), dialog :is(h2, p), label .row { overflow-wrap: anywhere
 @media (width >= 58rem) { .with-aside { grid-template-columns: minmax(0, 1fr) 23rem } }
 
 .card .list > li { align-items: center; gap: 0.5rem 0.75rem }
+
+/* The look would cut these off at one line, but people go by the whole address, date or note. */
+.list small { white-space: normal }
+
 .pair { display: grid; grid-template-columns: repeat(2, minmax(0, 1fr)); gap: 0.75rem }
 .me { display: flex; align-items: center; gap: 0.5rem; color: inherit; text-decoration: none }
 .attention { border-color: var(--primary); box-shadow: 0 0 0 1px var(--primary) }

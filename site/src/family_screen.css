@@ -11,6 +11,3 @@
 .list > li { flex-wrap: nowrap }
 .list > li > div { min-width: 0; overflow-wrap: anywhere }
 .list button { flex: none }
-
-/* A parent goes by the whole address, so none of it is cut off. */
-.list small { display: block; white-space: normal }

@@ -10,13 +10,13 @@ pub view TryRow(feat: FeatCard, attempt: TryCard) {
     <Avatar name={attempt.name}/>
     <div>
       {attempt.name}
-      if not attempt.note.is_blank() { <small>"“{attempt.note}”"</small> }
       if attempt.state is :ran_out(deadline) {
         <small>"No answer by {dates.short(deadline)}"</small>
       }
     </div>
     <ClaimButtons feat={feat} attempt={attempt}/>
     <StateBadge state={attempt.state}/>
+    if not attempt.note.is_blank() { <small class="note">"“{attempt.note}”"</small> }
     <ClaimTalk feat={feat} attempt={attempt}/>
   </li>
 }
