@@ -56,6 +56,20 @@ test "all of a note shows, wherever its try does" {
   })
 }
 
+// A line is about 24 pixels high.
+fn is_on_one_line(tab: BrowserTab, target: Str) -> Bool {
+  tab.bounding_boxes(target).all(box => box.height < 36.0)
+}
+
+test "a name is on one line beside the buttons for its try" {
+  set_time_limit(2m)
+  play(() => {
+    wherever_the_try_shows(kits_note, tab => {
+      expect is_on_one_line(tab, css("article li > div", text: "Christopher"))
+    })
+  })
+}
+
 // ## On every screen
 
 // Everyone is called `name`, and types `words` wherever they can. This looks at each width of a
