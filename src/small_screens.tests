@@ -1,7 +1,7 @@
 // What people have typed can be read, on any screen from 320 pixels wide.
 import test_tabs { BrowserTab, css }
 import server/scenarios
-import ./account { rename_to }
+import ./account { joined, rename_to }
 import ./doubts { claim_by }
 import ./feats { feat_number, pass_turn, save_turn_as, set_feat, with_dad_away }
 import ./games { Kellys, kellys_playing }
@@ -117,4 +117,26 @@ test "no line of text is cut off, on any screen" {
       )
     })
   })
+}
+
+test "a name that fits across a card has room for it, on every screen" {
+  set_time_limit(3m)
+  name = "Wolfeschlegelsteinhausen".first_bytes(each(4, 11, 17, 24))
+  play(() => {
+    needed = width_of(name)
+    on_every_screen(name, kits_note, tab => {
+      holders = css("main :is(div, p, h2, li, td, label):not(.line *)", showing: name)
+      if tab.is_visible(holders) {
+        expect tab.bounding_boxes(holders).all(box => box.width >= needed)
+      }
+
+      alone = css("main strong", text: name)  // Bold takes more room.
+      if tab.is_visible(alone) { expect is_on_one_line(tab, alone) }
+    })
+  })
+}
+
+// As it's drawn in a desktop's header, where nothing squeezes it.
+fn width_of(name: Str) -> F64 {
+  joined(name).open_tab("/").bounding_box(css(".me span", text: name)).width
 }
