@@ -41,6 +41,7 @@ Families
 The page
 - Two taps on one spot act on one person or feat at most. So a double tap never lets in, promotes or claims more than the first tap was aimed at.
 - All of a note shows wherever its try does, on any screen from 320 pixels wide.
+- A name only breaks in mid-word if that word can't fit across its card.
 
 Who may do what
 

@@ -16,7 +16,7 @@
 .marked-other { --day-fill: light-dark(#a5d8f3, #075985); --day-ink: light-dark(#082f49, #e0f2fe) }
 
 /* Names and feats are whatever people typed, and may be one long word. */
-main :is(h1, h2, h3, p), dialog :is(h2, p), label .row { overflow-wrap: anywhere }
+main :is(h1, h2, h3, p), dialog :is(h2, p) { overflow-wrap: anywhere }
 
 .with-aside { display: grid; grid-template-columns: minmax(0, 1fr); align-items: start; gap: 1rem }
 @media (width >= 58rem) { .with-aside { grid-template-columns: minmax(0, 1fr) 23rem } }
@@ -26,12 +26,18 @@ main :is(h1, h2, h3, p), dialog :is(h2, p), label .row { overflow-wrap: anywhere
 /* The look would cut these off at one line, but people go by the whole address, date or note. */
 .list small { white-space: normal }
 
+/* A name keeps the room that its longest word needs, and what doesn't fit beside it moves down. */
+.card .list > li { flex-wrap: wrap; justify-content: end }
+.card .list > li > :first-child { margin-inline-end: auto }
+.card .list > li > div, .holds-name { flex: 1 1 0; min-width: auto; max-width: 100%; overflow-wrap: break-word }
+
 .pair { display: grid; grid-template-columns: repeat(2, minmax(0, 1fr)); gap: 0.75rem }
 .me { display: flex; align-items: center; gap: 0.5rem; color: inherit; text-decoration: none }
+.me .wide-only { max-width: 20vw; overflow: hidden; text-overflow: ellipsis; white-space: nowrap }
 .attention { border-color: var(--primary); box-shadow: 0 0 0 1px var(--primary) }
 .labeled { display: grid; gap: 0.375rem }
 .labeled input { width: 100% }
-.pick { align-items: center }
+.pick { display: flex; flex-wrap: wrap; align-items: center }
 .pick input { margin-block: 0 }
 .columns > form { align-content: start }
 

@@ -107,13 +107,14 @@ fn on_every_screen(name: Str, words: Str, check: fn(BrowserTab)) {
   }
 }
 
+// The four-week chart, whose rows are `.line`, shortens a long name, and never breaks one.
 test "no line of text is cut off, on any screen" {
   set_time_limit(3m)
-  words: Text = each(kits_note, "w".repeat(300))
+  (name, words): (Text, Text) = each(("Christopher", kits_note), ("W".repeat(100), "w".repeat(300)))
   play(() => {
-    on_every_screen("Christopher", words, tab => {
+    on_every_screen(name, words, tab => {
       expect not tab.overflows_horizontally(
-        css("main :is(h1, h2, h3, p, li, strong, small):not(.date *)")
+        css("main :is(h1, h2, h3, p, li, strong, small):not(.line *)")
       )
     })
   })
@@ -130,7 +131,7 @@ test "a name that fits across a card has room for it, on every screen" {
         expect tab.bounding_boxes(holders).all(box => box.width >= needed)
       }
 
-      alone = css("main strong", text: name)  // Bold takes more room.
+      alone = css("main :is(strong, span)", text: name)
       if tab.is_visible(alone) { expect is_on_one_line(tab, alone) }
     })
   })

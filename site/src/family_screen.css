@@ -7,7 +7,3 @@
   text-align: center;
   user-select: all;
 }
-
-.list > li { flex-wrap: nowrap }
-.list > li > div { min-width: 0; overflow-wrap: anywhere }
-.list button { flex: none }

@@ -69,17 +69,19 @@ view WaitingRow(person: Waiting) {
   <li>
     <Avatar name={person.name}/>
     <div>{person.name} <small>{person.email}</small></div>
-    <button class="primary" aria-label="Let {person.name} in" on.click={await let_in()}>
-      "Let in"
-    </button>
-    <button
-      class="ghost icon"
-      title="Turn away"
-      aria-label="Turn {person.name} away"
-      on.click={await turn_away()}
-    >
-      <Icon name={icons.x}/>
-    </button>
+    <span class="row">
+      <button class="primary" aria-label="Let {person.name} in" on.click={await let_in()}>
+        "Let in"
+      </button>
+      <button
+        class="ghost icon"
+        title="Turn away"
+        aria-label="Turn {person.name} away"
+        on.click={await turn_away()}
+      >
+        <Icon name={icons.x}/>
+      </button>
+    </span>
   </li>
 }
 
@@ -118,21 +120,23 @@ view RelativeRow(person: Relative, may_manage: Bool) {
     </div>
     if may_manage {
       other_role: household.FamilyRole = if person.role is :parent { :player } else { :parent }
-      <button
-        class="small"
-        aria-label="Make {person.name} a {other_role.name}"
-        on.click={await give_role(other_role)}
-      >
-        "Make a {other_role.name}"
-      </button>
-      <button
-        class="ghost icon"
-        title="Remove"
-        aria-label="Remove {person.name}"
-        on.click={await remove()}
-      >
-        <Icon name={icons.user_minus}/>
-      </button>
+      <span class="row">
+        <button
+          class="small"
+          aria-label="Make {person.name} a {other_role.name}"
+          on.click={await give_role(other_role)}
+        >
+          "Make a {other_role.name}"
+        </button>
+        <button
+          class="ghost icon"
+          title="Remove"
+          aria-label="Remove {person.name}"
+          on.click={await remove()}
+        >
+          <Icon name={icons.user_minus}/>
+        </button>
+      </span>
     }
   </li>
 }

@@ -3,5 +3,7 @@ article { --gap: 0.75rem; overflow-wrap: anywhere }
 article > *, article > :global(form) { margin: 0 }
 h3 { font-size: 1.35rem; font-weight: 750 }
 .called-off { color: var(--muted-foreground); text-decoration: line-through }
-.heading { display: flex; align-items: start; justify-content: space-between; gap: 0.5rem }
+.heading { display: grid; grid-template-columns: minmax(0, 1fr) auto; align-items: start; gap: 0 0.5rem }
+.heading hgroup { display: contents }
+.heading p { grid-area: 2 / 1 / auto / -1 }
 button { flex: none; color: var(--muted-foreground) }

@@ -4,6 +4,7 @@
 
 .announcement {
   display: flex;
+  flex-wrap: wrap;
   align-items: center;
   gap: 1.25rem;
   padding: 1.5rem;
@@ -11,7 +12,8 @@
   background: var(--muted);
 }
 
-.announcement h2 { font-size: 1.6rem; font-weight: 800; overflow-wrap: anywhere }
+.announcement h2 { font-size: 1.6rem; font-weight: 800; overflow-wrap: break-word }
 .announcement :global(svg) { flex: none; width: 3rem; height: 3rem }
 .victory { background: linear-gradient(120deg, #fcd34d, #fb923c); color: #422006 }
 .victory p { color: inherit }
+.deal { max-width: 100%; white-space: normal; overflow-wrap: anywhere }

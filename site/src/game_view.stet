@@ -70,7 +70,7 @@ view Announcement(headline: Headline) {
 
   <div class="announcement" class.victory={headline is :won(_)}>
     <Icon name={if headline is :won(_) { icons.trophy } else { icons.flag }}/>
-    <hgroup>
+    <hgroup class="holds-name">
       <h2>{headline.summary()}</h2>
       <p>
         match headline {
@@ -102,7 +102,7 @@ view ParentsControls(board: Board) {
 
   <div class="row">
     for person in board.latecomers {
-      <button on.click={await deal_in(person.id, person.name)}>
+      <button class="deal" on.click={await deal_in(person.id, person.name)}>
         <Icon name={icons.user_plus}/>
         "Deal {person.name} in"
       </button>

@@ -53,6 +53,7 @@ view GamesTable(games: List<PastGame>) {
       match field {
         "number" => <a class="row-link" href="/games/{game.number}">"Game {game.number}"</a>
         "started_on" => "{locale.date(game.started_on)}"
+        "result" | "players" => <span class="holds-name">"{@table.cell_text(game, field)}"</span>
         else => "{@table.cell_text(game, field)}"
       }
     }

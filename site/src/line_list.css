@@ -7,4 +7,4 @@ form button { align-self: center; min-width: 2.75rem; min-height: 2.75rem }
 .title { display: flex; align-items: center; justify-content: start; gap: 0.25rem; text-align: start; white-space: normal }
 .title :global(svg) { flex: none; color: var(--muted-foreground) }
 .below { grid-column: 1 / -1 }
-.setter { display: flex; align-items: center; justify-content: space-between; gap: 0.5rem }
+.setter { display: flex; flex-wrap: wrap; align-items: center; justify-content: space-between; gap: 0.5rem }

@@ -28,7 +28,8 @@ view PlayerPicker(family: Household) {
       for person in family.relatives {
         <label class="pick">
           <input type="checkbox" name="players" value={person.id} aria-label={person.name} checked/>
-          <span class="row"><Avatar name={person.name}/>{person.name}</span>
+          <Avatar name={person.name}/>
+          <span class="holds-name">{person.name}</span>
         </label>
       }
     </fieldset>

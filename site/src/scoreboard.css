@@ -4,8 +4,6 @@ h2 { color: #fdba74; font-size: 0.85rem; letter-spacing: 0.12em; text-transform:
 small { color: #d6cec6 }
 .saved { color: #fdba74 }
 
-li { flex-wrap: nowrap }
-li > div { min-width: 0; overflow-wrap: anywhere }
 .gone strong { color: #b8aea5; text-decoration: line-through }
 .face { display: flex; flex: none; border-radius: 50% }
 .has-turn { outline: 2px solid #fb923c; outline-offset: 2px }
