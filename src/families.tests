@@ -1,6 +1,6 @@
 import tasks
-import test_tabs { css, open_blank_tab }
-import server/scenarios { TestClient }
+import test_tabs { BrowserTab, css, open_blank_tab, role }
+import server/scenarios { TestClient, wait }
 import ./account { join_by_form, joined }
 import ./main { play }
 
@@ -46,4 +46,20 @@ test "the longest search for a time zone is soon over" {
   search = "한".repeat(600_000)
   found = tasks.isolated(limits: tasks.Limits { cpu: :total(1s) }, () => zones_matching(search))
   expect found.is_empty()
+}
+
+// ## Finding the right time zone
+
+fn offered_for(tab: BrowserTab, search: Str) -> List<Text> {
+  tab.type("Time zone at home", search)
+  wait(1s)
+  tab.texts(role(:option))
+}
+
+test "a search for an offset offers no zone on the other side of UTC" with scenarios, test_tabs {
+  play(() => {
+    tab = joined("Mom").open_tab("/")
+    expect offered_for(tab, "GMT+8").is_empty() and offered_for(tab, "GMT-8").is_empty()
+    expect offered_for(tab, "Perth") == ["Australia/Perth"]
+  })
 }
