@@ -63,3 +63,19 @@ test "a search for an offset offers no zone on the other side of UTC" with scena
     expect offered_for(tab, "Perth") == ["Australia/Perth"]
   })
 }
+
+// How many hours ahead of UTC a person would take a name such as "GMT+8" to be.
+fn hours_in_name(name: Str) -> Int? {
+  sign = try name.bytes.find_last_where(c => c is '+' | '-')
+  name[sign..].to_int()
+}
+
+test "a search for a zone's name finds it, unless that name gives the wrong offset" {
+  for name in tzdata.names() {
+    noon = Moment.epoch() + 12h
+    local = (tzdata.load(name) else panic("it's listed")).to_local(noon)
+    hours_ahead = local.date.day_number() * 24 + local.time.hour - 12
+    is_honest = (hours_in_name(name) else hours_ahead) == hours_ahead
+    expect (name, zones_matching(name.replace("_", " ")).has(name)) == (name, is_honest)
+  }
+}
