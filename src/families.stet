@@ -43,8 +43,15 @@ fn zones_matching(search: Str) -> List<Text> {
   wanted = text_search.fold(search)
   var found =
     tzdata.names().filter(zone => text_search.fold(zone.replace("_", " ")).contains(wanted))
+  found.retain(zone => not has_backward_sign(zone))
   found.truncate(50)
   found
+}
+
+// The database names Etc/GMT+8 for being 8 hours behind UTC, and Etc/GMT-8 for being ahead.
+fn has_backward_sign(zone: Str) -> Bool {
+  hours = zone.strip_prefix("Etc/GMT")?.to_int() else 0
+  hours != 0
 }
 
 export mutation start(_user: User, name: FamilyName, zone: Text) -> After<NewFamily, ()> {

@@ -64,6 +64,21 @@ test "a search for an offset offers no zone on the other side of UTC" with scena
   })
 }
 
+test "a device's own zone is suggested and kept, even if the search wouldn't offer it"
+    with scenarios, test_tabs {
+  play(() => {
+    tab = open_blank_tab()
+    tab.set_time_zone("Etc/GMT-8")
+    tab.visit("/")
+    join_by_form(tab, "Mom")
+    tab.click("Time zone at home")
+    tab.type("Family name", "The Kellys")
+    tab.click("Start a family")
+    tab.click("Family")
+    expect tab.is_visible("Days end at midnight, Etc/GMT-8 time.")
+  })
+}
+
 // How many hours ahead of UTC a person would take a name such as "GMT+8" to be.
 fn hours_in_name(name: Str) -> Int? {
   sign = try name.bytes.find_last_where(c => c is '+' | '-')
