@@ -55,7 +55,7 @@ Who may do what
 
 ## Other rules
 - A day ends at midnight at home. A family picks its time zone when it's started, and that never changes.
-- The search for a time zone leaves out those whose names give their offset backward, such as Etc/GMT+8. A device's own zone is suggested even if it's one of those.
+- The search for a time zone leaves out those whose names give their offset backward, such as Etc/GMT+8. A device's own zone is suggested even if it's one of those. The form shows the day and time in the zone that was last chosen, by the server's clock.
 - A feat starts running for you on the day that it's set, whether or not you're away, unless you already have three running. Then it waits in line, oldest first, with no deadline.
 - Free days are counted from the day after a feat starts running for you. Saying nothing is a miss once the third has ended.
 - A feat stops running when you answer it, when it's called off, or on the day of its strike for silence. That day the next in line starts, if there's room. A doubt doesn't make a feat run again.

@@ -22,6 +22,7 @@ test "each route keeps families apart" with scenarios {
     :shared("/_calls/account/join"),
     :shared("/_calls/reset/*"),
     :shared("/_calls/families/time_zones"),
+    :shared("/_calls/families/time_in"),
 
     // Anyone who has a family's code may ask, even if they've left. They then see only its name.
     :outlives_removal("/_calls/families/ask_to_join"),

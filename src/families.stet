@@ -1,6 +1,7 @@
 // Starting a family or asking to join one, and finding out which one you're in.
 import calls
 import text_search
+import time
 import tzdata
 import server/backend { After, Now, Tx, User }
 import server/private_rows { Private }
@@ -52,6 +53,14 @@ fn zones_matching(search: Str) -> List<Text> {
 fn has_backward_sign(zone: Str) -> Bool {
   hours = zone.strip_prefix("Etc/GMT")?.to_int() else 0
   hours != 0
+}
+
+pub data ZoneTime { date: time.Date, time_of_day: time.TimeOfDay }
+
+// The time in a zone, to the minute, by the clock and the rules that would end a family's days.
+export query time_in(_user: User, now: Now, zone: Text) -> ZoneTime? {
+  local = (try tzdata.load(zone)).to_local(now)
+  ZoneTime { date: local.date, time_of_day: time.TimeOfDay { ..local.time, second: 0, ms: 0 } }
 }
 
 export mutation start(_user: User, name: FamilyName, zone: Text) -> After<NewFamily, ()> {

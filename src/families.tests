@@ -3,6 +3,7 @@ import test_tabs { BrowserTab, css, open_blank_tab, role }
 import server/scenarios { TestClient, wait }
 import ./account { join_by_form, joined }
 import ./main { play }
+import ./household
 
 // Returns the first parent of a new family.
 pub fn founder(name: Str, zone: Str = "UTC") -> TestClient {
@@ -64,6 +65,47 @@ test "a search for an offset offers no zone on the other side of UTC" with scena
   })
 }
 
+fn time_shown(tab: BrowserTab) -> List<Text> {
+  tab.texts(css("form [role=status]", showing: "now"))
+}
+
+test "the form shows the day and time in the zone that's chosen" with scenarios, test_tabs {
+  play(() => {
+    mom = joined("Mom")
+    tab = mom.open_tab("/")
+    expect tab.has_text(css("form small"), "Search by city")
+    expect time_shown(tab) == ["It's now 9:00 AM on Mon, Mar 1 in UTC."]
+    _ = offered_for(tab, "Honolulu")
+    tab.click("Pacific/Honolulu")
+    expect time_shown(tab) == ["It's now 11:00 PM on Sun, Feb 28 in Pacific/Honolulu."]
+    _ = offered_for(tab, "america/new york")
+    expect time_shown(tab) == ["It's now 4:00 AM on Mon, Mar 1 in America/New York."]
+    _ = offered_for(tab, "Perth")
+    tab.click("Australia/Perth")
+    expect time_shown(tab) == ["It's now 5:00 PM on Mon, Mar 1 in Australia/Perth."]
+    wait(3m)
+    expect time_shown(tab) == ["It's now 5:03 PM on Mon, Mar 1 in Australia/Perth."]
+
+    tab.type("Family name", "The Kellys")
+    tab.click("Start a family")
+    expect mom.send(Server.household.overview()).zone == "Australia/Perth"
+  })
+}
+
+test "no family is started while the field holds something that isn't offered"
+    with scenarios, test_tabs {
+  play(() => {
+    mom = joined("Mom")
+    tab = mom.open_tab("/")
+    tab.type("Family name", "The Kellys")
+    _ = offered_for(tab, each("Perth", "Etc/GMT+8", ""))
+    tab.press("enter")
+    wait(1s)
+    expect mom.send(Server.families.me()).belonging is :no_family
+    expect tab.attribute("Time zone at home", "aria-invalid") == "true"
+  })
+}
+
 test "a device's own zone is suggested and kept, even if the search wouldn't offer it"
     with scenarios, test_tabs {
   play(() => {
@@ -71,6 +113,7 @@ test "a device's own zone is suggested and kept, even if the search wouldn't off
     tab.set_time_zone("Etc/GMT-8")
     tab.visit("/")
     join_by_form(tab, "Mom")
+    expect time_shown(tab) == ["It's now 5:00 PM on Mon, Mar 1 in Etc/GMT-8."]
     tab.click("Time zone at home")
     tab.type("Family name", "The Kellys")
     tab.click("Start a family")

@@ -53,7 +53,9 @@ view LineRow(feat: FeatCard) {
     </form>
     if @is_open {
       <p class="setter">
-        <small class="holds-name">"Set by {feat.setter} on {dates.short(feat.set_on)}"</small> <CallOff feat={feat}/>
+        <small class="holds-name">
+          "Set by {feat.setter} on {dates.short(feat.set_on)}"
+        </small> <CallOff feat={feat}/>
       </p>
     }
     if not @tries.is_empty() {

@@ -1,8 +1,10 @@
 // What someone sees until they're in a family.
+import editing { Draft }
 import icons { Icon }
 import locale
 import widgets/combobox
 import ../../src/families
+import ./dates
 import ./layout { Field }
 
 pub view Newcomer(name: Str) {
@@ -38,7 +40,9 @@ view StartFamilyForm() {
   live zones = Server.families.time_zones(@search)
 
   // allow(unchecked-edit): the zone is only a suggestion, from this device.
-  <form class="card" on.submit={await Server.families.start(form)}>
+  var zone = Draft.of(locale.zone_name())
+
+  <form class="card" edits={edit @zone} key="new" on.submit={await Server.families.start(form)}>
     <hgroup>
       <h2>"Start a family"</h2>
       <p>"You'll be its first parent, so you let people in and settle doubts."</p>
@@ -46,20 +50,33 @@ view StartFamilyForm() {
     <Field label="Family name" name="name" placeholder="The Kellys" required autocomplete="off"/>
     <div class="labeled">
       <label for="zone">"Time zone at home"</label>
-      <combobox.SearchableSelect
+      <small class="muted">"Search by city, such as Sydney."</small>
+      <combobox.SelectField
         id="zone"
-        name="zone"
         required
-        initial={locale.zone_name().map(zone_option)}
+        value={edit @zone}
+        saved={locale.zone_name().map(zone_option)}
         options={@zones.map(found => found.map(zone_option))}
         on.search={@search = value}
       />
+      <div role="status">
+        if @zone.value() is some(chosen) { <TimeIn zone={chosen}/> }
+      </div>
       <small class="muted">
         "Everyone's days end at midnight there. It can't be changed later."
       </small>
     </div>
     <button class="primary">"Start a family"</button>
   </form>
+}
+
+view TimeIn(zone: Text) {
+  live there = Server.families.time_in(zone)
+
+  if @there is some(some(now)) {
+    place = zone_option(zone).label
+    "It's now {locale.time(now.time_of_day)} on {dates.short(now.date)} in {place}."
+  }
 }
 
 fn zone_option(zone: Text) -> combobox.Option {
