@@ -42,6 +42,9 @@ test "a time zone is found by its city" with scenarios {
 
 expect zones_matching("SÃO Paulo") == ["America/Sao_Paulo"] and zones_matching("").size == 50
 
+// A phone's keyboard adds a space after a word that it suggests.
+expect zones_matching(each("Perth ", " perth")) == ["Australia/Perth"]
+
 // A request may have 2 MB, and other families wait while this one is served.
 test "the longest search for a time zone is soon over" {
   search = "한".repeat(600_000)
