@@ -3,6 +3,7 @@ import calls
 import text_search
 import time
 import tzdata
+import unicode
 import server/backend { After, Now, Tx, User }
 import server/private_rows { Private }
 import ./access
@@ -41,7 +42,7 @@ export mutation stop_asking(user: User, edit db: State) { db.applicants.remove(u
 export query time_zones(_user: User, search: Text) -> List<Text> { zones_matching(search) }
 
 fn zones_matching(search: Str) -> List<Text> {
-  wanted = text_search.fold(search)
+  wanted = text_search.fold(unicode.trim(search))
   var found =
     tzdata.names().filter(zone => text_search.fold(zone.replace("_", " ")).contains(wanted))
   found.retain(zone => not has_backward_sign(zone))
