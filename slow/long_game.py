@@ -101,6 +101,7 @@ def play():
     assert took < 2, "an open page asks for the board every 2 seconds"
 
     move_largest_roster(people[0])
+    look_up_longest_zone(people[0])
 
 
 def move_largest_roster(miner):
@@ -129,6 +130,17 @@ def move_largest_roster(miner):
 
     marked = [day["date"] for day in miner.call("days/mine")["marked"]]
     assert marked == [ahead(days) for days in range(367)]
+
+
+def look_up_longest_zone(person):
+    """Searches for a zone whose name nearly fills a request, and asks the time there."""
+    name = "x" * 1_900_000
+    began = time.monotonic()
+    assert person.call("families/time_zones", search=name) == []
+    assert person.call("families/time_in", zone=name) is None
+    took = time.monotonic() - began
+    print(f"looking up the longest zone took {took * 1000:.0f} ms")
+    assert took < 1
 
 
 with tempfile.TemporaryDirectory() as folder:
