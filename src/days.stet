@@ -103,6 +103,16 @@ export mutation move_roster(
     )
   }
 
+  // Nor is any day that has passed.
+  claim every key: (Text, Text) {
+    every day: Day {
+      if db.families.row(key.0) is some(home) and day < home.today(now) {
+        calendar_in(db.calendars.row(key)).marks.get(day)
+          == calendar_in((old db).calendars.row(key)).marks.get(day)
+      }
+    }
+  }
+
   // What's saved leaves no free day in the gap that a move later opens inside a swing.
   claim if succeeds and direction is :later and db.memberships.row(user.id) is some(member) {
     roster.stays_away(
