@@ -93,7 +93,7 @@ Who may do what
 - If staff disable a family's only parent, nobody takes their place. The others can't settle a doubt, skip that parent's turn or start a game, though they can leave and start a new family.
 - Anyone may create an account, and there's no limit on a family's players, feats or calls.
 - Once everyone has left a family, its code stops working, and anyone who had asked to join is no longer waiting.
-- Every button that acts on a person or a feat asks first. A second tap that lands on the question's own buttons answers it.
+- Every button that acts on a person, or on a feat that has been set, asks first. A second tap that lands on the question's own buttons answers it. If its row goes meanwhile, as when a feat leaves the line, the question is withdrawn with a notice.
 - Only parents see the family's code, and the email address of someone who asks to join.
 - The scoreboard shows the saved turns of everyone who has any. The turn's box says when its player is next free, if they've marked today.
 - Your running feats come first, oldest first. Then come those in line, as a short list where you can answer them, and the doubts for you to settle. The rest are newest first, with the unfinished above the finished. A feat is unfinished while anyone who is in has yet to answer it, or has a claim on it in doubt.

@@ -50,7 +50,7 @@ What the server reads:
 - Nobody is told to wait to join a family that has no parent.
 
 What the page does:
-- It asks a question, and gets a yes, before it lets someone in, turns them away, changes a role, removes them or deals them in. So it does before it passes, skips or saves a turn, calls off a feat, reports a try, takes back or settles a doubt, or owns up, and before staff change or delete an account. That the question names the right person or feat, and that a yes acts on them alone, is only tested. A new kind of call has to be added to those claims by hand.
+- It asks a question, and gets a yes, before it lets someone in, turns them away, changes a role, removes them or deals them in. So it does before it passes, skips or saves a turn, calls off a feat, reports a try, takes back or settles a doubt, or owns up, and before staff change or delete an account. What the question says isn't proved, and that a yes acts on the right person or feat alone is only tested. A new kind of call has to be added to those claims by hand.
 
 ## Where the proofs stop
 - They take the date and the time at home as given. Working out today's date, and when it's next 7 in the morning, is only tested. The server's clock is trusted: setting it back past midnight, even by a few minutes, reopens the day before and undoes that night's strikes for silence.
@@ -68,7 +68,7 @@ What the page does:
 - No reply to a family changes when someone who was removed renames themselves, starts another family or marks days there. The compiler checks that the board, the history and the reminders don't call `account.name_of` for a current name, but not that they leave its table alone.
 - The form passes on the date, the number of days and the direction that were entered. One press moves a roster once, through lost, late and repeated calls, a restart and a long outage, and a late copy of a refused move does nothing. That rests on Stet's own handling of a call that's sent again. Entering the same move a second time moves the roster again.
 - Two taps on one spot, 0.6 or 2 seconds apart, act on one person or feat, on a phone and on a desktop.
-- At 320, 360 and 1200 pixels wide, notes show whole and names have room. A desktop's header, four-week chart and table of games shorten a long name with an ellipsis.
+- At 320, 360 and 1200 pixels wide, notes show whole and names have room. The header, the four-week chart and a desktop's table of games shorten a long name with an ellipsis.
 - The search offers every time zone but those whose names give their offset backward, and the form shows the time in the chosen one.
 - Days can only be marked a year ahead, and a feat is only called off while someone is still trying it.
 - The board of a 1,000-feat game is ready in time. The compiler checks that no feat's card scores the game again.

@@ -5,7 +5,7 @@ import ./account { signed_in }
 import ./answers { match_feat }
 import ./days { go_to_work }
 import ./doubts { claim_by }
-import ./feats { pile, save_turn_as, saved_turns, set_feat, with_dad_away }
+import ./feats { feat_number, pile, save_turn_as, saved_turns, set_feat, with_dad_away }
 import ./games { Kellys, board_for, kellys_playing }
 import ./household { FamilyRole, admitted, applicant, give_role }
 import ./main { play }
@@ -165,6 +165,19 @@ test "someone who says no has claimed nothing, and keeps their note" {
     tab.click("Cancel")
     expect board_for(dad).feats.all(it => it.tries[0].may_report)
     expect tab.value("How did Feat 1 go?") == "Nearly"
+  })
+}
+
+test "the question goes, and the page says so, if its feat leaves the line meanwhile" {
+  play(() => {
+    Kellys { mom, dad, .. } = pile()
+    tab = dad.open_tab("/")
+    tab.click("I matched Feat 4")
+    mom.send(Server.feats.call_off(feat_number(1)))
+    wait(5s)
+    expect not is_asking(tab) and tab.has_text(css("body"), "changed before you could answer")
+    expect not board_for(dad).feats.any(it => it.tries.first()?.state == :matched)
+    expect tab.texts(css("#waiting h3")) == ["Feat 2", "Feat 3", "Feat 4"]
   })
 }
 

@@ -40,7 +40,7 @@ pub fn move_work_days(edit days: Calendar, first: Day, shift: Int, today: Day) -
   var moved = copy days
   moved.mark(leaving, none)
   moved.mark(landing.filter(day => not moved.marks.has(day)), :work)
-  if days.marks.get(first) == :work and days.marks.get(first - 1) == :work {
+  if shift > 0 and days.marks.get(first) == :work and days.marks.get(first - 1) == :work {
     fill_with_work(edit moved, first, first + shift)
   }
 
