@@ -1,6 +1,7 @@
 // A model that keeps score as a family would on paper: it crosses off a day each midnight, adds
-// each strike as it happens, and hands a token round for the turn. It's written from NOTES.md. The
-// server works all of that out afresh from what was reported, so the two share no code.
+// each strike as it happens, and hands a token round for the turn. It's written from the rules in
+// README.md and NOTES.md. The server works all of that out afresh from what was reported, so the
+// two share no code.
 import ../share/game_terms { Reason }
 import ../share/headline { Headline }
 
