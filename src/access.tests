@@ -2,17 +2,21 @@ import server/access_test { Customer }
 import server/request_search
 import server/scenarios { TestClient, anonymous }
 import server/two_worlds
-import ./account { joined, rename_to, signed_in }
-import ./answers { match_feat }
-import ./days { go_to_work }
-import ./doubts { ClaimId, claim_by }
-import ./families { founder }
-import ./feats { FeatId, feat_number, pass_turn, save_turn_as, set_feat }
-import ./games { Kellys, beat_mom, kellys, kellys_playing }
-import ./household { admitted, applicant, code_of, user_id }
+import ./account { joined, signed_in }
+import ./doubts { ClaimId }
+import ./feats { FeatId }
+import ./helpers/moves {
+  admitted, applicant, claim_by, feat_number, founder, give_role, go_to_work, match_feat,
+  move_roster, pass_turn, rename_to, save_turn_as, set_feat,
+}
+import ./helpers/readings { code_of, user_id }
+import ./helpers/setups { Kellys, beat_mom, kellys, kellys_playing }
 import ./main { play }
 import ./people { id_of, invited }
-import ./roster { move_roster }
+import ./answers
+import ./families
+import ./games
+import ./household
 
 // This fails if a family can see or change what's another's, or use what's only for staff. It finds
 // each export by itself.
@@ -57,9 +61,9 @@ test "a family's days and feats are hidden from the admin, other families and th
   set_time_limit(5m)
   two_worlds.run(play, worlds => {
     (family, zed) = (kellys_playing(), founder("Zed"))
-    zoe_id = user_id(admitted(zed, "Zoe"))
-    zed.send(Server.household.set_role(zoe_id, :parent))  // so that Zed can try leaving
-    zed.send(Server.games.start([user_id(zed), zoe_id]))
+    zoe = admitted(zed, "Zoe")
+    give_role(zed, zoe, :parent)  // so that Zed can try leaving
+    zed.send(Server.games.start([user_id(zed), user_id(zoe)]))
     (waiting, _) = applicant(family.mom, "Stranger")
     _ = worlds.secretly(
       owner: family.mom,
@@ -189,7 +193,7 @@ fn set_up_family(name: Str) -> Customer {
 
   (kid, removed) = (admitted(parent, "kid-{name}"), admitted(parent, "gone-{name}"))
   removed_id = user_id(removed)
-  parent.send(Server.household.set_role(removed_id, :parent))
+  give_role(parent, removed, :parent)
   _ = applicant(parent, "waiting-{name}")
   make_every_move(name, parent, kid, removed_id)
   admin.send(Server.people.invite("unsure-{name}", "unsure-{name}@example.com", :member))

@@ -1,40 +1,13 @@
-import server/scenarios { TestClient, kill, move_clock, start }
-import ./days { go_to_work, march }
-import ./feat_cards { TryState }
-import ./feats { feat_number, pass_turn, set_feat }
-import ./games { Kellys, board_for, kellys_playing }
-import ./household { admitted, user_id }
+import server/scenarios { kill, move_clock, start }
+import ./helpers/moves {
+  admitted, feat_number, go_to_work, march, match_feat, miss_feat, set_feat, skip_days,
+}
+import ./helpers/readings { board_for, deadlines, strikes, try_states, user_id }
+import ./helpers/setups { Kellys, kellys_playing, set_feats }
 import ./main { play }
-
-pub fn match_feat(player: TestClient, number: Int = 1) {
-  player.send(Server.answers.report(feat_number(number), true, ""))
-}
-
-pub fn miss_feat(player: TestClient, number: Int = 1) {
-  player.send(Server.answers.report(feat_number(number), false, ""))
-}
-
-pub fn strikes(member: TestClient) -> List<Int> { board_for(member).players.map(it => it.strikes) }
-
-pub fn skip_days(count: Int) { move_clock(24h * count) }
-
-// How each try at the newest feat stands.
-pub fn try_states(member: TestClient) -> List<TryState> {
-  board_for(member).feats[0].tries.map(it => it.state)
-}
-
-pub fn deadlines(member: TestClient) -> List<Text> {
-  try_states(member).map(state => if state is :trying(left) { "{left.deadline}" } else { "none" })
-}
-
-// Mom sets each feat, and the others pass.
-pub fn set_feats(family: Kellys, count: Int) {
-  for _ in 0..count {
-    set_feat(family.mom)
-    pass_turn(family.dad)
-    pass_turn(family.kit)
-  }
-}
+import ./days
+import ./games
+import ./household
 
 test "each player has their own deadline, which follows their days" with scenarios {
   play(() => {

@@ -1,30 +1,23 @@
 // The game's screen, as each person sees it.
-import calls { Edit }
+import calls
 import tasks
-import test_tabs { BrowserTab, css }
+import test_tabs { css }
 import server/private_rows { Private }
 import server/scenarios { becomes_true, wait }
-import ./answers { miss_feat, set_feats, skip_days }
 import ./calendar { working }
-import ./days { go_to_work }
-import ./doubts { claim_by }
-import ./feats {
-  FeatId, holds_five, pass_turn, pile, save_turn_as, saved_turns, set_feat, with_dad_away,
+import ./feats
+import ./helpers/moves {
+  admitted, claim_by, feat_number, go_to_work, miss_feat, pass_turn, rename_to, save_turn_as,
+  set_feat, skip_days,
 }
-import ./games { Kellys, beat_mom, board_for, kellys, kellys_playing, settle_first }
-import ./household { admitted }
+import ./helpers/readings { board_for, crosses, holds_five, saved_turns, settle_first }
+import ./helpers/setups { Kellys, beat_mom, kellys, kellys_playing, pile, set_feats, with_dad_away }
 import ./main { play }
 import ./rules/game_rules { feat_by, put_feat, with_game }
-import ./account
+import ./answers
+import ./doubts
 
 with scenarios, test_tabs
-
-// How many crosses are drawn beside each player.
-pub fn crosses(tab: BrowserTab) -> List<Int> {
-  List.filled_by(tab.count(css("#scoreboard li")), i => {
-    tab.count(css("#scoreboard li:nth-child({i + 1}) .struck"))
-  })
-}
 
 test "a parent picks the players, and the first of them sets a feat" {
   play(() => {
@@ -190,10 +183,10 @@ test "every screen fits a small phone, even with long words in it" {
   play(() => {
     Kellys { mom, dad, kit } = kellys_playing()
     long = "W".repeat(80)
-    _ = kit.send(Server.account.rename(Edit.of("Kit", long)))
+    rename_to(kit, long)
     go_to_work(dad, 3, 16)
     mom.send(Server.feats.set(1, long, long))
-    kit.send(Server.answers.report(FeatId { game: 1, number: 1 }, true, long))
+    kit.send(Server.answers.report(feat_number(1), true, long))
     mom.send(Server.doubts.raise(claim_by(kit), long))
     pass_turn(dad)
     tab = dad.open_tab("/")
@@ -211,14 +204,14 @@ test "the line and the saved turns fit a small phone, even with long words in th
   play(() => {
     Kellys { mom, dad, kit } = with_dad_away()
     long = "W".repeat(80)
-    _ = dad.send(Server.account.rename(Edit.of("Dad", long)))
+    rename_to(dad, long)
     for _ in 0..4 {
       mom.send(Server.feats.set(1, long, long))
       save_turn_as(kit)
       pass_turn(kit)
     }
 
-    kit.send(Server.answers.report(FeatId { game: 1, number: 4 }, true, long))
+    kit.send(Server.answers.report(feat_number(4), true, long))
     mom.send(Server.doubts.raise(claim_by(kit, 4), long))
     pass_turn(mom)
     for tab in [mom.open_tab("/"), dad.open_tab("/")] {

@@ -2,20 +2,9 @@
 import tasks
 import test_tabs { BrowserTab, css }
 import server/scenarios { TestClient, wait }
-import ./families { founder }
-import ./feats { set_feat }
-import ./games { Kellys, kellys_playing }
-import ./household { admitted }
+import ./helpers/moves { admitted, founder, go_to_work, march, set_feat }
+import ./helpers/setups { Kellys, kellys_playing }
 import ./main { play }
-
-// Days past the 31st run on into April, and 0 is the last of February.
-pub fn march(day: Int) -> Date {
-  date_of(Date { year: 2027, month: 3, day: 1 }.day_number() + day - 1)
-}
-
-pub fn go_to_work(member: TestClient, first: Int, last: Int) {
-  _ = member.send(Server.days.mark_stretch(march(first), march(last), :work, none))
-}
 
 fn marked_dates(member: TestClient) -> List<Date> {
   member.send(Server.days.mine()).marked.map(it => it.date)

@@ -2,13 +2,16 @@
 import test_tabs { BrowserTab, css }
 import server/scenarios { TestClient, wait }
 import ./account { signed_in }
-import ./answers { match_feat }
-import ./days { go_to_work }
-import ./doubts { claim_by }
-import ./feats { feat_number, pile, save_turn_as, saved_turns, set_feat, with_dad_away }
-import ./games { Kellys, board_for, kellys_playing }
-import ./household { FamilyRole, admitted, applicant, give_role }
+import ./helpers/moves {
+  admitted, applicant, claim_by, feat_number, give_role, go_to_work, match_feat, save_turn_as,
+  set_feat,
+}
+import ./helpers/readings { board_for, saved_turns }
+import ./helpers/setups { Kellys, kellys_playing, pile, with_dad_away }
+import ./household { FamilyRole }
 import ./main { play }
+import ./doubts
+import ./feats
 import ./people
 
 with scenarios, test_tabs

@@ -1,16 +1,14 @@
 import tasks
 import test_tabs { css }
 import server/scenarios { TestClient, wait }
-import ./answers { match_feat, miss_feat, set_feats, skip_days, strikes, try_states }
-import ./board { crosses }
-import ./feats { feat_number, set_feat }
-import ./games { Kellys, board_for, kellys_playing }
-import ./household { bring_back, give_role, user_id }
-import ./main { play }
-
-pub fn claim_by(player: TestClient, number: Int = 1) -> ClaimId {
-  ClaimId { feat: feat_number(number), player_id: user_id(player) }
+import ./helpers/moves {
+  bring_back, claim_by, feat_number, give_role, match_feat, miss_feat, set_feat, skip_days,
 }
+import ./helpers/readings { board_for, crosses, strikes, try_states, user_id }
+import ./helpers/setups { Kellys, doubt_dad, kellys_playing, set_feats }
+import ./main { play }
+import ./games
+import ./household
 
 // Mom has set a feat, and both of the others say that they matched it.
 fn after_claims() -> Kellys {
@@ -19,13 +17,6 @@ fn after_claims() -> Kellys {
   match_feat(family.dad)
   match_feat(family.kit)
   family
-}
-
-// Mom sets a feat, Dad matches it, and Kit doubts his claim.
-pub fn doubt_dad(family: Kellys) {
-  set_feat(family.mom)
-  match_feat(family.dad)
-  family.kit.send(Server.doubts.raise(claim_by(family.dad), ""))
 }
 
 test "a doubted claim is no strike however long it waits, and a parent's ruling is final"

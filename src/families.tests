@@ -1,16 +1,10 @@
 import tasks
 import test_tabs { BrowserTab, css, open_blank_tab, role }
-import server/scenarios { TestClient, wait }
+import server/scenarios { wait }
 import ./account { join_by_form, joined }
+import ./helpers/moves { founder }
 import ./main { play }
 import ./household
-
-// Returns the first parent of a new family.
-pub fn founder(name: Str, zone: Str = "UTC") -> TestClient {
-  parent = joined(name)
-  parent.send(Server.families.start("{name}'s family", zone))
-  parent
-}
 
 test "a newcomer starts a family, in their device's time zone" with scenarios, test_tabs {
   play(() => {

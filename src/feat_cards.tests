@@ -1,13 +1,15 @@
 // The feats on the game's screen, as each person sees them.
 import test_tabs { BrowserTab, css }
 import server/scenarios { becomes_true, move_clock, wait }
-import ./answers { match_feat, skip_days, strikes }
-import ./board { crosses }
-import ./days { go_to_work, march }
-import ./doubts { claim_by, doubt_dad }
-import ./feats { pass_turn, pile, save_turn_as, set_feat, with_dad_away }
-import ./games { Kellys, beat_mom, kellys, kellys_playing }
+import ./helpers/moves {
+  claim_by, feat_number, go_to_work, march, match_feat, pass_turn, save_turn_as, set_feat,
+  skip_days,
+}
+import ./helpers/readings { crosses, strikes }
+import ./helpers/setups { Kellys, beat_mom, doubt_dad, kellys, kellys_playing, pile, with_dad_away }
 import ./main { play }
+import ./days
+import ./doubts
 
 with scenarios, test_tabs
 
@@ -144,7 +146,7 @@ test "a feat that someone is still trying comes above newer ones that are finish
   play(() => {
     Kellys { mom, dad, kit } = pile()
     for number in [2, 6] { match_feat(dad, number) }
-    mom.send(Server.feats.call_off(FeatId { game: 1, number: 4 }))
+    mom.send(Server.feats.call_off(feat_number(4)))
     expect kit.open_tab("/").texts(css("h3")) == [5, 3, 1, 6, 4, 2].map(it => "Feat {it}")
   })
 }
@@ -206,7 +208,7 @@ test "an answer that's overtaken by the feat's being called off says so" {
     tab.set_network(:late_request(1s))
     tab.click("I matched 20 catches")
     tab.click("Yes, I matched it")
-    mom.send(Server.feats.call_off(FeatId { game: 1, number: 1 }))
+    mom.send(Server.feats.call_off(feat_number(1)))
     expect becomes_true(5s, () => tab.has_text(css("body"), "That feat was called off."))
   })
 }

@@ -1,25 +1,16 @@
 import tasks
 import server/scenarios { TestClient }
-import ./answers { match_feat, miss_feat, set_feats, skip_days, strikes }
-import ./days { go_to_work, march }
-import ./doubts { claim_by, doubt_dad }
-import ./games { Kellys, board_for, kellys, kellys_playing }
-import ./household { admitted, bring_back, give_role, user_id }
+import ./helpers/moves {
+  admitted, bring_back, claim_by, feat_number, give_role, go_to_work, march, match_feat, miss_feat,
+  pass_turn, save_turn_as, set_feat, skip_days,
+}
+import ./helpers/readings { board_for, current_turn, holds_five, saved_turns, strikes, user_id }
+import ./helpers/setups { Kellys, doubt_dad, kellys_playing, pile, set_feats, with_dad_away }
 import ./main { play }
-
-pub fn set_feat(setter: TestClient, title: Title = "20 catches") {
-  setter.send(Server.feats.set(1, title, ""))
-}
-
-pub fn feat_number(number: Int) -> FeatId { FeatId { game: 1, number } }
-
-fn current_turn(member: TestClient) -> Turn {
-  (board_for(member).turn else panic("it's over")).turn
-}
-
-pub fn pass_turn(member: TestClient) {
-  member.send(Server.feats.pass(Seen.of(current_turn(member))))
-}
+import ./answers
+import ./doubts
+import ./games
+import ./household
 
 fn whose_turn(member: TestClient) -> Text { board_for(member).turn?.name else "nobody" }
 
@@ -242,35 +233,6 @@ test "if a feat is missed and called off at once, just one of those happens" wit
 
 // ## Saved turns
 
-pub fn save_turn_as(member: TestClient) {
-  member.send(Server.feats.save_turn(Seen.of(current_turn(member))))
-}
-
-pub fn saved_turns(member: TestClient) -> List<Int> {
-  board_for(member).players.map(it => it.saved_turns)
-}
-
-// All three play, and Dad has marked March 1 to 14.
-pub fn with_dad_away() -> Kellys {
-  family = kellys_playing()
-  go_to_work(family.dad, 1, 14)
-  family
-}
-
-// Mom and Dad play alone, and he has marked March 1 to 14. She sets six feats, and saves his turn
-// between one and the next.
-pub fn pile(feats: Int = 6) -> Kellys {
-  family = kellys()
-  family.mom.send(Server.games.start(family.ids()[..2]))
-  go_to_work(family.dad, 1, 14)
-  for number in 1..=feats {
-    if number > 1 { save_turn_as(family.mom) }
-    set_feat(family.mom, "Feat {number}")
-  }
-
-  family
-}
-
 test "the turn of someone who's away is saved once, and they spend it out of turn" with scenarios {
   play(() => {
     Kellys { mom, dad, kit } = with_dad_away()
@@ -316,8 +278,6 @@ test "presses at the same time save one turn, even if the next player is away to
     })
   })
 }
-
-pub const holds_five = "Nobody can hold more than five saved turns, so the game waits."
 
 test "at five saved turns the game waits, and the player's own turn costs none of them"
     with scenarios {

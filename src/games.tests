@@ -1,36 +1,14 @@
 import tasks
-import server/scenarios { TestClient }
-import ./answers { match_feat, miss_feat, strikes }
-import ./board { Board }
-import ./days { go_to_work, march }
-import ./doubts { claim_by }
-import ./families { founder }
-import ./feats { set_feat }
-import ./household { admitted, user_id }
+import server/scenarios
+import ./board
+import ./helpers/moves {
+  admitted, claim_by, founder, give_role, go_to_work, march, match_feat, set_feat,
+}
+import ./helpers/readings { board_for, settle_first, strikes, user_id }
+import ./helpers/setups { Kellys, beat_mom, kellys, kellys_playing }
 import ./main { play }
-
-pub data Kellys { mom: TestClient, dad: TestClient, kit: TestClient }
-
-// Mom and Dad are parents, and Kit is a player.
-pub fn kellys() -> Kellys {
-  mom = founder("Mom")
-  (dad, kit) = (admitted(mom, "Dad"), admitted(mom, "Kit"))
-  mom.send(Server.household.set_role(user_id(dad), :parent))
-  Kellys { mom, dad, kit }
-}
-
-pub fn Kellys.ids(self) -> List<Text> { [user_id(@mom), user_id(@dad), user_id(@kit)] }
-
-// Their first game has begun, with the turns in that order.
-pub fn kellys_playing() -> Kellys {
-  family = kellys()
-  family.mom.send(Server.games.start(family.ids()))
-  family
-}
-
-pub fn board_for(member: TestClient) -> Board {
-  member.send(Server.board.latest()) else panic("no game has been started")
-}
+import ./doubts
+import ./household
 
 test "a game needs a parent to start it, and two different members" with scenarios {
   play(() => {
@@ -89,7 +67,7 @@ test "those who leave are out of the game, but a winner keeps the win" with scen
     expect board_for(mom).players.map(it => it.standing) == [:playing, :playing, :left]
 
     gran = admitted(mom, "Gran")
-    mom.send(Server.household.set_role(user_id(gran), :parent))
+    give_role(mom, gran, :parent)
     for parent in [dad, mom] { parent.send(Server.household.leave()) }
     expect board_for(gran).headline == :won("Mom")
   })
@@ -105,19 +83,6 @@ test "the board says when someone who is away is next free" with scenarios {
 }
 
 // ## A win that's in doubt
-
-// Five times over, Mom sets a feat that the winner matches, and misses the one that they set.
-pub fn beat_mom(mom: TestClient, winner: TestClient) {
-  mom.send(Server.games.start([user_id(mom), user_id(winner)]))
-  for round in 0..5 {
-    set_feat(mom)
-    match_feat(winner, 2 * round + 1)
-    set_feat(winner)
-    miss_feat(mom, 2 * round + 2)
-  }
-}
-
-pub const settle_first = "The last player in may have won, so settle the doubts first."
 
 test "nobody else ends the game or removes its winner until the doubts are settled" with scenarios {
   play(() => {
@@ -161,7 +126,7 @@ test "a parent still ends the game or removes its last player while they have a 
     match_feat(kit)
     mom.send(Server.doubts.raise(claim_by(kit), ""))
     gran = admitted(mom, "Gran")
-    mom.send(Server.household.set_role(user_id(gran), :parent))
+    give_role(mom, gran, :parent)
     for parent in [dad, mom] { parent.send(Server.household.leave()) }
     expect board_for(gran).headline == :last_stand("Kit")
 

@@ -1,16 +1,20 @@
 import tasks
 import test_tabs { css }
 import server/scenarios { TestClient }
-import ./account { rename_to }
-import ./answers { match_feat, miss_feat, skip_days }
-import ./board { crosses }
-import ./doubts { claim_by }
-import ./families { founder }
-import ./feats { FeatId, pass_turn, set_feat }
-import ./games { Kellys, beat_mom, board_for, kellys, kellys_playing }
-import ./household { bring_back, code_of, user_id }
+import ./feats { FeatId }
+import ./helpers/moves {
+  bring_back, claim_by, feat_number, founder, give_role, match_feat, miss_feat, pass_turn,
+  rename_to, set_feat, skip_days,
+}
+import ./helpers/readings { board_for, code_of, crosses, user_id }
+import ./helpers/setups { Kellys, beat_mom, kellys, kellys_playing }
 import ./main { play }
 import ./state { sample_state }
+import ./answers
+import ./doubts
+import ./families
+import ./games
+import ./household
 
 with scenarios, test_tabs
 
@@ -31,7 +35,7 @@ test "the history lists each game, newest first, and counts the wins" {
     set_feat(mom)
     miss_feat(kit)
     set_feat(dad)
-    dad.send(Server.feats.call_off(FeatId { game: 1, number: 2 }))
+    dad.send(Server.feats.call_off(feat_number(2)))
     mom.send(Server.games.end(1))
     skip_days(7)
     play_a_duel(mom, dad, kit)
@@ -102,7 +106,7 @@ test "a winner who leaves keeps their name on their win, their feats and their r
     beat_mom(mom, dad)
     mom.send(Server.doubts.raise(claim_by(dad), ""))
     mom.send(Server.doubts.settle(claim_by(dad), true))
-    mom.send(Server.household.set_role(user_id(kit), :parent))
+    give_role(mom, kit, :parent)
     for leaver in [dad, mom] {
       leaver.send(Server.household.leave())
       rename_to(leaver, "Kit smells")

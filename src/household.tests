@@ -1,42 +1,11 @@
 import tasks
 import test_tabs { css }
-import server/scenarios { TestClient, becomes_true, wait }
+import server/scenarios { becomes_true, wait }
 import ./account { joined }
-import ./families { founder }
+import ./helpers/moves { admitted, applicant, founder, give_role }
+import ./helpers/readings { code_of, user_id }
 import ./main { play }
-
-pub fn code_of(parent: TestClient) -> Text {
-  parent.send(Server.household.overview()).code else panic("only a parent has the code")
-}
-
-// Returns someone who has asked to join the parent's family, and their id.
-pub fn applicant(parent: TestClient, name: Str) -> (TestClient, Text) {
-  newcomer = joined(name)
-  newcomer.send(Server.families.ask_to_join(code_of(parent)))
-  waiting = parent.send(Server.household.overview()).waiting
-  (newcomer, copy (waiting.first_where(it => it.name == name) else panic("not waiting")).id)
-}
-
-// Returns a new player in the parent's family.
-pub fn admitted(parent: TestClient, name: Str) -> TestClient {
-  (newcomer, id) = applicant(parent, name)
-  parent.send(Server.household.let_in(id))
-  newcomer
-}
-
-pub fn user_id(member: TestClient) -> Text {
-  relatives = member.send(Server.household.overview()).relatives
-  copy (relatives.first_where(it => it.is_me) else panic("not listed")).id
-}
-
-pub fn give_role(parent: TestClient, member: TestClient, role: FamilyRole) {
-  parent.send(Server.household.set_role(user_id(member), role))
-}
-
-pub fn bring_back(parent: TestClient, leaver: TestClient) {
-  leaver.send(Server.families.ask_to_join(code_of(parent)))
-  parent.send(Server.household.let_in(parent.send(Server.household.overview()).waiting[0].id))
-}
+import ./families
 
 test "someone who asks to join sees only the family's name until a parent lets them in"
     with scenarios {
@@ -123,11 +92,10 @@ test "the last parent can't step down or leave the others behind" with scenarios
   play(() => {
     mom = founder("Mom")
     dad = admitted(mom, "Dad")
-    expect mom.send(Server.household.set_role(user_id(mom), :player)) fails e
-      and e.kind is :forbidden
+    expect give_role(mom, mom, :player) fails e and e.kind is :forbidden
     expect mom.send(Server.household.leave()) fails e
       and e.message.starts_with("Make someone else a parent first")
-    mom.send(Server.household.set_role(user_id(dad), :parent))
+    give_role(mom, dad, :parent)
     mom.send(Server.household.leave())
     expect mom.send(Server.families.me()).belonging is :no_family
   })
@@ -139,7 +107,7 @@ test "if two parents demote each other at once, one of them stays a parent" with
       mom = founder("Mom")
       parents = [copy mom, admitted(mom, "Dad")]
       ids = parents.map(user_id)
-      mom.send(Server.household.set_role(ids[1], :parent))
+      give_role(mom, parents[1], :parent)
       _ = tasks.map_index(
         2,
         i => parents[i].post_call(Server.household.set_role(ids[1 - i], :player)),
@@ -154,7 +122,7 @@ test "if both parents leave at once, one of them is refused" with scenarios {
     simulate(only: [], () => {
       mom = founder("Mom")
       (parents, kit) = ([copy mom, admitted(mom, "Dad")], admitted(mom, "Kit"))
-      mom.send(Server.household.set_role(user_id(parents[1]), :parent))
+      give_role(mom, parents[1], :parent)
       replies = tasks.map_index(2, i => parents[i].post_call(Server.household.leave()))
       expect replies.count(reply => reply.contains("Make someone else a parent first")) == 1
       expect kit.send(Server.household.overview()).relatives.map(it => it.role)

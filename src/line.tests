@@ -1,18 +1,20 @@
 import server/private_rows { Private }
 import server/scenarios { TestClient }
-import ./answers { match_feat, miss_feat, skip_days, strikes }
 import ./board { Board }
 import ./calendar { working }
-import ./days { go_to_work, march }
-import ./doubts { claim_by }
-import ./feats { feat_number, pile, saved_turns, set_feat }
 import ./game { Answer, Feat, Game }
-import ./games { Kellys, board_for }
-import ./household { user_id }
+import ./helpers/moves {
+  claim_by, feat_number, go_to_work, match_feat, miss_feat, set_feat, skip_days,
+}
+import ./helpers/readings { board_for, saved_turns, strikes, user_id }
+import ./helpers/setups { Kellys, pile }
 import ./main { play }
 import ./rules/game_rules { called_off, feat_by, new_game, put_feat, with_game }
 import ./state { State }
 import ./access
+import ./doubts
+import ./feats
+import ./games
 
 // How Dad's try at each feat stands, from the oldest. A number is a deadline's day of the month.
 fn dads_tries(shown: Board) -> Text {

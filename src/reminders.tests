@@ -1,21 +1,22 @@
 import test_tabs
-import server/scenarios { Checkpoint, checkpoint, last_as_reply, move_clock, wait }
-import ./account { rename_to }
-import ./answers { match_feat }
-import ./days { go_to_work }
-import ./doubts { claim_by, doubt_dad }
-import ./feats { pass_turn, pile, save_turn_as, set_feat, with_dad_away }
-import ./games { Kellys, kellys_playing }
-import ./household { admitted, give_role, user_id }
+import server/scenarios { Checkpoint, checkpoint, last_as_reply, wait }
+import ./helpers/moves {
+  admitted, claim_by, give_role, go_to_work, match_feat, move_roster, pass_turn, rename_to,
+  save_turn_as, set_feat, skip_days,
+}
+import ./helpers/readings { user_id }
+import ./helpers/setups { Kellys, doubt_dad, kellys_playing, pile, with_dad_away }
 import ./main { play }
-import ./roster { move_roster }
+import ./doubts
 import ./families
+import ./games
+import ./household
 
 with scenarios, test_tabs
 
 fn next_day() -> Checkpoint {
   since = checkpoint()
-  move_clock(24h)
+  skip_days(1)
   wait(2m)
   since
 }

@@ -3,27 +3,22 @@ import tasks
 import test_server
 import test_tabs { BrowserTab, css }
 import server/scenarios { TestClient, becomes_true, kill, start, wait }
-import ./answers { deadlines, skip_days, strikes }
-import ./days { Direction, go_to_work, march }
-import ./feats { set_feat }
-import ./games { Kellys, kellys_playing }
+import ./days { Direction }
+import ./helpers/moves { go_to_work, march, move_roster, set_feat, skip_days }
+import ./helpers/readings { deadlines, strikes }
+import ./helpers/setups { Kellys, kellys_playing }
 import ./main { play }
 
 // It's March 1 and Mom's turn. Dad works March 8 to 21, and March 29 to April 11.
-pub fn with_two_swings() -> Kellys {
+fn with_two_swings() -> Kellys {
   family = kellys_playing()
   go_to_work(family.dad, 8, 21)
   go_to_work(family.dad, 29, 42)
   family
 }
 
-pub fn move_roster(member: TestClient, first: Int, shift: Int) -> Int {
-  direction: Direction = if shift < 0 { :earlier } else { :later }
-  member.send(Server.days.move_roster(march(first), shift.abs(), direction))
-}
-
 // The first and last day of each unbroken stretch that's marked for that reason.
-pub fn stretches(member: TestClient, reason: Reason = :work) -> List<(Int, Int)> {
+fn stretches(member: TestClient, reason: Reason = :work) -> List<(Int, Int)> {
   var found = List<(Int, Int)>()
   for marked in member.send(Server.days.mine()).marked {
     if marked.reason != reason { continue }

@@ -4,21 +4,23 @@ import calls { Seen }
 import random { Rng }
 import server/scenarios { TestClient }
 import ../share/game_terms { Reason }
-import ./account { rename_to, signed_in }
-import ./answers { skip_days }
+import ./account { signed_in }
 import ./board { Board }
-import ./days { march }
 import ./doubts { ClaimId }
 import ./feat_cards { TryState }
 import ./feats { FeatId, Turn }
-import ./games { Kellys, beat_mom, kellys }
-import ./household { admitted, code_of, user_id }
+import ./helpers/moves { admitted, march, move_roster, rename_to, skip_days }
+import ./helpers/readings { code_of, user_id }
+import ./helpers/setups { Kellys, beat_mom, kellys }
 import ./main { play }
 import ./paper { Move, Paper, PaperGame, PaperSeat, PaperTry, Stage, names, numbered_name }
 import ./referee { ClaimMove }
-import ./roster { move_roster }
+import ./answers
+import ./days
 import ./families
+import ./games
 import ./history
+import ./household
 
 // A client and an id for each of the model's people, and their family's code.
 data People { clients: List<TestClient>, ids: List<Text>, code: Text }

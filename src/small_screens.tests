@@ -1,13 +1,17 @@
 // What people have typed can be read, on any screen from 320 pixels wide.
 import test_tabs { BrowserTab, css }
 import server/scenarios
-import ./account { joined, rename_to }
-import ./doubts { claim_by }
-import ./feats { feat_number, pass_turn, save_turn_as, set_feat, with_dad_away }
-import ./games { Kellys, kellys_playing }
-import ./household { admitted, applicant }
+import ./account { joined }
+import ./helpers/moves {
+  admitted, applicant, claim_by, feat_number, pass_turn, rename_to, save_turn_as, set_feat,
+}
+import ./helpers/setups { Kellys, kellys_playing, with_dad_away }
 import ./main { play }
 import ./answers
+import ./doubts
+import ./feats
+import ./games
+import ./household
 
 with scenarios, test_tabs
 
