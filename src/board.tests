@@ -2,18 +2,16 @@
 import calls
 import tasks
 import test_tabs { css }
-import server/private_rows { Private }
 import server/scenarios { becomes_true, wait }
-import ./calendar { working }
 import ./feats
 import ./helpers/moves {
   admitted, claim_by, feat_number, go_to_work, miss_feat, pass_turn, rename_to, save_turn_as,
   set_feat, skip_days,
 }
 import ./helpers/readings { board_for, crosses, holds_five, saved_turns, settle_first }
+import ./helpers/rows { feat_by, put_feat, put_work_days, with_game }
 import ./helpers/setups { Kellys, beat_mom, kellys, kellys_playing, pile, set_feats, with_dad_away }
 import ./main { play }
-import ./rules/game_rules { feat_by, put_feat, with_game }
 import ./answers
 import ./doubts
 
@@ -236,8 +234,7 @@ test "a child who presses anything breaks nothing" {
 test "a long game's board is ready in the time that a request gets, even with everyone away" {
   set_time_limit(2m)
   var db = with_game()
-  all_year = working(List.filled_by(367, day => day))
-  for id in ["dad", "kit"] { db.calendars.put(("us", id), Private("us", all_year)) }
+  for id in ["dad", "kit"] { put_work_days(edit db, id, List.filled_by(367, day => day)) }
   for number in 1..=1000 { put_feat(edit db, feat_by("mom"), number: number) }
 
   shown = tasks.isolated(limits: tasks.Limits { cpu: :total(10s) }, () => {

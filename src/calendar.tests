@@ -1,8 +1,4 @@
-pub fn working(days: [Day]) -> Calendar {
-  var marked = Calendar {}
-  marked.mark(days, :work)
-  marked
-}
+import ./helpers/rows { working }
 
 test "the deadline is the third unmarked day after the feat starts running" {
   expect Calendar {}.deadline(10) == 13

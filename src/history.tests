@@ -7,9 +7,9 @@ import ./helpers/moves {
   rename_to, set_feat, skip_days,
 }
 import ./helpers/readings { board_for, code_of, crosses, user_id }
+import ./helpers/rows { sample_state }
 import ./helpers/setups { Kellys, beat_mom, kellys, kellys_playing }
 import ./main { play }
-import ./state { sample_state }
 import ./answers
 import ./doubts
 import ./families

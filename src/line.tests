@@ -1,15 +1,15 @@
-import server/private_rows { Private }
 import server/scenarios { TestClient }
 import ./board { Board }
-import ./calendar { working }
-import ./game { Answer, Feat, Game }
+import ./game { Feat, Game }
 import ./helpers/moves {
   claim_by, feat_number, go_to_work, match_feat, miss_feat, set_feat, skip_days,
 }
 import ./helpers/readings { board_for, saved_turns, strikes, user_id }
+import ./helpers/rows {
+  called_off, feat_by, matched_on, new_game, put_answer, put_feat, put_work_days, with_game,
+}
 import ./helpers/setups { Kellys, pile }
 import ./main { play }
-import ./rules/game_rules { called_off, feat_by, new_game, put_feat, with_game }
 import ./state { State }
 import ./access
 import ./doubts
@@ -121,7 +121,7 @@ const old_feat = Feat { ..moms_feat(), joins_line: false }
 // Mom set four feats on the 1st. Dad has marked the 1st to the 14th.
 fn old_game() -> State {
   var db = with_game(Game { ..new_game(), seats: new_game().seats[..2] })
-  db.calendars.put(("us", "dad"), Private("us", working(List.filled_by(14, day => day))))
+  put_work_days(edit db, "dad", List.filled_by(14, day => day))
   for number in 1..=4 { put_feat(edit db, old_feat, number: number) }
   db
 }
@@ -132,20 +132,15 @@ fn tries_on(db: State, day: Int) -> Text {
   dads_tries(board.board_of(db, viewer, access.numbered_game(db, viewer, 1)))
 }
 
-fn put_match(edit db: State, number: Int, day: Int) {
-  answer = Answer { did_match: true, note: "", reported_on: january(day) }
-  db.answers.put(("us", 1, number, "dad"), Private("us", answer))
-}
-
 test "old feats all run from the day that they were set, and a new one waits for room" {
   var db = old_game()
   expect tries_on(db, 1) == "17, 17, 17, 17"
   put_feat(edit db, moms_feat(), number: 5)
   expect tries_on(db, 1) == "17, 17, 17, 17, line"
   expect tries_on(db, 18) == "ran out 17, ran out 17, ran out 17, ran out 17, 21"
-  put_match(edit db, 1, 15)
+  put_answer(edit db, "dad", matched_on(january(15)), number: 1)
   expect tries_on(db, 15) == "-, 17, 17, 17, line"
-  put_match(edit db, 2, 16)
+  put_answer(edit db, "dad", matched_on(january(16)), number: 2)
   expect tries_on(db, 16) == "-, -, 17, 17, 19"
 }
 

@@ -1,5 +1,5 @@
-import ./calendar { working }
-import ./game { Doubt, Ruling, Seat }
+import ./game { Ruling, Seat }
+import ./helpers/rows { doubted_by, matched_on, working }
 
 // Mom, Dad and Kit are playing, and it's `today`. Dad works on days 2 to 15.
 fn sheet(today: Day, rounds: List<Round>, next_seat: Size = 0) -> Scoresheet {
@@ -28,7 +28,7 @@ fn all_strikes(score: Scoresheet) -> List<Int> {
   score.players.map(player => score.strikes(player))
 }
 
-const claimed = Answer { did_match: true, note: "", reported_on: 1 }
+const claimed = matched_on(1)
 
 test "silence is a strike once each player's own deadline has passed, but never for the setter" {
   rounds = rounds_by("mom", 1)
@@ -40,7 +40,7 @@ test "silence is a strike once each player's own deadline has passed, but never 
 }
 
 test "a claim in doubt is no strike until it's ruled a miss" {
-  doubted = Answer { ..claimed, doubt: Doubt { raised_by: "mom", reason: "" } }
+  doubted = doubted_by("mom", answer: claimed)
   ruling = Ruling { made_by: "dad", made_on: 9, stands: true }
   expect outcome_of(claimed) is :matched and outcome_of(doubted) is :in_doubt
   expect outcome_of(Answer { ..doubted, ruling }) is :matched
@@ -81,6 +81,6 @@ test "nobody wins just by being away while the others go out" {
 
   for edit each_round in rounds { each_round.answers["dad"] = claimed }
   expect sheet(18, rounds).status() == :won("dad")
-  rounds[0].answers["dad"] = Answer { ..claimed, doubt: Doubt { raised_by: "kit", reason: "" } }
+  rounds[0].answers["dad"] = doubted_by("kit", answer: claimed)
   expect sheet(18, rounds).status() == :last_stand("dad")
 }

@@ -1,21 +1,14 @@
-import server/private_rows { Private }
-import ../calendar { working }
 import ../family { Member }
-import ../game { Doubt, Feat, Ruling }
-import ../state { broken_rule }
-import ./game_rules { close_game, feat_by, game_without, put_feat, put_game, with_game }
+import ../game { Feat, Ruling }
+import ../helpers/rows {
+  broken_rule, claimed, close_game, doubted_by, feat_by, game_without, matched_on, put_answer,
+  put_feat, put_game, put_work_days, with_game,
+}
 
-const claimed = Answer { did_match: true, note: "", reported_on: 0 }
-
-// Today is day 0.
 fn with_moms_feat(set_on: Int = -3) -> State {
   var db = with_game()
   put_feat(edit db, feat_by("mom", set_on))
   db
-}
-
-fn put_answer(edit db: State, player_id: Str, answer: Answer) {
-  db.answers.put(("us", 1, 1, player_id), Private("us", answer))
 }
 
 fn with_answer(player_id: Str, answer: Answer) -> State {
@@ -24,11 +17,7 @@ fn with_answer(player_id: Str, answer: Answer) -> State {
   db
 }
 
-fn doubted(raised_by: Str = "mom") -> Answer {
-  Answer { ..claimed, doubt: Doubt { raised_by, reason: "" } }
-}
-
-fn ruled(made_by: Str, stands: Bool, answer: Answer = doubted()) -> Answer {
+fn ruled(made_by: Str, stands: Bool, answer: Answer = doubted_by("mom")) -> Answer {
   Answer { ..answer, ruling: Ruling { made_by, made_on: 0, stands } }
 }
 
@@ -43,7 +32,7 @@ test "a report comes by its deadline, from someone who was asked" {
   expect broken_rule(with_moms_feat(), "mom", db => put_answer(edit db, "mom", claimed)) == rule
 
   var late = with_moms_feat(set_on: -4)
-  late.calendars.put(("us", "dad"), Private("us", working([-2])))
+  put_work_days(edit late, "dad", [-2])
   expect broken_rule(late, "kit", db => put_answer(edit db, "kit", claimed)) == rule
   expect broken_rule(late, "dad", db => put_answer(edit db, "dad", claimed)) is none
 }
@@ -56,10 +45,7 @@ test "the deadline for a report counts from the day that its feat started runnin
     put_feat(edit before, feat_by("mom", set_on), number: number)
   }
 
-  broken = broken_rule(before, "kit", db => {
-    db.answers.put(("us", 1, 4, "kit"), Private("us", claimed))
-  })
-
+  broken = broken_rule(before, "kit", db => put_answer(edit db, "kit", claimed, number: 4))
   rule = "a report comes by its deadline, from someone who was asked"
   expect broken == if set_on == -8 { some(rule) } else { none }
 }
@@ -81,10 +67,10 @@ test "a report is final, and so is a ruling" {
 test "a report or a ruling dates from the day that it's made" {
   (rule, day) = ("a report or a ruling dates from the day that it's made", each(-1, 0, 1))
   expected = if day == 0 { none } else { some(rule) }
-  report = Answer { ..claimed, reported_on: day }
+  report = matched_on(day)
   expect broken_rule(with_moms_feat(), "kit", db => put_answer(edit db, "kit", report)) == expected
 
-  yesterdays = Answer { ..claimed, reported_on: -1 }
+  yesterdays = matched_on(-1)
   owned_up = Answer { ..yesterdays, ruling: Ruling { made_by: "kit", made_on: day, stands: false } }
   expect broken_rule(
     with_answer("kit", yesterdays),
@@ -98,7 +84,7 @@ const rule_on_settling =
 
 test "only a parent settles a doubt, and not their own if there's another" {
   rule = rule_on_settling
-  (kits, dads) = (with_answer("kit", doubted()), with_answer("dad", doubted()))
+  (kits, dads) = (with_answer("kit", doubted_by("mom")), with_answer("dad", doubted_by("mom")))
   expect broken_rule(kits, "mom", db => put_answer(edit db, "kit", ruled("mom", true))) is none
   expect broken_rule(kits, "kit", db => put_answer(edit db, "kit", ruled("kit", false))) is none
   expect broken_rule(kits, "kit", db => put_answer(edit db, "kit", ruled("kit", true))) == rule
@@ -122,7 +108,7 @@ test "only a parent settles a doubt, and not their own if there's another" {
 
 test "nobody settles their own claim if a relative was a parent on or after the day of its feat" {
   (demoted_on, family_id) = (each(none, some(-4), some(-3), some(0)), each("us", "them"))
-  var before = with_answer("dad", doubted())
+  var before = with_answer("dad", doubted_by("mom"))
   before.memberships.put("mom", Member { family_id, role: :player, demoted_on })
   does_count = family_id == "us" and (demoted_on == -3 or demoted_on == 0)
   expect broken_rule(before, "dad", db => put_answer(edit db, "dad", ruled("dad", true)))
@@ -140,7 +126,7 @@ test "a try only changes while its player is in and its feat stands" {
     expect broken_rule(before, "kit", db => put_answer(edit db, "kit", claimed)) == rule
 
     var in_doubt = copy before
-    put_answer(edit in_doubt, "kit", doubted())
+    put_answer(edit in_doubt, "kit", doubted_by("mom"))
     expect broken_rule(in_doubt, "mom", db => put_answer(edit db, "kit", ruled("mom", false)))
       == rule
   }
@@ -149,18 +135,16 @@ test "a try only changes while its player is in and its feat stands" {
 test "a doubt is raised by someone else in the family, and only they take it back" {
   rule = "a doubt is raised by someone else in the family, and only they take it back"
   (dads, outsider) = (with_answer("dad", claimed), each("dad", "zed"))
-  expect broken_rule(dads, "kit", db => put_answer(edit db, "dad", doubted(raised_by: "kit")))
-    is none
-  expect broken_rule(dads, "mom", db => put_answer(edit db, "dad", doubted(raised_by: "kit")))
+  expect broken_rule(dads, "kit", db => put_answer(edit db, "dad", doubted_by("kit"))) is none
+  expect broken_rule(dads, "mom", db => put_answer(edit db, "dad", doubted_by("kit"))) == rule
+  expect broken_rule(dads, outsider, db => put_answer(edit db, "dad", doubted_by(outsider))) == rule
+  expect broken_rule(with_moms_feat(), "dad", db => put_answer(edit db, "dad", doubted_by("mom")))
     == rule
-  expect broken_rule(dads, outsider, db => put_answer(edit db, "dad", doubted(raised_by: outsider)))
-    == rule
-  expect broken_rule(with_moms_feat(), "dad", db => put_answer(edit db, "dad", doubted())) == rule
 
-  in_doubt = with_answer("dad", doubted(raised_by: "kit"))
+  in_doubt = with_answer("dad", doubted_by("kit"))
   expect broken_rule(in_doubt, "kit", db => put_answer(edit db, "dad", claimed)) is none
   expect broken_rule(in_doubt, "dad", db => put_answer(edit db, "dad", claimed)) == rule
-  expect broken_rule(in_doubt, "mom", db => put_answer(edit db, "dad", doubted())) == rule
+  expect broken_rule(in_doubt, "mom", db => put_answer(edit db, "dad", doubted_by("mom"))) == rule
 }
 
 test "nobody answers in a closed game" {

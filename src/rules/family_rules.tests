@@ -1,8 +1,8 @@
-import ../calendar { working }
 import ../family { Applicant, Family, FamilyRole, Member }
-import ../game { Answer }
-import ../state { broken_rule, sample_state, set_role }
-import ./game_rules { called_off, feat_by, put_feat, with_game }
+import ../helpers/rows {
+  broken_rule, called_off, claimed, feat_by, put_feat, put_work_days, sample_state, set_role,
+  with_game, working,
+}
 
 test "a family's time zone never changes" {
   moved = Family { name: "Family", zone: "Pacific/Honolulu", code: "us" }
@@ -98,10 +98,8 @@ test "days, feats and answers are saved by a family's members, for that family a
   rule = "days, feats and answers are saved by a family's members, for that family alone"
   var before = with_game()
   put_feat(edit before, feat_by("mom"))
-  (days, claimed) = (working([1]), Answer { did_match: true, note: "", reported_on: 0 })
-  withdrawn = called_off(feat_by("mom"), "mom")
-  expect broken_rule(before, "zed", db => db.calendars.put(("us", "zed"), Private("us", days)))
-    == rule
+  (days, withdrawn) = (working([1]), called_off(feat_by("mom"), "mom"))
+  expect broken_rule(before, "zed", db => put_work_days(edit db, "zed", [1])) == rule
 
   owner = each("us", "them")
   expected = if owner == "us" { none } else { some(rule) }

@@ -1,36 +1,12 @@
-import server/private_rows { Private }
-import ../game { Answer, Doubt, Game, Ruling, Seat }
-import ../state { broken_rule, sample_state }
-import ./turn_rules { take_turn }
-
-pub fn new_game() -> Game {
-  Game { seats: ["mom", "dad", "kit"].map(id => Seat { player_id: id }), started_on: 0 }
-}
-
-// It's Mom's turn in the family's first game. Today is day 0.
-pub fn with_game(saved: Game = new_game()) -> State {
-  var db = sample_state()
-  put_game(edit db, saved)
-  db
-}
-
-pub fn put_game(edit db: State, saved: Game) { db.games.put(("us", 1), saved) }
-
-pub fn close_game(edit db: State) { put_game(edit db, Game { ..new_game(), closed_on: 0 }) }
-
-// Each of these players left the family yesterday.
-pub fn game_without(leavers: [Str]) -> Game {
-  var smaller = new_game()
-  for edit seat in smaller.seats {
-    if leavers.has(seat.player_id) { seat.left_on = -1 }
-  }
-
-  smaller
+import ../game { Answer, Game, Ruling, Seat }
+import ../helpers/rows {
+  broken_rule, called_off, claimed, close_game, doubted_by, feat_by, game_without, matched_on,
+  new_game, put_answer, put_feat, put_game, sample_state, take_turn, with_game,
 }
 
 test "only a parent starts a game" {
-  expect broken_rule(sample_state(), "mom", db => db.games.put(("us", 1), new_game())) is none
-  expect broken_rule(sample_state(), each("kit", "zed"), db => db.games.put(("us", 1), new_game()))
+  expect broken_rule(sample_state(), "mom", db => put_game(edit db, new_game())) is none
+  expect broken_rule(sample_state(), each("kit", "zed"), db => put_game(edit db, new_game()))
     == "only a parent starts a game"
 }
 
@@ -87,9 +63,6 @@ fn rule_against_kits_closing(saved: Game, is_leaving: Bool) -> Text? {
   })
 }
 
-const claimed = Answer { did_match: true, note: "", reported_on: -1 }
-const doubted = Answer { ..claimed, doubt: Doubt { raised_by: "kit", reason: "" } }
-
 test "nobody else takes a win away by closing the game or removing its winner" {
   rule = "nobody else takes a win away by closing the game or removing its winner"
   dads_win = game_without(["mom", "kit"])
@@ -100,8 +73,8 @@ test "nobody else takes a win away by closing the game or removing its winner" {
   expect rule_against_dads_going(claimed, "mom", closed) is none
   expect rule_against_dads_going(claimed, "mom", without_dad) == rule
   for saved in [closed, without_dad] {
-    expect rule_against_dads_going(doubted, "mom", saved) == rule
-    expect rule_against_dads_going(doubted, "dad", saved) is none
+    expect rule_against_dads_going(doubted_by("kit"), "mom", saved) == rule
+    expect rule_against_dads_going(doubted_by("kit"), "dad", saved) is none
     expect rule_against_dads_going(none, "mom", saved) is none
   }
 }
@@ -110,9 +83,7 @@ test "nobody else takes a win away by closing the game or removing its winner" {
 fn rule_against_dads_going(dads_answer: Answer?, user_id: Str, saved: Game) -> Text? {
   var before = with_game(game_without(["mom", "kit"]))
   put_feat(edit before, feat_by("mom"))
-  if dads_answer is some(answer) {
-    before.answers.put(("us", 1, 1, "dad"), Private("us", answer))
-  }
+  if dads_answer is some(answer) { put_answer(edit before, "dad", answer) }
 
   broken_rule(before, user_id, db => {
     put_game(edit db, saved)
@@ -123,24 +94,10 @@ fn rule_against_dads_going(dads_answer: Answer?, user_id: Str, saved: Game) -> T
 test "nothing in a closed game changes" {
   var before = with_game()
   close_game(edit before)
-  expect broken_rule(before, "mom", db => db.games.put(("us", 1), new_game()))
+  expect broken_rule(before, "mom", db => put_game(edit db, new_game()))
     == "nothing in a closed game changes"
   expect broken_rule(before, "mom", db => put_feat(edit db, feat_by("mom")))
     == "nothing in a closed game changes"
-}
-
-pub fn feat_by(setter_id: Str, set_on: Int = 0) -> Feat {
-  everyone: List<Text> = ["mom", "dad", "kit"]
-  challenged = everyone.filter(id => id != setter_id)
-  Feat { setter_id, title: "Juggle", details: "", set_on, challenged, joins_line: true }
-}
-
-pub fn called_off(feat: Feat, user_id: Str, day: Int? = 0) -> Feat {
-  Feat { ..feat, called_off_by: user_id, called_off_on: day }
-}
-
-pub fn put_feat(edit db: State, feat: Feat, number: Int = 1) {
-  db.feats.put(("us", 1, number), Private("us", feat))
 }
 
 pub const rule_on_setting =
@@ -205,33 +162,35 @@ test "a feat that has given a strike isn't called off" {
 
   ruling = Ruling { made_by: "dad", made_on: 0, stands: false }
   expect rule_against_calling_off(in_time, claimed) is none
-  expect rule_against_calling_off(in_time, Answer { ..claimed, did_match: false }) == rule
+  expect rule_against_calling_off(in_time, Answer { ..matched_on(-1), did_match: false }) == rule
   expect rule_against_calling_off(in_time, Answer { ..claimed, ruling }) == rule
 }
 
 fn rule_against_calling_off(feat: Feat, kits_answer: Answer?) -> Text? {
   var before = with_game()
   put_feat(edit before, feat)
-  if kits_answer is some(answer) {
-    before.answers.put(("us", 1, 1, "kit"), Private("us", answer))
-  }
+  if kits_answer is some(answer) { put_answer(edit before, "kit", answer) }
 
   broken_rule(before, "mom", db => put_feat(edit db, called_off(feat, "mom")))
 }
 
 test "nobody calls off a feat while their own claim on it is in doubt" {
   rule = "nobody calls off a feat while their own claim on it is in doubt"
-  upheld = Answer { ..doubted, ruling: Ruling { made_by: "mom", made_on: 0, stands: true } }
-  expect rule_against_wiping(doubted, "dad") == rule
-  expect rule_against_wiping(doubted, "mom") is none
+  upheld = Answer {
+    ..doubted_by("kit"),
+    ruling: Ruling { made_by: "mom", made_on: 0, stands: true },
+  }
+
+  expect rule_against_wiping(doubted_by("kit"), "dad") == rule
+  expect rule_against_wiping(doubted_by("kit"), "mom") is none
   expect rule_against_wiping(each(claimed, upheld), "dad") is none
-  expect rule_against_wiping(doubted, "dad", saved: game_without(["dad"])) is none
+  expect rule_against_wiping(doubted_by("kit"), "dad", saved: game_without(["dad"])) is none
 }
 
 fn rule_against_wiping(dads_answer: Answer, user_id: Str, saved: Game = new_game()) -> Text? {
   var before = with_game(saved)
   feat = feat_by("mom")
   put_feat(edit before, feat)
-  before.answers.put(("us", 1, 1, "dad"), Private("us", dads_answer))
+  put_answer(edit before, "dad", dads_answer)
   broken_rule(before, user_id, db => put_feat(edit db, called_off(feat, user_id)))
 }

@@ -1,4 +1,4 @@
-import ../state { broken_rule, sample_state, set_role }
+import ../helpers/rows { broken_rule, sample_state, set_role }
 
 const rule = "a reminder is due at 7 at home, and ends when its person leaves"
 

@@ -1,6 +1,7 @@
 import ../game { Game }
-import ../state { broken_rule, sample_state, set_role }
-import ./game_rules { game_without, new_game, put_game, with_game }
+import ../helpers/rows {
+  broken_rule, game_without, new_game, put_game, sample_state, set_role, with_game,
+}
 
 fn seated(ids: [Text]) -> Game {
   Game { ..new_game(), seats: ids.map(id => Seat { player_id: id }) }

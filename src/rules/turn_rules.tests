@@ -1,25 +1,11 @@
-import server/private_rows { Private }
-import ../calendar { working }
-import ../game { Answer, SavedTurns, Seat }
-import ../state { broken_rule, set_role }
-import ./game_rules {
-  called_off, feat_by, game_without, new_game, put_feat, put_game, rule_on_setting, with_game,
+import ../game { SavedTurns, Seat }
+import ../helpers/rows {
+  broken_rule, called_off, claimed, feat_by, game_without, move_turn, new_game, put_answer,
+  put_feat, put_game, put_work_days, set_role, take_turn, with_game,
 }
+import ./game_rules { rule_on_setting }
 
 const rule = "the turn only moves when it's taken, skipped, saved or given back"
-
-fn move_turn(edit db: State, next_seat: Size, turns: Int = 1) {
-  _ = db.games.update(("us", 1), saved => {
-    saved.next_seat = next_seat
-    saved.turns_taken += turns
-  })
-}
-
-// Mom sets the game's first feat.
-pub fn take_turn(edit db: State, feat: Feat) {
-  put_feat(edit db, feat)
-  move_turn(edit db, 1)
-}
 
 test "a turn is passed on by one seat, by its player or a parent" {
   kits_turn = with_game(Game { ..new_game(), next_seat: 2 })
@@ -34,7 +20,7 @@ test "a turn is passed on by one seat, by its player or a parent" {
 
 test "a turn isn't skipped on a day that its player has marked" {
   var before = with_game()
-  before.calendars.put(("us", "mom"), Private("us", working([0])))
+  put_work_days(edit before, "mom", [0])
   expect broken_rule(before, "dad", db => move_turn(edit db, 1)) == rule
   expect broken_rule(before, "mom", db => move_turn(edit db, 1)) is none
 }
@@ -68,11 +54,7 @@ test "a turn only goes back to a setter whose feat is called off before anything
 
   var passed = copy just_set, answered = copy just_set, withdrawn = copy just_set
   move_turn(edit passed, 2)
-  answered.answers.put(("us", 1, 1, "kit"), Private("us", Answer {
-    did_match: true,
-    note: "",
-    reported_on: 0,
-  }))
+  put_answer(edit answered, "kit", claimed)
 
   put_feat(edit withdrawn, called_off(feat_by("mom"), "mom"))
   for before in [passed, answered, withdrawn] {
@@ -116,7 +98,7 @@ fn hold(edit db: State, player_id: Str, count: SavedTurns) {
 // It's Mom's turn, and she has marked today.
 fn with_mom_away() -> State {
   var db = with_game()
-  db.calendars.put(("us", "mom"), Private("us", working([0])))
+  put_work_days(edit db, "mom", [0])
   db
 }
 
@@ -210,11 +192,7 @@ test "a saved turn only comes back if its feat is called off before anything els
   var passed = copy just_set, answered = copy just_set, set_again = copy just_set
   move_turn(edit passed, 1)
   put_feat(edit set_again, feat, number: 2)
-  answered.answers.put(("us", 1, 1, "kit"), Private("us", Answer {
-    did_match: true,
-    note: "",
-    reported_on: 0,
-  }))
+  put_answer(edit answered, "kit", claimed)
 
   var withdrawn = copy just_set
   give_back(edit withdrawn, feat, left: 1)
