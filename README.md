@@ -81,7 +81,7 @@ The access test can't replay starting a game, dealing in or settling a doubt as 
 - src/line.stet works out when each feat starts running, src/calendar.stet the deadlines, and src/scoresheet.stet the strikes, turns and winner. Starts and strikes aren't saved, so none depends on a timer.
 - src/roster.stet moves a roster.
 - src/state.stet has the tables, and lists the rules in src/rules/. src/access.stet says who may see what, and src/referee.stet who may make which move.
-- src/paper.tests is the model, and src/saved_games.tests plays the server against it.
+- src/paper.tests is the model, and src/random_games.tests plays the server against it.
 - site/ is the page, which starts in site/src/app.stet. share/ has what both sides use.
 - slow/long_game.py plays a game of 300 feats on the built server, and moves a year's roster. Run it by hand, after `stet build`.
 - Run `stet accept` after changing a saved type.
