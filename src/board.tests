@@ -5,15 +5,20 @@ import test_tabs { css }
 import server/scenarios { becomes_true, wait }
 import ./feats
 import ./helpers/moves {
-  admitted, claim_by, feat_number, go_to_work, miss_feat, pass_turn, rename_to, save_turn_as,
+  admitted, claim_by, feat_number, go_to_work, march, miss_feat, pass_turn, rename_to, save_turn_as,
   set_feat, skip_days,
 }
-import ./helpers/readings { board_for, crosses, holds_five, saved_turns, settle_first }
+import ./helpers/readings { board_for, crosses, holds_five, saved_turns, settle_first, user_id }
 import ./helpers/rows { feat_by, put_feat, put_work_days, with_game }
-import ./helpers/setups { Kellys, beat_mom, kellys, kellys_playing, pile, set_feats, with_dad_away }
+import ./helpers/setups {
+  Kellys, beat_mom, kellys, kellys_playing, pile, set_feats, with_dad_away, with_saved_turn,
+}
 import ./main { play }
 import ./answers
+import ./days
 import ./doubts
+import ./games
+import ./household
 
 with scenarios, test_tabs
 
@@ -62,6 +67,20 @@ test "the scoreboard shows each player's strikes, and who is away, out or has wo
     expect crosses(tab) == [0, 5, 5] and tab.is_visible("Mom won")
     tab.click("Start the game")
     expect tab.texts(css("h1")) == ["Game 2"] and crosses(tab) == [0, 0, 0]
+  })
+}
+
+test "the scoreboard says why each player is away, and who has left a game that goes on" {
+  play(() => {
+    Kellys { mom, dad, kit } = kellys_playing()
+    mom.send(Server.days.mark_day(march(1), :other))
+    _ = kit.send(Server.days.mark_stretch(march(1), march(3), :exam, none))
+    dad.send(Server.household.leave())
+    tab = mom.open_tab("/")
+    expect tab.texts(css("#scoreboard small"))
+      == ["Away, free Mar 2", "Left the family", "In exams, free Mar 4"]
+    tab.click("History")
+    expect tab.texts(css("tbody td"))[..2] == ["Game 1", "Still playing"]
   })
 }
 
@@ -141,6 +160,20 @@ test "at five saved turns the box says why the game waits, and they're spent one
   })
 }
 
+test "someone who begins a feat with a saved turn, and thinks better of it, keeps that turn" {
+  play(() => {
+    Kellys { mom, dad, kit } = with_saved_turn()
+    tab = dad.open_tab("/")
+    tab.click("Use a saved turn")
+    tab.type("What did you do?", "Plank")
+    expect not tab.is_visible("Use a saved turn")
+    tab.click("Not now")
+    expect not tab.is_visible("What did you do?") and tab.is_visible("Use a saved turn")
+    expect board_for(mom).feats.size == 1 and saved_turns(mom) == [0, 1, 0]
+    expect board_for(kit).turn?.name == "Kit"
+  })
+}
+
 test "a feat that's being typed outlasts the turn's being saved, and a saved turn's being spent" {
   play(() => {
     Kellys { mom, dad, kit } = pile(feats: 1)
@@ -173,6 +206,18 @@ test "while a win is in doubt, a parent is told to settle that before ending or 
     tab.click("It stands")
     tab.click("Settle it")
     expect tab.is_visible("Kit won")
+  })
+}
+
+test "nobody is dealt in while a doubt holds up a win" {
+  play(() => {
+    Kellys { mom, dad, kit } = kellys()
+    beat_mom(mom, kit)
+    mom.send(Server.doubts.raise(claim_by(kit), ""))
+    tab = mom.open_tab("/")
+    expect tab.is_visible("Kit is the last one in") and not tab.is_visible("Deal Dad in")
+    expect mom.send(Server.games.deal_in(1, user_id(dad))) fails e
+      and e.message == "It's too late to join this game."
   })
 }
 

@@ -121,6 +121,33 @@ test "a miner enters a roster, and the family sees it" with scenarios, test_tabs
   })
 }
 
+test "a roster has at most 52 swings, and 365 days off between them" with scenarios, test_tabs {
+  play(() => {
+    dad = founder("Dad")
+    tab = dad.open_tab("/days")
+    for field in ["First day", "Last day"] { tab.type(field, "2027-03-08") }
+    tab.click("Repeat as a roster")
+    for (days_off, swings, why) in [
+      (6, 53, "Enter a number from 1 to 52."),
+      (366, 1, "Enter from 1 to 365 days."),
+    ] {
+      save_roster(tab, days_off, swings)
+      expect tab.texts(css("form .field-error, form .form-error")) == [why]
+      expect marked_dates(dad).is_empty()
+    }
+
+    save_roster(tab, 6, 52)
+    expect tab.is_visible("Marked 52 days.") and marked_dates(dad).size == 52
+    expect marked_dates(dad).last() == Date { year: 2028, month: 2, day: 28 }
+  })
+}
+
+fn save_roster(tab: BrowserTab, days_off: Int, swings: Int) {
+  tab.type("Days off between", "{days_off}")
+  tab.type("Swings in all", "{swings}")
+  tab.click("Save these days")
+}
+
 test "a stretch is marked and cleared without a roster" with scenarios, test_tabs {
   play(() => {
     tab = founder("Kit").open_tab("/days")

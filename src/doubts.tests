@@ -215,6 +215,38 @@ test "a child doubts one parent, and the other settles it" with scenarios, test_
   })
 }
 
+test "someone who thinks better of a doubt raises none" with scenarios, test_tabs {
+  play(() => {
+    Kellys { mom, dad, kit } = kellys_playing()
+    set_feat(mom)
+    match_feat(dad)
+    tab = kit.open_tab("/")
+    tab.click("Doubt Dad on 20 catches")
+    expect tab.is_visible("Did Dad really match it?")
+    tab.click("Never mind")
+    expect not tab.is_visible("Did Dad really match it?") and try_states(mom)[0] is :matched
+  })
+}
+
+test "the claim of a player who is out stays a match, and can't be doubted"
+    with scenarios, test_tabs {
+  play(() => {
+    family = kellys_playing()
+    Kellys { mom, kit, .. } = family
+    set_feats(family, 6)
+    match_feat(kit, 1)
+    tab = mom.open_tab("/")
+    expect tab.is_visible("Doubt Kit on 20 catches")
+
+    for number in 2..=6 { miss_feat(kit, number) }
+    tab.reload()
+    expect tab.texts(css("#feat-1 li > div")) == ["Dad", "Kit"]
+    expect tab.texts(css("#feat-1 .badge"))[1] == "Matched" and not tab.is_visible("Doubt it")
+    expect mom.send(Server.doubts.raise(claim_by(kit), "")) fails e
+      and e.message == "That claim no longer matters to the game."
+  })
+}
+
 test "the card says when a doubt has to wait for another parent" with scenarios, test_tabs {
   play(() => {
     family = kellys_playing()

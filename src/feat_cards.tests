@@ -5,7 +5,7 @@ import ./helpers/moves {
   claim_by, feat_number, go_to_work, march, match_feat, pass_turn, save_turn_as, set_feat,
   skip_days,
 }
-import ./helpers/readings { crosses, strikes }
+import ./helpers/readings { board_for, crosses, strikes, try_states }
 import ./helpers/setups { Kellys, beat_mom, doubt_dad, kellys, kellys_playing, pile, with_dad_away }
 import ./main { play }
 import ./days
@@ -56,6 +56,23 @@ test "a match and a miss show on everyone's screen" {
     kits.click("Take the strike")
     expect becomes_true(5s, () => badges(moms) == ["Matched", "Strike"])
     expect moms.is_visible("“First go”") and crosses(moms) == [0, 0, 1]
+  })
+}
+
+test "a note takes 300 characters, however many bytes those are, and no more" {
+  play(() => {
+    Kellys { mom, kit, .. } = kellys_playing()
+    set_feat(mom)
+    tab = kit.open_tab("/")
+    tab.type("How did 20 catches go?", "é".repeat(301))
+    tab.click("I matched 20 catches")
+    expect tab.is_visible("Keep this to 300 characters.") and try_states(mom)[1] is :trying(_)
+
+    tab.type("How did 20 catches go?", "é".repeat(300))
+    tab.click("I matched 20 catches")
+    tab.click("Yes, I matched it")
+    expect try_states(mom)[1] is :matched
+    expect board_for(mom).feats[0].tries[1].note == "é".repeat(300)
   })
 }
 

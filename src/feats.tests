@@ -5,7 +5,9 @@ import ./helpers/moves {
   pass_turn, save_turn_as, set_feat, skip_days,
 }
 import ./helpers/readings { board_for, current_turn, holds_five, saved_turns, strikes, user_id }
-import ./helpers/setups { Kellys, doubt_dad, kellys_playing, pile, set_feats, with_dad_away }
+import ./helpers/setups {
+  Kellys, doubt_dad, kellys_playing, pile, set_feats, with_dad_away, with_saved_turn,
+}
 import ./main { play }
 import ./answers
 import ./doubts
@@ -299,14 +301,6 @@ test "a setter doesn't go again once the next turn has been saved" with scenario
     mom.send(Server.feats.call_off(feat_number(1)))
     expect saved_turns(mom) == [0, 1, 0] and whose_turn(mom) == "Kit"
   })
-}
-
-// Mom has set feat 1, and Dad's turn has been saved, so it's Kit's.
-fn with_saved_turn() -> Kellys {
-  family = with_dad_away()
-  set_feat(family.mom)
-  save_turn_as(family.kit)
-  family
 }
 
 test "calling off a feat gives back its saved turn, unless it's been answered or a turn was taken"

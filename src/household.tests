@@ -4,6 +4,7 @@ import server/scenarios { becomes_true, wait }
 import ./account { joined }
 import ./helpers/moves { admitted, applicant, founder, give_role }
 import ./helpers/readings { code_of, user_id }
+import ./helpers/setups { Kellys, kellys_playing }
 import ./main { play }
 import ./families
 
@@ -179,5 +180,26 @@ test "someone who is turned away is back at the start" with scenarios, test_tabs
     expect tab.is_visible("Turn Stranger away?")
     tab.click("Turn them away")
     expect stranger.send(Server.families.me()).belonging is :no_family
+  })
+}
+
+test "someone leaves, asks to come back, stops asking, and starts a family alone"
+    with scenarios, test_tabs {
+  play(() => {
+    Kellys { mom, kit, .. } = kellys_playing()
+    tab = kit.open_tab("/family")
+    tab.click("Leave the family")
+    tab.click("Leave")
+    expect tab.is_visible("Hello, Kit")
+
+    tab.type("Family code", code_of(mom))
+    tab.click("Ask to join")
+    expect mom.send(Server.families.me()).people_to_let_in == 1
+    tab.click("Stop asking")
+    expect mom.send(Server.families.me()).people_to_let_in == 0
+
+    tab.type("Family name", "Just me")
+    tab.click("Start a family")
+    expect tab.is_visible("A game takes at least two.") and not tab.is_visible("Start the game")
   })
 }

@@ -34,6 +34,14 @@ pub fn with_dad_away() -> Kellys {
   family
 }
 
+// Dad is away, Mom has set feat 1, and Kit has saved Dad's turn, so it's Kit's.
+pub fn with_saved_turn() -> Kellys {
+  family = with_dad_away()
+  set_feat(family.mom)
+  save_turn_as(family.kit)
+  family
+}
+
 // Mom and Dad play alone, and he has marked March 1 to 14. She sets this many feats, and saves his
 // turn between one and the next.
 pub fn pile(feats: Int = 6) -> Kellys {
