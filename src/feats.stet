@@ -4,7 +4,7 @@ import server/backend { Now, User }
 import ./access { Viewer }
 import ./game { Feat, Game, Note, Title }
 import ./referee
-import ./rules/game_rules
+import ./rules/feat_rules
 import ./saved_games { sealed }
 import ./scoresheet { Scoresheet }
 import ./state { State }
@@ -48,7 +48,7 @@ export mutation set(user: User, edit db: State, now: Now, game: Int, title: Titl
 }
 
 fn others_in(sheet: Scoresheet, setter_id: Str) -> List<Text> {
-  claim game_rules.are_the_others(sheet, setter_id, result)
+  claim feat_rules.are_the_others(sheet, setter_id, result)
 
   sheet.players_in().map(player => player.id).filter(id => id != setter_id)
 }

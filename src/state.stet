@@ -11,6 +11,7 @@ import ./roles { Role }
 import ./rules/answer_rules
 import ./rules/day_rules
 import ./rules/family_rules
+import ./rules/feat_rules
 import ./rules/game_rules
 import ./rules/reminder_rules
 import ./rules/seat_rules
@@ -275,23 +276,23 @@ pub State is saved_state.Stored {
 
     kept_turns = tx.keeps_rule(
       "only the player whose turn it is sets a feat, or another who has a saved turn",
-      game_rules.feats_are_set_in_turn(before, after, tx.user_id, tx.now),
+      turn_rules.feats_are_set_in_turn(before, after, tx.user_id, tx.now),
     )
     proved require kept_turns
 
     kept_dates = tx.keeps_rule(
       "a feat dates from the day that it's set",
-      game_rules.feats_date_from_today(before, after, tx.now),
+      feat_rules.feats_date_from_today(before, after, tx.now),
     )
     proved require kept_dates
 
     kept_line =
-      tx.keeps_rule("a new feat joins the line", game_rules.feats_join_the_line(before, after))
+      tx.keeps_rule("a new feat joins the line", feat_rules.feats_join_the_line(before, after))
     proved require kept_line
 
     kept_challenges = tx.keeps_rule(
       "a new feat asks just the others who are still in",
-      game_rules.feats_ask_the_others(before, after, tx.now),
+      feat_rules.feats_ask_the_others(before, after, tx.now),
     )
     proved require kept_challenges
 
@@ -303,19 +304,19 @@ pub State is saved_state.Stored {
 
     kept_feats = tx.keeps_rule(
       "a feat is only called off, as of today, by its setter or a parent",
-      game_rules.feats_stay(before, after, tx.user_id, tx.now),
+      feat_rules.feats_stay(before, after, tx.user_id, tx.now),
     )
     proved require kept_feats
 
     kept_strikes = tx.keeps_rule(
       "a feat that has given a strike isn't called off",
-      game_rules.strikes_outlast_call_offs(before, after, tx.now),
+      feat_rules.strikes_outlast_call_offs(before, after, tx.now),
     )
     proved require kept_strikes
 
     kept_own_doubts = tx.keeps_rule(
       "nobody calls off a feat while their own claim on it is in doubt",
-      game_rules.own_doubts_outlast_call_offs(before, after, tx.user_id, tx.now),
+      feat_rules.own_doubts_outlast_call_offs(before, after, tx.user_id, tx.now),
     )
     proved require kept_own_doubts
 

@@ -1,8 +1,11 @@
-// The rules about how the turn moves, and saved turns. `State.rules` applies them to every change.
+// The rules about turns, saved or not. `State.rules` applies them to every change. Each `sheet`
+// here is the game as it was before the change.
 import ../game { Feat, Game }
 import ../scoresheet { Scoresheet }
 import ../state { State }
 import ./unsealing { round_in, scoresheet_of, unsealed }
+
+// ## How the turn moves
 
 pub fn turns_go_round(before: State, after: State, user_id: Str, now: Moment) -> Bool {
   after.games.all_changes(before.games, ((family_id, number), old_game, new_game) => {
@@ -85,6 +88,8 @@ fn withdrawn_feat(before: State, after: State, family_id: Str, sheet: Scoresheet
   if is_called_off and round.answers.is_empty() { feat } else { none }
 }
 
+// ## How many saved turns each player holds
+
 pub fn saved_turns_add_up(before: State, after: State, user_id: Str, now: Moment) -> Bool {
   after.games.all_changes(before.games, ((family_id, number), old_game, new_game) => {
     was = old_game else return true
@@ -115,6 +120,23 @@ fn changes_by(was: Game, saved: Game, player_id: Str, gain: Int) -> Bool {
   saved.saved_by(player_id) == was.saved_by(player_id) + gain
     and was.saved_turns.all((id, count) => id == player_id or saved.saved_by(id) == count)
     and saved.saved_turns.all((id, count) => id == player_id or was.saved_by(id) == count)
+}
+
+// ## The turn that a feat takes
+
+pub fn feats_are_set_in_turn(before: State, after: State, user_id: Str, now: Moment) -> Bool {
+  after.feats.all_changes(before.feats, ((family_id, number, _), old_row, new_row) => {
+    if old_row is not none { return true }
+    feat = unsealed(new_row else return false)
+    sheet = scoresheet_of(before, family_id, number, now) else return false
+    is_own_turn = sheet.next_setter()?.id == user_id
+    feat.setter_id == user_id
+      and if feat.is_from_saved_turn {
+        not is_own_turn and sheet.saved_turns(user_id) > 0
+      } else {
+        is_own_turn
+      }
+  })
 }
 
 // So nobody sets two feats in one turn, or sets one and saves the turn too.

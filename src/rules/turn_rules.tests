@@ -3,7 +3,6 @@ import ../helpers/rows {
   broken_rule, called_off, claimed, feat_by, game_without, move_turn, new_game, put_answer,
   put_feat, put_game, put_work_days, set_role, take_turn, with_game,
 }
-import ./game_rules { rule_on_setting }
 
 const rule = "the turn only moves when it's taken, skipped, saved or given back"
 
@@ -71,6 +70,16 @@ test "a turn doesn't go back to a setter who is out" {
     put_feat(edit db, withdrawn)
     move_turn(edit db, 0)
   }) == rule
+}
+
+const rule_on_setting =
+  "only the player whose turn it is sets a feat, or another who has a saved turn"
+
+test "only the player whose turn it is sets a feat with it" {
+  expect broken_rule(with_game(), "mom", db => take_turn(edit db, feat_by("mom"))) is none
+  expect broken_rule(with_game(), "kit", db => put_feat(edit db, feat_by("kit"))) == rule_on_setting
+  expect broken_rule(with_game(), "kit", db => put_feat(edit db, feat_by("mom"))) == rule_on_setting
+  expect broken_rule(with_game(), "mom", db => put_feat(edit db, feat_by("kit"))) == rule_on_setting
 }
 
 test "a feat uses up its setter's turn" {
