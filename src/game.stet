@@ -15,8 +15,8 @@ pub type SavedTurns = Int where 0 <= it <= max_saved_turns
 
 // The turn goes round `seats` in order. It's with the first player who is still in, counting from
 // `next_seat`. `turns_taken` counts the times that it has been moved, which spending a saved turn
-// doesn't do. Once a game is closed, by a parent's ending it or starting the next, it never
-// changes.
+// doesn't do. A game is closed when a parent ends it or starts the next, or when its winner
+// leaves the family. After that it never changes.
 pub data Game {
   seats: List<Seat>,
   started_on: Day,
@@ -29,8 +29,9 @@ pub data Game {
 pub fn Game.saved_by(self, player_id: Str) -> Int { @saved_turns.get(player_id) else 0 }
 
 // `challenged` has the players who have to answer, who are the others that were in when it was set.
-// `joins_line` is only false for a feat from before there was a line, and a call-off from then has
-// no `called_off_on`.
+// `turns_before` is what the game's `turns_taken` was just before that, so that a call-off can tell
+// whether the turn has moved since. `joins_line` is only false for a feat from before there was a
+// line, and a call-off from then has no `called_off_on`.
 pub data Feat {
   setter_id: Text,
   title: Title,
@@ -43,6 +44,11 @@ pub data Feat {
   called_off_on: Day? = none,
   joins_line: Bool = false,
 } where not challenged.has(setter_id)
+
+// What the game's `turns_taken` was just after this feat was set.
+pub fn Feat.turns_after(self) -> Int {
+  @turns_before + if @is_from_saved_turn { 0 } else { 1 }
+}
 
 pub data Doubt { raised_by: Text, reason: Note }
 

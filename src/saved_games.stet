@@ -22,11 +22,11 @@ pub fn load(db: State, reader: Reader, number: Int, today: Day) -> Scoresheet? {
     every player in sheet.players { line.is_lined_up(sheet.rounds, player) }
   }
 
-  saved = try db.games.get((reader.owner, number))
-  last_day = min(today, saved.closed_on else today)
+  game = try db.games.get((reader.owner, number))
+  last_day = min(today, game.closed_on else today)
   rounds = rounds_of(db, reader, number)
-  players = saved.seats.map(seat => player_in(db, reader, seat, last_day, rounds))
-  Scoresheet { number, game: saved, players, rounds }
+  players = game.seats.map(seat => player_in(db, reader, seat, last_day, rounds))
+  Scoresheet { number, game, players, rounds }
 }
 
 fn rounds_of(db: State, reader: Reader, game_number: Int) -> List<Round> {

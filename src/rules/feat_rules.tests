@@ -77,11 +77,11 @@ test "nobody calls off a feat while their own claim on it is in doubt" {
   expect rule_against_wiping(doubted_by("kit"), "dad") == rule
   expect rule_against_wiping(doubted_by("kit"), "mom") is none
   expect rule_against_wiping(each(claimed, upheld), "dad") is none
-  expect rule_against_wiping(doubted_by("kit"), "dad", saved: game_without(["dad"])) is none
+  expect rule_against_wiping(doubted_by("kit"), "dad", game: game_without(["dad"])) is none
 }
 
-fn rule_against_wiping(dads_answer: Answer, user_id: Str, saved: Game = new_game()) -> Text? {
-  var before = with_game(saved)
+fn rule_against_wiping(dads_answer: Answer, user_id: Str, game: Game = new_game()) -> Text? {
+  var before = with_game(game)
   feat = feat_by("mom")
   put_feat(edit before, feat)
   put_answer(edit before, "dad", dads_answer)

@@ -11,20 +11,20 @@ pub fn parents_start_games(before: State, after: State, user_id: Str) -> Bool {
 
 // So only a family's latest game is ever open. Each begins one seat further round than the last.
 pub fn games_start_afresh(before: State, after: State, now: Moment) -> Bool {
-  after.games.all_changes(before.games, ((family_id, number), old_game, new_game) => {
-    saved = new_game else return true
-    if old_game is some(was) { return saved.started_on == was.started_on }
+  after.games.all_changes(before.games, ((family_id, number), old_row, new_row) => {
+    new_game = new_row else return true
+    if old_row is some(old_game) { return new_game.started_on == old_game.started_on }
 
     earlier = before.games.count_under(family_id)
     today = before.families.get(family_id)?.today(now) else return false
     number == earlier + 1
       and scoresheet_of(before, family_id, earlier, now)?.is_over() != false
       and not is_open(after, family_id, earlier)
-      and saved.seats.size >= 2
-      and saved == Game {
-        seats: saved.seats,
+      and new_game.seats.size >= 2
+      and new_game == Game {
+        seats: new_game.seats,
         started_on: today,
-        next_seat: earlier % saved.seats.size,
+        next_seat: earlier % new_game.seats.size,
         saved_turns: Map(),
       }
   })
@@ -46,32 +46,32 @@ pub fn parents_close_games(before: State, after: State, user_id: Str, now: Momen
 // win. So nobody else takes their seat, or closes the game while a doubt keeps them from having
 // won.
 pub fn wins_stay(before: State, after: State, user_id: Str, now: Moment) -> Bool {
-  after.games.all_changes(before.games, ((family_id, number), old_game, new_game) => {
-    was = old_game else return true
-    saved = new_game else return true
-    if saved.closed_on == was.closed_on and saved.seats == was.seats { return true }
+  after.games.all_changes(before.games, ((family_id, number), old_row, new_row) => {
+    old_game = old_row else return true
+    new_game = new_row else return true
+    if new_game.closed_on == old_game.closed_on and new_game.seats == old_game.seats { return true }
 
     sheet = scoresheet_of(before, family_id, number, now) else return false
     if sheet.status() is not (:won(id) | :last_stand(id)) { return true }
     if id == user_id or sheet.has_feat_to_answer(id) { return true }
-    keeps_seat(was, saved, id) and (saved.closed_on is none or sheet.status() is :won(_))
+    keeps_seat(old_game, new_game, id) and (new_game.closed_on is none or sheet.status() is :won(_))
   })
 }
 
-fn keeps_seat(was: Game, saved: Game, player_id: Str) -> Bool {
-  for i, seat in was.seats {
-    if seat.player_id == player_id and saved.seats.get(i) != seat { return false }
+fn keeps_seat(old_game: Game, new_game: Game, player_id: Str) -> Bool {
+  for i, seat in old_game.seats {
+    if seat.player_id == player_id and new_game.seats.get(i) != seat { return false }
   }
 
   true
 }
 
 pub fn closed_games_stay(before: State, after: State) -> Bool {
-  after.games.all_old_rows(before.games, saved => saved.closed_on is none)
+  after.games.all_old_rows(before.games, game => game.closed_on is none)
     and after.feats.all_changes(before.feats, (key, _, _) => is_open(before, key.0, key.1))
     and after.answers.all_changes(before.answers, (key, _, _) => is_open(before, key.0, key.1))
 }
 
 fn is_open(db: State, family_id: Str, number: Int) -> Bool {
-  db.games.get((family_id, number)) is some(saved) and saved.closed_on is none
+  db.games.get((family_id, number)) is some(game) and game.closed_on is none
 }

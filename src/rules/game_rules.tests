@@ -56,9 +56,9 @@ test "a game is closed as of today, by a parent or by its winner's leaving" {
   expect rule_against_kits_closing(game_without(["dad", "kit"]), is_leaving: true) == rule
 }
 
-fn rule_against_kits_closing(saved: Game, is_leaving: Bool) -> Text? {
-  broken_rule(with_game(saved), "kit", db => {
-    put_game(edit db, Game { ..saved, closed_on: 0 })
+fn rule_against_kits_closing(game: Game, is_leaving: Bool) -> Text? {
+  broken_rule(with_game(game), "kit", db => {
+    put_game(edit db, Game { ..game, closed_on: 0 })
     if is_leaving { db.memberships.remove("kit") }
   })
 }
@@ -72,21 +72,21 @@ test "nobody else takes a win away by closing the game or removing its winner" {
 
   expect rule_against_dads_going(claimed, "mom", closed) is none
   expect rule_against_dads_going(claimed, "mom", without_dad) == rule
-  for saved in [closed, without_dad] {
-    expect rule_against_dads_going(doubted_by("kit"), "mom", saved) == rule
-    expect rule_against_dads_going(doubted_by("kit"), "dad", saved) is none
-    expect rule_against_dads_going(none, "mom", saved) is none
+  for game in [closed, without_dad] {
+    expect rule_against_dads_going(doubted_by("kit"), "mom", game) == rule
+    expect rule_against_dads_going(doubted_by("kit"), "dad", game) is none
+    expect rule_against_dads_going(none, "mom", game) is none
   }
 }
 
 // Dad is the last player in, and was asked one feat. He leaves the family as the game is saved.
-fn rule_against_dads_going(dads_answer: Answer?, user_id: Str, saved: Game) -> Text? {
+fn rule_against_dads_going(dads_answer: Answer?, user_id: Str, game: Game) -> Text? {
   var before = with_game(game_without(["mom", "kit"]))
   put_feat(edit before, feat_by("mom"))
   if dads_answer is some(answer) { put_answer(edit before, "dad", answer) }
 
   broken_rule(before, user_id, db => {
-    put_game(edit db, saved)
+    put_game(edit db, game)
     db.memberships.remove("dad")
   })
 }

@@ -7,13 +7,10 @@ fn seated(ids: [Text]) -> Game {
   Game { ..new_game(), seats: ids.map(id => Seat { player_id: id }) }
 }
 
-fn rule_against_dealing_in(user_id: Str, seat: Seat, saved: Game = new_game()) -> Text? {
-  var before = with_game(saved)
+fn rule_against_dealing_in(user_id: Str, seat: Seat, game: Game = new_game()) -> Text? {
+  var before = with_game(game)
   set_role(edit before, "ava", :player)
-  broken_rule(before, user_id, db => put_game(edit db, Game {
-    ..saved,
-    seats: saved.seats + [seat],
-  }))
+  broken_rule(before, user_id, db => put_game(edit db, Game { ..game, seats: game.seats + [seat] }))
 }
 
 test "only a parent gives a seat, to a member who has none, while the game is being played" {
@@ -23,9 +20,9 @@ test "only a parent gives a seat, to a member who has none, while the game is be
   expect rule_against_dealing_in(each("ava", "kit", "zed"), ava) == rule
   expect rule_against_dealing_in("mom", Seat { player_id: "zed" }) == rule
   expect rule_against_dealing_in("mom", Seat { ..ava, left_on: 0 }) == rule
-  expect rule_against_dealing_in("mom", Seat { player_id: "kit" }, saved: game_without(["kit"]))
+  expect rule_against_dealing_in("mom", Seat { player_id: "kit" }, game: game_without(["kit"]))
     == rule
-  expect rule_against_dealing_in("mom", ava, saved: game_without(["dad", "kit"])) == rule
+  expect rule_against_dealing_in("mom", ava, game: game_without(["dad", "kit"])) == rule
   expect broken_rule(sample_state(), "mom", db => put_game(edit db, seated(["mom", "zed"]))) == rule
   expect broken_rule(sample_state(), "mom", db => put_game(edit db, seated(["mom", "mom"]))) == rule
 }

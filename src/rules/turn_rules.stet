@@ -8,21 +8,21 @@ import ./unsealing { round_in, scoresheet_of, unsealed }
 // ## How the turn moves
 
 pub fn turns_go_round(before: State, after: State, user_id: Str, now: Moment) -> Bool {
-  after.games.all_changes(before.games, ((family_id, number), old_game, new_game) => {
-    was = old_game else return true
-    saved = new_game else return true
-    has_same_seats = saved.seats.size == was.seats.size
-    is_same_turn = saved.turns_taken == was.turns_taken
-    if has_same_seats and is_same_turn and saved.next_seat == was.next_seat { return true }
+  after.games.all_changes(before.games, ((family_id, number), old_row, new_row) => {
+    old_game = old_row else return true
+    new_game = new_row else return true
+    has_same_seats = new_game.seats.size == old_game.seats.size
+    is_same_turn = new_game.turns_taken == old_game.turns_taken
+    if has_same_seats and is_same_turn and new_game.next_seat == old_game.next_seat { return true }
 
     sheet = scoresheet_of(before, family_id, number, now) else return false
-    if is_same_turn { return sheet.seat_to_set() == saved.next_seat }
+    if is_same_turn { return sheet.seat_to_set() == new_game.next_seat }
 
     has_same_seats
-      and saved.turns_taken == was.turns_taken + 1
-      and (is_passed_on(before, family_id, sheet, saved.next_seat, user_id, now)
-        or is_saved(before, family_id, sheet, saved, user_id, now)
-        or is_given_back(before, after, family_id, sheet, saved.next_seat))
+      and new_game.turns_taken == old_game.turns_taken + 1
+      and (is_passed_on(before, family_id, sheet, new_game.next_seat, user_id, now)
+        or is_saved_for_later(before, family_id, sheet, new_game, user_id, now)
+        or is_given_back(before, after, family_id, sheet, new_game.next_seat))
   })
 }
 
@@ -44,11 +44,11 @@ fn is_passed_on(
 
 // Someone in the family has moved the turn on from a player who has marked today, and who has one
 // more saved turn for it.
-fn is_saved(
+fn is_saved_for_later(
   db: State,
   family_id: Str,
   sheet: Scoresheet,
-  saved: Game,
+  new_game: Game,
   user_id: Str,
   now: Moment,
 ) -> Bool {
@@ -57,9 +57,9 @@ fn is_saved(
   setter = sheet.players[seat]
   db.is_member(user_id, family_id)
     and setter.calendar.marks.has(home.today(now))
-    and saved.next_seat == seat + 1
-    and saved.turns_taken == sheet.game.turns_taken + 1
-    and saved.saved_by(setter.id) == sheet.game.saved_by(setter.id) + 1
+    and new_game.next_seat == seat + 1
+    and new_game.turns_taken == sheet.game.turns_taken + 1
+    and new_game.saved_by(setter.id) == sheet.game.saved_by(setter.id) + 1
 }
 
 // This change calls off the last turn's feat, and its setter goes again. If they were out, the turn
@@ -91,35 +91,35 @@ fn withdrawn_feat(before: State, after: State, family_id: Str, sheet: Scoresheet
 // ## How many saved turns each player holds
 
 pub fn saved_turns_add_up(before: State, after: State, user_id: Str, now: Moment) -> Bool {
-  after.games.all_changes(before.games, ((family_id, number), old_game, new_game) => {
-    was = old_game else return true
-    saved = new_game else return true
-    if saved.saved_turns == was.saved_turns { return true }
+  after.games.all_changes(before.games, ((family_id, number), old_row, new_row) => {
+    old_game = old_row else return true
+    new_game = new_row else return true
+    if new_game.saved_turns == old_game.saved_turns { return true }
 
     sheet = scoresheet_of(before, family_id, number, now) else return false
-    if saved.turns_taken != was.turns_taken {
+    if new_game.turns_taken != old_game.turns_taken {
       return sheet.next_setter() is some(setter)
-        and is_saved(before, family_id, sheet, saved, user_id, now)
-        and changes_by(was, saved, setter.id, 1)
+        and is_saved_for_later(before, family_id, sheet, new_game, user_id, now)
+        and changes_by(old_game, new_game, setter.id, 1)
     }
 
     next: (Text, Int, Int) = (family_id, number, sheet.rounds.size + 1)
     if not before.feats.has(next) and after.feats.get(next) is some(spent_on) {
-      return unsealed(spent_on).is_from_saved_turn and changes_by(was, saved, user_id, -1)
+      return unsealed(spent_on).is_from_saved_turn and changes_by(old_game, new_game, user_id, -1)
     }
 
     withdrawn_feat(before, after, family_id, sheet) is some(feat)
       and feat.is_from_saved_turn
-      and feat.turns_before == was.turns_taken
-      and changes_by(was, saved, feat.setter_id, 1)
+      and feat.turns_before == old_game.turns_taken
+      and changes_by(old_game, new_game, feat.setter_id, 1)
   })
 }
 
 // This player has gained so many saved turns, and everyone else has kept theirs.
-fn changes_by(was: Game, saved: Game, player_id: Str, gain: Int) -> Bool {
-  saved.saved_by(player_id) == was.saved_by(player_id) + gain
-    and was.saved_turns.all((id, count) => id == player_id or saved.saved_by(id) == count)
-    and saved.saved_turns.all((id, count) => id == player_id or was.saved_by(id) == count)
+fn changes_by(old_game: Game, new_game: Game, player_id: Str, gain: Int) -> Bool {
+  new_game.saved_by(player_id) == old_game.saved_by(player_id) + gain
+    and old_game.saved_turns.all((id, count) => id == player_id or new_game.saved_by(id) == count)
+    and new_game.saved_turns.all((id, count) => id == player_id or old_game.saved_by(id) == count)
 }
 
 // ## The turn that a feat takes
@@ -145,11 +145,11 @@ pub fn feats_use_up_turns(before: State, after: State, now: Moment) -> Bool {
     if old_row is not none { return true }
     feat = unsealed(new_row else return true)
     sheet = scoresheet_of(before, family_id, game_number, now) else return false
-    saved = after.games.get((family_id, game_number)) else return false
+    new_game = after.games.get((family_id, game_number)) else return false
     (turns_taken, gain) = if feat.is_from_saved_turn { (0, -1) } else { (1, 0) }
     number == sheet.rounds.size + 1
       and feat.turns_before == sheet.game.turns_taken
-      and saved.turns_taken == feat.turns_before + turns_taken
-      and changes_by(sheet.game, saved, feat.setter_id, gain)
+      and new_game.turns_taken == feat.turns_before + turns_taken
+      and changes_by(sheet.game, new_game, feat.setter_id, gain)
   })
 }

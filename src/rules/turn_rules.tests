@@ -101,7 +101,7 @@ test "a feat uses up its setter's turn" {
 const adds_up = "a player's saved turns only change as one is saved, spent or given back"
 
 fn hold(edit db: State, player_id: Str, count: SavedTurns) {
-  _ = db.games.update(("us", 1), saved => { saved.saved_turns[player_id] = count })
+  _ = db.games.update(("us", 1), game => { game.saved_turns[player_id] = count })
 }
 
 // It's Mom's turn, and she has marked today.
@@ -149,8 +149,8 @@ test "a turn that sets a feat isn't saved as well" {
 fn saved_feat(setter_id: Str) -> Feat { Feat { ..feat_by(setter_id), is_from_saved_turn: true } }
 
 // It's Mom's turn, and she and Dad each hold two saved turns.
-fn with_saved_turns(saved: Game = new_game()) -> State {
-  var db = with_game(saved)
+fn with_saved_turns(game: Game = new_game()) -> State {
+  var db = with_game(game)
   for id in ["mom", "dad"] { hold(edit db, id, 2) }
   db
 }
