@@ -8,6 +8,7 @@ import ./calendar { Calendar, Day }
 import ./family { Applicant, Family, Member }
 import ./game { Answer, Feat, Game }
 import ./roles { Role }
+import ./rules/account_rules
 import ./rules/answer_rules
 import ./rules/day_rules
 import ./rules/family_rules
@@ -142,10 +143,13 @@ pub State is saved_state.Stored {
 
   // This runs after every change, whichever mutation, job or sign-up made it. If a rule is broken,
   // nothing is saved. Each `proved require` has the prover show that no change can break that rule.
+  //
+  // The order matters to the tests in rules/. Only the first rule that a change breaks is reported,
+  // and a test's change may break later ones as well as the one that it expects.
   fn rules(before: State, after: State, edit tx: saved_state.Tx) {
     // A new table won't compile until it's listed here, as a reminder to give it a rule.
     State {
-      names,
+      names: _,
       families: _,
       memberships: _,
       applicants: _,
@@ -154,231 +158,250 @@ pub State is saved_state.Stored {
       games: _,
       feats: _,
       answers: _,
-      reminders,
+      reminders: _,
     } = after
 
-    only_own_name = names.all_changes(before.names, (member_id, _, _) => member_id == tx.user_id)
-    kept_names = tx.keeps_rule(
+    // ## Accounts
+
+    only_staff_rename_others = tx.keeps_rule(
       "only staff can set someone else's name",
-      only_own_name or tx.role >= Role.staff.rank(),
+      account_rules.only_staff_rename_others(before, after, tx.user_id, tx.role),
     )
-    proved require kept_names
+    proved require only_staff_rename_others
 
-    kept_zones =
+    // ## Families
+
+    zones_stay =
       tx.keeps_rule("a family's time zone never changes", family_rules.zones_stay(before, after))
-    proved require kept_zones
+    proved require zones_stay
 
-    kept_codes = tx.keeps_rule(
+    parents_edit_families = tx.keeps_rule(
       "only a parent changes a family's name or code",
       family_rules.parents_edit_families(before, after, tx.user_id),
     )
-    proved require kept_codes
+    proved require parents_edit_families
 
-    kept_members = tx.keeps_rule(
+    parents_manage_members = tx.keeps_rule(
       "only a parent lets someone in, changes a role or removes someone else",
       family_rules.parents_manage_members(before, after, tx.user_id),
     )
-    proved require kept_members
+    proved require parents_manage_members
 
-    kept_newcomers = tx.keeps_rule(
+    newcomers_have_asked = tx.keeps_rule(
       "nobody joins a family without asking to",
       family_rules.newcomers_have_asked(before, after, tx.user_id),
     )
-    proved require kept_newcomers
+    proved require newcomers_have_asked
 
-    kept_parents = tx.keeps_rule(
+    a_parent_remains = tx.keeps_rule(
       "a family that has members has a parent",
       family_rules.a_parent_remains(before, after),
     )
-    proved require kept_parents
+    proved require a_parent_remains
 
-    kept_demotions = tx.keeps_rule(
+    demotions_are_dated = tx.keeps_rule(
       "the day that a parent is made a player is kept for as long as they stay",
       family_rules.demotions_are_dated(before, after, tx.now),
     )
-    proved require kept_demotions
+    proved require demotions_are_dated
 
-    kept_former_names = tx.keeps_rule(
+    leavers_names_stay = tx.keeps_rule(
       "a family keeps the name that someone had as they left",
       family_rules.leavers_names_stay(before, after),
     )
-    proved require kept_former_names
+    proved require leavers_names_stay
 
-    kept_own_days = tx.keeps_rule(
+    // ## Days
+
+    only_own_days = tx.keeps_rule(
       "nobody changes someone else's days",
       day_rules.only_own_days(before, after, tx.user_id),
     )
-    proved require kept_own_days
+    proved require only_own_days
 
-    kept_past = tx.keeps_rule(
+    past_days_stay = tx.keeps_rule(
       "a day that has passed never changes",
       day_rules.past_days_stay(before, after, tx.now),
     )
-    proved require kept_past
+    proved require past_days_stay
 
-    kept_starts = tx.keeps_rule(
+    // ## Games
+
+    parents_start_games = tx.keeps_rule(
       "only a parent starts a game",
       game_rules.parents_start_games(before, after, tx.user_id),
     )
-    proved require kept_starts
+    proved require parents_start_games
 
-    kept_closed =
+    closed_games_stay =
       tx.keeps_rule("nothing in a closed game changes", game_rules.closed_games_stay(before, after))
-    proved require kept_closed
+    proved require closed_games_stay
 
-    kept_beginnings = tx.keeps_rule(
+    games_start_afresh = tx.keeps_rule(
       "a game starts afresh, once the last one is over",
       game_rules.games_start_afresh(before, after, tx.now),
     )
-    proved require kept_beginnings
+    proved require games_start_afresh
 
-    kept_endings = tx.keeps_rule(
+    parents_close_games = tx.keeps_rule(
       "a game is closed as of today, by a parent or by its winner's leaving",
       game_rules.parents_close_games(before, after, tx.user_id, tx.now),
     )
-    proved require kept_endings
+    proved require parents_close_games
 
-    kept_seating = tx.keeps_rule(
-      "only a parent gives a seat, to a member who has none, while the game is being played",
-      seat_rules.parents_seat_members(before, after, tx.user_id, tx.now),
-    )
-    proved require kept_seating
-
-    kept_seats = tx.keeps_rule(
-      "a seat only changes when its player leaves the family",
-      seat_rules.seats_stay(before, after, tx.now),
-    )
-    proved require kept_seats
-
-    kept_leavers = tx.keeps_rule(
-      "someone who leaves the family is out of its game",
-      seat_rules.leavers_are_out(before, after),
-    )
-    proved require kept_leavers
-
-    kept_wins = tx.keeps_rule(
+    wins_stay = tx.keeps_rule(
       "nobody else takes a win away by closing the game or removing its winner",
       game_rules.wins_stay(before, after, tx.user_id, tx.now),
     )
-    proved require kept_wins
+    proved require wins_stay
 
-    kept_order = tx.keeps_rule(
+    // ## Seats
+
+    parents_seat_members = tx.keeps_rule(
+      "only a parent gives a seat, to a member who has none, while the game is being played",
+      seat_rules.parents_seat_members(before, after, tx.user_id, tx.now),
+    )
+    proved require parents_seat_members
+
+    seats_stay = tx.keeps_rule(
+      "a seat only changes when its player leaves the family",
+      seat_rules.seats_stay(before, after, tx.now),
+    )
+    proved require seats_stay
+
+    leavers_are_out = tx.keeps_rule(
+      "someone who leaves the family is out of its game",
+      seat_rules.leavers_are_out(before, after),
+    )
+    proved require leavers_are_out
+
+    // ## Turns
+
+    turns_go_round = tx.keeps_rule(
       "the turn only moves when it's taken, skipped, saved or given back",
       turn_rules.turns_go_round(before, after, tx.user_id, tx.now),
     )
-    proved require kept_order
+    proved require turns_go_round
 
-    kept_saved_turns = tx.keeps_rule(
+    saved_turns_add_up = tx.keeps_rule(
       "a player's saved turns only change as one is saved, spent or given back",
       turn_rules.saved_turns_add_up(before, after, tx.user_id, tx.now),
     )
-    proved require kept_saved_turns
+    proved require saved_turns_add_up
 
-    kept_turns = tx.keeps_rule(
+    feats_are_set_in_turn = tx.keeps_rule(
       "only the player whose turn it is sets a feat, or another who has a saved turn",
       turn_rules.feats_are_set_in_turn(before, after, tx.user_id, tx.now),
     )
-    proved require kept_turns
+    proved require feats_are_set_in_turn
 
-    kept_dates = tx.keeps_rule(
-      "a feat dates from the day that it's set",
-      feat_rules.feats_date_from_today(before, after, tx.now),
-    )
-    proved require kept_dates
-
-    kept_line =
-      tx.keeps_rule("a new feat joins the line", feat_rules.feats_join_the_line(before, after))
-    proved require kept_line
-
-    kept_challenges = tx.keeps_rule(
-      "a new feat asks just the others who are still in",
-      feat_rules.feats_ask_the_others(before, after, tx.now),
-    )
-    proved require kept_challenges
-
-    kept_one_each = tx.keeps_rule(
+    feats_use_up_turns = tx.keeps_rule(
       "a feat uses up its setter's turn",
       turn_rules.feats_use_up_turns(before, after, tx.now),
     )
-    proved require kept_one_each
+    proved require feats_use_up_turns
 
-    kept_feats = tx.keeps_rule(
+    // ## Feats
+
+    feats_date_from_today = tx.keeps_rule(
+      "a feat dates from the day that it's set",
+      feat_rules.feats_date_from_today(before, after, tx.now),
+    )
+    proved require feats_date_from_today
+
+    feats_join_the_line =
+      tx.keeps_rule("a new feat joins the line", feat_rules.feats_join_the_line(before, after))
+    proved require feats_join_the_line
+
+    feats_ask_the_others = tx.keeps_rule(
+      "a new feat asks just the others who are still in",
+      feat_rules.feats_ask_the_others(before, after, tx.now),
+    )
+    proved require feats_ask_the_others
+
+    feats_stay = tx.keeps_rule(
       "a feat is only called off, as of today, by its setter or a parent",
       feat_rules.feats_stay(before, after, tx.user_id, tx.now),
     )
-    proved require kept_feats
+    proved require feats_stay
 
-    kept_strikes = tx.keeps_rule(
+    strikes_outlast_call_offs = tx.keeps_rule(
       "a feat that has given a strike isn't called off",
       feat_rules.strikes_outlast_call_offs(before, after, tx.now),
     )
-    proved require kept_strikes
+    proved require strikes_outlast_call_offs
 
-    kept_own_doubts = tx.keeps_rule(
+    own_doubts_outlast_call_offs = tx.keeps_rule(
       "nobody calls off a feat while their own claim on it is in doubt",
       feat_rules.own_doubts_outlast_call_offs(before, after, tx.user_id, tx.now),
     )
-    proved require kept_own_doubts
+    proved require own_doubts_outlast_call_offs
 
-    kept_own_reports = tx.keeps_rule(
+    // ## Answers
+
+    only_own_reports = tx.keeps_rule(
       "only you report your own try",
       answer_rules.only_own_reports(before, after, tx.user_id),
     )
-    proved require kept_own_reports
+    proved require only_own_reports
 
-    kept_deadlines = tx.keeps_rule(
+    reports_are_in_time = tx.keeps_rule(
       "a report comes by its deadline, from someone who was asked",
       answer_rules.reports_are_in_time(before, after, tx.now),
     )
-    proved require kept_deadlines
+    proved require reports_are_in_time
 
-    kept_reports = tx.keeps_rule(
+    reports_are_final = tx.keeps_rule(
       "a report is final, and so is a ruling",
       answer_rules.reports_are_final(before, after),
     )
-    proved require kept_reports
+    proved require reports_are_final
 
-    kept_answer_dates = tx.keeps_rule(
+    answers_date_from_today = tx.keeps_rule(
       "a report or a ruling dates from the day that it's made",
       answer_rules.answers_date_from_today(before, after, tx.now),
     )
-    proved require kept_answer_dates
+    proved require answers_date_from_today
 
-    kept_tries = tx.keeps_rule(
+    only_live_tries_change = tx.keeps_rule(
       "a try only changes while its player is in and its feat stands",
       answer_rules.only_live_tries_change(before, after, tx.now),
     )
-    proved require kept_tries
+    proved require only_live_tries_change
 
-    kept_doubts = tx.keeps_rule(
+    relatives_raise_doubts = tx.keeps_rule(
       "a doubt is raised by someone else in the family, and only they take it back",
       answer_rules.relatives_raise_doubts(before, after, tx.user_id),
     )
-    proved require kept_doubts
+    proved require relatives_raise_doubts
 
-    kept_rulings = tx.keeps_rule(
+    parents_settle = tx.keeps_rule(
       "only a parent settles a doubt, and not their own if there's been another since the feat",
       answer_rules.parents_settle(before, after, tx.user_id),
     )
-    proved require kept_rulings
+    proved require parents_settle
 
-    kept_owners = tx.keeps_rule(
+    // ## Whose rows they are
+    // Any change by an outsider to days, feats or answers breaks this, so it follows their rules.
+
+    rows_stay_in_the_family = tx.keeps_rule(
       "days, feats and answers are saved by a family's members, for that family alone",
       family_rules.rows_stay_in_the_family(before, after, tx.user_id),
     )
-    proved require kept_owners
+    proved require rows_stay_in_the_family
 
-    only_own_reminders = reminders.all_changes(
-      before.reminders,
-      (id, old_time, _) => old_time is not none or id == tx.user_id,
+    // ## Reminders
+
+    reminders_are_asked_for = tx.keeps_rule(
+      "reminders are off until you ask for them",
+      reminder_rules.reminders_are_asked_for(before, after, tx.user_id),
     )
-    kept_reminders = tx.keeps_rule("reminders are off until you ask for them", only_own_reminders)
-    proved require kept_reminders
+    proved require reminders_are_asked_for
 
-    kept_mornings = tx.keeps_rule(
+    reminders_go_by_home = tx.keeps_rule(
       "a reminder is due at 7 at home, and ends when its person leaves",
       reminder_rules.reminders_go_by_home(before, after, tx.now),
     )
-    proved require kept_mornings
+    proved require reminders_go_by_home
   }
 }

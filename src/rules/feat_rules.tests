@@ -5,7 +5,7 @@ import ../helpers/rows {
 }
 
 test "a feat dates from the day that it's set" {
-  expect broken_rule(with_game(), "mom", db => put_feat(edit db, feat_by("mom", each(-1, 1))))
+  expect broken_rule(with_game(), "mom", db => take_turn(edit db, feat_by("mom", each(-1, 1))))
     == "a feat dates from the day that it's set"
 }
 

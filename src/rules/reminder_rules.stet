@@ -1,7 +1,13 @@
-// The rule about when a reminder comes. `State.rules` applies it to every change.
+// The rules about reminders. `State.rules` applies them to every change.
 import ../state { State }
 
-// Its time goes by one family's clocks, so it ends when its person leaves that family.
+pub fn reminders_are_asked_for(before: State, after: State, user_id: Str) -> Bool {
+  after.reminders.all_changes(before.reminders, (id, old_time, _) => {
+    old_time is not none or id == user_id
+  })
+}
+
+// A reminder's time goes by one family's clocks, so it ends when its person leaves that family.
 pub fn reminders_go_by_home(before: State, after: State, now: Moment) -> Bool {
   are_for_morning = after.reminders.all_changes(before.reminders, (id, _, new_time) => {
     due = new_time else return true

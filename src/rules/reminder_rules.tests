@@ -3,8 +3,14 @@ import ../helpers/rows { broken_rule, sample_state, set_role }
 const rule = "a reminder is due at 7 at home, and ends when its person leaves"
 
 // It's midnight at home.
-pub fn remind(edit db: State, id: Str, hour: Int = 7) {
+fn remind(edit db: State, id: Str, hour: Int = 7) {
   db.reminders.put(id, Moment.epoch() + 1h * hour)
+}
+
+test "reminders are off until you ask for them" {
+  expect broken_rule(sample_state(), "kit", db => remind(edit db, "kit")) is none
+  expect broken_rule(sample_state(), each("mom", ""), db => remind(edit db, "kit"))
+    == "reminders are off until you ask for them"
 }
 
 test "a reminder is set for the next 7 o'clock in its person's family" {
