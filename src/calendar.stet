@@ -53,23 +53,23 @@ pub fn Calendar.has_same_past(self, other: Calendar, today: Day) -> Bool {
 // ## Proofs
 
 // How many unmarked days there are after `after`, up to and including `through`.
-pub spec fn free_days(days: Calendar, after: Day, through: Day) -> Int {
+pub spec fn free_days(calendar: Calendar, after: Day, through: Day) -> Int {
   claim result >= 0
   decreases max(0, through - after)
 
   if through <= after { return 0 }
-  free_days(days, after, through - 1) + if days.marks.has(through) { 0 } else { 1 }
+  free_days(calendar, after, through - 1) + if calendar.marks.has(through) { 0 } else { 1 }
 }
 
 // Nobody is late until three whole free days have gone by, and then they are.
-pub proof fn late_after_three_free_days(days: Calendar, start: Day, today: Day) {
-  claim (days.deadline(start) < today) == (free_days(days, start, today - 1) >= 3)
+pub proof fn late_after_three_free_days(calendar: Calendar, start: Day, today: Day) {
+  claim (calendar.deadline(start) < today) == (free_days(calendar, start, today - 1) >= 3)
 
-  deadline = days.deadline(start)
+  deadline = calendar.deadline(start)
   if deadline < today {
-    count_never_falls(days, start, deadline, today - 1)
+    count_never_falls(calendar, start, deadline, today - 1)
   } else {
-    count_never_falls(days, start, today - 1, deadline - 1)
+    count_never_falls(calendar, start, today - 1, deadline - 1)
   }
 }
 
@@ -95,12 +95,12 @@ pub proof fn passed_deadline_stays(before: Calendar, after: Calendar, start: Day
   }
 }
 
-pub proof fn count_never_falls(days: Calendar, after: Day, earlier: Day, later: Day) {
+pub proof fn count_never_falls(calendar: Calendar, after: Day, earlier: Day, later: Day) {
   require earlier <= later
-  claim free_days(days, after, earlier) <= free_days(days, after, later)
+  claim free_days(calendar, after, earlier) <= free_days(calendar, after, later)
   decreases later - earlier
 
-  if earlier < later { count_never_falls(days, after, earlier, later - 1) }
+  if earlier < later { count_never_falls(calendar, after, earlier, later - 1) }
 }
 
 pub proof fn same_past_counts_alike(one: Calendar, other: Calendar, after: Day, through: Day) {

@@ -7,66 +7,66 @@ pub type MoveRefusal = nothing_to_move | too_far_ahead | changes_the_past
 // Moves each Work day on or after `first` by `shift` days, which is negative for earlier. Returns
 // how many it moved, counting any that landed on a day that was marked. A move later from
 // inside a swing lengthens it, so the gap that opens is Work too.
-pub fn move_work_days(edit days: Calendar, first: Day, shift: Int, today: Day) -> Int {
-  claim succeeds == is_fair_move(old days, first, shift, today)
-  claim if fails { identical(days, old days) }
+pub fn move_work_days(edit calendar: Calendar, first: Day, shift: Int, today: Day) -> Int {
+  claim succeeds == is_fair_move(old calendar, first, shift, today)
+  claim if fails { identical(calendar, old calendar) }
   claim if succeeds {
     every day: Day {
-      days.marks.get(day) == mark_after_move(old days, first, shift, day)
+      calendar.marks.get(day) == mark_after_move(old calendar, first, shift, day)
     }
   }
 
   claim if succeeds {
-    result == (old days).marks.keys().count(day => leaves(old days, first, day))
+    result == (old calendar).marks.keys().count(day => leaves(old calendar, first, day))
   }
 
   // Whatever the rule above says, nobody loses or gains an Exam or Other day, or rewrites the past.
-  claim only_work_differs(old days, days)
+  claim only_work_differs(old calendar, calendar)
   claim every day: Day {
-    day >= today or days.marks.get(day) == (old days).marks.get(day)
+    day >= today or calendar.marks.get(day) == (old calendar).marks.get(day)
   }
 
   // Nor does anyone whose flight home has slipped get a free day while they're still at work.
-  claim if succeeds { stays_away(old days, days, first, shift) }
+  claim if succeeds { stays_away(old calendar, calendar, first, shift) }
 
-  leaving = days.marks.keys().filter(day => day >= first and days.marks.get(day) == :work)
+  leaving = calendar.marks.keys().filter(day => day >= first and calendar.marks.get(day) == :work)
   if leaving.is_empty() { fail MoveRefusal.nothing_to_move }
 
   landing = leaving.map(day => day + shift)
-  prove every day: Day { leaving.has(day) == leaves(days, first, day) }
+  prove every day: Day { leaving.has(day) == leaves(calendar, first, day) }
   prove every day: Day { landing.has(day) == leaving.has(day - shift) }
   if landing.any(day => day - today > max_days_ahead) { fail MoveRefusal.too_far_ahead }
 
-  var moved = copy days
+  var moved = copy calendar
   moved.mark(leaving, none)
   moved.mark(landing.filter(day => not moved.marks.has(day)), :work)
-  if shift > 0 and days.marks.get(first) == :work and days.marks.get(first - 1) == :work {
+  if shift > 0 and calendar.marks.get(first) == :work and calendar.marks.get(first - 1) == :work {
     fill_with_work(edit moved, first, first + shift)
   }
 
   prove every day: Day {
-    moved.marks.get(day) == mark_after_move(days, first, shift, day)
+    moved.marks.get(day) == mark_after_move(calendar, first, shift, day)
   }
 
-  if not moved.has_same_past(days, today) { fail MoveRefusal.changes_the_past }
+  if not moved.has_same_past(calendar, today) { fail MoveRefusal.changes_the_past }
 
-  days = moved
+  calendar = moved
   leaving.size
 }
 
 // Marks the free days from `first` up to, but not including, `end` as Work.
-fn fill_with_work(edit days: Calendar, first: Day, end: Day) {
+fn fill_with_work(edit calendar: Calendar, first: Day, end: Day) {
   claim every day: Day {
-    days.marks.get(day)
-      == if first <= day < end and not (old days).marks.has(day) {
+    calendar.marks.get(day)
+      == if first <= day < end and not (old calendar).marks.has(day) {
         some(:work)
       } else {
-        (old days).marks.get(day)
+        (old calendar).marks.get(day)
       }
   }
 
   for day in first..end {
-    if not days.marks.has(day) { days.marks[day] = :work }
+    if not calendar.marks.has(day) { calendar.marks[day] = :work }
   }
 }
 
@@ -79,35 +79,35 @@ pub spec fn only_work_differs(one: Calendar, other: Calendar) -> Bool {
   }
 }
 
-// Someone who works on `first` and the day before has no free day until `delay` days after it.
-pub spec fn stays_away(before: Calendar, after: Calendar, first: Day, delay: Int) -> Bool {
+// Someone who works on `first` and the day before has no free day until `shift` days after it.
+pub spec fn stays_away(before: Calendar, after: Calendar, first: Day, shift: Int) -> Bool {
   if before.marks.get(first - 1) == :work and before.marks.get(first) == :work {
     every day: Day {
-      if first <= day < first + delay { after.marks.has(day) }
+      if first <= day < first + shift { after.marks.has(day) }
     }
   }
 }
 
-spec fn leaves(days: Calendar, first: Day, day: Day) -> Bool {
-  day >= first and days.marks.get(day) == :work
+spec fn leaves(calendar: Calendar, first: Day, day: Day) -> Bool {
+  day >= first and calendar.marks.get(day) == :work
 }
 
-spec fn mark_after_move(days: Calendar, first: Day, shift: Int, day: Day) -> Reason? {
-  if days.marks.has(day) and not leaves(days, first, day) { return days.marks.get(day) }
-  is_in_gap = leaves(days, first, first)
-    and days.marks.get(first - 1) == :work
+spec fn mark_after_move(calendar: Calendar, first: Day, shift: Int, day: Day) -> Reason? {
+  if calendar.marks.has(day) and not leaves(calendar, first, day) { return calendar.marks.get(day) }
+  is_in_gap = leaves(calendar, first, first)
+    and calendar.marks.get(first - 1) == :work
     and first <= day < first + shift
-  if is_in_gap or leaves(days, first, day - shift) { :work } else { none }
+  if is_in_gap or leaves(calendar, first, day - shift) { :work } else { none }
 }
 
-spec fn is_fair_move(days: Calendar, first: Day, shift: Int, today: Day) -> Bool {
-  (any day: Day { leaves(days, first, day) })
+spec fn is_fair_move(calendar: Calendar, first: Day, shift: Int, today: Day) -> Bool {
+  (any day: Day { leaves(calendar, first, day) })
     and (every day: Day {
-      if leaves(days, first, day) { day + shift <= today + 366 }
+      if leaves(calendar, first, day) { day + shift <= today + 366 }
     })
     and every day: Day {
       if day < today {
-        mark_after_move(days, first, shift, day) == days.marks.get(day)
+        mark_after_move(calendar, first, shift, day) == calendar.marks.get(day)
       }
     }
 }
