@@ -1,9 +1,6 @@
 // Starting a family or asking to join one, and finding out which one you're in.
 import calls
-import text_search
-import time
 import tzdata
-import unicode
 import server/backend { After, Now, Tx, User }
 import server/private_rows { Private }
 import ./access
@@ -11,6 +8,7 @@ import ./account
 import ./family { Applicant, Family, FamilyName, Member }
 import ./family_code
 import ./state { State }
+import ./zones { ZoneTime }
 
 pub type Belonging = no_family | waiting(family_name: Text) | member(family_name: Text)
 
@@ -39,31 +37,6 @@ export mutation ask_to_join(user: User, edit db: State, edit tx: Tx, code: Text)
 
 export mutation stop_asking(user: User, edit db: State) { db.applicants.remove(user.id) }
 
-export query time_zones(_user: User, search: Text) -> List<Text> { zones_matching(search) }
-
-fn zones_matching(search: Str) -> List<Text> {
-  wanted = text_search.fold(unicode.trim(search))
-  var found =
-    tzdata.names().filter(zone => text_search.fold(zone.replace("_", " ")).contains(wanted))
-  found.retain(zone => not has_backward_sign(zone))
-  found.truncate(50)
-  found
-}
-
-// The database names Etc/GMT+8 for being 8 hours behind UTC, and Etc/GMT-8 for being ahead.
-fn has_backward_sign(zone: Str) -> Bool {
-  hours = zone.strip_prefix("Etc/GMT")?.to_int() else 0
-  hours != 0
-}
-
-pub data ZoneTime { date: time.Date, time_of_day: time.TimeOfDay }
-
-// The time in a zone, to the minute, by the clock and the rules that would end a family's days.
-export query time_in(_user: User, now: Now, zone: Text) -> ZoneTime? {
-  local = (try tzdata.load(zone)).to_local(now)
-  ZoneTime { date: local.date, time_of_day: time.TimeOfDay { ..local.time, second: 0, ms: 0 } }
-}
-
 export mutation start(_user: User, name: FamilyName, zone: Text) -> After<NewFamily, ()> {
   if tzdata.load(zone) is none {
     fail calls.invalid("Choose a time zone from the list.", field: "zone")
@@ -83,3 +56,7 @@ NewFamily is backend.Change {
     db.applicants.remove(user.id)
   }
 }
+
+// The form that starts a family asks these two.
+export query time_zones(_user: User, search: Text) -> List<Text> { zones.matching(search) }
+export query time_in(_user: User, now: Now, zone: Text) -> ZoneTime? { zones.time_in(zone, now) }
