@@ -1,10 +1,11 @@
 #!/usr/bin/env python3
-"""Plays a year-long game of six players on the built server, and times the screen's query
-and the largest move of a roster.
+"""Plays a year-long game of six players on the built server, and then times the largest requests:
+that game's board, a move of a year's roster, and a search for a time zone.
 
 Run `stet build` first. This isn't in test/, where scripts run side by side, because test/play.sh
 sometimes failed to remove Chromium's profile while this was running.
 """
+import contextlib
 import datetime
 import json
 import os
@@ -76,8 +77,8 @@ def start_game():
     return people
 
 
-def play():
-    people = start_game()
+def play(people):
+    """Everyone misses the first two feats, and matches the rest."""
     for number in range(1, FEATS + 1):
         began = time.monotonic()
         setter = people[(number - 1) % PLAYERS]
@@ -92,16 +93,15 @@ def play():
     print(f"each of the last moves took {took * 1000:.1f} ms")
     assert took < 0.2
 
+
+def read_longest_board(player):
     began = time.monotonic()
-    board = people[0].call("board/latest")
+    board = player.call("board/latest")
     took = time.monotonic() - began
     print(f"the board of {FEATS} feats took {took * 1000:.0f} ms")
     assert len(board["feats"]) == FEATS
     assert [player["strikes"] for player in board["players"]] == [1, 1, 2, 2, 2, 2]
     assert took < 2, "an open page asks for the board every 2 seconds"
-
-    move_largest_roster(people[0])
-    look_up_longest_zone(people[0])
 
 
 def move_largest_roster(miner):
@@ -143,14 +143,24 @@ def look_up_longest_zone(person):
     assert took < 1
 
 
-with tempfile.TemporaryDirectory() as folder:
-    os.chdir(folder)
-    with open(LOG, "w") as output:
-        settings = {"SMTP": "log", "PORT": str(PORT)}
-        server = subprocess.Popen([PROGRAM], env=settings, stdout=output, stderr=output)
-    try:
-        wait_for_log("listening on")
-        play()
-    finally:
-        server.terminate()
-        server.wait()
+@contextlib.contextmanager
+def running_server():
+    with tempfile.TemporaryDirectory() as folder:
+        os.chdir(folder)
+        with open(LOG, "w") as output:
+            settings = {"SMTP": "log", "PORT": str(PORT)}
+            server = subprocess.Popen([PROGRAM], env=settings, stdout=output, stderr=output)
+        try:
+            wait_for_log("listening on")
+            yield
+        finally:
+            server.terminate()
+            server.wait()
+
+
+with running_server():
+    players = start_game()
+    play(players)
+    read_longest_board(players[0])
+    move_largest_roster(players[0])
+    look_up_longest_zone(players[0])
