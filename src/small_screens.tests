@@ -111,14 +111,14 @@ fn on_every_screen(name: Str, words: Str, check: fn(BrowserTab)) {
   }
 }
 
-// The four-week chart, whose rows are `.line`, shortens a long name, and never breaks one.
+// The four-week chart shortens a long name, and never breaks one.
 test "no line of text is cut off, on any screen" {
   set_time_limit(3m)
   (name, words): (Text, Text) = each(("Christopher", kits_note), ("W".repeat(100), "w".repeat(300)))
   play(() => {
     on_every_screen(name, words, tab => {
       expect not tab.overflows_horizontally(
-        css("main :is(h1, h2, h3, p, li, strong, small):not(.line *)")
+        css("main :is(h1, h2, h3, p, li, strong, small):not(.chart-row *)")
       )
     })
   })
@@ -130,7 +130,7 @@ test "a name that fits across a card has room for it, on every screen" {
   play(() => {
     needed = width_of(name)
     on_every_screen(name, kits_note, tab => {
-      holders = css("main :is(div, p, h2, li, td, label):not(.line *)", showing: name)
+      holders = css("main :is(div, p, h2, li, td, label):not(.chart-row *)", showing: name)
       if tab.is_visible(holders) {
         expect tab.bounding_boxes(holders).all(box => box.width >= needed)
       }

@@ -63,7 +63,7 @@ view DayButton(date: Date, saved: Reason?, today: Date, brush: Reason, is_deadli
   }
 
   <button
-    class="plain day marked-{@reason?.name else "no"}"
+    class="plain day {dates.marked_class(@reason)}"
     aria-label="{dates.brief(date)}: {@reason?.label else if is_deadline { "Deadline" } else { "Free" }}"
     aria-current={if date == today { "date" }}
     disabled={not (0 <= time.days_between(today, date) <= max_days_ahead)}

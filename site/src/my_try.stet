@@ -69,7 +69,7 @@ fn is_sure_of_miss() -> Bool {
 
 view SpanTile(span: Span, today: Date) {
   <li
-    class="marked-{span.reason?.name else "no"}"
+    class={dates.marked_class(span.reason)}
     class.gone={span.last < today}
     aria-current={if span.first <= today <= span.last { "date" }}
   >

@@ -9,13 +9,13 @@ pub view FamilyOutlook(outlook: Outlook) {
     <div class="row">
       <h2>"Everyone's next four weeks"</h2>
       <div class="legend end">
-        <span class="marked-no">"Free"</span>
+        <span class={dates.marked_class(none)}>"Free"</span>
         for reason in Reason.all key reason {
-          <span class="marked-{reason.name}">{reason.label}</span>
+          <span class={dates.marked_class(reason)}>{reason.label}</span>
         }
       </div>
     </div>
-    <div class="line" aria-hidden="true">
+    <div class="chart-row" aria-hidden="true">
       <span></span>
       <div class="track">
         for date in outlook.dates key date.day_number() {
@@ -26,18 +26,18 @@ pub view FamilyOutlook(outlook: Outlook) {
         }
       </div>
     </div>
-    for person in outlook.people { <PersonsLine person={person} outlook={outlook}/> }
+    for person in outlook.people { <PersonsRow person={person} outlook={outlook}/> }
   </div>
 }
 
-view PersonsLine(person: PersonsDays, outlook: Outlook) {
-  <div class="line">
+view PersonsRow(person: PersonsDays, outlook: Outlook) {
+  <div class="chart-row">
     <strong>{person.name}</strong>
     <div class="track">
       for i, reason in person.reasons key i {
         words = "{person.name}, {dates.short(outlook.dates[i])}: {reason?.label else "Free"}"
         <span
-          class="cell marked-{reason?.name else "no"}"
+          class="cell {dates.marked_class(reason)}"
           role="img"
           aria-label={words}
           title={words}
