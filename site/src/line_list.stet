@@ -3,7 +3,7 @@ import icons { Icon }
 import ../../src/feat_cards { FeatCard }
 import ./dates
 import ./feat_list { CallOff }
-import ./my_try { NoteField, report }
+import ./reporting { NoteField, ReportButtons, report }
 import ./try_row { TryRow }
 
 pub view LineList(cards: List<FeatCard>) {
@@ -40,14 +40,7 @@ view LineRow(feat: FeatCard) {
         <Icon name={if @is_open { icons.chevron_down } else { icons.chevron_right }}/>
         <strong>{feat.title}</strong>
       </button>
-      <button class="small" name="did_match" value="true" aria-label="I matched {feat.title}">
-        <Icon name={icons.check}/>
-        <span class="wide-only">"I matched it"</span>
-      </button>
-      <button class="small" name="did_match" value="false" aria-label="I missed {feat.title}">
-        <Icon name={icons.x}/>
-        <span class="wide-only">"I missed"</span>
-      </button>
+      <ReportButtons feat={feat} is_compact={true}/>
       if not feat.details.is_blank() { <small class="below">{feat.details}</small> }
       <div class="below" hidden={not @is_open}><NoteField feat={feat}/></div>
     </form>

@@ -1,6 +1,4 @@
 .my-try { display: grid; gap: 0.75rem; max-width: none }
-textarea { min-height: 0; width: 100% }
-button { min-height: 2.75rem; padding-inline: 1.1rem }
 
 .strip { display: flex; flex-wrap: wrap; gap: 0.35rem; margin: 0; padding: 0; list-style: none }
 
