@@ -5,8 +5,7 @@ import test_tabs { css }
 import server/scenarios { becomes_true, wait }
 import ./feats
 import ./helpers/moves {
-  admitted, claim_by, feat_number, go_to_work, march, miss_feat, pass_turn, rename_to, save_turn_as,
-  set_feat, skip_days,
+  admitted, claim_by, go_to_work, march, miss_feat, pass_turn, save_turn_as, set_feat, skip_days,
 }
 import ./helpers/readings { board_for, crosses, holds_five, saved_turns, settle_first, user_id }
 import ./helpers/rows { feat_by, put_feat, put_work_days, with_game }
@@ -218,50 +217,6 @@ test "nobody is dealt in while a doubt holds up a win" {
     expect tab.is_visible("Kit is the last one in") and not tab.is_visible("Deal Dad in")
     expect mom.send(Server.games.deal_in(1, user_id(dad))) fails e
       and e.message == "It's too late to join this game."
-  })
-}
-
-test "every screen fits a small phone, even with long words in it" {
-  set_time_limit(2m)
-  play(() => {
-    Kellys { mom, dad, kit } = kellys_playing()
-    long = "W".repeat(80)
-    rename_to(kit, long)
-    go_to_work(dad, 3, 16)
-    mom.send(Server.feats.set(1, long, long))
-    kit.send(Server.answers.report(feat_number(1), true, long))
-    mom.send(Server.doubts.raise(claim_by(kit), long))
-    pass_turn(dad)
-    tab = dad.open_tab("/")
-    tab.resize(340, 700)
-    screens: [Href] = ["/", "/days", "/games", "/family", "/account"]
-    for screen in screens {
-      tab.visit(screen)
-      expect not tab.overflows_horizontally(css("html"))
-    }
-  })
-}
-
-test "the line and the saved turns fit a small phone, even with long words in them" {
-  set_time_limit(2m)
-  play(() => {
-    Kellys { mom, dad, kit } = with_dad_away()
-    long = "W".repeat(80)
-    rename_to(dad, long)
-    for _ in 0..4 {
-      mom.send(Server.feats.set(1, long, long))
-      save_turn_as(kit)
-      pass_turn(kit)
-    }
-
-    kit.send(Server.answers.report(feat_number(4), true, long))
-    mom.send(Server.doubts.raise(claim_by(kit, 4), long))
-    pass_turn(mom)
-    for tab in [mom.open_tab("/"), dad.open_tab("/")] {
-      tab.resize(340, 700)
-      if tab.is_visible("In line for you") { tab.click(css("#in-line .title")) }
-      expect tab.is_visible("Save the turn") and not tab.overflows_horizontally(css("html"))
-    }
   })
 }
 

@@ -15,7 +15,7 @@ import ./household
 
 with scenarios, test_tabs
 
-const widths = [320, 360, 1200]
+const widths = [320, 340, 360, 1200]
 
 const kits_note = "Got it on my third go behind the shed, and Gran was watching. "
   + "I had to use the big ball, because the tennis ball is lost."
@@ -41,6 +41,7 @@ fn wherever_the_try_shows(note: Str, check: fn(BrowserTab)) {
   at_each_width(moms, check)
 }
 
+// Besides `check`, the page mustn't scroll sideways.
 fn at_each_width(tab: BrowserTab, check: fn(BrowserTab)) {
   for width in widths {
     tab.resize(width, 800)
@@ -76,10 +77,11 @@ test "a name is on one line beside the buttons for its try" {
 
 // ## On every screen
 
-// Everyone is called `name`, and types `words` wherever they can. This looks at each width of a
-// game that has a line, a doubt and a latecomer, at the family's other screens, and at a win.
-fn on_every_screen(name: Str, words: Str, check: fn(BrowserTab)) {
-  Kellys { mom, dad, kit } = with_dad_away()
+// Everyone is called `name`, and types `words` wherever they can. It's Dad's turn, and he's away
+// with a feat in line. There's also a doubt, a latecomer and someone waiting to be let in.
+fn crowded_game(name: Str, words: Str) -> Kellys {
+  family = with_dad_away()
+  Kellys { mom, dad, kit } = family
   for _ in 0..4 {
     mom.send(Server.feats.set(1, words.first_bytes(80), words))
     save_turn_as(kit)
@@ -93,28 +95,39 @@ fn on_every_screen(name: Str, words: Str, check: fn(BrowserTab)) {
 
   mom.send(Server.doubts.raise(claim_by(kit, 4), words))
   (ava, (zed, _)) = (admitted(mom, "Ava"), applicant(mom, "Zed"))
-  for person in [copy mom, copy dad, copy kit, copy ava, zed] { rename_to(person, name) }
+  for person in [mom, dad, kit, ava, zed] { rename_to(person, name) }
+  family
+}
 
-  dads = dad.open_tab("/")
+// This looks at that game while Dad's turn can be saved, and at every screen once it's Kit's, and
+// again once Mom has won.
+fn on_every_screen(name: Str, words: Str, check: fn(BrowserTab)) {
+  Kellys { mom, dad, kit } = crowded_game(name, words)
+  (moms, dads) = (mom.open_tab("/"), dad.open_tab("/"))
   dads.click(css("#in-line .title"))
-  at_each_width(dads, check)
-  moms = mom.open_tab("/")
-  at_each_width(moms, check)
-  moms.visit("/family")
-  at_each_width(moms, check)
+  for tab in [moms, dads] {
+    at_each_width(tab, check)
+    expect tab.is_visible("Save the turn")
+  }
 
+  save_turn_as(kit)
+  at_each_address(dads, check)
   for leaver in [dad, kit] { leaver.send(Server.household.leave()) }
-  screens: [Href] = ["/", "/days", "/games", "/account"]
+  at_each_address(moms, check)
+}
+
+fn at_each_address(tab: BrowserTab, check: fn(BrowserTab)) {
+  screens: [Href] = ["/", "/days", "/games", "/family", "/account"]
   for screen in screens {
-    moms.visit(screen)
-    at_each_width(moms, check)
+    tab.visit(screen)
+    at_each_width(tab, check)
   }
 }
 
 // The four-week chart shortens a long name, and never breaks one.
-test "no line of text is cut off, on any screen" {
+test "no line of text is cut off, and no screen scrolls sideways, even with long words in it" {
   set_time_limit(3m)
-  (name, words): (Text, Text) = each(("Christopher", kits_note), ("W".repeat(100), "w".repeat(300)))
+  (name, words): (Text, Text) = each(("Christopher", kits_note), ("W".repeat(100), "W".repeat(300)))
   play(() => {
     on_every_screen(name, words, tab => {
       expect not tab.overflows_horizontally(
