@@ -15,8 +15,11 @@
 .marked-exam { --day-fill: light-dark(#c4b5fd, #5b21b6); --day-ink: light-dark(#2e1065, #ede9fe) }
 .marked-other { --day-fill: light-dark(#a5d8f3, #075985); --day-ink: light-dark(#082f49, #e0f2fe) }
 
-/* Names and feats are whatever people typed, and may be one long word. */
-main :is(h1, h2, h3, p), dialog :is(h2, p) { overflow-wrap: anywhere }
+/* How long words wrap is decided here alone. What people typed may be one long word, so headings,
+   paragraphs and whatever else is `.typed` give up their width and break it. What holds a name keeps
+   the room that its longest word needs, and only breaks one that can't fit across the card. */
+main :is(h1, h2, h3, p):not(.holds-name *), dialog :is(h2, p), .typed { overflow-wrap: anywhere }
+.card .list > li > div, .holds-name { flex: 1 1 0; min-width: auto; max-width: 100%; overflow-wrap: break-word }
 
 .with-aside { display: grid; grid-template-columns: minmax(0, 1fr); align-items: start; gap: 1rem }
 @media (width >= 58rem) { .with-aside { grid-template-columns: minmax(0, 1fr) 23rem } }
@@ -26,10 +29,9 @@ main :is(h1, h2, h3, p), dialog :is(h2, p) { overflow-wrap: anywhere }
 /* The look would cut these off at one line, but people go by the whole address, date or note. */
 .list small { white-space: normal }
 
-/* A name keeps the room that its longest word needs, and what doesn't fit beside it moves down. */
+/* What doesn't fit beside a name moves down. */
 .card .list > li { flex-wrap: wrap; justify-content: end }
 .card .list > li > :first-child { margin-inline-end: auto }
-.card .list > li > div, .holds-name { flex: 1 1 0; min-width: auto; max-width: 100%; overflow-wrap: break-word }
 
 .pair { display: grid; grid-template-columns: repeat(2, minmax(0, 1fr)); gap: 0.75rem }
 .me { display: flex; align-items: center; gap: 0.5rem; color: inherit; text-decoration: none }

@@ -3,7 +3,6 @@ import calls
 import tasks
 import test_tabs { css }
 import server/scenarios { becomes_true, wait }
-import ./feats
 import ./helpers/moves {
   admitted, claim_by, go_to_work, march, miss_feat, pass_turn, save_turn_as, set_feat, skip_days,
 }
@@ -13,7 +12,6 @@ import ./helpers/setups {
   Kellys, beat_mom, kellys, kellys_playing, pile, set_feats, with_dad_away, with_saved_turn,
 }
 import ./main { play }
-import ./answers
 import ./days
 import ./doubts
 import ./games

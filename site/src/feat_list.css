@@ -1,5 +1,5 @@
 h2 { margin-top: 0.5rem }
-article { --gap: 0.75rem; overflow-wrap: anywhere }
+article { --gap: 0.75rem }
 article > *, article > :global(form) { margin: 0 }
 h3 { font-size: 1.35rem; font-weight: 750 }
 .called-off { color: var(--muted-foreground); text-decoration: line-through }

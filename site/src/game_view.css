@@ -12,8 +12,8 @@
   background: var(--muted);
 }
 
-.announcement h2 { font-size: 1.6rem; font-weight: 800; overflow-wrap: break-word }
+.announcement h2 { font-size: 1.6rem; font-weight: 800 }
 .announcement :global(svg) { flex: none; width: 3rem; height: 3rem }
 .victory { background: linear-gradient(120deg, #fcd34d, #fb923c); color: #422006 }
 .victory p { color: inherit }
-.deal { max-width: 100%; white-space: normal; overflow-wrap: anywhere }
+.deal { max-width: 100%; white-space: normal }

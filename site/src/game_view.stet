@@ -102,7 +102,7 @@ view ParentsControls(board: Board) {
 
   <div class="row">
     for person in board.latecomers {
-      <button class="deal" on.click={await deal_in(person.id, person.name)}>
+      <button class="deal typed" on.click={await deal_in(person.id, person.name)}>
         <Icon name={icons.user_plus}/>
         "Deal {person.name} in"
       </button>

@@ -33,7 +33,7 @@ view LineRow(feat: FeatCard) {
     <form on.submit={await report(feat, form)}>
       <button
         type="button"
-        class="plain title"
+        class="plain title typed"
         aria-expanded={@is_open}
         on.click={@is_open = not @is_open}
       >
@@ -41,7 +41,7 @@ view LineRow(feat: FeatCard) {
         <strong>{feat.title}</strong>
       </button>
       <ReportButtons feat={feat} is_compact={true}/>
-      if not feat.details.is_blank() { <small class="below">{feat.details}</small> }
+      if not feat.details.is_blank() { <small class="below typed">{feat.details}</small> }
       <div class="below" hidden={not @is_open}><NoteField feat={feat}/></div>
     </form>
     if @is_open {

@@ -1,1 +1,1 @@
-.note { flex-basis: 100%; min-width: 0; overflow-wrap: anywhere }
+.note { flex-basis: 100%; min-width: 0 }

@@ -16,7 +16,7 @@ pub view TryRow(feat: FeatCard, attempt: TryCard) {
     </div>
     <ClaimButtons feat={feat} attempt={attempt}/>
     <StateBadge state={attempt.state}/>
-    if not attempt.note.is_blank() { <small class="note">"“{attempt.note}”"</small> }
+    if not attempt.note.is_blank() { <small class="note typed">"“{attempt.note}”"</small> }
     <ClaimTalk feat={feat} attempt={attempt}/>
   </li>
 }
