@@ -50,7 +50,7 @@ Who may do what
 Days
 - A day ends at midnight in the time zone that the family was started with. The form suggests the device's own zone, even one that the search leaves out, and shows the time in the last one chosen by the server's clock.
 - Any day from today to 366 days ahead can be marked, at any hour, and you can still answer or set a feat on it. A stretch or a roster that reaches outside those days marks nothing. One that fits replaces any mark under it, even an Exam day, with no warning.
-- A roster moves 1 to 28 days either way, from a date, From, which is inside a swing if it and the day before are both Work. A day that's left becomes free, unless another lands on it or it's in the gap, which starts at From and is as long as the move. A Work day that lands on a day that stays marked merges into it, and moving back doesn't bring it back. It counts among the days moved, and the gap doesn't. From may be in the past, and a Work day may land there, so long as every day that has passed ends up as it was. The form is blank after a move or a reload.
+- A roster moves 1 to 28 days either way, from a date, From, which is inside a swing if it and the day before are both Work. A day that's left becomes free, unless another lands on it or it's in the gap, which starts at From and is as long as the move. A Work day that lands on a day that stays marked merges into it, and moving back doesn't bring it back. It counts among the days moved, and the gap doesn't. From may be in the past, and a Work day may land there, so long as every day that has passed ends up as it was. Entering the same move again repeats it, so the form is blank after a move or a reload.
 
 Feats
 - A feat starts running even while you're away. It stops when you answer it, when it's called off, or on the day of its strike for silence, and the oldest in line starts that day if fewer than three are then running. A doubt doesn't make it run again.
