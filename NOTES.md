@@ -43,7 +43,7 @@ Who may do what
 | A visitor | Create an account and sign in |
 | Someone with no family | Start one, as its first parent, or ask to join one by its code |
 | A player | See all of their family's game and days, mark their own days, move their own roster, set a feat on their turn or with a saved one, save the turn of someone who has marked today, report their own tries, doubt someone else's claim, and leave |
-| A parent | All that, and let people in, change roles, remove people, start and end games, deal people in, skip turns, call off any feat and settle doubts, even where that helps their own game |
+| A parent | All that, and let people in, change roles, remove people, start and end games, deal people in, skip turns, call off other people's feats and settle doubts, even where that helps their own game |
 | The site's staff and admins | Invite and disable accounts. That gives them nothing in any family |
 
 ## Other rules

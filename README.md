@@ -13,12 +13,12 @@ It prints each mail in the terminal instead of sending it. You'll play both Mom 
 
 1. As Mom, press **Create an account**. Enter `mom@example.com`, the name `Mom` and the password `twenty-catches`, and press **Join**. The terminal shows a mail with a code like `p38x-vd3g-bte8`. Copy that into **Code**, and press **Join** again.
 2. Do the same as Dad, with `dad@example.com` and the name `Dad`.
-3. As Mom, enter `The Kellys` as the **Family name**, and press **Start a family**. Open **Family** to see the family's code.
+3. As Mom, enter `The Kellys` as the **Family name**, keep the time zone that's suggested, and press **Start a family**. Open **Family** to see the family's code.
 4. As Dad, enter that as the **Family code**, and press **Ask to join**. As Mom, press **Let in**, and then **Let them in**.
-5. As Dad, open **Days**, and tap tomorrow and the day after to mark them as Work.
+5. As Dad, open **Days**, and tap tomorrow and the day after to mark them as Work. If the month ends first, the arrow shows the next one.
 6. As Mom, open **Game**, and press **Start the game**. Enter `20 catches` under **What did you do?**, and press **Match that!**
 7. As Dad, open **Game**. It says "You have until the end of Sat, Mar 6." That's five days off, since his two work days don't count.
-8. As Dad, mark the next day on **Days** too, and go back to **Game**. The deadline has moved, and it says "You have until the end of Sun, Mar 7."
+8. As Dad, open **Days**, mark the day after those two as well, and go back to **Game**. The deadline has moved, and it says "You have until the end of Sun, Mar 7."
 9. As Dad, press **I matched it**, and then **Yes, I matched it**. Mom's window now shows "Matched", and it's Dad's turn to set a feat.
 
 Play goes on while someone is away for longer. Only three feats run for you at a time, and the rest wait in *line* with no deadline. If your turn comes on a marked day, anyone can *save* it for you to spend later. A miner can enter a whole *roster*, which is a stretch of work days, called a *swing*, that repeats. The roster can be moved when the flights change. [NOTES.md](NOTES.md) has the rules that aren't given here.
